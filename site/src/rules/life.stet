@@ -1,0 +1,48 @@
+// What a person enters. This is all that's saved, and everything else is worked out from it.
+import json { Json }
+import time { Date }
+
+pub table Theme | noun: Str   | heading: Str {
+  home          | "home"      | "Homes"
+  school        | "school"    | "Schools"
+  job           | "job"       | "Jobs"
+  companion     | "companion" | "Companions"
+}
+
+// Nobody alive was born before this, so an earlier year is a slip of the keys.
+pub const earliest_year = 1900
+
+pub type BirthDate = Date where it.year >= earliest_year
+
+// Both of its dates are included. A span with no end is still going.
+pub data Span { key id: Text, theme: Theme, name: Text, start: Date, end: Date? = none }
+  where @start.day_number() <= (@end else @start).day_number()
+
+pub type Life { pub birth: BirthDate, pub readonly spans: List<Span> = [] }
+  // No two spans have the same id.
+  // allow(slow-guard): Spans are typed in by hand, so there are only dozens.
+  claim every later in 0..@spans.size {
+    every earlier in 0..later { @spans[earlier].id != @spans[later].id }
+  }
+
+pub Life is Json
+
+pub fn Life.new(birth: BirthDate) -> Life { Life { birth } }
+
+// Adds a span, or replaces the one that has its id.
+pub fn Life.put(edit self, span: Span) {
+  claim @spans.has(span) and @birth == old @birth
+  claim every other in old @spans { other.id == span.id or @spans.has(other) }
+
+  match @spans.find_where(other => other.id == span.id) {
+    some(position) => @spans[position] = span
+    none => @spans.push(span)
+  }
+}
+
+pub fn Life.remove(edit self, id: Str) {
+  claim every span in @spans { span.id != id }
+  claim every span in old @spans { span.id == id or @spans.has(span) }
+
+  if @spans.find_where(span => span.id == id) is some(position) { _ = @spans.remove(position) }
+}
