@@ -1,0 +1,41 @@
+// Sorts weeks into heaps. A week with two jobs can't go in both jobs' heaps, and to choose one
+// would hide the other, so it goes in a heap for that pair.
+import ./life { Theme }
+import ./timeline { Timeline }
+
+// All the weeks that have just these threads. With no threads, it's those with nothing recorded.
+pub data Heap { threads: List<Size>, weeks: List<Size> }
+
+// Sorts the first `count` weeks by their threads of these themes. The oldest heap comes first.
+pub fn sort_weeks(timeline: Timeline, themes: [Theme], count: Size) -> List<Heap> {
+  // Each week is there exactly once, and nothing else is.
+  claim every week in 0..count { result.sum(heap => heap.weeks.count(it => it == week)) == 1 }
+  claim result.sum(heap => heap.weeks.size) == count
+
+  // Each week is in the right heap, and no two heaps are for the same threads.
+  claim every heap in result {
+    every week in heap.weeks {
+      week < count and timeline.threads_in(week, themes) == heap.threads
+    }
+  }
+
+  claim every later in 0..result.size {
+    every earlier in 0..later { result[earlier].threads != result[later].threads }
+  }
+
+  var heaps = List<Heap>()
+  for week in 0..count {
+    threads = timeline.threads_in(week, themes)
+    match heaps.find_last_where(heap => heap.threads == threads) {
+      some(position) => heaps[position].weeks.push(week)
+      none => heaps.push(Heap { threads, weeks: [week] })
+    }
+  }
+
+  heaps
+}
+
+pub fn Heap.label(self, timeline: Timeline) -> Text {
+  if @threads.is_empty() { return "Nothing recorded" }
+  @threads.map(thread => timeline.threads[thread].name).join(" + ")
+}

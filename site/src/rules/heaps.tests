@@ -1,0 +1,25 @@
+import ./samples { after_weeks, over_weeks }
+
+fn job_heaps(timeline: Timeline) -> List<(Text, List<Size>)> {
+  sort_weeks(timeline, [:job], timeline.lived).map(heap => (heap.label(timeline), heap.weeks))
+}
+
+test "weeks with two jobs have a heap of their own, and so do weeks with none" {
+  timeline = after_weeks(8, [
+    over_weeks(:job, "Band", 3, last: 5),
+    over_weeks(:job, "Bakery", 1, last: 4),
+    over_weeks(:job, "Bakery", 7),
+    over_weeks(:home, "Leeds", 2),
+  ])
+
+  expect job_heaps(timeline) == [
+    ("Nothing recorded", [0, 6]),
+    ("Bakery", [1, 2, 7]),
+    ("Bakery + Band", [3, 4]),
+    ("Band", [5]),
+  ]
+}
+
+test "a life with no spans is one heap" {
+  expect job_heaps(after_weeks(3, [])) == [("Nothing recorded", [0, 1, 2])]
+}
