@@ -1,0 +1,55 @@
+import ./samples { Days, Sketch, after_weeks, over_weeks, sketched }
+
+test "a heap overtakes in the week that it gets one more tile, even if that's still to come" {
+  homes = [over_weeks(:home, "A", 0, last: 9), over_weeks(:home, "B", 10)]
+  lived = each(11, 20, 21, 99)
+  race = Race(after_weeks(lived, homes), :home)
+  expect race.overtakings == [Overtaking { week: 20, winner: 1, loser: 0 }]
+  expect race.has_happened(race.overtakings[0]) == (lived >= 21)
+  expect (race.size_before(0, 20), race.size_before(1, 20)) == (10, 10)
+}
+
+test "drawing level isn't overtaking, and nor is pulling away again" {
+  homes = [
+    over_weeks(:home, "A", 0, last: 9),
+    over_weeks(:home, "B", 10, last: 19),
+    over_weeks(:home, "A", 20),
+  ]
+
+  expect Race(after_weeks(each(15, 40), homes), :home).headline() is none
+}
+
+test "the headline is the next overtaking, or else the latest" {
+  homes = [
+    over_weeks(:home, "A", 0, last: 9),
+    over_weeks(:home, "B", 10, last: 14),
+    over_weeks(:home, "C", 15),
+  ]
+
+  weeks = [16, 21, 99].map(lived => Race(after_weeks(lived, homes), :home).headline()?.week else 0)
+  expect weeks == [20, 25, 25]
+}
+
+// Adds one tile at a time, and remembers who last led in each pair.
+fn tally_slowly(timeline: Timeline, theme: Theme) -> List<Overtaking> {
+  today = heaps.sort_weeks(timeline, [theme], timeline.lived)
+  var sizes = List.filled(today.size, 0), leads = Set<(Size, Size)>(), found = List<Overtaking>()
+  for week in 0..timeline.lived + 5218 {
+    threads = timeline.threads_in(week, [theme])
+    winner = today.find_where(heap => heap.threads == threads) else continue
+    sizes[winner] += 1
+    for loser, size in sizes {
+      if sizes[winner] <= size { continue }
+      if leads.has((loser, winner)) { found.push(Overtaking { week, winner, loser }) }
+      leads.swap_remove((loser, winner))
+      leads.add((winner, loser))
+    }
+  }
+
+  found
+}
+
+test "it agrees with a week-by-week tally" (sketches: List<Sketch>, days_old: Days) {
+  timeline = sketched(sketches.map(it => Sketch { ..it, theme: :job }), days_old)
+  expect Race(timeline, :job).overtakings == tally_slowly(timeline, :job)
+}
