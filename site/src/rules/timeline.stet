@@ -22,7 +22,10 @@ pub type Timeline {
 }
   // The length of a life comes from two dates, so no span can add to it.
   claim @lived == weeks.lived(@life.birth, @today)
-  claim every stretch in @stretches { @life.spans.has(stretch.span) }
+  claim every stretch in @stretches {
+    @life.spans.has(stretch.span)
+      and stretch.first == weeks.week_of(@life.birth, stretch.span.start)
+  }
 
 // The threads and the stretches are in order of theme, and then of when they start.
 pub fn Timeline.new(life: Life, today: Date) -> Timeline {
@@ -82,9 +85,13 @@ pub fn Timeline.threads_in(self, week: Int, themes: [Theme]) -> List<Size> {
 pub fn Timeline.weeks_with(self, thread: Size) -> Size {
   claim result <= @lived
 
+  @weeks_between(thread, 0, @lived)
+}
+
+pub fn Timeline.weeks_between(self, thread: Size, start: Int, stop: Int) -> Size {
   own = @stretches.filter(it => it.thread == thread)
   var count: Size = 0
-  for week in 0..@lived {
+  for week in start..stop {
     if own.any(it => it.covers(week)) { count += 1 }
   }
 

@@ -1,0 +1,65 @@
+// Cuts a life into chapters at its strongest turning points.
+import ./timeline { Timeline }
+import ./turning_points { Change, Kind, TurningPoint, a_span_starts_or_ends, things_changed }
+
+// How finely to cut. Each chapter but the one that's under way lasts at least this many weeks.
+pub table Grain | label: Str | shortest: Int {
+  broad         | "Fewer"    | 365
+  natural       | "Natural"  | 130
+  fine          | "More"     | 40
+}
+
+// It holds the weeks from `start` up to, but not including, `stop`.
+pub data Chapter { start: Int, stop: Int, changes: List<Change> }
+
+// The first of these is the prologue. It isn't proposed: it's what comes before the first turning
+// point, and it's there so that every week has a place.
+pub fn propose(timeline: Timeline, grain: Grain) -> List<Chapter> {
+  claim every i in 1..result.size { a_span_starts_or_ends(timeline.life, result[i].start) }
+  claim every i in 1..result.size { things_changed(result[i].changes) >= 2 }
+
+  // They run from birth to today with no gap or overlap, and no proposed chapter is empty.
+  claim result[0].start == 0 and result[result.size - 1].stop == timeline.lived
+  claim every i in 1..result.size { result[i - 1].stop == result[i].start }
+  claim every i in 1..result.size { 0 < result[i].start < result[i].stop }
+
+  var chapters: List<Chapter> = [Chapter { start: 0, stop: timeline.lived, changes: [] }]
+  for point in turning_points.find(timeline).sorted_by(rank) {
+    position = chapters.find_where(it => it.start < point.week < it.stop) else continue
+    (start, stop) = (chapters[position].start, chapters[position].stop)
+    if point.week - start < grain.shortest { continue }
+    if stop - point.week < grain.shortest and stop < timeline.lived { continue }
+    chapters[position].stop = point.week
+    chapters.insert(position + 1, Chapter { start: point.week, stop, changes: point.changes })
+  }
+
+  chapters
+}
+
+// The strongest turning points come first, and then the earliest.
+fn rank(point: TurningPoint) -> (Int, Int, Int) {
+  (-things_changed(point.changes), -point.changes.size, point.week)
+}
+
+// The threads that began, or that ended, as the chapter opened.
+pub fn Chapter.threads_that(self, kind: Kind) -> List<Size> {
+  var threads = List<Size>()
+  for change in @changes {
+    if change.kind == kind and not threads.has(change.thread) { threads.push(change.thread) }
+  }
+
+  threads.sorted()
+}
+
+// A chapter is named for the two new things that fill the most of it, or else for what ended.
+pub fn Chapter.suggested_title(self, timeline: Timeline) -> Text {
+  if @start == 0 { return "Early years" }
+  var began = @threads_that(:began)
+  if began.is_empty() {
+    return "After {timeline.threads[@threads_that(:ended)[0]].name}"
+  }
+
+  began.sort_by(thread => -timeline.weeks_between(thread, @start, @stop))
+  began.truncate(2)
+  began.sorted().map(thread => timeline.threads[thread].name).join(" and ")
+}

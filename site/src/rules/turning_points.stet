@@ -1,0 +1,79 @@
+// Finds the moments when several things changed together.
+import ./life { Life, Theme }
+import ./timeline { Timeline }
+import ./weeks
+
+// Changes are "together" within about four months, which reaches across a summer holiday.
+const reach = 17
+
+pub type Kind = began | ended
+pub data Change { week: Int, kind: Kind, theme: Theme, thread: Size }
+pub data TurningPoint { week: Int, changes: List<Change> }
+
+pub spec fn a_span_starts_or_ends(life: Life, week: Int) -> Bool {
+  any span in life.spans {
+    weeks.week_of(life.birth, span.start) == week
+      or (span.end is some(end) and weeks.week_of(life.birth, end) == week)
+  }
+}
+
+// Neighboring turning points may share changes, since each change opens a window of its own.
+pub fn find(timeline: Timeline) -> List<TurningPoint> {
+  claim every point in result {
+    0 < point.week < timeline.lived and a_span_starts_or_ends(timeline.life, point.week)
+  }
+
+  claim every point in result { things_changed(point.changes) >= 2 }
+
+  all = changes_so_far(timeline)
+  var points = List<TurningPoint>()
+  for opening in all {
+    changes = all.filter(it => opening.week <= it.week <= opening.week + reach)
+    if things_changed(changes) < 2 { continue }
+
+    // People date a chapter from when the new thing began, if anything did.
+    first = changes.first_where(it => it.kind == :began) else opening
+    points.push(TurningPoint { week: first.week, changes })
+  }
+
+  points
+}
+
+// To leave one home for another is one change, and not two.
+pub fn things_changed(changes: [Change]) -> Int {
+  Theme.all.sum(theme => {
+    began = changes.count(it => it.theme == theme and it.kind == :began)
+    ended = changes.count(it => it.theme == theme and it.kind == :ended)
+    max(began, ended)
+  })
+}
+
+// Nothing changes where a thread just carries on into another of its spans.
+fn changes_so_far(timeline: Timeline) -> List<Change> {
+  claim every change in result {
+    0 < change.week < timeline.lived and a_span_starts_or_ends(timeline.life, change.week)
+  }
+
+  var changes = List<Change>()
+  for stretch in timeline.stretches {
+    invariant every change in changes { a_span_starts_or_ends(timeline.life, change.week) }
+
+    (theme, thread) = (stretch.span.theme, stretch.thread)
+    if not timeline.threads_in(stretch.first - 1, [theme]).has(thread) {
+      add_once(edit changes, Change { week: stretch.first, kind: :began, theme, thread })
+    }
+
+    (some(end), some(last)) = (stretch.span.end, stretch.last) else continue
+    if not timeline.threads_in(last + 1, [theme]).has(thread) {
+      week = weeks.week_of(timeline.life.birth, end)
+      add_once(edit changes, Change { week, kind: :ended, theme, thread })
+    }
+  }
+
+  changes.filter(it => 0 < it.week < timeline.lived).sorted_by(it => it.week)
+}
+
+// A span that was entered twice is still one change.
+fn add_once(edit changes: List<Change>, change: Change) {
+  if not changes.has(change) { changes.push(change) }
+}
