@@ -1,0 +1,19 @@
+// Where everything goes in one arrangement. It's all in whole pixels, which keeps the tiles crisp.
+
+pub data Point { x: Int, y: Int }
+pub data Area { x: Int, y: Int, width: Int, height: Int }
+pub data AgeMark { age: Int, y: Int }
+
+// `spots` has the top left corner of each week's tile, by the week's number. So a week can't be in
+// two places, and none is missing if there are as many spots as weeks.
+pub data Layout {
+  pitch: Int,
+  height: Int,
+  spots: List<Point>,
+  weeks_ahead: List<Point> = [],
+  ages: List<AgeMark> = [],
+}
+
+pub fn Layout.tile_size(self) -> Int {
+  if @pitch >= 10 { @pitch - 2 } else { @pitch - 1 }
+}

@@ -1,0 +1,33 @@
+// Helpers that read the drawing back from the page.
+import test_tabs { BrowserTab, css }
+
+pub data Tile { x: Int, y: Int, size: Int, colors: List<Text> }
+
+// Every tile that's drawn, with the colors of the stripes that show on it.
+pub fn tiles(tab: BrowserTab) -> List<Tile> {
+  var found = List<Tile>()
+  for number in 1..=tab.count(css(".batch")) {
+    batch = ".batch:nth-child({number})"
+    lines = attribute(tab, "{batch} .blank", "d")
+    var colors = List<Text>()
+    for place in 2..tab.count(css("{batch} .stripe")) + 2 {
+      stripe = "{batch} :nth-child({place})"
+      expect attribute(tab, stripe, "d") == lines
+      if attribute(tab, stripe, "stroke-width").to_float() != 0.0 {
+        colors.push(attribute(tab, stripe, "stroke"))
+      }
+    }
+
+    for line in lines.split('M') {
+      [x, y, size] =
+        line.replace("h", " ").words().list().filter_map(it => it.to_int()) else continue
+      found.push(Tile { x, y, size, colors })
+    }
+  }
+
+  found.sorted_by(tile => (tile.y, tile.x))
+}
+
+pub fn attribute(tab: BrowserTab, selector: Str, name: Str) -> Text {
+  tab.attribute(css(selector), name) else panic("the attribute is missing")
+}

@@ -1,0 +1,42 @@
+import page
+import ../drawing/calendar
+import ../drawing/stripes
+import ../journal
+import ../scene
+import ./tiles { Tiles }
+
+pub view Stage() {
+  task follow_width {
+    await page.watch_rect("#stage", found => {
+      if found is some(box) { scene.resize(box.width.to_int_clamped(240, 4000)) }
+    })
+  }
+
+  <div id="stage">
+    <svg
+      width={scene.width}
+      height={scene.layout.height}
+      role="img"
+      aria-label="{journal.timeline.lived.with_noun("tile", "tiles")}, one for each week lived"
+    >
+      <Guides/>
+      <Tiles/>
+    </svg>
+  </div>
+}
+
+// The ages down the side, and a dot for each week until the big birthday.
+view Guides() {
+  live half = scene.layout.tile_size() / 2
+
+  <g class="guides">
+    for i, mark in scene.layout.ages key i {
+      <text x={calendar.age_margin - 8} y={mark.y + @half}>"{mark.age}"</text>
+    }
+    <path
+      class="ahead"
+      d={stripes.lines(scene.layout.weeks_ahead, 0)}
+      transform="translate({@half} {@half})"
+    />
+  </g>
+}

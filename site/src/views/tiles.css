@@ -1,0 +1,2 @@
+.batch { shape-rendering: crispEdges }
+.blank { stroke: var(--blank-tile) }

@@ -1,0 +1,39 @@
+import ../drawing/stripes
+import ../journal
+import ../rules/heaps { Heap }
+import ../rules/life { Theme }
+import ../scene
+
+// Every arrangement is drawn by this one view, and only the spots differ.
+pub view Tiles() {
+  live batches = heaps.sort_weeks(journal.timeline, Theme.all, journal.timeline.lived)
+
+  <g>
+    for i, batch in @batches key i { <Batch batch={batch}/> }
+  </g>
+}
+
+// The weeks that have the same threads, and so look the same.
+view Batch(batch: Heap) {
+  live size = scene.layout.tile_size()
+  live lines = stripes.lines(batch.weeks.map(week => scene.layout.spots[week]), @size)
+  live threads = batch.threads.map(thread => journal.timeline.threads[thread])
+
+  <g class="batch">
+    <path
+      class="blank"
+      d={@lines}
+      stroke-width={@size}
+      transform="translate(0 {F64(@size) / 2.0})"
+    />
+    for i, stripe in stripes.of(@threads, @size) key i {
+      <path
+        class="stripe"
+        d={@lines}
+        stroke={stripe.color}
+        stroke-width={stripe.thickness}
+        transform="translate(0 {stripe.middle})"
+      />
+    }
+  </g>
+}
