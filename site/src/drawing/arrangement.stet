@@ -1,0 +1,34 @@
+// The ways to lay out a life.
+import ../rules/heaps
+import ../rules/life { Theme }
+import ../rules/timeline { Timeline }
+import ../rules/weeks
+import ./calendar
+import ./layout { Layout }
+import ./shelves
+
+pub type Arrangement = calendar | heaps(Theme)
+
+pub fn Arrangement.label(self) -> Text {
+  match self {
+    :calendar => "Weeks"
+    :heaps(theme) => theme.heading
+  }
+}
+
+// The themes whose stripes show.
+pub fn Arrangement.themes(self) -> List<Theme> {
+  if self is :heaps(theme) { [theme] } else { Theme.all }
+}
+
+pub fn Arrangement.lay_out(self, timeline: Timeline, width: Size) -> Layout {
+  // Whatever the spans are, there's one spot for each week from the birth to today.
+  claim result.spots.size == weeks.lived(timeline.life.birth, timeline.today)
+
+  match self {
+    :calendar => calendar.arrange(timeline, width)
+    :heaps(theme) => {
+      shelves.arrange(heaps.sort_weeks(timeline, [theme], timeline.lived), timeline.lived, width)
+    }
+  }
+}

@@ -1,0 +1,46 @@
+// The shape of one heap, which is built by dropping its tiles into columns, one at a time.
+
+// Levels count up from the ground.
+pub data Cell { column: Size, level: Size }
+pub data Mound { columns: Size, levels: Size, cells: List<Cell> }
+
+pub fn pile_up(tiles: Size, max_columns: Size) -> Mound {
+  claim result.cells.size == tiles
+
+  // No tile is hidden behind another.
+  claim every later in 0..tiles {
+    every earlier in 0..later { result.cells[earlier] != result.cells[later] }
+  }
+
+  outline = outline_of((F64(tiles).sqrt() * 1.9).to_int_clamped(1, max(max_columns, 1)))
+  var heights = List.filled(outline.size, Size(0)), cells = List<Cell>()
+  for _ in 0..tiles {
+    column = emptiest_column(heights, outline)
+    cells.push(Cell { column, level: heights[column] })
+    heights[column] += 1
+  }
+
+  Mound { columns: outline.size, levels: heights.max() else 0, cells }
+}
+
+// The relative heights of the columns. It's between a cone and a bell, and a little uneven, as
+// poured sand is.
+fn outline_of(columns: Size) -> List<F64> {
+  List.filled_by(columns, column => {
+    cone = 1.0 - ((F64(column) + 0.5) / F64(columns) * 2.0 - 1.0).abs()
+    bell = cone * cone * (3.0 - 2.0 * cone)
+    (0.35 * cone + 0.65 * bell + 0.02) * (1.0 + 0.025 * (F64(column) * 1.9).sin())
+  })
+}
+
+// The column that's furthest below its share of the outline.
+fn emptiest_column(heights: [Size], outline: [F64]) -> Size {
+  var best: Size = 0
+  for column, height in heights {
+    if (F64(height) + 0.5) * outline[best] < (F64(heights[best]) + 0.5) * outline[column] {
+      best = column
+    }
+  }
+
+  best
+}
