@@ -5,6 +5,7 @@
 :root {
   --font-heading: "Iowan Old Style", "Palatino Linotype", Palatino, Georgia, "Liberation Serif", serif;
   --paper: light-dark(#faf6ee, #191714);
+  --rule: light-dark(#c9c0ae, #575146);
   --blank-tile: light-dark(#d9d2c4, #47423a);
 }
 
@@ -12,3 +13,4 @@ html { scrollbar-gutter: stable; background: var(--paper) }
 body { background: var(--paper) }
 
 .page { max-width: 88rem; margin-inline: auto; padding: 1.25rem clamp(0.75rem, 2.5vw, 2rem) 3rem }
+[role="tabpanel"] { padding-top: 1rem }

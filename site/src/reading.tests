@@ -1,5 +1,5 @@
 // Helpers that read the drawing back from the page.
-import test_tabs { BrowserTab, css }
+import test_tabs { BrowserTab, css, role }
 
 pub data Tile { x: Int, y: Int, size: Int, colors: List<Text> }
 
@@ -31,3 +31,5 @@ pub fn tiles(tab: BrowserTab) -> List<Tile> {
 pub fn attribute(tab: BrowserTab, selector: Str, name: Str) -> Text {
   tab.attribute(css(selector), name) else panic("the attribute is missing")
 }
+
+pub fn choose(tab: BrowserTab, arrangement: Str) { tab.click(role(:tab, arrangement)) }

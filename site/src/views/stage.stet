@@ -3,6 +3,7 @@ import ../drawing/calendar
 import ../drawing/stripes
 import ../journal
 import ../scene
+import ./heap_labels { HeapLabels }
 import ./tiles { Tiles }
 
 pub view Stage() {
@@ -22,6 +23,7 @@ pub view Stage() {
       <Guides/>
       <Tiles/>
     </svg>
+    if scene.chosen is :heaps(theme) { <HeapLabels key={theme} theme={theme}/> }
   </div>
 }
 

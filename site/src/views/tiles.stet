@@ -17,7 +17,9 @@ pub view Tiles() {
 view Batch(batch: Heap) {
   live size = scene.layout.tile_size()
   live lines = stripes.lines(batch.weeks.map(week => scene.layout.spots[week]), @size)
-  live threads = batch.threads.map(thread => journal.timeline.threads[thread])
+  live threads = batch.threads
+    .map(thread => journal.timeline.threads[thread])
+    .filter(thread => scene.chosen.themes().has(thread.theme))
 
   <g class="batch">
     <path
