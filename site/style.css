@@ -14,3 +14,7 @@ body { background: var(--paper) }
 
 .page { max-width: 88rem; margin-inline: auto; padding: 1.25rem clamp(0.75rem, 2.5vw, 2rem) 3rem }
 [role="tabpanel"] { padding-top: 1rem }
+
+/* Labels wait for the tiles that were in their way to leave. */
+[aria-busy="true"] .fades-in { animation: fade-in 0.9s 1.2s backwards }
+@keyframes fade-in { from { opacity: 0 } }

@@ -20,7 +20,7 @@ view Page() {
         aria-label="Arrange the weeks"
         items={arrangements}
         selected={scene.chosen}
-        on.select={scene.choose(value)}
+        on.select={scene.rearrange(value)}
       >
         view label(choice) { {choice.label()} }
       </tabs.Tabs>

@@ -1,5 +1,5 @@
 // Helpers that read the drawing back from the page.
-import test_tabs { BrowserTab, css, role }
+import test_tabs { BrowserTab, css, role, wait }
 
 pub data Tile { x: Int, y: Int, size: Int, colors: List<Text> }
 
@@ -32,4 +32,9 @@ pub fn attribute(tab: BrowserTab, selector: Str, name: Str) -> Text {
   tab.attribute(css(selector), name) else panic("the attribute is missing")
 }
 
-pub fn choose(tab: BrowserTab, arrangement: Str) { tab.click(role(:tab, arrangement)) }
+// Chooses an arrangement, and waits for the tiles to land.
+pub fn choose(tab: BrowserTab, arrangement: Str) {
+  tab.set_frame_rate(2)
+  tab.click(role(:tab, arrangement))
+  wait(4s)
+}

@@ -1,12 +1,43 @@
 // How the weeks are arranged on the screen.
 import ./drawing/arrangement { Arrangement }
+import ./drawing/pour { Pose }
 import ./journal
+
+const pour_milliseconds = 2200.0
 
 pub var width: Size = 900
 pub var chosen = Arrangement.calendar
-pub live layout = @chosen.lay_out(journal.timeline, @width)
+var poured_from: Pose? = none
+var progress = 0.0
 
-pub fn choose(next: Arrangement) { @chosen = next }
+pub live layout = @chosen.lay_out(journal.timeline, @width)
+pub live is_pouring = @poured_from is not none
+live resting = pour.at_rest(@layout, @chosen.themes())
+
+pub live pose = match @poured_from {
+  some(from) => pour.between(from, @resting, @progress)
+  none => @resting
+}
+
+pub fn rearrange(next: Arrangement) {
+  if next != @chosen { pour_into(next) }
+}
+
+// If a pour is interrupted, the next one takes the tiles from wherever they are.
+action pour_into(next: Arrangement) {
+  restart if running
+
+  (@poured_from, @progress, @chosen) = (some(@pose), 0.0, next)
+  if not Window.matches_media("(prefers-reduced-motion: reduce)") {
+    started = await Window.next_frame()
+    while @progress < 1.0 {
+      now = await Window.next_frame()
+      @progress = min((now - started) / pour_milliseconds, 1.0)
+    }
+  }
+
+  @poured_from = none
+}
 
 pub fn resize(new_width: Size) {
   if new_width != @width { @width = new_width }

@@ -1,5 +1,6 @@
 // How tiles are painted. Thousands of elements would move too slowly, so all the tiles that look
 // alike are one path, with a short line for each tile. That path is stroked once for each stripe.
+import ../rules/life { Theme }
 import ../rules/timeline { Thread }
 import ./colors
 import ./layout { Point }
@@ -7,14 +8,25 @@ import ./layout { Point }
 // `middle` is measured down from the tile's top edge.
 pub data Stripe { color: Literal, middle: F64, thickness: F64 }
 
-pub fn of(threads: [Thread], tile_size: Int) -> List<Stripe> {
-  var stripes = List<Stripe>()
-  for i, thread in threads {
-    thickness = F64(tile_size) / F64(threads.size)
-    stripes.push(Stripe { color: colors.of(thread), middle: (F64(i) + 0.5) * thickness, thickness })
+// The threads share the tile by their themes' strengths. If those come to less than one whole
+// stripe, the rest of the tile is blank.
+pub fn of(threads: [Thread], tile_size: Int, strengths: [F64]) -> List<Stripe> {
+  whole = max(threads.sum(thread => strengths[Int(thread.theme)]), 1.0)
+  var stripes = List<Stripe>(), top = 0.0
+  for thread in threads {
+    thickness = F64(tile_size) * strengths[Int(thread.theme)] / whole
+    if thickness == 0.0 { continue }
+    stripes.push(Stripe { color: colors.of(thread), middle: top + thickness / 2.0, thickness })
+    top += thickness
   }
 
   stripes
+}
+
+test "the stripes that show fill the tile, side by side" {
+  threads = [Theme.home, :school, :job].map(theme => Thread { theme, name: "", order: 0 })
+  shown = of(threads, 10, [1.0, 0.0, 1.0, 0.0])
+  expect shown.map(it => (it.middle, it.thickness)) == [(2.5, 5.0), (7.5, 5.0)]
 }
 
 // A line of this length from each spot, as the `d` of a path.

@@ -19,7 +19,7 @@ view HeapLabel(heap: Heap, group: Group) {
   live size = heap.weeks.size
 
   <div
-    class="heap"
+    class="heap fades-in"
     class.unrecorded={heap.threads.is_empty()}
     style.left="{group.label.x}px"
     style.top="{group.tiles.y}px"

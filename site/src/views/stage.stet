@@ -13,14 +13,14 @@ pub view Stage() {
     })
   }
 
-  <div id="stage">
+  <div id="stage" aria-busy={scene.is_pouring}>
     <svg
       width={scene.width}
       height={scene.layout.height}
       role="img"
       aria-label="{journal.timeline.lived.with_noun("tile", "tiles")}, one for each week lived"
     >
-      <Guides/>
+      <Guides key={scene.chosen.label()}/>
       <Tiles/>
     </svg>
     if scene.chosen is :heaps(theme) { <HeapLabels key={theme} theme={theme}/> }
@@ -31,7 +31,7 @@ pub view Stage() {
 view Guides() {
   live half = scene.layout.tile_size() / 2
 
-  <g class="guides">
+  <g class="guides fades-in">
     for i, mark in scene.layout.ages key i {
       <text x={calendar.age_margin - 8} y={mark.y + @half}>"{mark.age}"</text>
     }

@@ -15,11 +15,9 @@ pub view Tiles() {
 
 // The weeks that have the same threads, and so look the same.
 view Batch(batch: Heap) {
-  live size = scene.layout.tile_size()
-  live lines = stripes.lines(batch.weeks.map(week => scene.layout.spots[week]), @size)
-  live threads = batch.threads
-    .map(thread => journal.timeline.threads[thread])
-    .filter(thread => scene.chosen.themes().has(thread.theme))
+  live size = scene.pose.tile_size
+  live lines = stripes.lines(batch.weeks.map(week => scene.pose.spots[week]), @size)
+  live threads = batch.threads.map(thread => journal.timeline.threads[thread])
 
   <g class="batch">
     <path
@@ -28,7 +26,7 @@ view Batch(batch: Heap) {
       stroke-width={@size}
       transform="translate(0 {F64(@size) / 2.0})"
     />
-    for i, stripe in stripes.of(@threads, @size) key i {
+    for i, stripe in stripes.of(@threads, @size, scene.pose.strengths) key i {
       <path
         class="stripe"
         d={@lines}
