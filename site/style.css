@@ -18,3 +18,15 @@ body { background: var(--paper) }
 /* Labels wait for the tiles that were in their way to leave. */
 [aria-busy="true"] .fades-in { animation: fade-in 0.9s 1.2s backwards }
 @keyframes fade-in { from { opacity: 0 } }
+
+.caption { margin-bottom: 0.75rem; color: var(--muted-foreground) }
+.caption strong { color: var(--foreground); font-weight: 600 }
+
+/* The pointer passes through a card, to whatever the card covers. */
+.hover-card {
+  max-width: none;
+  padding: 0.75rem 0.9rem;
+  font-size: 0.8125rem;
+  overflow-wrap: anywhere;
+  pointer-events: none;
+}

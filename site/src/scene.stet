@@ -2,6 +2,7 @@
 import ./drawing/arrangement { Arrangement }
 import ./drawing/pour { Pose }
 import ./journal
+import ./rules/race { Race }
 
 const pour_milliseconds = 2200.0
 
@@ -11,6 +12,7 @@ var poured_from: Pose? = none
 var progress = 0.0
 
 pub live layout = @chosen.lay_out(journal.timeline, @width)
+pub live race: Race? = if @chosen is :heaps(theme) { Race(journal.timeline, theme) } else { none }
 pub live is_pouring = @poured_from is not none
 live resting = pour.at_rest(@layout, @chosen.themes())
 

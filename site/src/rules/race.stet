@@ -55,3 +55,23 @@ pub fn Race.headline(self) -> Overtaking? {
   if @overtakings.first_where(it => not @has_happened(it)) is some(next) { return next }
   @overtakings.last()
 }
+
+// The overtakings that a heap had a part in. If there are many, it keeps those nearest to today.
+pub data Story { told: List<Overtaking>, untold: Size }
+
+pub fn Race.story_of(self, heap: Size) -> Story {
+  wins = @overtakings.filter(it => it.winner == heap)
+  losses = @overtakings.filter(it => it.loser == heap)
+  told = @around_today(wins, past: 4, future: 3) + @around_today(losses, past: 2, future: 1)
+  Story { told: told.sorted_by(it => it.week), untold: wins.size + losses.size - told.size }
+}
+
+fn Race.around_today(
+  self,
+  overtakings: [Overtaking],
+  past: Size,
+  future: Size,
+) -> List<Overtaking> {
+  today = overtakings.partition_point(it => @has_happened(it))
+  overtakings[max(today - past, 0)..min(today + future, overtakings.size)]
+}

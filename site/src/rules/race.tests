@@ -53,3 +53,13 @@ test "it agrees with a week-by-week tally" (sketches: List<Sketch>, days_old: Da
   timeline = sketched(sketches.map(it => Sketch { ..it, theme: :job }), days_old)
   expect Race(timeline, :job).overtakings == tally_slowly(timeline, :job)
 }
+
+test "a long story keeps the overtakings nearest to today, and counts the rest" {
+  var homes = List.filled_by(6, i => over_weeks(:home, "{i}", 10 * i, last: 10 * i + i))
+  homes.push(over_weeks(:home, "Settled", 60))
+
+  // The six stays last 1 to 6 weeks, and the gaps after them come to 39.
+  story = Race(after_weeks(70, homes), :home).story_of(7)
+  expect story.told.map(it => it.week) == [63, 64, 65, 66, 99]
+  expect story.untold == 2
+}

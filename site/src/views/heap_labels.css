@@ -20,3 +20,5 @@
 
 .heap small { display: block; margin-top: 2px; color: var(--muted-foreground); font-size: 12px }
 .unrecorded strong { color: var(--muted-foreground); font-style: italic; font-weight: 400 }
+.heap:hover { background: none }
+.heap[aria-describedby] strong { border-color: var(--foreground) }

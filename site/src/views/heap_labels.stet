@@ -1,32 +1,67 @@
+import widgets/floating
 import ../drawing/layout { Group }
 import ../journal
-import ../rules/heaps { Heap }
-import ../rules/life { Theme }
+import ../rules/race { Race }
 import ../scene
 import ../wording
+import ./heap_card { HeapCard }
 
-pub view HeapLabels(theme: Theme) {
-  live all = heaps.sort_weeks(journal.timeline, [theme], journal.timeline.lived)
+pub view HeapLabels(race: Race) {
+  var open: Size? = none
 
-  for i, heap in @all key i {
-    group = scene.layout.groups.get(i) else continue
-    <HeapLabel heap={heap} group={group}/>
+  // A finger never leaves a heap, as a mouse does.
+  task close_on_press_elsewhere {
+    run while @open is not none
+
+    await Window.wait_for_press_outside(".heap")
+    @open = none
+  }
+
+  for heap in 0..race.heaps.size {
+    group = scene.layout.groups.get(heap) else continue
+    <HeapLabel
+      race={race}
+      heap={heap}
+      group={group}
+      aria-describedby={if @open == heap { "heap-card" } else { none }}
+      on.pointerenter={if not event.touch { @open = heap }}
+      on.pointerleave={if not event.touch { @open = none }}
+      on.click={@open = heap}
+      on.focus={@open = heap}
+      on.blur={if @open == heap { @open = none }}
+      on.keydown.escape={@open = none}
+    />
+    if @open == heap {
+      <floating.Panel
+        id="heap-card"
+        anchor={:element("#heap-{heap}")}
+        placement={floating.Placement {
+          side: if scene.width < 700 { :bottom } else { :right },
+          align: :center,
+        }}
+        popup_class="hover-card"
+      >
+        <HeapCard race={race} heap={heap}/>
+      </floating.Panel>
+    }
   }
 }
 
 // It covers the heap as well as the label, so that pointing at either will do.
-view HeapLabel(heap: Heap, group: Group) {
-  live size = heap.weeks.size
+view HeapLabel(race: Race, heap: Size, group: Group, ...button) {
+  live size = race.size_before(heap, race.lived)
 
-  <div
-    class="heap fades-in"
-    class.unrecorded={heap.threads.is_empty()}
+  <button
+    id="heap-{heap}"
+    class="heap plain fades-in"
+    class.unrecorded={race.heaps[heap].threads.is_empty()}
     style.left="{group.label.x}px"
     style.top="{group.tiles.y}px"
     style.width="{group.label.width}px"
     style.padding-top="{group.tiles.height}px"
+    ...
   >
-    <strong>{heap.label(journal.timeline)}</strong>
-    <small>"{wording.weeks(@size)} · {wording.share(@size, journal.timeline.lived)}"</small>
-  </div>
+    <strong>{race.heaps[heap].label(journal.timeline)}</strong>
+    <small>"{wording.weeks(@size)} · {wording.share(@size, race.lived)}"</small>
+  </button>
 }

@@ -1,5 +1,6 @@
 import test_tabs { css, open_tab }
 import ../reading { choose, tiles }
+import ../rules/life
 
 with test_tabs
 
@@ -19,7 +20,7 @@ test "the heaps are labeled with their weeks, and a home that's returned to is o
 
 test "each heap has as many tiles as its label says, with a stripe for each of its names" {
   tab = open_tab("/")
-  for theme in Theme.all {
+  for theme in life.Theme.all {
     choose(tab, theme.heading)
     (drawn, names, sizes) =
       (tiles(tab), tab.texts(css(".heap strong")), tab.texts(css(".heap small")))

@@ -3,6 +3,7 @@ import ../drawing/calendar
 import ../drawing/stripes
 import ../journal
 import ../scene
+import ./heap_card
 import ./heap_labels { HeapLabels }
 import ./tiles { Tiles }
 
@@ -13,6 +14,7 @@ pub view Stage() {
     })
   }
 
+  <Caption/>
   <div id="stage" aria-busy={scene.is_pouring}>
     <svg
       width={scene.width}
@@ -23,8 +25,20 @@ pub view Stage() {
       <Guides key={scene.chosen.label()}/>
       <Tiles/>
     </svg>
-    if scene.chosen is :heaps(theme) { <HeapLabels key={theme} theme={theme}/> }
+    if scene.race is some(race) { <HeapLabels key={scene.chosen.label()} race={race}/> }
   </div>
+}
+
+view Caption() {
+  <p class="caption">
+    if scene.race is some(race) {
+      <strong>{heap_card.headline(race)}</strong>
+      " Point at a heap for its story."
+    } else {
+      <strong>"Each tile is a week, and each row is a year."</strong>
+      " Tiles are striped where spans overlap."
+    }
+  </p>
 }
 
 // The ages down the side, and a dot for each week until the big birthday.

@@ -1,0 +1,74 @@
+// What's said of a heap while someone points at it.
+import locale
+import ../journal
+import ../rules/race { Overtaking, Race }
+import ../rules/weeks
+import ../wording
+import ./race_chart { RaceChart }
+
+pub view HeapCard(race: Race, heap: Size) {
+  live size = race.size_before(heap, race.lived)
+  live story = race.story_of(heap)
+
+  <article class="heap-card">
+    <header>
+      <h3>{race.heaps[heap].label(journal.timeline)}</h3>
+      <span>{wording.duration(@size)}</span>
+    </header>
+    for thread in race.heaps[heap].threads {
+      (name, total) = (journal.timeline.threads[thread].name, journal.timeline.weeks_with(thread))
+      if total > @size {
+        <p>"{name} has {wording.weeks(total)} across all the heaps."</p>
+      }
+    }
+    if not @story.told.is_empty() {
+      <RaceChart race={race} heap={heap} marks={@story.told}/>
+      <ol>
+        for i, overtaking in @story.told key i {
+          <li class.to-come={not race.has_happened(overtaking)}>
+            <span>{from_side_of(heap, race, overtaking)}</span>
+            <time>{date_of(overtaking)}</time>
+          </li>
+        }
+      </ol>
+    }
+    if @story.untold > 0 { <p>"And {@story.untold} more, further from today."</p> }
+    if not @story.told.any(it => it.winner == heap) {
+      <p>"It hasn’t overtaken another heap, and isn’t on course to."</p>
+    }
+    if @story.told.any(it => not race.has_happened(it)) {
+      <p>"Dates to come assume that life goes on as entered."</p>
+    }
+  </article>
+}
+
+// One sentence on the whole race, to go above the heaps.
+pub fn headline(race: Race) -> Text {
+  overtaking = race.headline() else return "No heap has overtaken another, or is on course to."
+  (winner, loser) = (name_of(race, overtaking.winner), name_of(race, overtaking.loser))
+  verb = if race.has_happened(overtaking) { "overtook" } else { "is on course to overtake" }
+  age = weeks.age_on(journal.life.birth, journal.timeline.first_day(overtaking.week))
+  "{winner} {verb} {loser} on {date_of(overtaking)}, at age {age}."
+}
+
+fn from_side_of(heap: Size, race: Race, overtaking: Overtaking) -> Text {
+  is_win = overtaking.winner == heap
+  rival = name_of(race, if is_win { overtaking.loser } else { overtaking.winner })
+  "{verb_for(is_win, race.has_happened(overtaking))} {rival}"
+}
+
+table verb_for(is_win: Bool, has_happened: Bool) -> Str {
+  true  | true  => "Overtook"
+  true  | false => "Will overtake"
+  false | true  => "Overtaken by"
+  false | false => "Will be overtaken by"
+}
+
+fn name_of(race: Race, heap: Size) -> Text {
+  label = race.heaps[heap].label(journal.timeline)
+  if race.heaps[heap].threads.is_empty() { "“{label}”" } else { label }
+}
+
+fn date_of(overtaking: Overtaking) -> Text {
+  locale.date(journal.timeline.first_day(overtaking.week))
+}

@@ -1,0 +1,68 @@
+import test_tabs { BrowserTab, css, open_blank_tab, open_tab }
+import ../reading { attribute, choose }
+
+with test_tabs
+
+fn heap(name: Str) -> Text { css(".heap strong", text: name) }
+
+fn open_heaps(theme: Str) -> BrowserTab {
+  tab = open_tab("/")
+  choose(tab, theme)
+  tab
+}
+
+// Lisbon starts on August 20, 2016, and the heaps that it passes have 35, 202, 405, 620 and 760
+// weeks.
+test "hovering over a heap shows when it overtook the others, and when it will" {
+  tab = open_heaps("Homes")
+  expect tab.has_text(
+    css(".caption"),
+    "Lisbon is on course to overtake London on Jul 8, 2028, at age 50.",
+  )
+  tab.hover(heap("Lisbon"))
+  expect tab.texts(css(".heap-card header")) == ["Lisbon 10.5 years"]
+  expect tab.texts(css(".heap-card li")) == [
+    "Overtook “Nothing recorded” Apr 22, 2017",
+    "Overtook Glasgow Jul 4, 2020",
+    "Overtook Whitby May 25, 2024",
+    "Will overtake London Jul 8, 2028",
+    "Will overtake Leeds Mar 15, 2031",
+  ]
+
+  // The chart reaches week 2,922, when Lisbon has 900 tiles. It has 550 today, in week 2,572.
+  expect attribute(tab, ".race .own .forecast", "points").starts_with("246.5,32.7 ")
+  last_ring = ["cx", "cy"].map(name => attribute(tab, ".race circle:last-child", name))
+  expect last_ring == ["266.6", "13.1"]
+  tab.hover(css("h1"))
+  expect not tab.is_visible(css(".heap-card"))
+}
+
+test "a heap that never overtook says so, and says what overtook it" {
+  tab = open_heaps("Homes")
+  tab.hover(heap("Whitby"))
+  expect tab.texts(css(".heap-card li"))
+    == ["Overtaken by London Jan 10, 2009", "Overtaken by Lisbon May 25, 2024"]
+  expect tab.texts(css(".heap-card p")) == [
+    "And 1 more, further from today.",
+    "It hasn’t overtaken another heap, and isn’t on course to.",
+  ]
+}
+
+test "the keyboard opens a card, which counts the weeks that are shared with other heaps" {
+  tab = open_heaps("Companions")
+  tab.focus(css("#heap-3"))
+  expect tab.is_visible("Tiago has 1,028 weeks across all the heaps.")
+  tab.press("escape")
+  expect not tab.is_visible(css(".heap-card"))
+}
+
+test "a tap opens a card, and a tap elsewhere closes it" {
+  tab = open_blank_tab()
+  tab.add_touch_screen()
+  tab.visit("/")
+  choose(tab, "Homes")
+  tab.tap(heap("Leeds"))
+  expect tab.texts(css(".heap-card h3")) == ["Leeds"]
+  tab.tap(css("h1"))
+  expect not tab.is_visible(css(".heap-card"))
+}
