@@ -11,6 +11,7 @@
 
 html { scrollbar-gutter: stable; background: var(--paper) }
 body { background: var(--paper) }
+h1, h2, h3 { font-family: var(--font-heading) }
 
 .page { max-width: 88rem; margin-inline: auto; padding: 1.25rem clamp(0.75rem, 2.5vw, 2rem) 3rem }
 [role="tabpanel"] { padding-top: 1rem }
@@ -26,6 +27,10 @@ body { background: var(--paper) }
 .hover-card {
   max-width: none;
   padding: 0.75rem 0.9rem;
+  border: 1px solid var(--border);
+  border-radius: 0.6rem;
+  background: var(--popover);
+  box-shadow: 0 0.5rem 1.75rem #0003;
   font-size: 0.8125rem;
   overflow-wrap: anywhere;
   pointer-events: none;
