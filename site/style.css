@@ -14,14 +14,11 @@ body { background: var(--paper) }
 h1, h2, h3 { font-family: var(--font-heading) }
 
 .page { max-width: 88rem; margin-inline: auto; padding: 1.25rem clamp(0.75rem, 2.5vw, 2rem) 3rem }
-[role="tabpanel"] { padding-top: 1rem }
+[role="tabpanel"] { padding: 0 }
 
 /* Labels wait for the tiles that were in their way to leave. */
 [aria-busy="true"] .fades-in { animation: fade-in 0.9s 1.2s backwards }
 @keyframes fade-in { from { opacity: 0 } }
-
-.caption { margin-bottom: 0.75rem; color: var(--muted-foreground) }
-.caption strong { color: var(--foreground); font-weight: 600 }
 
 /* The pointer passes through a card, to whatever the card covers. */
 .hover-card {

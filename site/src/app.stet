@@ -6,7 +6,8 @@ import ./rules/life { Theme }
 import ./scene
 import ./views/stage { Stage }
 
-const arrangements = [Arrangement.calendar] + Theme.all.map(theme => Arrangement.heaps(theme))
+const arrangements =
+  [Arrangement.calendar, :chapters] + Theme.all.map(theme => Arrangement.heaps(theme))
 
 view Page() {
   <div class="page">

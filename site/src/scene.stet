@@ -2,6 +2,7 @@
 import ./drawing/arrangement { Arrangement }
 import ./drawing/pour { Pose }
 import ./journal
+import ./rules/chapters { Grain }
 import ./rules/race { Race }
 
 const pour_milliseconds = 2200.0
@@ -11,7 +12,7 @@ pub var chosen = Arrangement.calendar
 var poured_from: Pose? = none
 var progress = 0.0
 
-pub live layout = @chosen.lay_out(journal.timeline, @width)
+pub live layout = @chosen.lay_out(journal.timeline, journal.chapters, @width)
 pub live race: Race? = if @chosen is :heaps(theme) { Race(journal.timeline, theme) } else { none }
 pub live is_pouring = @poured_from is not none
 live resting = pour.at_rest(@layout, @chosen.themes())
@@ -22,14 +23,23 @@ pub live pose = match @poured_from {
 }
 
 pub fn rearrange(next: Arrangement) {
-  if next != @chosen { pour_into(next) }
+  if next == @chosen { return }
+  start_pouring()
+  @chosen = next
 }
 
-// If a pour is interrupted, the next one takes the tiles from wherever they are.
-action pour_into(next: Arrangement) {
+pub fn recut(grain: Grain) {
+  if grain == journal.grain { return }
+  start_pouring()
+  journal.set_grain(grain)
+}
+
+// Call this just before the layout changes. The tiles set off from wherever they are, even if
+// that's in the middle of another pour.
+action start_pouring() {
   restart if running
 
-  (@poured_from, @progress, @chosen) = (some(@pose), 0.0, next)
+  (@poured_from, @progress) = (some(@pose), 0.0)
   if not Window.matches_media("(prefers-reduced-motion: reduce)") {
     started = await Window.next_frame()
     while @progress < 1.0 {

@@ -1,17 +1,20 @@
 // The ways to lay out a life.
+import ../rules/chapters { Chapter }
 import ../rules/heaps
 import ../rules/life { Theme }
 import ../rules/timeline { Timeline }
 import ../rules/weeks
 import ./calendar
+import ./chapter_blocks
 import ./layout { Layout }
 import ./shelves
 
-pub type Arrangement = calendar | heaps(Theme)
+pub type Arrangement = calendar | chapters | heaps(Theme)
 
 pub fn Arrangement.label(self) -> Text {
   match self {
     :calendar => "Weeks"
+    :chapters => "Chapters"
     :heaps(theme) => theme.heading
   }
 }
@@ -21,12 +24,13 @@ pub fn Arrangement.themes(self) -> List<Theme> {
   if self is :heaps(theme) { [theme] } else { Theme.all }
 }
 
-pub fn Arrangement.lay_out(self, timeline: Timeline, width: Size) -> Layout {
+pub fn Arrangement.lay_out(self, timeline: Timeline, chapters: [Chapter], width: Size) -> Layout {
   // Whatever the spans are, there's one spot for each week from the birth to today.
   claim result.spots.size == weeks.lived(timeline.life.birth, timeline.today)
 
   match self {
-    :calendar => calendar.arrange(timeline, width)
+    :calendar => calendar.arrange(timeline, chapters, width)
+    :chapters => chapter_blocks.arrange(timeline, chapters, width)
     :heaps(theme) => {
       shelves.arrange(heaps.sort_weeks(timeline, [theme], timeline.lived), timeline.lived, width)
     }

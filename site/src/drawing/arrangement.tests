@@ -4,6 +4,10 @@ import ../rules/samples { Days, Sketch, day, sketched }
 
 type Width = Int where 240 <= it <= 1400
 
+fn arranged(chosen: Arrangement, timeline: Timeline, width: Size) -> Layout {
+  chosen.lay_out(timeline, chapters.propose(timeline, :fine), width)
+}
+
 fn expect_every_tile_shows(laid_out: Layout, width: Int) {
   size = laid_out.tile_size()
 
@@ -27,14 +31,14 @@ test "no tile is hidden or off the edge" (
   chosen: Arrangement,
   width: Width,
 ) {
-  expect_every_tile_shows(chosen.lay_out(sketched(sketches, days_old), width), width)
+  expect_every_tile_shows(arranged(chosen, sketched(sketches, days_old), width), width)
 }
 
 test "nor is one in the example, in the longest life, or in one that hasn't begun" {
   lived = each(example.life(), Life(day("1900-01-01")), Life(day("2030-01-01")))
-  chosen = each(Arrangement.calendar, :heaps(:job))
+  chosen = each(Arrangement.calendar, :chapters, :heaps(:job))
   width = each(240, 1100)
-  expect_every_tile_shows(chosen.lay_out(Timeline(lived, day("2027-03-01")), width), width)
+  expect_every_tile_shows(arranged(chosen, Timeline(lived, day("2027-03-01")), width), width)
 }
 
 test "each week stands in its own heap, over that heap's label" (
@@ -43,7 +47,7 @@ test "each week stands in its own heap, over that heap's label" (
   width: Width,
 ) {
   timeline = sketched(sketches, days_old)
-  laid_out = Arrangement.heaps(:home).lay_out(timeline, width)
+  laid_out = arranged(:heaps(:home), timeline, width)
   for i, heap in heaps.sort_weeks(timeline, [:home], timeline.lived) {
     group = laid_out.groups[i]
     expect group.label.y == group.tiles.bottom() and group.label.x <= group.tiles.x

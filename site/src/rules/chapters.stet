@@ -1,6 +1,12 @@
 // Cuts a life into chapters at its strongest turning points.
+import json { Json }
+import time { Date }
+import ./life { Life }
 import ./timeline { Timeline }
 import ./turning_points { Change, Kind, TurningPoint, a_span_starts_or_ends, things_changed }
+import ./weeks
+
+const max_letters_in_two_names = 21
 
 // How finely to cut. Each chapter but the one that's under way lasts at least this many weeks.
 pub table Grain | label: Str | shortest: Int {
@@ -8,6 +14,8 @@ pub table Grain | label: Str | shortest: Int {
   natural       | "Natural"  | 130
   fine          | "More"     | 40
 }
+
+pub Grain is Json
 
 // It holds the weeks from `start` up to, but not including, `stop`.
 pub data Chapter { start: Int, stop: Int, changes: List<Change> }
@@ -36,9 +44,17 @@ pub fn propose(timeline: Timeline, grain: Grain) -> List<Chapter> {
   chapters
 }
 
-// The strongest turning points come first, and then the earliest.
-fn rank(point: TurningPoint) -> (Int, Int, Int) {
-  (-things_changed(point.changes), -point.changes.size, point.week)
+// The strongest turning points come first, and then the earliest. A beginning counts for twice as
+// much as an ending, since it says more about the years that follow.
+fn rank(point: TurningPoint) -> (Int, Int) {
+  (-point.changes.sum(it => if it.kind == :began { 2 } else { 1 }), point.week)
+}
+
+// The date, as it was entered, that the chapter starts from.
+pub fn Chapter.first_day(self, life: Life) -> Date {
+  if @start == 0 { return life.birth }
+  days = life.spans.map(it => it.start).sorted() + life.spans.filter_map(it => it.end).sorted()
+  days.first_where(day => weeks.week_of(life.birth, day) == @start) else panic("no span opens it")
 }
 
 // The threads that began, or that ended, as the chapter opened.
@@ -51,7 +67,7 @@ pub fn Chapter.threads_that(self, kind: Kind) -> List<Size> {
   threads.sorted()
 }
 
-// A chapter is named for the two new things that fill the most of it, or else for what ended.
+// A chapter is named for the one or two new things that fill most of it, or else for what ended.
 pub fn Chapter.suggested_title(self, timeline: Timeline) -> Text {
   if @start == 0 { return "Early years" }
   var began = @threads_that(:began)
@@ -61,5 +77,7 @@ pub fn Chapter.suggested_title(self, timeline: Timeline) -> Text {
 
   began.sort_by(thread => -timeline.weeks_between(thread, @start, @stop))
   began.truncate(2)
+  letters = began.sum(thread => timeline.threads[thread].name.char_count())
+  if letters > max_letters_in_two_names { began.truncate(1) }
   began.sorted().map(thread => timeline.threads[thread].name).join(" and ")
 }

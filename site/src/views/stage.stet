@@ -3,7 +3,8 @@ import ../drawing/calendar
 import ../drawing/stripes
 import ../journal
 import ../scene
-import ./heap_card
+import ./caption { Caption }
+import ./chapter_notes { ChapterNotes }
 import ./heap_labels { HeapLabels }
 import ./tiles { Tiles }
 
@@ -25,20 +26,12 @@ pub view Stage() {
       <Guides key={scene.chosen.label()}/>
       <Tiles/>
     </svg>
-    if scene.race is some(race) { <HeapLabels key={scene.chosen.label()} race={race}/> }
-  </div>
-}
-
-view Caption() {
-  <p class="caption">
     if scene.race is some(race) {
-      <strong>{heap_card.headline(race)}</strong>
-      " Point at a heap for its story."
+      <HeapLabels key={scene.chosen.label()} race={race}/>
     } else {
-      <strong>"Each tile is a week, and each row is a year."</strong>
-      " Tiles are striped where spans overlap."
+      <ChapterNotes key={scene.chosen.label()} is_brief={scene.chosen is :calendar}/>
     }
-  </p>
+  </div>
 }
 
 // The ages down the side, and a dot for each week until the big birthday.

@@ -1,0 +1,43 @@
+import test_tabs { css, open_tab, wait }
+import ../reading { choose, tiles }
+
+with test_tabs
+
+// Nora's chapters start in weeks 405, 612, 983, 1220, 1840 and 2022.
+test "the chapters are dated, and say what changed" {
+  tab = open_tab("/")
+  choose(tab, "Chapters")
+  expect tab.texts(css(".caption strong")) == ["6 chapters."]
+  expect tab.texts(css(".chapter .dates")) == [
+    "Prologue · 1977–1985 · 405 weeks",
+    "Chapter 1 · 1985–1989 · 207 weeks",
+    "Chapter 2 · 1989–1996 · 371 weeks",
+    "Chapter 3 · 1996–2001 · 237 weeks",
+    "Chapter 4 · 2001–2013 · 620 weeks",
+    "Chapter 5 · 2013–2016 · 182 weeks",
+    "Chapter 6 · 2016–now · 550 weeks",
+  ]
+  expect tab.texts(css(".reasons")).last() == "Began: Lisbon Estúdio Azul Ended: Leeds Freelance"
+
+  (drawn, top) = (tiles(tab), tab.bounding_box(css("#stage")).y)
+  beside = tab.bounding_boxes(css(".chapter")).map(note => {
+    drawn.count(tile => 0.0 <= top + F64(tile.y + 1) - note.y < note.height)
+  })
+
+  expect beside == [405, 207, 371, 237, 620, 182, 550]
+}
+
+test "asking for fewer chapters keeps every tile, and is remembered" {
+  tab = open_tab("/")
+  choose(tab, "Chapters")
+  tab.click("Fewer")
+  wait(4s)
+  expect tiles(tab).size == 2572
+  tab.reload()
+  expect tab.texts(css(".chapter")) == [
+    "Early years 1977",
+    "Leeds and Moortown Primary 1985",
+    "Glasgow and Art school 1996",
+    "Leeds and Inês 2013",
+  ]
+}
