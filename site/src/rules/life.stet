@@ -10,7 +10,7 @@ pub table Theme | noun: Str   | heading: Str {
 }
 
 // Nobody alive was born before this, so an earlier year is a slip of the keys.
-pub const earliest_year = 1900
+const earliest_year = 1900
 
 pub type BirthDate = Date where it.year >= earliest_year
 

@@ -1,0 +1,58 @@
+// What's typed into the forms, and how it's checked.
+import time { Date }
+import unicode
+import ./life { BirthDate, Life, Span, Theme }
+import ./rough_date
+
+pub data Draft { id: Text, theme: Theme, name: Text = "", from: Text = "", until: Text = "" }
+
+pub table Mistake | message: Str {
+  no_name         | "Give it a name."
+  unclear_start   | "Write the start like 1998, Sep 1998 or 14 Sep 1998."
+  unclear_end     | "Write the end like 2004, Jun 2004 or 30 Jun 2004, or leave it empty."
+  backward        | "It can’t end before it starts."
+  before_birth    | "It ends before you were born."
+  no_birth        | "Enter the day, month and year that you were born."
+  birth_in_future | "That day hasn’t come yet."
+  birth_too_early | "The year has to be 1900 or later."
+}
+
+pub fn Draft.of(span: Span) -> Draft {
+  until = span.end.map(rough_date.write) else ""
+  Draft {
+    id: span.id,
+    theme: span.theme,
+    name: span.name,
+    from: rough_date.write(span.start),
+    until,
+  }
+}
+
+// A new home or job most likely starts where the last one stopped, and a first home at birth.
+pub fn Draft.next_in(life: Life, theme: Theme, id: Str) -> Draft {
+  start: Date? = match life.spans.filter(it => it.theme == theme).max_by(it => it.start) {
+    some(latest) if theme != :companion => latest.end?.plus_days(1)
+    none if theme == :home => life.birth
+    else => none
+  }
+
+  Draft { id, theme, from: start.map(rough_date.write) else "" }
+}
+
+// A span runs from the first day that `from` could mean, to the last that `until` could.
+pub fn Draft.to_span(self, birth: Date) -> Span fails Mistake {
+  name = unicode.trim(@name)
+  if name.is_empty() { fail Mistake.no_name }
+  start = rough_date.read(@from)?.first else fail Mistake.unclear_start
+  if @until.is_blank() { return Span { id: @id, theme: @theme, name, start } }
+  end = rough_date.read(@until)?.last else fail Mistake.unclear_end
+  if end < start { fail Mistake.backward }
+  if end < birth { fail Mistake.before_birth }
+  Span { id: @id, theme: @theme, name, start, end }
+}
+
+pub fn check_birth(typed: Date?, today: Date) -> BirthDate fails Mistake {
+  birth = typed else fail Mistake.no_birth
+  if birth > today { fail Mistake.birth_in_future }
+  BirthDate.of(birth) else fail Mistake.birth_too_early
+}

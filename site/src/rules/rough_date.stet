@@ -1,0 +1,60 @@
+// Few people remember the day that they left a school, so a date may be just a month or a year.
+import time { Date }
+
+pub data Period { first: Date, last: Date }
+
+// Reads "1998", "Sep 1998", "9/1998", "14 September 1998", "Sep 14th, 1998" or "1998-09-14". It
+// refuses "3/4/1998", which is March to some people and April to others.
+pub fn read(text: Str) -> Period? {
+  spaced =
+    text.lower_ascii().replace(",", " ").replace("-", " ").replace("/", " ").replace(".", " ")
+  match spaced.words().list() {
+    [year] => whole_year(try read_year(year))
+    [year, month] if read_year(year) is not none => whole_month(year, month)
+    [month, year] => whole_month(year, month)
+    [year, month, day] if read_year(year) is not none => one_day(year, month, day)
+    [day, month, year] if month_named(month) is not none => one_day(year, month, day)
+    [month, day, year] if month_named(month) is not none => one_day(year, month, day)
+    else => none
+  }
+}
+
+// A form that `read` gives back exactly.
+pub fn write(day: Date) -> Text {
+  "{day.day} {time.month_names[day.month - 1].first_bytes(3)} {day.year.zero_pad(4)}"
+}
+
+fn whole_year(year: Int) -> Period? {
+  Period { first: try Date.of(year, 1, 1), last: try Date.of(year, 12, 31) }
+}
+
+fn whole_month(year: Str, month: Str) -> Period? {
+  first = try Date.of(try read_year(year), try read_month(month), 1)
+  Period { first, last: first.year_month().last_day() }
+}
+
+fn one_day(year: Str, month: Str, day: Str) -> Period? {
+  date = try Date.of(try read_year(year), try read_month(month), try read_day(day))
+  Period { first: date, last: date }
+}
+
+fn read_year(word: Str) -> Int? {
+  if word.size == 4 { word.to_int() } else { none }
+}
+
+fn read_month(word: Str) -> Int? {
+  if month_named(word) is some(month) { month } else { word.to_int() }
+}
+
+fn month_named(word: Str) -> Int? {
+  if word.size < 3 { return none }
+  time.month_names.find_where(name => name.lower_ascii().starts_with(word)).map(it => it + 1)
+}
+
+fn read_day(word: Str) -> Int? {
+  for ending in ["st", "nd", "rd", "th"] {
+    if word.strip_suffix(ending) is some(number) { return number.to_int() }
+  }
+
+  word.to_int()
+}
