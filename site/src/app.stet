@@ -1,9 +1,9 @@
 import widgets/tabs
 import ./drawing/arrangement { Arrangement }
 import ./journal
-import ./rules/example
 import ./rules/life { Theme }
 import ./scene
+import ./views/masthead { Masthead }
 import ./views/stage { Stage }
 
 const arrangements =
@@ -11,10 +11,7 @@ const arrangements =
 
 view Page() {
   <div class="page">
-    <header class="masthead">
-      <h1>"A Life in Weeks"</h1>
-      <p>"{example.name} has lived {journal.timeline.lived.with_noun("week", "weeks")}."</p>
-    </header>
+    <Masthead/>
     <main>
       <tabs.Tabs
         id="arrangements"

@@ -1,20 +1,34 @@
-// The life that's on the page.
+// The life that's on the page, which is saved in the browser.
+import json { Json }
 import locale
 import storage
 import time { Date }
 import ./rules/chapters { Grain, propose }
 import ./rules/example
+import ./rules/life { BirthDate, Life }
 import ./rules/timeline { Timeline }
 
+// There's no life until someone gives a birth date, and meanwhile the page shows the example.
+data Saved { life: Life? = none }
+Saved is Json
+
+live saved = storage.slot("life", Saved {})
 live saved_grain = storage.slot("grain", Grain.natural)
 
 pub var today = read_today()
-pub live life = example.life()
+pub live is_example = @saved.value.life is none
+pub live life = @saved.value.life else example.life()
 pub live timeline = Timeline(@life, @today)
 pub live grain = @saved_grain.value
 pub live chapters = propose(@timeline, @grain)
 
 pub fn set_grain(next: Grain) { @saved_grain.set(next) }
+
+pub fn set_birth(birth: BirthDate) {
+  @saved.change(it => {
+    if edit it.life is some(own) { own.birth = birth } else { it.life = Life(birth) }
+  })
+}
 
 // The page may be left open overnight.
 task follow_the_date {

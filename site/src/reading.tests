@@ -1,5 +1,5 @@
-// Helpers that read the drawing back from the page.
-import test_tabs { BrowserTab, css, role, wait }
+// Helpers that use the page, and read its drawing back.
+import test_tabs { BrowserTab, css, open_tab, role, wait }
 
 pub data Tile { x: Int, y: Int, size: Int, colors: List<Text> }
 
@@ -37,4 +37,12 @@ pub fn choose(tab: BrowserTab, arrangement: Str) {
   tab.set_frame_rate(2)
   tab.click(role(:tab, arrangement))
   wait(4s)
+}
+
+// Opens the page, and starts a life with no spans.
+pub fn begin(birth: Str) -> BrowserTab {
+  tab = open_tab("/")
+  tab.type("Your birth date", birth)
+  tab.click("Begin")
+  tab
 }

@@ -10,6 +10,15 @@ pub fn duration(count: Int) -> Text {
   "{years.to_fixed(1).replace(".0", "")} years"
 }
 
+pub fn countdown(days: Int) -> Text {
+  match days {
+    0 => "today"
+    1 => "tomorrow"
+    2..=27 => "in {days} days"
+    else => "in {weeks((days + 3) / 7)}"
+  }
+}
+
 // A share is never rounded to nothing or to everything.
 pub fn share(part: Int, whole: Int) -> Text {
   if part == whole { return "100%" }
@@ -23,4 +32,5 @@ pub fn share(part: Int, whole: Int) -> Text {
 
 expect [1, 8, 9, 52].map(duration) == ["1 week", "8 weeks", "2 months", "12 months"]
 expect [104, 130, 522].map(duration) == ["2 years", "2.5 years", "10 years"]
+expect [0, 1, 27, 32].map(countdown) == ["today", "tomorrow", "in 27 days", "in 5 weeks"]
 expect [1, 200, 299, 300].map(part => share(part, 300)) == ["<1%", "67%", ">99%", "100%"]
