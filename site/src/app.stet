@@ -1,9 +1,11 @@
 import widgets/tabs
+import widgets/toasts
 import ./drawing/arrangement { Arrangement }
 import ./journal
 import ./rules/life { Theme }
 import ./scene
 import ./views/masthead { Masthead }
+import ./views/span_list { SpanList }
 import ./views/stage { Stage }
 
 const arrangements =
@@ -24,5 +26,7 @@ view Page() {
       </tabs.Tabs>
       <tabs.Panel id="arrangements"><Stage/></tabs.Panel>
     </main>
+    <SpanList key={journal.is_example}/>
+    <toasts.ToastList/>
   </div>
 }

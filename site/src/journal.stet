@@ -3,9 +3,10 @@ import json { Json }
 import locale
 import storage
 import time { Date }
+import widgets/toasts
 import ./rules/chapters { Grain, propose }
 import ./rules/example
-import ./rules/life { BirthDate, Life }
+import ./rules/life { BirthDate, Life, Span }
 import ./rules/timeline { Timeline }
 
 // There's no life until someone gives a birth date, and meanwhile the page shows the example.
@@ -28,6 +29,23 @@ pub fn set_birth(birth: BirthDate) {
   @saved.change(it => {
     if edit it.life is some(own) { own.birth = birth } else { it.life = Life(birth) }
   })
+}
+
+pub fn put_span(span: Span) {
+  @saved.change(it => {
+    if edit it.life is some(own) { own.put(span) }
+  })
+}
+
+pub action remove_span(id: Text) {
+  overlap if running
+
+  span = copy (@life.spans.first_where(it => it.id == id) else return)
+  @saved.change(it => {
+    if edit it.life is some(own) { own.remove(id) }
+  })
+
+  if await toasts.show_with_button("Removed {span.name}.", "Undo") { put_span(span) }
 }
 
 // The page may be left open overnight.

@@ -46,3 +46,15 @@ pub fn begin(birth: Str) -> BrowserTab {
   tab.click("Begin")
   tab
 }
+
+pub fn fill_in(tab: BrowserTab, name: Str, from: Str, until: Str) {
+  tab.type("Name", name)
+  tab.type("From", from)
+  tab.type("Until", until)
+}
+
+pub fn add_span(tab: BrowserTab, noun: Str, name: Str, from: Str, until: Str) {
+  tab.click("Add a {noun}")
+  fill_in(tab, name, from, until)
+  tab.click("Save")
+}

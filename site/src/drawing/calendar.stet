@@ -6,7 +6,7 @@ import ./layout { AgeMark, Area, Group, Layout, Point }
 
 const columns = 53
 pub const age_margin = 26
-const notes_width = 240
+const notes_width = 232
 const title_height = 20
 
 // How the stage's width is shared between the tiles and the chapters' notes.

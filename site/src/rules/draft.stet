@@ -51,6 +51,26 @@ pub fn Draft.to_span(self, birth: Date) -> Span fails Mistake {
   Span { id: @id, theme: @theme, name, start, end }
 }
 
+// The other spans of its theme that it runs alongside. One that ends on the day that it starts
+// doesn't count, and nor does one with the same name.
+pub fn Draft.overlapped_names(self, life: Life) -> List<Text> {
+  span = @to_span(life.birth) catch _ { return [] }
+  overlapped = life.spans.filter(other => {
+    other.theme == span.theme
+      and other.id != span.id
+      and unicode.name_key(other.name) != unicode.name_key(span.name)
+      and starts_before_end(span, other)
+      and starts_before_end(other, span)
+  })
+
+  Set.of(overlapped.map(it => it.name)).keys()
+}
+
+fn starts_before_end(span: Span, other: Span) -> Bool {
+  end = other.end else return true
+  span.start < end
+}
+
 pub fn check_birth(typed: Date?, today: Date) -> BirthDate fails Mistake {
   birth = typed else fail Mistake.no_birth
   if birth > today { fail Mistake.birth_in_future }

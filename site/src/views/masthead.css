@@ -1,5 +1,5 @@
 .masthead { display: grid; grid-area: masthead; gap: 0.6rem; outline: none }
-h1 { font-size: 2rem; line-height: 1.1 }
+h1 { margin: 0; font-size: 2rem; line-height: 1.1 }
 p { margin: 0 }
 .lede { font: 1.2rem / 1.35 var(--font-heading) }
 .lede strong { color: var(--primary-text) }

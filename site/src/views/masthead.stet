@@ -27,7 +27,7 @@ pub view Masthead() {
 view Invitation() {
   <div class="invitation">
     <p>"{example.name} is made up. Lay out your own life, and it stays in this browser."</p>
-    <BirthForm button="Begin" on.done={}/>
+    <BirthForm button="Begin" on.done={Window.focus("add-home")}/>
   </div>
 }
 

@@ -1,0 +1,77 @@
+import test_tabs { css, open_tab, role }
+import ../reading { add_span, begin, choose, fill_in, tiles }
+
+with test_tabs
+
+test "overlapping spans stripe the weeks that they share, and add none" {
+  tab = begin("2024-01-01")
+  add_span(tab, "job", "Bakery", "2020", "2025")
+  tab.click("Add a job")
+  fill_in(tab, "Band", "Jul 2025", "2040")
+  expect tab.texts(css("dialog small")) == ["July 1, 2025", "December 31, 2040"]
+  expect tab.has_text(css(".overlaps"), "This overlaps Bakery.")
+  tab.click("Save")
+
+  // The band starts in week 78 and the bakery ends in week 104, of 166.
+  drawn = tiles(tab)
+  expect drawn.size == 166 and drawn.count(tile => tile.colors.size == 2) == 27
+  choose(tab, "Jobs")
+  expect tab.texts(css(".heap"))
+    == ["Bakery 78 weeks · 47%", "Bakery + Band 27 weeks · 16%", "Band 61 weeks · 37%"]
+}
+
+test "one home follows on from another" {
+  tab = begin("2000-05-06")
+  expect tab.is_focused("Add a home")
+  tab.click("Add a home")
+  tab.type("Name", "Leeds")
+  tab.type("Until", "Jun 2010")
+  tab.click("Save and add another")
+  expect ["Name", "From", "Until"].map(field => tab.value(field)) == ["", "1 Jul 2010", ""]
+  expect tab.is_focused("Name")
+  tab.type("Name", "York")
+  expect not tab.is_visible(css(".overlaps"))
+  tab.press("enter")
+  tab.reload()
+  expect tab.texts(css(".span")) == ["Leeds 2000–2010", "York 2010–now"]
+}
+
+test "a mistake keeps what was typed, and Cancel saves none of it" {
+  tab = begin("2000-05-06")
+  add_span(tab, "home", "Leeds", "2004", "2010")
+  tab.click("Edit Leeds, 2004–2010")
+  fill_in(tab, "York", "2011", "2010")
+  tab.click("Save")
+  expect tab.texts(css(".mistake")) == ["It can’t end before it starts."]
+    and tab.value("Name") == "York"
+  tab.click("Cancel")
+  tab.click("Edit Leeds, 2004–2010")
+  expect tab.value("From") == "1 Jan 2004" and not tab.is_visible(css(".mistake"))
+  tab.type("Until", "")
+  tab.click("Save")
+  expect tab.texts(css(".span")) == ["Leeds 2004–now"]
+}
+
+test "a span that's removed can be put back" {
+  tab = begin("2024-01-01")
+  add_span(tab, "home", "Leeds", "2024", "2024")
+  add_span(tab, "home", "York", "2025", "")
+  choose(tab, "Homes")
+  tab.click("Edit Leeds, 2024")
+  tab.click("Remove")
+  expect tab.texts(css(".heap strong")) == ["Nothing recorded", "York"]
+  tab.click("Undo")
+  expect tab.texts(css(".heap strong")) == ["Leeds", "York"]
+}
+
+test "two tabs that add spans at the same time keep both" {
+  first = begin("2024-01-01")
+  second = open_tab("/")
+  first.click("Add a home")
+  fill_in(first, "Leeds", "2024", "")
+  add_span(second, "companion", "Sam", "2030", "")
+  first.click("Save")
+  for tab in [first, second] {
+    expect tab.texts(css(".span")) == ["Leeds 2024–now", "Sam from 2030"]
+  }
+}
