@@ -1,7 +1,7 @@
 // Helpers that use the page, and read its drawing back.
 import test_tabs { BrowserTab, css, open_tab, role, wait }
 
-pub data Tile { x: Int, y: Int, size: Int, colors: List<Text> }
+pub data Tile { x: Int, y: Int, size: Int, colors: List<Text>, is_dimmed: Bool }
 
 // Every tile that's drawn, with the colors of the stripes that show on it.
 pub fn tiles(tab: BrowserTab) -> List<Tile> {
@@ -9,19 +9,18 @@ pub fn tiles(tab: BrowserTab) -> List<Tile> {
   for number in 1..=tab.count(css(".batch")) {
     batch = ".batch:nth-child({number})"
     lines = attribute(tab, "{batch} .blank", "d")
+    is_dimmed = attribute(tab, batch, "class").contains("dimmed")
     var colors = List<Text>()
     for place in 2..tab.count(css("{batch} .stripe")) + 2 {
       stripe = "{batch} :nth-child({place})"
       expect attribute(tab, stripe, "d") == lines
-      if attribute(tab, stripe, "stroke-width").to_float() != 0.0 {
-        colors.push(attribute(tab, stripe, "stroke"))
-      }
+      colors.push(attribute(tab, stripe, "stroke"))
     }
 
     for line in lines.split('M') {
       [x, y, size] =
         line.replace("h", " ").words().list().filter_map(it => it.to_int()) else continue
-      found.push(Tile { x, y, size, colors })
+      found.push(Tile { x, y, size, colors, is_dimmed })
     }
   }
 

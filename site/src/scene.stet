@@ -11,6 +11,7 @@ pub var width: Size = 900
 pub var chosen = Arrangement.calendar
 var poured_from: Pose? = none
 var progress = 0.0
+var lit_span: Text? = none
 
 pub live layout = @chosen.lay_out(journal.timeline, journal.chapters, @width)
 pub live race: Race? = if @chosen is :heaps(theme) { Race(journal.timeline, theme) } else { none }
@@ -21,6 +22,11 @@ pub live pose = match @poured_from {
   some(from) => pour.between(from, @resting, @progress)
   none => @resting
 }
+
+// While someone points at a span, the weeks that don't have its thread are dimmed.
+pub live lit_thread = journal.timeline.stretches.first_where(it => it.span.id == @lit_span)?.thread
+
+pub fn light(span_id: Text?) { @lit_span = span_id }
 
 pub fn rearrange(next: Arrangement) {
   if next == @chosen { return }

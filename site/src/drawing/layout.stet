@@ -27,3 +27,11 @@ pub data Layout {
 pub fn Layout.tile_size(self) -> Int {
   if @pitch >= 10 { @pitch - 2 } else { @pitch - 1 }
 }
+
+// The gap to the right of a tile and below it counts as the tile's.
+pub fn Layout.week_at(self, x: F64, y: F64) -> Size? {
+  point = Point { x: try x.floor().to_int(), y: try y.floor().to_int() }
+  @spots.find_where(
+    spot => Area { x: spot.x, y: spot.y, width: @pitch, height: @pitch }.holds(point)
+  )
+}

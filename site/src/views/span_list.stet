@@ -5,6 +5,7 @@ import ../journal
 import ../rules/draft { Draft }
 import ../rules/life { Span, Theme }
 import ../rules/timeline { Stretch }
+import ../scene
 import ./span_dialog { SpanDialog }
 import ./swatch { Swatch }
 
@@ -63,14 +64,19 @@ view ThemeSection(theme: Theme, on.add, on.open: Span) {
 }
 
 view Row(stretch: Stretch, on.open) {
-  <li>
+  fn open() {
+    scene.light(none)
+    on.open()
+  }
+
+  <li on.pointerenter={scene.light(stretch.span.id)} on.pointerleave={scene.light(none)}>
     if journal.is_example {
       <div class="span"><Summary stretch={stretch}/></div>
     } else {
       <button
         class="span plain"
         aria-label="Edit {stretch.span.name}, {years_of(stretch.span)}"
-        on.click={on.open()}
+        on.click={open()}
       >
         <Summary stretch={stretch}/>
         <Icon name={icons.pencil}/>

@@ -75,3 +75,11 @@ test "two tabs that add spans at the same time keep both" {
     expect tab.texts(css(".span")) == ["Leeds 2024–now", "Sam from 2030"]
   }
 }
+
+test "pointing at a span lights just its weeks" {
+  tab = open_tab("/")
+  tab.hover(css(".span .name", text: "London"))
+  expect tiles(tab).count(tile => not tile.is_dimmed) == 620
+  tab.hover(css("h1"))
+  expect tiles(tab).all(tile => not tile.is_dimmed)
+}

@@ -7,6 +7,7 @@ import ./caption { Caption }
 import ./chapter_notes { ChapterNotes }
 import ./heap_labels { HeapLabels }
 import ./tiles { Tiles }
+import ./week_card { WeekPicker }
 
 pub view Stage() {
   task follow_width {
@@ -29,6 +30,7 @@ pub view Stage() {
     if scene.race is some(race) {
       <HeapLabels key={scene.chosen.label()} race={race}/>
     } else {
+      <WeekPicker key={scene.chosen.label()}/>
       <ChapterNotes key={scene.chosen.label()} is_brief={scene.chosen is :calendar}/>
     }
   </div>

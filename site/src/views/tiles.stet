@@ -19,7 +19,7 @@ view Batch(batch: Heap) {
   live lines = stripes.lines(batch.weeks.map(week => scene.pose.spots[week]), @size)
   live threads = batch.threads.map(thread => journal.timeline.threads[thread])
 
-  <g class="batch">
+  <g class="batch" class.dimmed={scene.lit_thread is some(lit) and not batch.threads.has(lit)}>
     <path
       class="blank"
       d={@lines}

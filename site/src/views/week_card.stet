@@ -1,0 +1,93 @@
+// What's said of one week while someone points at its tile.
+import locale
+import widgets/floating
+import ../journal
+import ../rules/life { Theme }
+import ../rules/weeks
+import ../scene
+import ./swatch { Swatch }
+
+// This lies over the tiles, and works out which one the pointer or the arrow keys have reached.
+pub view WeekPicker() {
+  var picked: Size? = none
+
+  fn pick_at(x: F64, y: F64) {
+    @picked = if scene.is_pouring { none } else { scene.layout.week_at(x, y) }
+  }
+
+  fn step(by: Int) {
+    last = max(journal.timeline.lived - 1, 0)
+    @picked = if @picked is some(week) { (week + by).clamp(0, last) } else { last }
+  }
+
+  task close_on_press_elsewhere {
+    run while @picked is not none
+
+    await Window.wait_for_press_outside(".picker")
+    @picked = none
+  }
+
+  <div
+    class="picker"
+    tabindex="0"
+    role="application"
+    aria-label="Weeks. Use the arrow keys to go through them."
+    on.pointermove={if not event.touch { pick_at(event.x, event.y) }}
+    on.pointerleave={if not event.touch { @picked = none }}
+    on.click={pick_at(event.x, event.y)}
+    on.blur={@picked = none}
+    on.keydown.escape={@picked = none}
+    on.keydown.left.prevent={step(-1)}
+    on.keydown.right.prevent={step(1)}
+    on.keydown.up.prevent={step(-52)}
+    on.keydown.down.prevent={step(52)}
+  ></div>
+
+  week = @picked else return
+  spot = scene.layout.spots.get(week) else return
+
+  <div
+    id="picked-week"
+    style.left="{spot.x}px"
+    style.top="{spot.y}px"
+    style.width="{scene.layout.tile_size()}px"
+  ></div>
+  <floating.Panel
+    key={week}
+    id="week-card"
+    anchor={:element("#picked-week")}
+    placement={floating.Placement { align: :center, gap: 14 }}
+    popup_class="hover-card"
+  >
+    <WeekCard week={week}/>
+  </floating.Panel>
+}
+
+view WeekCard(week: Size) {
+  live birth = journal.life.birth
+  live age = journal.timeline.age_in(week)
+  live threads = journal.timeline.threads_in(week, Theme.all)
+
+  <div class="week-card" role="status">
+    <h3>
+      "Week {(week + 1).with_commas()} · "
+      if week == 0 {
+        "born"
+      } else if week == journal.timeline.birthday_week(@age) {
+        "turning {@age}"
+      } else {
+        "age {@age}"
+      }
+    </h3>
+    <p>
+      "{locale.date(weeks.first_day(@birth, week))} – {locale.date(weeks.last_day(@birth, week))}"
+    </p>
+    <ul>
+      for position in @threads {
+        thread = journal.timeline.threads[position]
+        <li><Swatch thread={thread}/>{thread.name}</li>
+      }
+      if @threads.is_empty() { <li><em>"Nothing recorded"</em></li> }
+    </ul>
+  </div>
+}
