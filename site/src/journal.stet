@@ -8,6 +8,7 @@ import ./rules/chapters { Grain, propose }
 import ./rules/example
 import ./rules/life { BirthDate, Life, Span }
 import ./rules/timeline { Timeline }
+import ./rules/titles
 
 // There's no life until someone gives a birth date, and meanwhile the page shows the example.
 data Saved { life: Life? = none }
@@ -46,6 +47,12 @@ pub action remove_span(id: Text) {
   })
 
   if await toasts.show_with_button("Removed {span.name}.", "Undo") { put_span(span) }
+}
+
+pub fn give_title(day: Date, text: Str) {
+  @saved.change(it => {
+    if edit it.life is some(own) { titles.give(edit own, day, text) }
+  })
 }
 
 // The page may be left open overnight.

@@ -6,8 +6,6 @@ import ./timeline { Timeline }
 import ./turning_points { Change, Kind, TurningPoint, a_span_starts_or_ends, things_changed }
 import ./weeks
 
-const max_letters_in_two_names = 21
-
 // How finely to cut. Each chapter but the one that's under way lasts at least this many weeks.
 pub table Grain | label: Str | shortest: Int {
   broad         | "Fewer"    | 365
@@ -65,19 +63,4 @@ pub fn Chapter.threads_that(self, kind: Kind) -> List<Size> {
   }
 
   threads.sorted()
-}
-
-// A chapter is named for the one or two new things that fill most of it, or else for what ended.
-pub fn Chapter.suggested_title(self, timeline: Timeline) -> Text {
-  if @start == 0 { return "Early years" }
-  var began = @threads_that(:began)
-  if began.is_empty() {
-    return "After {timeline.threads[@threads_that(:ended)[0]].name}"
-  }
-
-  began.sort_by(thread => -timeline.weeks_between(thread, @start, @stop))
-  began.truncate(2)
-  letters = began.sum(thread => timeline.threads[thread].name.char_count())
-  if letters > max_letters_in_two_names { began.truncate(1) }
-  began.sorted().map(thread => timeline.threads[thread].name).join(" and ")
 }

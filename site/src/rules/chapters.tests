@@ -43,14 +43,3 @@ test "of two turning points that are close, the stronger wins, unless the grain 
   expect starts(spans) == [0, 500]
   expect starts(spans, grain: :fine) == [0, weaker, 500].sorted()
 }
-
-test "a chapter is named for what lasted, or else for what ended" {
-  timeline = after_weeks(1000, [
-    over_weeks(:home, "A hostel", 300, last: 330),
-    over_weeks(:job, "The bakery", 301, last: 700),
-    over_weeks(:companion, "Sam", 302, last: 705),
-  ])
-
-  titles = propose(timeline, :natural).map(it => it.suggested_title(timeline))
-  expect titles == ["Early years", "The bakery and Sam", "After The bakery"]
-}

@@ -18,7 +18,14 @@ pub type BirthDate = Date where it.year >= earliest_year
 pub data Span { key id: Text, theme: Theme, name: Text, start: Date, end: Date? = none }
   where @start.day_number() <= (@end else @start).day_number()
 
-pub type Life { pub birth: BirthDate, pub readonly spans: List<Span> = [] }
+// The person's own name for the chapter that starts on about this day.
+pub data Title { day: Date, text: Text }
+
+pub type Life {
+  pub birth: BirthDate,
+  pub readonly spans: List<Span> = [],
+  pub titles: List<Title> = [],
+}
   // No two spans have the same id.
   // allow(slow-guard): Spans are typed in by hand, so there are only dozens.
   claim every later in 0..@spans.size {

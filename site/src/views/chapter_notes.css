@@ -15,6 +15,9 @@
   text-align: start;
 }
 
+.chapter:hover { border-color: var(--primary-text); background: none }
+.chapter:hover strong { color: var(--primary-text) }
+
 strong {
   overflow: hidden;
   color: var(--foreground);
@@ -29,5 +32,3 @@ small { font-size: 11px; line-height: 14px }
 .brief { display: flex; gap: 0.5em; align-items: baseline }
 .brief strong { font-size: 15px; line-height: 17px }
 .reasons { display: -webkit-box; overflow: hidden; -webkit-box-orient: vertical; -webkit-line-clamp: 3 }
-.names { display: block; white-space: normal }
-.name { margin-inline: 0.15em; color: var(--foreground); white-space: nowrap }

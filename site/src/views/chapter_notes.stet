@@ -1,15 +1,17 @@
 import ../drawing/layout { Area }
 import ../journal
 import ../rules/chapters { Chapter }
+import ../rules/titles
 import ../scene
 import ../wording
-import ./swatch { Swatch }
+import ./chapter_dialog { ChapterDialog }
+import ./reasons { Reasons }
 
 // Beside the whole grid there's only room for the titles, so the notes are brief.
 pub view ChapterNotes(is_brief: Bool) {
   for number, chapter in journal.chapters key chapter.start {
     group = scene.layout.groups.get(number) else continue
-    <Note area={group.label}>
+    <Note chapter={chapter} area={group.label}>
       if is_brief {
         <span class="brief"><Title chapter={chapter}/><small>"{first_year(chapter)}"</small></span>
       } else {
@@ -21,38 +23,26 @@ pub view ChapterNotes(is_brief: Bool) {
   }
 }
 
-view Note(area: Area, children: view()) {
-  <div
-    class="chapter fades-in"
+view Note(chapter: Chapter, area: Area, children: view()) {
+  var is_open = false
+
+  <button
+    class="chapter plain fades-in"
     style.left="{area.x}px"
     style.top="{area.y}px"
     style.width="{area.width}px"
     style.height="{area.height - 3}px"
+    on.click={@is_open = true}
   >
     children()
-  </div>
+  </button>
+  if @is_open {
+    <ChapterDialog chapter={chapter} on.close={@is_open = false}/>
+  }
 }
 
 view Title(chapter: Chapter) {
-  <strong>{chapter.suggested_title(journal.timeline)}</strong>
-}
-
-view Reasons(chapter: Chapter) {
-  if chapter.start == 0 { "Before any turning point." }
-  <Names heading="Began" threads={chapter.threads_that(:began)}/>
-  <Names heading="Ended" threads={chapter.threads_that(:ended)}/>
-}
-
-view Names(heading: Str, threads: List<Size>) {
-  if threads.is_empty() { return }
-  <span class="names">
-    "{heading}:"
-    for position in threads {
-      thread = journal.timeline.threads[position]
-      " "
-      <span class="name"><Swatch thread={thread}/>{thread.name}</span>
-    }
-  </span>
+  <strong>{titles.of(chapter, journal.timeline)}</strong>
 }
 
 fn summary(number: Size, chapter: Chapter) -> Text {

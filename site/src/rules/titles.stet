@@ -1,0 +1,47 @@
+// What a chapter is called: the name that the person gave it, or else a suggestion.
+import time { Date }
+import unicode
+import ./chapters { Chapter }
+import ./life { Life, Title }
+import ./timeline { Timeline }
+
+const max_letters_in_two_names = 21
+
+// A title stays with its chapter if a correction moves the chapter by up to this many days.
+// Chapters are more than twice as far apart, so no title is near two of them.
+const slack = 120
+
+fn is_near(title: Title, day: Date) -> Bool { time.days_between(title.day, day).abs() <= slack }
+
+pub fn of(chapter: Chapter, timeline: Timeline) -> Text {
+  given(timeline.life, chapter.first_day(timeline.life)) else suggested(chapter, timeline)
+}
+
+pub fn given(life: Life, day: Date) -> Text? {
+  life.titles.first_where(it => is_near(it, day))?.text
+}
+
+// A blank title goes back to the suggestion.
+pub fn give(edit life: Life, day: Date, typed: Str) {
+  life.titles.retain(it => not is_near(it, day))
+  text = unicode.trim(typed)
+  if not text.is_empty() { life.titles.push(Title { day, text }) }
+}
+
+// A chapter is named for the one or two new things that fill most of it, or else for what ended.
+pub fn suggested(chapter: Chapter, timeline: Timeline) -> Text {
+  if chapter.start == 0 {
+    return if chapter.stop == timeline.lived { "The story so far" } else { "Early years" }
+  }
+
+  var began = chapter.threads_that(:began)
+  if began.is_empty() {
+    return "After {timeline.threads[chapter.threads_that(:ended)[0]].name}"
+  }
+
+  began.sort_by(thread => -timeline.weeks_between(thread, chapter.start, chapter.stop))
+  began.truncate(2)
+  letters = began.sum(thread => timeline.threads[thread].name.char_count())
+  if letters > max_letters_in_two_names { began.truncate(1) }
+  began.sorted().map(thread => timeline.threads[thread].name).join(" and ")
+}

@@ -1,0 +1,20 @@
+import ./samples { after_weeks, born_in_2000, day, over_weeks }
+
+test "a chapter is named for what lasted, or else for what ended" {
+  timeline = after_weeks(1000, [
+    over_weeks(:home, "A hostel", 300, last: 330),
+    over_weeks(:job, "The bakery", 301, last: 700),
+    over_weeks(:companion, "Sam", 302, last: 705),
+  ])
+
+  titles = chapters.propose(timeline, :natural).map(it => of(it, timeline))
+  expect titles == ["Early years", "The bakery and Sam", "After The bakery"]
+}
+
+test "a title outlasts a small correction to its chapter's date" {
+  var life = born_in_2000([])
+  give(edit life, day("2010-01-01"), " Flour ")
+  expect given(life, day("2010-04-01")) == "Flour" and given(life, day("2010-06-01")) is none
+  give(edit life, day("2010-04-01"), " ")
+  expect life.titles.is_empty()
+}

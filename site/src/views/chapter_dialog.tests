@@ -1,0 +1,23 @@
+import test_tabs { css }
+import ../reading { add_span, begin, choose }
+
+with test_tabs
+
+test "a second change makes a chapter, which can be named and unnamed" {
+  tab = begin("1990-01-01")
+  choose(tab, "Chapters")
+  add_span(tab, "home", "York", "30 Dec 2010", "")
+  expect tab.is_visible("No chapters yet.")
+  add_span(tab, "companion", "Sam", "Feb 2011", "")
+  tab.click(css(".chapter strong", text: "York and Sam"))
+  expect tab.texts(css("dialog p"))
+    == ["16.2 years from December 30, 2010, at age 20.", "Began: York Sam"]
+  tab.type("What do you call it?", "Us")
+  tab.click("Save")
+  tab.reload()
+  expect tab.texts(css(".chapter")) == ["Early years 1990", "Us 2010"]
+  tab.click(css(".chapter strong", text: "Us"))
+  tab.type("What do you call it?", "")
+  tab.click("Save")
+  expect tab.texts(css(".chapter strong")) == ["Early years", "York and Sam"]
+}

@@ -1,0 +1,22 @@
+import ../journal
+import ../rules/chapters { Chapter }
+import ./swatch { Swatch }
+
+// What changed as a chapter opened.
+pub view Reasons(chapter: Chapter) {
+  if chapter.start == 0 { "Before any turning point." }
+  <Names heading="Began" threads={chapter.threads_that(:began)}/>
+  <Names heading="Ended" threads={chapter.threads_that(:ended)}/>
+}
+
+view Names(heading: Str, threads: List<Size>) {
+  if threads.is_empty() { return }
+  <span class="names">
+    "{heading}:"
+    for position in threads {
+      thread = journal.timeline.threads[position]
+      " "
+      <span class="name"><Swatch thread={thread}/>{thread.name}</span>
+    }
+  </span>
+}
