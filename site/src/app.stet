@@ -1,3 +1,4 @@
+import widgets/dialog
 import widgets/tabs
 import widgets/toasts
 import ./drawing/arrangement { Arrangement }
@@ -27,6 +28,7 @@ view Page() {
       <tabs.Panel id="arrangements"><Stage/></tabs.Panel>
     </main>
     <SpanList key={journal.is_example}/>
+    <dialog.ConfirmDialog/>
     <toasts.ToastList/>
   </div>
 }

@@ -14,11 +14,13 @@ import ./rules/titles
 data Saved { life: Life? = none }
 Saved is Json
 
-live saved = storage.slot("life", Saved {})
+// Once the life may be a different one, an earlier removal can't be undone into it.
+live saved = storage.slot("life", Saved {}, on.outside_change: remove_span.stop())
 live saved_grain = storage.slot("grain", Grain.natural)
 
 pub var today = read_today()
 pub live is_example = @saved.value.life is none
+pub live is_unreadable = @saved.is_unreadable
 pub live life = @saved.value.life else example.life()
 pub live timeline = Timeline(@life, @today)
 pub live grain = @saved_grain.value
@@ -30,6 +32,11 @@ pub fn set_birth(birth: BirthDate) {
   @saved.change(it => {
     if edit it.life is some(own) { own.birth = birth } else { it.life = Life(birth) }
   })
+}
+
+pub fn replace_life(next: Life?) {
+  remove_span.stop()
+  @saved.set(Saved { life: next })
 }
 
 pub fn put_span(span: Span) {

@@ -9,10 +9,8 @@ pub table Theme | noun: Str   | heading: Str {
   companion     | "companion" | "Companions"
 }
 
-// Nobody alive was born before this, so an earlier year is a slip of the keys.
-const earliest_year = 1900
-
-pub type BirthDate = Date where it.year >= earliest_year
+// An earlier year is a slip of the keys, and after a later one a forecast could leave the calendar.
+pub type BirthDate = Date where 1900 <= it.year <= 9000
 
 // Both of its dates are included. A span with no end is still going.
 pub data Span { key id: Text, theme: Theme, name: Text, start: Date, end: Date? = none }

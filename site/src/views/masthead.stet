@@ -6,6 +6,7 @@ import ../rules/example
 import ../rules/weeks
 import ../wording
 import ./birth_form { BirthForm }
+import ./file_buttons { FileButtons }
 
 pub view Masthead() {
   live lived = wording.weeks(journal.timeline.lived)
@@ -21,6 +22,10 @@ pub view Masthead() {
       "{@big_age} {wording.countdown(@days_left)}."
     </p>
     if journal.is_example { <Invitation/> } else { <Born/> }
+    if journal.is_unreadable {
+      <p class="mistake" role="alert">"The life that’s saved in this browser couldn’t be read."</p>
+    }
+    <FileButtons/>
   </header>
 }
 

@@ -1,0 +1,1 @@
+.files { display: flex; flex-wrap: wrap; gap: 0.1rem; margin-inline: -0.6rem }

@@ -1,0 +1,64 @@
+// A life is only kept in one browser, so these take it out and bring it back.
+import browser
+import icons { Icon }
+import json
+import uploads
+import widgets/dialog
+import widgets/toasts
+import ../journal
+import ../rules/life { Life }
+
+pub view FileButtons() {
+  <div class="files">
+    if not journal.is_example {
+      <button class="ghost small" on.click={back_up()}>
+        <Icon name={icons.download}/>"Back up"
+      </button>
+    }
+    <uploads.FileButton
+      class="ghost small"
+      accept=".json"
+      multiple={false}
+      on.files={for file in value { restore(file) }}
+    >
+      <Icon name={icons.folder_open}/>
+      "Open a backup"
+    </uploads.FileButton>
+    if not journal.is_example {
+      <button class="ghost small" on.click={start_over()}>
+        <Icon name={icons.eraser}/>"Start over"
+      </button>
+    }
+  </div>
+}
+
+fn back_up() {
+  Files.download(File([json.encode(journal.life)], "life-in-weeks-{journal.today}.json"))
+}
+
+action restore(file: File) {
+  queue if running
+
+  text = await Files.read_text(file) else ""
+  life = json.try_decode<Life>(text) else {
+    toasts.show("That file isn’t a backup from this page.", kind: :error)
+    return
+  }
+
+  if life.birth > journal.today {
+    toasts.show("That backup’s birth date hasn’t come yet.", kind: :error)
+  } else if journal.is_example or await may_erase("Open this backup?", "Replace") {
+    journal.replace_life(life)
+  }
+}
+
+action start_over() {
+  skip if running
+
+  if await may_erase("Start over?", "Erase") { journal.replace_life(none) }
+}
+
+fn may_erase(question: Str, accept: Str) -> Bool {
+  detail = "This erases the birth date, spans and chapter names that are in this browser."
+  await dialog.confirm(question, detail: detail, accept: accept, is_destructive: true)
+}

@@ -1,0 +1,57 @@
+import test_tabs { BrowserTab, css, open_tab }
+import ../reading { add_span, begin }
+
+with test_tabs
+
+fn living_in(town: Str) -> BrowserTab {
+  tab = begin("2020-01-01")
+  add_span(tab, "home", town, "2020", "")
+  tab
+}
+
+fn open_backup(tab: BrowserTab, contents: Str) {
+  tab.add_file("backup.json", "application/json", contents.bytes)
+  tab.type(css("input[type=file]"), "backup.json")
+}
+
+test "a backup brings the life to another browser" {
+  tab = living_in("Leeds")
+  tab.click("Back up")
+  phone = open_tab("/", browser: "phone")
+  open_backup(phone, tab.downloads()[0].text())
+  expect phone.texts(css(".span")) == ["Leeds 2020–now"]
+  expect phone.has_text(css(".born"), "January 1, 2020")
+}
+
+test "a wrong file changes nothing, and a right one asks first" {
+  tab = living_in("Leeds")
+  open_backup(tab, `{"shopping": []}`)
+  expect tab.is_visible("That file isn’t a backup from this page.")
+  open_backup(tab, `{"birth": "2050-01-01"}`)
+  expect tab.is_visible("That backup’s birth date hasn’t come yet.")
+  for answer in ["Cancel", "Replace"] {
+    expect tab.count(css(".span")) == 1
+    open_backup(tab, `{"birth": "1950-01-01"}`)
+    tab.click(answer)
+  }
+
+  expect tab.count(css(".span")) == 0 and tab.has_text(css(".born"), "January 1, 1950")
+}
+
+test "starting over erases the life, along with any offer to undo a removal" {
+  tab = living_in("Leeds")
+  tab.click("Edit Leeds, 2020–now")
+  tab.click("Remove")
+  expect tab.is_visible("Undo")
+  erasing = if each(true, false) { tab } else { open_tab("/") }
+  erasing.click("Start over")
+  erasing.click("Erase")
+  expect tab.has_text(css(".lede"), "Nora") and not tab.is_visible("Undo")
+  expect not (tab.stored(:local, "life") else "").contains("2020")
+}
+
+test "if what's saved can't be read, the page says so" {
+  tab = open_tab("/")
+  tab.store(:local, "life", each("garbled", `{"life": {"birth": "9999-01-01"}}`))
+  expect tab.has_text(css(".mistake"), "couldn’t be read")
+}
