@@ -3,7 +3,7 @@ import ../rules/heaps { Heap }
 import ./layout { Area, Group, Layout, Point }
 import ./mound { Mound }
 
-const label_width = 104
+const label_width = 118
 const label_height = 62
 const gap = 12
 

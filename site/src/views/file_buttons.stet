@@ -1,15 +1,19 @@
 // A life is only kept in one browser, so these take it out and bring it back.
-import browser
 import icons { Icon }
 import json
 import uploads
 import widgets/dialog
 import widgets/toasts
+import ../drawing/poster
 import ../journal
 import ../rules/life { Life }
+import ../scene
 
 pub view FileButtons() {
   <div class="files">
+    <button class="ghost small" on.click={save_picture()}>
+      <Icon name={icons.image}/>"Save a picture"
+    </button>
     if not journal.is_example {
       <button class="ghost small" on.click={back_up()}>
         <Icon name={icons.download}/>"Back up"
@@ -32,8 +36,14 @@ pub view FileButtons() {
   </div>
 }
 
+fn save_picture() {
+  picture = poster.draw(scene.chosen, journal.timeline, journal.chapters)
+  Files.download(Files.from_bytes("life-in-weeks.svg", "image/svg+xml", picture))
+}
+
 fn back_up() {
-  Files.download(File([json.encode(journal.life)], "life-in-weeks-{journal.today}.json"))
+  name = "life-in-weeks-{journal.today}.json"
+  Files.download(Files.from_bytes(name, "application/json", json.encode(journal.life)))
 }
 
 action restore(file: File) {

@@ -1,5 +1,5 @@
 import test_tabs { BrowserTab, css, open_tab }
-import ../reading { add_span, begin }
+import ../reading { add_span, begin, choose }
 
 with test_tabs
 
@@ -54,4 +54,24 @@ test "if what's saved can't be read, the page says so" {
   tab = open_tab("/")
   tab.store(:local, "life", each("garbled", `{"life": {"birth": "9999-01-01"}}`))
   expect tab.has_text(css(".mistake"), "couldn’t be read")
+}
+
+test "the picture is of the arrangement that's showing, with every tile and its labels" {
+  tab = begin("2020-01-01")
+  add_span(tab, "job", "Fish & <Chips>", "2026", "")
+  choose(tab, "Jobs")
+  tab.click("Save a picture")
+
+  // The job starts in week 313 of 374. Each tile has a blank line, and each stripe another.
+  picture = tab.downloads()[0].text()
+  for part in [
+    ">374 weeks, from 1 Jan 2020 to 1 Mar 2027<",
+    ">Fish &amp; &lt;Chips&gt;<",
+    ">61 weeks<",
+  ] {
+    expect picture.contains(part)
+  }
+
+  paths = picture.split_text(`<path d="`).list()[1..]
+  expect paths.sum(path => path.cut('"').0.bytes.count(it => it == 'M')) == 374 + 61
 }
