@@ -57,8 +57,8 @@ fn names_and_sizes(
 ) -> List<(Text, Int)> {
   :heaps(theme) =
     chosen else return chapters.map(it => (titles.of(it, timeline), it.stop - it.start))
-  heaps.sort_weeks(timeline, [theme], timeline.lived)
-    .map(it => (it.label(timeline), Int(it.weeks.size)))
+  all = heaps.sort_weeks(timeline, [theme], timeline.lived)
+  all.map(heap => (heap.label(timeline, all), Int(heap.weeks.size)))
 }
 
 fn tiles(timeline: Timeline, pose: Pose) -> List<Html> {

@@ -35,7 +35,13 @@ pub fn sort_weeks(timeline: Timeline, themes: [Theme], count: Size) -> List<Heap
   heaps
 }
 
-pub fn Heap.label(self, timeline: Timeline) -> Text {
-  if @threads.is_empty() { return "Nothing recorded" }
-  @threads.map(thread => timeline.threads[thread].name).join(" + ")
+// If a job has weeks in a shared heap too, its own heap says "only". Otherwise "Overtook the
+// bakery" would seem to be about all of the bakery's weeks.
+pub fn Heap.label(self, timeline: Timeline, all: [Heap]) -> Text {
+  names = @threads.map(thread => timeline.threads[thread].name).join(" + ")
+  match @threads {
+    [] => "Nothing recorded"
+    [thread] if all.count(heap => heap.threads.has(thread)) > 1 => "{names} only"
+    else => names
+  }
 }

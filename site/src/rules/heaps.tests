@@ -1,7 +1,8 @@
 import ./samples { after_weeks, over_weeks }
 
 fn job_heaps(timeline: Timeline) -> List<(Text, List<Size>)> {
-  sort_weeks(timeline, [:job], timeline.lived).map(heap => (heap.label(timeline), heap.weeks))
+  all = sort_weeks(timeline, [:job], timeline.lived)
+  all.map(heap => (heap.label(timeline, all), heap.weeks))
 }
 
 test "weeks with two jobs have a heap of their own, and so do weeks with none" {
@@ -14,9 +15,9 @@ test "weeks with two jobs have a heap of their own, and so do weeks with none" {
 
   expect job_heaps(timeline) == [
     ("Nothing recorded", [0, 6]),
-    ("Bakery", [1, 2, 7]),
+    ("Bakery only", [1, 2, 7]),
     ("Bakery + Band", [3, 4]),
-    ("Band", [5]),
+    ("Band only", [5]),
   ]
 }
 

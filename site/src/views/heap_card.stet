@@ -12,7 +12,7 @@ pub view HeapCard(race: Race, heap: Size) {
 
   <article class="heap-card">
     <header>
-      <h3>{race.heaps[heap].label(journal.timeline)}</h3>
+      <h3>{race.heaps[heap].label(journal.timeline, race.heaps)}</h3>
       <span>{wording.duration(@size)}</span>
     </header>
     for thread in race.heaps[heap].threads {
@@ -65,7 +65,7 @@ table verb_for(is_win: Bool, has_happened: Bool) -> Str {
 }
 
 fn name_of(race: Race, heap: Size) -> Text {
-  label = race.heaps[heap].label(journal.timeline)
+  label = race.heaps[heap].label(journal.timeline, race.heaps)
   if race.heaps[heap].threads.is_empty() { "“{label}”" } else { label }
 }
 

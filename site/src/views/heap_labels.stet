@@ -61,7 +61,7 @@ view HeapLabel(race: Race, heap: Size, group: Group, ...button) {
     style.padding-top="{group.tiles.height}px"
     ...
   >
-    <strong>{race.heaps[heap].label(journal.timeline)}</strong>
+    <strong>{race.heaps[heap].label(journal.timeline, race.heaps)}</strong>
     <small>"{wording.weeks(@size)} · {wording.share(@size, race.lived)}"</small>
   </button>
 }

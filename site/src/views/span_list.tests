@@ -17,7 +17,7 @@ test "overlapping spans stripe the weeks that they share, and add none" {
   expect drawn.size == 166 and drawn.count(tile => tile.colors.size == 2) == 27
   choose(tab, "Jobs")
   expect tab.texts(css(".heap"))
-    == ["Bakery 78 weeks · 47%", "Bakery + Band 27 weeks · 16%", "Band 61 weeks · 37%"]
+    == ["Bakery only 78 weeks · 47%", "Bakery + Band 27 weeks · 16%", "Band only 61 weeks · 37%"]
 }
 
 test "one home follows on from another" {
