@@ -1,6 +1,9 @@
 // The tests' clock starts on March 1, 2027, when Nora is 17,999 days old and in her 2,572nd week.
-import test_tabs { css, open_tab }
-import ./reading { tiles }
+import json
+import test_tabs { BrowserTab, css, open_tab }
+import ./reading { add_span, attribute, begin, choose, tiles }
+import ./rules/life { Life }
+import ./rules/samples { day, span }
 
 with test_tabs
 
@@ -11,4 +14,49 @@ test "the first visit shows a tile for each of the example's weeks, striped by i
   expect drawn.size == 2572
   expect drawn[0].colors == ["#1f8a78"]
   expect drawn[2571].colors == ["#17a7ad", "#5a4aa8", "#de4f43", "#f6a9b4"]
+
+  // Her fiftieth birthday is in her 2,609th week.
+  expect attribute(tab, ".ahead", "d").bytes.count(it => it == 'M') == 37
+}
+
+test "with no spans, each arrangement says what to do, and still has every week" {
+  tab = begin("2026-03-02")
+  expect tab.is_visible("These are your weeks, a year to a row.")
+  choose(tab, "Chapters")
+  expect tab.texts(css(".chapter .dates")) == ["Prologue · 2026–now · 53 weeks"]
+  choose(tab, "Schools")
+  expect tab.is_visible("No schools yet.")
+  expect tab.texts(css(".heap")) == ["Nothing recorded 53 weeks · 100%"]
+}
+
+// Ninety years, with eighty long-named spans that each overlap the next of their theme.
+fn open_crowded_life() -> BrowserTab {
+  var crowded = Life(day("1937-04-01"))
+  for i in 0..80 {
+    name = "Number {i}, Llanfairpwllgwyngyllgogerychwyrndrobwll"
+    crowded.put(span(Theme.all[i % 4], name, "{1938 + i}-06-01", end: "{1943 + i}-07-01"))
+  }
+
+  tab = open_tab("/")
+  tab.store(:local, "life", "\{\"life\": {json.encode(crowded)}}")
+  tab
+}
+
+test "a long and crowded life fits a phone" {
+  set_time_limit(120s)
+  tab = open_crowded_life()
+  tab.resize(360, 740)
+  for name in ["Chapters", "Jobs", "Weeks"] {
+    choose(tab, name)
+    expect not tab.overflows_horizontally(css("html"))
+  }
+}
+
+test "nothing that's done at random breaks the page" {
+  set_time_limit(120s)
+  tab = begin("2012-02-29")
+  add_span(tab, "home", "Leeds", "2016", "2020")
+  add_span(tab, "school", "Moortown", "2016", "")
+  tab.set_frame_rate(2)
+  tab.run_random_steps(50)
 }

@@ -8,7 +8,7 @@ const label_height = 62
 const gap = 12
 
 // The tiles shrink until the shelves are about a screen high, but they stay large enough to see.
-const wanted_height = 640
+const wanted_height = 680
 const largest_pitch = 12
 const smallest_pitch = 4
 

@@ -5,7 +5,7 @@ import ./chapters { Chapter }
 import ./life { Life, Title }
 import ./timeline { Timeline }
 
-const max_letters_in_two_names = 21
+const max_letters_in_two_names = 19
 
 // A title stays with its chapter if a correction moves the chapter by up to this many days.
 // Chapters are more than twice as far apart, so no title is near two of them.

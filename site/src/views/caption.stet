@@ -7,7 +7,10 @@ import ./heap_card
 pub view Caption() {
   <div class="caption">
     <p>
-      if scene.race is some(race) {
+      if scene.chosen is :heaps(theme) and not journal.life.spans.any(it => it.theme == theme) {
+        <strong>"No {theme.noun}s yet."</strong>
+        " Add one, and its weeks will get a heap of their own."
+      } else if scene.race is some(race) {
         <strong>{heap_card.headline(race)}</strong>
         " Point at a heap for its story."
       } else if scene.chosen is :chapters {
@@ -16,9 +19,12 @@ pub view Caption() {
           if found == 0 { "No chapters yet." } else { "{found.with_noun("chapter", "chapters")}." }
         </strong>
         " A chapter begins where several things changed within four months."
+      } else if journal.life.spans.is_empty() {
+        <strong>"These are your weeks, a year to a row."</strong>
+        " Add a home, a school, a job or a companion to color them in."
       } else {
         <strong>"Each tile is a week, and each row is a year."</strong>
-        " Tiles are striped where spans overlap."
+        " Stripes are things that overlap, and dots lead to the big birthday."
       }
     </p>
     if scene.chosen is :chapters { <GrainButtons/> }

@@ -34,10 +34,6 @@ test "asking for fewer chapters keeps every tile, and is remembered" {
   wait(4s)
   expect tiles(tab).size == 2572
   tab.reload()
-  expect tab.texts(css(".chapter")) == [
-    "Early years 1977",
-    "Leeds and Moortown Primary 1985",
-    "Glasgow and Art school 1996",
-    "Leeds and Inês 2013",
-  ]
+  expect tab.texts(css(".chapter"))
+    == ["Early years 1977", "Leeds 1985", "Glasgow and Art school 1996", "Leeds and Inês 2013"]
 }

@@ -7,3 +7,4 @@ p { font-size: 0.75rem }
 ol { display: grid; gap: 0.25rem; margin: 0; padding: 0 }
 li { margin: 0 }
 .to-come { color: var(--primary-text); font-weight: 600 }
+li span { display: -webkit-box; overflow: hidden; -webkit-box-orient: vertical; -webkit-line-clamp: 2 }
