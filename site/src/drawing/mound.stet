@@ -15,6 +15,10 @@ pub fn pile_up(tiles: Size, max_columns: Size) -> Mound {
   outline = outline_of((F64(tiles).sqrt() * 1.9).to_int_clamped(1, max(max_columns, 1)))
   var heights = List.filled(outline.size, Size(0)), cells = List<Cell>()
   for _ in 0..tiles {
+    invariant every cell in cells {
+      cell.column < heights.size and cell.level < heights[cell.column]
+    }
+
     column = emptiest_column(heights, outline)
     cells.push(Cell { column, level: heights[column] })
     heights[column] += 1
