@@ -34,7 +34,7 @@ pub view WeekPicker() {
     aria-label="Weeks. Use the arrow keys to go through them."
     on.pointermove={if not event.touch { pick_at(event.x, event.y) }}
     on.pointerleave={if not event.touch { @picked = none }}
-    on.click={pick_at(event.x, event.y)}
+    on.pointerup={pick_at(event.x, event.y)}
     on.blur={@picked = none}
     on.keydown.escape={@picked = none}
     on.keydown.left.prevent={step(-1)}

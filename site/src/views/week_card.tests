@@ -14,6 +14,15 @@ test "pointing at a tile gives its dates, and what was going on" {
   expect not tab.is_visible(css(".week-card"))
 }
 
+test "a tap picks a week, and a tap elsewhere lets it go" {
+  tab = open_tab("/")
+  tab.finger_down(css(".picker"), 30.0, 4.0)
+  tab.finger_up()
+  expect tab.texts(css(".week-card h3")) == ["Week 1 · born"]
+  tab.tap(css("h1"))
+  expect not tab.is_visible(css(".week-card"))
+}
+
 test "the arrow keys go through the weeks, and stop at birth and at today" {
   tab = begin("2026-03-01")
   tab.focus(css(".picker"))
