@@ -50,10 +50,11 @@ pub fn Race.size_before(self, heap: Size, week: Int) -> Size {
   @heaps[heap].weeks.partition_point(it => it < week)
 }
 
-// The next overtaking, or else the latest.
+// The next overtaking, or else the latest. It's no news when the unrecorded weeks overtake.
 pub fn Race.headline(self) -> Overtaking? {
-  if @overtakings.first_where(it => not @has_happened(it)) is some(next) { return next }
-  @overtakings.last()
+  news = @overtakings.filter(it => not @heaps[it.winner].threads.is_empty())
+  if news.first_where(it => not @has_happened(it)) is some(next) { return next }
+  news.last()
 }
 
 // The overtakings that a heap had a part in. If there are many, it keeps those nearest to today.

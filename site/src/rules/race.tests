@@ -30,6 +30,11 @@ test "the headline is the next overtaking, or else the latest" {
   expect weeks == [20, 25, 25]
 }
 
+test "the unrecorded weeks can overtake, but that's never the headline" {
+  race = Race(after_weeks(99, [over_weeks(:school, "A", 0, last: 9)]), :school)
+  expect race.overtakings.size == 1 and race.headline() is none
+}
+
 // Adds one tile at a time, and remembers who last led in each pair.
 fn tally_slowly(timeline: Timeline, theme: Theme) -> List<Overtaking> {
   today = heaps.sort_weeks(timeline, [theme], timeline.lived)

@@ -44,7 +44,7 @@ pub view HeapCard(race: Race, heap: Size) {
 
 // One sentence on the whole race, to go above the heaps.
 pub fn headline(race: Race) -> Text {
-  overtaking = race.headline() else return "No heap has overtaken another, or is on course to."
+  overtaking = race.headline() else return "Every week is in just one heap."
   (winner, loser) = (name_of(race, overtaking.winner), name_of(race, overtaking.loser))
   verb = if race.has_happened(overtaking) { "overtook" } else { "is on course to overtake" }
   age = weeks.age_on(journal.life.birth, journal.timeline.first_day(overtaking.week))
