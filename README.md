@@ -1,12 +1,81 @@
 # A Life in Weeks
 
-A web page, written in Stet. Its tests and `stet run` need Node 22.15 or later.
+A web page that lays out a life as a grid of weeks, pours it into heaps by home, school, job or
+companion, and finds its chapters. It's written in Stet, whose pages are experimental, and it has
+only been tried in Chromium.
 
-    stet run --watch    # serves it at http://127.0.0.1:8080, and shows each change that you save
-    stet test           # checks the code and runs its tests
-    stet release        # writes the site to site/dist
+    stet run --watch                  # serves the page, and needs Node 22.15 or later
+    stet prove --thorough             # proves the claims
+    stet test --thorough --scripts    # runs the tests, and needs Chromium
 
-- site/ is the page. There, src/app.stet is its code, src/app.tests has its tests, index.html has its title and style.css has its styles.
-- `stet new src server` adds a server, if you need one. `stet run --watch` then serves the app at http://127.0.0.1:8081, and the release is out/main.
-- package.stet limits what the page can access.
-- AGENTS.md has instructions for coding agents. `stet doc first page` prints the guide to the language and to pages.
+## Using it
+
+The page opens on an invented life. Enter your birth date to begin your own, and then add spans. A
+date can be as rough as `1998` or `Sep 1998`.
+
+- **Weeks** has a row for each year. Point at a tile, or use the arrow keys, to read that week.
+  Point at a span in the list to light its weeks.
+- **Chapters** pulls the grid apart where several things changed together. Ask for fewer or more,
+  and click one to name it.
+- **Homes, Schools, Jobs and Companions** pour the tiles into heaps. Hover over a heap, tap it or
+  tab to it, to see when it overtook others, or will.
+
+Your life is kept in the browser, and isn't sent anywhere. You can back it up to a file, and save
+any arrangement as an SVG picture.
+
+## The rules that it keeps
+
+**Every week lived appears exactly once in every arrangement, even if nothing is recorded in it.**
+
+- Proved: each arrangement, and each frame of a pour, has one position for each week. Each week is
+  sorted into exactly one heap, and no two tiles of a heap get the same column and level. The
+  prologue and the chapters run from birth to today with no gap or overlap.
+- Only tested: turning those into pixels, so that no resting tile covers another or is off the
+  edge, and drawing them. Page tests read the tiles back from the SVG and count them.
+
+**A proposed chapter begins only in a week when an entered span starts or ends.**
+
+- Proved: just that, from the dates as they were entered, and that the week has been lived.
+- Only tested: what counts as several things changing, that a chapter is proposed where there
+  should be one, and which of two close turning points wins.
+
+**Overlapping spans never make the life longer.**
+
+- Proved: the number of weeks depends only on the birth date and today's, and a theme's heaps add
+  up to just that number.
+
+The rest is only tested, including which weeks a span covers, reading typed dates, and saving. The
+overtakings are compared with a slow week-by-week tally, on generated lives.
+
+## Where the brief was silent
+
+- Weeks count from the day of birth, and the one that's under way counts as lived. A row starts
+  with the week of a birthday, so some rows have 53. A birth date is between 1900 and today.
+- A span covers every week that it touches, except that the week of a move goes to the new home,
+  and likewise in the other themes. A rough start is the first day that it could mean, and a rough
+  end the last. Spans with the same theme and name count as one thing.
+- A week with two jobs can't be in both jobs' heaps, so it goes in a striped heap for the pair. A
+  heap's card also gives each name's total across the heaps.
+- A heap overtakes another that was ahead of it on the first day of the week in which it gets one
+  more tile. Forecasts look a hundred years ahead, among today's heaps. They assume that open spans
+  carry on, and that future dates come true. A card lists the overtakings nearest to today, and
+  counts the rest.
+- A turning point is two or more changes within 17 weeks, where a move counts as one. The strongest
+  are taken first, and a beginning weighs twice as much as an ending. A finished chapter lasts at
+  least 130 weeks, or 365 with Fewer, or 40 with More.
+- The weeks before the first turning point are a prologue, and not a proposed chapter, since no span
+  need start at birth.
+- A chapter keeps the name that you gave it if a correction moves it by up to 120 days.
+
+## The code
+
+In site/src, rules/ works out weeks, heaps and chapters, and drawing/ works out where they go.
+Neither has any vars or views. journal.stet holds what's saved, scene.stet holds what's showing, and
+views/ draws them.
+
+It uses Stet's look, tabs, dialogs, toasts, floating panels, file button and icons. It leaves these:
+
+- widgets/tooltips, since its hover card needs an element for each thing and keeps its own state.
+  The tiles are a few shared paths, and the cards here also open on a tap.
+- extra/data_table, since the list of spans is a narrow key to the colors, in order of date.
+- extra/zoomable, since the tiles are laid out afresh for the window's width.

@@ -19,6 +19,24 @@ test "the first visit shows a tile for each of the example's weeks, striped by i
   expect attribute(tab, ".ahead", "d").bytes.count(it => it == 'M') == 37
 }
 
+test "a tile's stripes lie side by side, in the colors that the list gives" {
+  tab = open_tab("/")
+  stripes = [2, 3].map(place => ".batch:nth-child(2) :nth-child({place})")
+  expect stripes.map(it => attribute(tab, it, "transform"))
+    == ["translate(0 2.5)", "translate(0 7.5)"]
+  expect stripes.map(it => attribute(tab, it, "stroke-width")) == ["5", "5"]
+  expect attribute(tab, stripes[1], "stroke") == "#f5cf5b"
+  first_school = ".spans section:nth-child(2) li:first-child .swatch"
+  expect attribute(tab, first_school, "style").contains("rgb(245, 207, 91)")
+}
+
+test "an age is marked beside the row that starts with that birthday" {
+  tab = open_tab("/")
+  (mark, fortieth) = (".guides text:nth-child(9)", tiles(tab)[2087])
+  expect tab.texts(css(mark)) == ["40"]
+  expect attribute(tab, mark, "y") == "{fortieth.y + fortieth.size / 2}"
+}
+
 test "with no spans, each arrangement says what to do, and still has every week" {
   tab = begin("2026-03-02")
   expect tab.is_visible("These are your weeks, a year to a row.")

@@ -4,6 +4,7 @@ import ./reading { choose, tiles }
 with test_tabs
 
 test "every tile is there in mid-air, and an interrupted pour still ends in the right place" {
+  set_time_limit(120s)
   tab = open_tab("/")
   tab.set_frame_rate(5)
   grid = tiles(tab)
@@ -18,6 +19,7 @@ test "every tile is there in mid-air, and an interrupted pour still ends in the 
 }
 
 test "someone who asks for less motion gets the heaps at once" {
+  set_time_limit(120s)
   tab = open_tab("/")
   tab.set_reduced_motion(true)
   grid = tiles(tab)

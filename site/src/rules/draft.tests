@@ -33,3 +33,10 @@ test "a new span starts where its theme left off" {
   starts = Theme.all.map(theme => Draft.next_in(life, theme, "new").from)
   expect starts == ["1 Jan 2000", "", "1 Jan 2022", ""]
 }
+
+test "a span that's being renamed doesn't overlap its old self" {
+  leeds = span(:home, "Leeds", "2000-01-01")
+  renamed = Draft { ..Draft.of(leeds), name: "York" }
+  expect renamed.overlapped_names(born_in_2000([leeds])).is_empty()
+  expect Draft { ..renamed, id: "new" }.overlapped_names(born_in_2000([leeds])) == ["Leeds"]
+}

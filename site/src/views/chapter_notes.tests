@@ -17,6 +17,7 @@ test "the chapters are dated, and say what changed" {
     "Chapter 5 · 2013–2016 · 182 weeks",
     "Chapter 6 · 2016–now · 550 weeks",
   ]
+  expect tab.texts(css(".guides text")) == ["0", "7", "11", "18", "23", "35", "38"]
   expect tab.texts(css(".reasons")).last() == "Began: Lisbon Estúdio Azul Ended: Leeds Freelance"
 
   (drawn, top) = (tiles(tab), tab.bounding_box(css("#stage")).y)

@@ -66,3 +66,20 @@ test "a tap opens a card, and a tap elsewhere closes it" {
   tab.tap(css("h1"))
   expect not tab.is_visible(css(".heap-card"))
 }
+
+// Art school starts in week 984, and West Cliff has 150 weeks.
+test "what has happened and what's to come are told apart" {
+  tab = open_heaps("Schools")
+  expect tab.is_visible("Art school overtook West Cliff Infants on Aug 14, 1999, at age 21.")
+  choose(tab, "Homes")
+  tab.hover(heap("London"))
+  expect tab.texts(css(".heap-card .to-come")) == ["Will be overtaken by Lisbon Jul 8, 2028"]
+}
+
+test "an open card goes if another tab takes its heap away" {
+  tab = open_heaps("Homes")
+  tab.hover(heap("Lisbon"))
+  tab.store(:local, "life", `{"life": {"birth": "2027-02-01"}}`)
+  expect tab.texts(css(".heap")) == ["Nothing recorded 5 weeks · 100%"]
+  expect not tab.is_visible(css(".heap-card"))
+}

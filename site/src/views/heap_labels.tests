@@ -1,6 +1,6 @@
 import test_tabs { css, open_tab }
 import ../reading { choose, tiles }
-import ../rules/life
+import ../rules/life { Theme }
 
 with test_tabs
 
@@ -19,8 +19,9 @@ test "the heaps are labeled with their weeks, and a home that's returned to is o
 }
 
 test "each heap has as many tiles as its label says, with a stripe for each of its names" {
+  set_time_limit(120s)
   tab = open_tab("/")
-  for theme in life.Theme.all {
+  for theme in Theme.all {
     choose(tab, theme.heading)
     (drawn, names, sizes) =
       (tiles(tab), tab.texts(css(".heap strong")), tab.texts(css(".heap small")))

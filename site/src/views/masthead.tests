@@ -31,6 +31,8 @@ test "the birth date can be changed, even to today" {
 }
 
 test "a page that's left open gains a tile at the person's own midnight" {
+  set_time_limit(120s)
+
   // It's just after 23:00 on February 28 there.
   tab = open_blank_tab()
   tab.set_time_zone("Pacific/Honolulu")

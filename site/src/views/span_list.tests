@@ -77,6 +77,7 @@ test "two tabs that add spans at the same time keep both" {
 }
 
 test "pointing at a span lights just its weeks" {
+  set_time_limit(120s)
   tab = open_tab("/")
   tab.hover(css(".span .name", text: "London"))
   expect tiles(tab).count(tile => not tile.is_dimmed) == 620

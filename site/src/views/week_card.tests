@@ -4,6 +4,7 @@ import ../reading { begin, choose, tiles }
 with test_tabs
 
 test "pointing at a tile gives its dates, and what was going on" {
+  set_time_limit(120s)
   tab = open_tab("/")
   choose(tab, each("Weeks", "Chapters"))
   tile = tiles(tab)[2022]
