@@ -5,6 +5,12 @@ fn starts(spans: [Span], grain: Grain = :natural) -> List<Int> {
   propose(after_weeks(1000, spans), grain).map(it => it.start)
 }
 
+// A turning point in this week, with this many things beginning and ending.
+fn turning(week: Int, began: Size = 2, ended: Size = 0) -> List<Span> {
+  List.filled_by(began, i => over_weeks(:job, "New {week} {i}", week))
+    + List.filled_by(ended, i => over_weeks(:companion, "Old {week} {i}", 0, last: week))
+}
+
 test "a move by itself isn't a chapter" {
   expect starts([]) == [0]
   expect starts([over_weeks(:home, "A", 0, last: 299), over_weeks(:home, "B", 300)]) == [0]
@@ -42,4 +48,20 @@ test "of two turning points that are close, the stronger wins, unless the grain 
 
   expect starts(spans) == [0, 500]
   expect starts(spans, grain: :fine) == [0, weaker, 500].sorted()
+}
+
+test "a finished chapter lasts at least 365, 130 or 40 weeks" {
+  (grain, shortest) = each((Grain.broad, 365), (Grain.natural, 130), (Grain.fine, 40))
+  (strong, weak, nearer) = each((500, 500 + shortest, 499 + shortest), (500 + shortest, 500, 501))
+  spans = turning(strong, began: 3)
+  expect starts(spans + turning(weak), grain: grain) == [0, 500, 500 + shortest]
+  expect starts(spans + turning(nearer), grain: grain) == [0, strong]
+}
+
+test "a beginning weighs just two endings, and a tie goes to the earlier turning point" {
+  (early, late) = (400, 450)
+  expect starts(turning(early) + turning(late, began: 0, ended: 4)) == [0, early]
+  expect starts(turning(early) + turning(late, began: 0, ended: 5)) == [0, late]
+  expect starts(turning(early, began: 0, ended: 4) + turning(late)) == [0, early]
+  expect starts(turning(early, began: 0, ended: 3) + turning(late)) == [0, late]
 }

@@ -35,6 +35,16 @@ test "the unrecorded weeks can overtake, but that's never the headline" {
   expect race.overtakings.size == 1 and race.headline() is none
 }
 
+test "a forecast looks a hundred years ahead, which is 5,218 weeks" {
+  // B is level with A after its first week back, and passes it in the next.
+  so_far = [over_weeks(:home, "A", 0, last: 1), over_weeks(:home, "B", 2, last: 2)]
+  last_in_sight = 2 + 5218
+  in_time = Race(after_weeks(3, so_far + [over_weeks(:home, "B", last_in_sight - 1)]), :home)
+  too_late = Race(after_weeks(3, so_far + [over_weeks(:home, "B", last_in_sight)]), :home)
+  expect in_time.overtakings == [Overtaking { week: last_in_sight, winner: 1, loser: 0 }]
+  expect too_late.overtakings.is_empty()
+}
+
 // Adds one tile at a time, and remembers who last led in each pair.
 fn tally_slowly(timeline: Timeline, theme: Theme) -> List<Overtaking> {
   today = heaps.sort_weeks(timeline, [theme], timeline.lived)

@@ -1,4 +1,5 @@
 import ./samples { after_weeks, born_in_2000, day, over_weeks }
+import ./weeks
 
 test "a chapter is named for what lasted, or else for what ended" {
   timeline = after_weeks(1000, [
@@ -17,4 +18,12 @@ test "a title outlasts a small correction to its chapter's date" {
   expect given(life, day("2010-04-01")) == "Flour" and given(life, day("2010-06-01")) is none
   give(edit life, day("2010-04-01"), " ")
   expect life.titles.is_empty()
+}
+
+test "a title follows its chapter for 120 days either way, and no further" {
+  var life = born_in_2000([])
+  (named, side) = (day("2010-01-01"), each(-1, 1))
+  give(edit life, named, "Flour")
+  expect given(life, weeks.days_after(named, side * 120)) == "Flour"
+  expect given(life, weeks.days_after(named, side * 121)) is none
 }
