@@ -63,8 +63,9 @@ overtakings are compared with a slow week-by-week tally, on generated lives.
 - A turning point is two or more changes within 17 weeks, where a move counts as one. The strongest
   are taken first, and a beginning weighs twice as much as an ending. A finished chapter lasts at
   least 130 weeks, or 365 with Fewer, or 40 with More.
-- The weeks before the first turning point are a prologue, and not a proposed chapter, since no span
-  need start at birth.
+- The weeks before the first chapter are a prologue, and not a proposed chapter, since no span need
+  start at birth. So it isn't held to the shortest chapter's length, and can be as short as a week.
+  Like a chapter, it can hold a turning point that lost to a stronger one close by.
 - A chapter keeps the name that you gave it if a correction moves it by up to 120 days.
 
 ## The code

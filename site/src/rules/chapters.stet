@@ -6,7 +6,7 @@ import ./timeline { Timeline }
 import ./turning_points { Change, Kind, TurningPoint, a_span_starts_or_ends, things_changed }
 import ./weeks
 
-// How finely to cut. Each chapter but the one that's under way lasts at least this many weeks.
+// How finely to cut. A finished chapter lasts at least this many weeks, but the prologue needn't.
 pub table Grain | label: Str | shortest: Int {
   broad         | "Fewer"    | 365
   natural       | "Natural"  | 130
@@ -18,8 +18,8 @@ pub Grain is Json
 // It holds the weeks from `start` up to, but not including, `stop`.
 pub data Chapter { start: Int, stop: Int, changes: List<Change> }
 
-// The first of these is the prologue. It isn't proposed: it's what comes before the first turning
-// point, and it's there so that every week has a place.
+// The first of these is the prologue. It isn't proposed: it's what comes before the first chapter,
+// and it's there so that every week has a place.
 pub fn propose(timeline: Timeline, grain: Grain) -> List<Chapter> {
   claim every i in 1..result.size { a_span_starts_or_ends(timeline.life, result[i].start) }
   claim every i in 1..result.size { things_changed(result[i].changes) >= 2 }
@@ -33,7 +33,7 @@ pub fn propose(timeline: Timeline, grain: Grain) -> List<Chapter> {
   for point in turning_points.find(timeline).sorted_by(rank) {
     position = chapters.find_where(it => it.start < point.week < it.stop) else continue
     (start, stop) = (chapters[position].start, chapters[position].stop)
-    if point.week - start < grain.shortest { continue }
+    if point.week - start < grain.shortest and start > 0 { continue }
     if stop - point.week < grain.shortest and stop < timeline.lived { continue }
     chapters[position].stop = point.week
     chapters.insert(position + 1, Chapter { start: point.week, stop, changes: point.changes })

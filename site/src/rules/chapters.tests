@@ -1,5 +1,5 @@
 import ./life { Span }
-import ./samples { after_weeks, over_weeks }
+import ./samples { after_weeks, day, over_weeks, span }
 
 fn starts(spans: [Span], grain: Grain = :natural) -> List<Int> {
   propose(after_weeks(1000, spans), grain).map(it => it.start)
@@ -64,4 +64,16 @@ test "a beginning weighs just two endings, and a tie goes to the earlier turning
   expect starts(turning(early) + turning(late, began: 0, ended: 5)) == [0, late]
   expect starts(turning(early, began: 0, ended: 4) + turning(late)) == [0, early]
   expect starts(turning(early, began: 0, ended: 3) + turning(late)) == [0, late]
+}
+
+test "the prologue isn't held to the shortest chapter's length" {
+  grain = each(Grain.all)
+  expect starts(turning(1), grain: grain) == [0, 1]
+
+  var life = Life(day("1980-05-05"))
+  life.put(span(:home, "Whitby", "1980-05-05", end: "1981-06-30"))
+  life.put(span(:home, "Leeds", "1981-07-01"))
+  life.put(span(:companion, "Biscuit", "1981-07-01"))
+  proposed = propose(Timeline(life, day("2027-03-01")), grain)
+  expect proposed.map(it => it.first_day(life)) == [day("1980-05-05"), day("1981-07-01")]
 }

@@ -16,8 +16,9 @@ pub type BirthDate = Date where 1900 <= it.year <= 9000
 pub data Span { key id: Text, theme: Theme, name: Text, start: Date, end: Date? = none }
   where @start.day_number() <= (@end else @start).day_number()
 
-// The person's own name for the chapter that starts on about this day.
-pub data Title { day: Date, text: Text }
+// The person's own name for the chapter that starts on about this day. The first chapter may start
+// just after the prologue does, so the day alone can't tell the two apart.
+pub data Title { day: Date, text: Text, is_after_prologue: Bool = false }
 
 pub type Life {
   pub birth: BirthDate,

@@ -8,24 +8,33 @@ import ./timeline { Timeline }
 const max_letters_in_two_names = 19
 
 // A title stays with its chapter if a correction moves the chapter by up to this many days.
-// Chapters are more than twice as far apart, so no title is near two of them.
+// Proposed chapters are more than twice as far apart, so no title is near two of them.
 const slack = 120
 
 fn is_near(title: Title, day: Date) -> Bool { time.days_between(title.day, day).abs() <= slack }
+
+// Older titles were all saved without `is_after_prologue`, so it only counts near the birth.
+fn is_for(title: Title, birth: Date, day: Date) -> Bool {
+  names_prologue = is_near(title, birth) and not title.is_after_prologue
+  if day == birth { names_prologue } else { is_near(title, day) and not names_prologue }
+}
 
 pub fn of(chapter: Chapter, timeline: Timeline) -> Text {
   given(timeline.life, chapter.first_day(timeline.life)) else suggested(chapter, timeline)
 }
 
 pub fn given(life: Life, day: Date) -> Text? {
-  life.titles.first_where(it => is_near(it, day))?.text
+  life.titles.first_where(it => is_for(it, life.birth, day))?.text
 }
 
 // A blank title goes back to the suggestion.
 pub fn give(edit life: Life, day: Date, typed: Str) {
-  life.titles.retain(it => not is_near(it, day))
+  birth = life.birth
+  life.titles.retain(it => not is_for(it, birth, day))
   text = unicode.trim(typed)
-  if not text.is_empty() { life.titles.push(Title { day, text }) }
+  if not text.is_empty() {
+    life.titles.push(Title { day, text, is_after_prologue: day != birth })
+  }
 }
 
 // A chapter is named for the one or two new things that fill most of it, or else for what ended.

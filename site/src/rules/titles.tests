@@ -1,3 +1,4 @@
+import json
 import ./samples { after_weeks, born_in_2000, day, over_weeks }
 import ./weeks
 
@@ -26,4 +27,24 @@ test "a title follows its chapter for 120 days either way, and no further" {
   give(edit life, named, "Flour")
   expect given(life, weeks.days_after(named, side * 120)) == "Flour"
   expect given(life, weeks.days_after(named, side * 121)) is none
+}
+
+test "a short prologue and the chapter after it keep their own titles" {
+  var life = born_in_2000([])
+  (birth, chapter) = (life.birth, day("2000-02-01"))
+  give(edit life, chapter, "Home at last")
+  expect given(life, birth) is none
+  give(edit life, birth, "Hospital")
+  expect given(life, birth) == "Hospital" and given(life, chapter) == "Home at last"
+
+  // Now the birth is on the very day that the chapter was named for.
+  life.birth = chapter
+  expect given(life, life.birth) == "Hospital" and given(life, day("2000-03-01")) == "Home at last"
+}
+
+test "titles that were saved without saying whose they are still find their chapters" {
+  saved = `[{"day": "2000-01-20", "text": "Small"}, {"day": "2010-01-01", "text": "Flour"}]`
+  life = json.decode<Life>("\{\"birth\": \"2000-01-01\", \"titles\": {saved}}")
+  expect given(life, life.birth) == "Small" and given(life, day("2010-01-01")) == "Flour"
+  expect given(life, day("2000-01-20")) is none
 }

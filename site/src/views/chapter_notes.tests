@@ -1,5 +1,5 @@
 import test_tabs { css, open_tab, wait }
-import ../reading { choose, tiles }
+import ../reading { add_span, begin, choose, tiles }
 
 with test_tabs
 
@@ -37,4 +37,16 @@ test "asking for fewer chapters keeps every tile, and is remembered" {
   tab.reload()
   expect tab.texts(css(".chapter"))
     == ["Early years 1977", "Leeds 1985", "Glasgow and Art school 1996", "Leeds and Inês 2013"]
+}
+
+test "an early turning point ends the prologue, unless a stronger one is close behind it" {
+  tab = begin("1980-05-05")
+  add_span(tab, "home", "Leeds", "Jul 1981", "")
+  add_span(tab, "companion", "Biscuit", "Jul 1981", "")
+  choose(tab, "Chapters")
+  expect tab.texts(css(".chapter .dates"))
+    == ["Prologue · 1980–1981 · 60 weeks", "Chapter 1 · 1981–now · 2,384 weeks"]
+
+  for name in ["Ann", "Bo", "Cy"] { add_span(tab, "companion", name, "Jul 1982", "") }
+  expect tab.texts(css(".reasons")) == ["Before the first chapter.", "Began: Ann Bo Cy"]
 }

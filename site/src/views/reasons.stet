@@ -4,7 +4,7 @@ import ./swatch { Swatch }
 
 // What changed as a chapter opened.
 pub view Reasons(chapter: Chapter) {
-  if chapter.start == 0 { "Before any turning point." }
+  if chapter.start == 0 { "Before the first chapter." }
   <Names heading="Began" threads={chapter.threads_that(:began)}/>
   <Names heading="Ended" threads={chapter.threads_that(:ended)}/>
 }
