@@ -13,6 +13,36 @@ pub data Stretch { span: Span, thread: Size, first: Int, last: Int? }
 
 pub fn Stretch.covers(self, week: Int) -> Bool { @first <= week <= (@last else week) }
 
+// Whether a week is a span's, going only by the dates as they were entered.
+pub spec fn has_week(life: Life, span: Span, week: Int) -> Bool {
+  opaque
+
+  opens = life.birth.day_number() + 7 * week
+  (start, closes) = (span.start.day_number(), opens + 6)
+  end = span.end else return start <= closes
+  is_left_for_another = start < opens and any next in life.spans {
+    next.theme == span.theme and end.day_number() <= next.start.day_number() <= closes
+  }
+
+  start <= closes and opens <= end.day_number() and not is_left_for_another
+}
+
+// Handing a week over never makes a span vanish, or leaves a recorded day in a blank week.
+pub proof fn no_day_is_lost(life: Life, span: Span, day: Date) {
+  require life.spans.has(span)
+  require span.start.day_number() <= day.day_number() <= (span.end else day).day_number()
+  claim has_week(life, span, weeks.week_of(life.birth, span.start))
+  claim any other in life.spans {
+    other.theme == span.theme and has_week(life, other, weeks.week_of(life.birth, day))
+  }
+}
+
+pub spec fn Thread.is_named(self, theme: Theme, name: Text) -> Bool {
+  opaque
+
+  @theme == theme and unicode.name_key(@name) == unicode.name_key(name)
+}
+
 pub type Timeline {
   pub readonly life: Life,
   pub readonly today: Date,
@@ -22,9 +52,26 @@ pub type Timeline {
 }
   // The length of a life comes from two dates, so no span can add to it.
   claim @lived == weeks.lived(@life.birth, @today)
+  // Each entered span is here once, and nothing else is.
+  claim is_permutation(@stretches.map(it => it.span), @life.spans)
+  claim every span in @life.spans {
+    any stretch in @stretches { stretch.span == span }
+  }
   claim every stretch in @stretches {
     @life.spans.has(stretch.span)
       and stretch.first == weeks.week_of(@life.birth, stretch.span.start)
+  }
+  // A stretch covers just its span's weeks.
+  claim every stretch in @stretches {
+    every week: Int { stretch.covers(week) == has_week(@life, stretch.span, week) }
+  }
+  // Those weeks go to the one thread that has the span's theme and name.
+  claim every stretch in @stretches {
+    stretch.thread < @threads.size
+      and @threads[stretch.thread].is_named(stretch.span.theme, stretch.span.name)
+  }
+  claim every later, thread in @threads {
+    every earlier in 0..later { not @threads[earlier].is_named(thread.theme, thread.name) }
   }
 
 // The threads and the stretches are in order of theme, and then of when they start.
@@ -32,7 +79,10 @@ pub fn Timeline.new(life: Life, today: Date) -> Timeline {
   claim result.life == life and result.today == today
 
   var threads = List<Thread>(), stretches = List<Stretch>()
-  for span in life.spans.sorted_by(it => (Int(it.theme), it.start)) {
+  in_order = life.spans.sorted_by(it => (Int(it.theme), it.start))
+  for done, span in in_order {
+    invariant stretches.map(it => it.span) == in_order[..done]
+
     thread = find_or_add_thread(edit threads, span)
     first = weeks.week_of(life.birth, span.start)
     stretches.push(Stretch { span, thread, first, last: last_week(life, span) })
@@ -42,6 +92,8 @@ pub fn Timeline.new(life: Life, today: Date) -> Timeline {
 }
 
 fn find_or_add_thread(edit threads: List<Thread>, span: Span) -> Size {
+  claim result < threads.size and threads[result].is_named(span.theme, span.name)
+
   name = unicode.name_key(span.name)
   found = threads.find_where(it => it.theme == span.theme and unicode.name_key(it.name) == name)
   if found is some(position) { return position }
@@ -53,8 +105,19 @@ fn find_or_add_thread(edit threads: List<Thread>, span: Span) -> Size {
 // The week of a move belongs to the new home, and likewise in the other themes. Otherwise nearly
 // every move would look like an overlap. A span always keeps the week that it starts in.
 fn last_week(life: Life, span: Span) -> Int? {
+  spec first = weeks.week_of(life.birth, span.start)
+  claim every week: Int {
+    (first <= week <= (result else week)) == has_week(life, span, week)
+  }
+
   end = try span.end
   week = weeks.week_of(life.birth, end)
+  prove every next in life.spans {
+    (next.start >= end) == (next.start.day_number() >= end.day_number())
+  } by {
+    time.epoch_day_is_monotonic(next.start, end)
+  }
+
   is_handed_over = life.spans.any(next => {
     next.theme == span.theme and next.start >= end and weeks.week_of(life.birth, next.start) == week
   })
@@ -70,28 +133,81 @@ pub fn Timeline.threads_in(self, week: Int, themes: [Theme]) -> List<Size> {
     }
   }
 
+  // No entered span is missing from a week of its own, and nothing is there without one.
+  claim every span in @life.spans {
+    if themes.has(span.theme) and has_week(@life, span, week) {
+      any thread in result { @threads[thread].is_named(span.theme, span.name) }
+    }
+  }
+
+  claim every thread in result {
+    any span in @life.spans {
+      has_week(@life, span, week) and @threads[thread].is_named(span.theme, span.name)
+    }
+  }
+
+  claim every i in 1..result.size { result[i - 1] < result[i] }
+
   var found = List<Size>()
   for stretch in @stretches {
+    invariant every later in 0..found.size {
+      every earlier in 0..later { found[earlier] != found[later] }
+    }
+
     if stretch.covers(week) and themes.has(stretch.span.theme) and not found.has(stretch.thread) {
       found.push(stretch.thread)
     }
   }
 
   found.sort()
+  prove every stretch in @stretches {
+    if stretch.covers(week) and themes.has(stretch.span.theme) { found.has(stretch.thread) }
+  }
+
+  prove every thread in found {
+    any stretch in @stretches { stretch.thread == thread and stretch.covers(week) }
+  }
+
+  prove every stretch in @stretches { stretch.covers(week) == has_week(@life, stretch.span, week) }
+  prove every stretch in @stretches { stretch.thread < @threads.size }
+  prove every stretch in @stretches {
+    @threads[stretch.thread].is_named(stretch.span.theme, stretch.span.name)
+  }
+
+  prove every stretch in @stretches {
+    if themes.has(stretch.span.theme) and has_week(@life, stretch.span, week) {
+      any thread in found {
+        @threads[thread].is_named(stretch.span.theme, stretch.span.name)
+      }
+    }
+  }
+
   found
 }
 
 // How many of the weeks lived a thread runs through, whether or not it shares them.
 pub fn Timeline.weeks_with(self, thread: Size) -> Size {
-  claim result <= @lived
+  claim result <= @lived and result == @weeks_between(thread, 0, @lived)
 
   @weeks_between(thread, 0, @lived)
 }
 
 pub fn Timeline.weeks_between(self, thread: Size, start: Int, stop: Int) -> Size {
+  claim result == range_list(start, stop).count(week => {
+    any stretch in @stretches {
+      stretch.thread == thread and has_week(@life, stretch.span, week)
+    }
+  })
+
   own = @stretches.filter(it => it.thread == thread)
   var count: Size = 0
   for week in start..stop {
+    invariant count == range_list(start, week).count(done => {
+      any stretch in @stretches {
+        stretch.thread == thread and has_week(@life, stretch.span, done)
+      }
+    })
+
     if own.any(it => it.covers(week)) { count += 1 }
   }
 

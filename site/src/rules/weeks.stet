@@ -16,11 +16,22 @@ pub fn lived(birth: Date, today: Date) -> Size {
   max(week_of(birth, today) + 1, 0)
 }
 
-pub fn first_day(birth: Date, week: Int) -> Date { days_after(birth, 7 * week) }
+pub fn first_day(birth: Date, week: Int) -> Date {
+  claim result.day_number() == birth.day_number() + 7 * week
 
-pub fn last_day(birth: Date, week: Int) -> Date { days_after(birth, 7 * week + 6) }
+  days_after(birth, 7 * week)
+}
+
+pub fn last_day(birth: Date, week: Int) -> Date {
+  claim result.day_number() == birth.day_number() + 7 * week + 6
+
+  days_after(birth, 7 * week + 6)
+}
 
 pub fn days_after(day: Date, days: Int) -> Date {
+  claim result.day_number() == day.day_number() + days
+
+  proof time.date_round_trip_from_day(day.day_number() + days)
   day.plus_days(days) else panic("the day is outside the calendar")
 }
 
