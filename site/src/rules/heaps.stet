@@ -6,6 +6,12 @@ import ./timeline { Timeline }
 // All the weeks that have just these threads. With no threads, it's those with nothing recorded.
 pub data Heap { threads: List<Size>, weeks: List<Size> }
 
+pub spec fn is_ascending(weeks: [Size]) -> Bool {
+  every later in 0..weeks.size {
+    every earlier in 0..later { weeks[earlier] < weeks[later] }
+  }
+}
+
 // Sorts the first `count` weeks by their threads of these themes. The oldest heap comes first.
 pub fn sort_weeks(timeline: Timeline, themes: [Theme], count: Size) -> List<Heap> {
   // Each week is there exactly once, and nothing else is.
@@ -21,6 +27,18 @@ pub fn sort_weeks(timeline: Timeline, themes: [Theme], count: Size) -> List<Heap
 
   claim every later in 0..result.size {
     every earlier in 0..later { result[earlier].threads != result[later].threads }
+  }
+
+  // A heap has all of its weeks, in order, and the heaps are in order of their first weeks.
+  claim every heap in result {
+    every week in 0..count {
+      if timeline.threads_in(week, themes) == heap.threads { heap.weeks.has(week) }
+    }
+  }
+
+  claim every heap in result { heap.weeks.size > 0 and is_ascending(heap.weeks) }
+  claim every later in 0..result.size {
+    every earlier in 0..later { result[earlier].weeks[0] < result[later].weeks[0] }
   }
 
   var heaps = List<Heap>()

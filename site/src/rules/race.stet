@@ -4,6 +4,8 @@ import ./heaps { Heap }
 import ./life { Theme }
 import ./timeline { Timeline }
 
+part proofs/race
+
 // A hundred years.
 const weeks_ahead = 5218
 
@@ -11,33 +13,127 @@ const weeks_ahead = 5218
 pub data Overtaking { week: Size, winner: Size, loser: Size }
 
 // A theme's heaps, in the same order as today's, but with their weeks to come as well.
-pub data Race { lived: Size, heaps: List<Heap>, overtakings: List<Overtaking> }
+pub type Race {
+  pub readonly lived: Size,
+  pub readonly heaps: List<Heap>,
+  pub readonly overtakings: List<Overtaking>,
+}
+  claim every heap in @heaps { heaps.is_ascending(heap.weeks) }
+  // Every overtaking that's listed is true, and none is missing.
+  claim every it: Overtaking { @overtakings.has(it) == it.is_true_of(@heaps) }
+  claim is_by_date(@overtakings)
+
+pub spec fn tiles_before(weeks: [Size], week: Int) -> Int { weeks.count(it => it < week) }
+
+// How many more tiles we have than they do, as a week begins.
+pub spec fn lead(ours: [Size], theirs: [Size], week: Int) -> Int {
+  tiles_before(ours, week) - tiles_before(theirs, week)
+}
+
+// This week's tile puts us ahead, and they were the last to be ahead.
+pub spec fn overtakes(ours: [Size], theirs: [Size], week: Int) -> Bool {
+  opaque
+
+  lead(ours, theirs, week + 1) > 0 and any behind in 0..week {
+    lead(ours, theirs, behind) < 0
+      and every since in behind + 1..=week { lead(ours, theirs, since) == 0 }
+  }
+}
+
+pub spec fn Overtaking.is_true_of(self, runners: [Heap]) -> Bool {
+  @winner < runners.size
+    and @loser < runners.size
+    and overtakes(runners[@winner].weeks, runners[@loser].weeks, @week)
+}
+
+pub spec fn is_by_date(listed: [Overtaking]) -> Bool {
+  every later in 0..listed.size {
+    every earlier in 0..later { listed[earlier].week <= listed[later].week }
+  }
+}
 
 pub fn Race.new(timeline: Timeline, theme: Theme) -> Race {
+  claim result.lived == timeline.lived
+
+  // The runners are today's heaps, and each has just its own weeks, for a hundred years to come.
+  claim every heap in result.heaps { heap.weeks[0] < timeline.lived }
+
+  claim every week in 0..timeline.lived {
+    any heap in result.heaps { heap.weeks.has(week) }
+  }
+
+  claim every heap in result.heaps {
+    every week: Size {
+      heap.weeks.has(week)
+        == (week < timeline.lived + 5218 and timeline.threads_in(week, [theme]) == heap.threads)
+    }
+  }
+
   lived = timeline.lived
   runners =
     heaps.sort_weeks(timeline, [theme], lived + weeks_ahead).filter(it => it.weeks[0] < lived)
+  Race { lived, heaps: runners, overtakings: overtakings_among(runners) }
+}
+
+fn overtakings_among(runners: [Heap]) -> List<Overtaking> {
+  proved require every heap in runners { heaps.is_ascending(heap.weeks) }
+  proved require every i, ours in runners {
+    every j, theirs in runners { i == j or share_no_week(ours.weeks, theirs.weeks) }
+  }
+
+  claim every it: Overtaking { result.has(it) == it.is_true_of(runners) }
+  claim is_by_date(result)
+
   var overtakings = List<Overtaking>()
   for winner, ours in runners {
+    invariant every it: Overtaking {
+      overtakings.has(it) == (it.is_true_of(runners) and it.winner < winner)
+    }
+
     for loser, theirs in runners {
-      for week in passing_weeks(ours.weeks, theirs.weeks) {
+      invariant every it: Overtaking {
+        overtakings.has(it)
+          == (it.is_true_of(runners)
+            and (it.winner < winner or (it.winner == winner and it.loser < loser)))
+      }
+
+      spec before = overtakings
+      weeks = passing_weeks(ours.weeks, theirs.weeks)
+      for done, week in weeks {
+        invariant every it: Overtaking {
+          overtakings.has(it)
+            == (before.has(it)
+              or (it.winner == winner and it.loser == loser and weeks[..done].has(it.week)))
+        }
+
         overtakings.push(Overtaking { week, winner, loser })
       }
     }
   }
 
   overtakings.sort_by(it => it.week)
-  Race { lived, heaps: runners, overtakings }
+  overtakings
 }
 
 // We overtake when they got to some size first, but we're the first to get to the next. So it isn't
 // overtaking to draw level, or to pull away from a heap that has only drawn level.
 fn passing_weeks(ours: [Size], theirs: [Size]) -> List<Size> {
+  proved require heaps.is_ascending(ours) and heaps.is_ascending(theirs)
+  proved require ours == theirs or share_no_week(ours, theirs)
+  claim every week: Size { result.has(week) == overtakes(ours, theirs, week) } by {
+    passing_is_overtaking(ours, theirs, week)
+  }
+
   var found = List<Size>()
   for size in 1..min(ours.size, theirs.size + 1) {
     was_behind = theirs[size - 1] < ours[size - 1]
     gets_ahead = size == theirs.size or ours[size] < theirs[size]
     if was_behind and gets_ahead { found.push(ours[size]) }
+  }
+
+  prove every week: Size {
+    found.has(week)
+      == any size in 1..ours.size { ours[size] == week and passes_at(ours, theirs, size) }
   }
 
   found
@@ -47,11 +143,17 @@ pub fn Race.has_happened(self, overtaking: Overtaking) -> Bool { overtaking.week
 
 // How many tiles a heap has before a week begins.
 pub fn Race.size_before(self, heap: Size, week: Int) -> Size {
+  claim result == tiles_before(@heaps[heap].weeks, week) by {
+    counts_up_to(@heaps[heap].weeks, week, result)
+  }
+
   @heaps[heap].weeks.partition_point(it => it < week)
 }
 
 // The next overtaking, or else the latest. It's no news when the unrecorded weeks overtake.
 pub fn Race.headline(self) -> Overtaking? {
+  claim if result is some(it) { it.is_true_of(@heaps) }
+
   news = @overtakings.filter(it => not @heaps[it.winner].threads.is_empty())
   if news.first_where(it => not @has_happened(it)) is some(next) { return next }
   news.last()
@@ -61,9 +163,20 @@ pub fn Race.headline(self) -> Overtaking? {
 pub data Story { told: List<Overtaking>, untold: Size }
 
 pub fn Race.story_of(self, heap: Size) -> Story {
+  claim every it in result.told {
+    it.is_true_of(@heaps) and (it.winner == heap or it.loser == heap)
+  }
+
+  claim result.told.size + result.untold
+    == @overtakings.count(it => it.winner == heap) + @overtakings.count(it => it.loser == heap)
+
+  // A card with no win on it says that there are none.
+  claim if @overtakings.any(it => it.winner == heap) { result.told.any(it => it.winner == heap) }
+
   wins = @overtakings.filter(it => it.winner == heap)
   losses = @overtakings.filter(it => it.loser == heap)
   told = @around_today(wins, past: 4, future: 3) + @around_today(losses, past: 2, future: 1)
+  prove if wins.size > 0 { told.size > 0 and told[0].winner == heap }
   Story { told: told.sorted_by(it => it.week), untold: wins.size + losses.size - told.size }
 }
 
