@@ -1,6 +1,6 @@
 import ../rules/example
-import ../rules/life { Life }
-import ../rules/samples { Days, Sketch, day, sketched }
+import ../rules/life { Life, Theme }
+import ../rules/samples { Days, Sketch, day, long_life, sketched, span }
 
 type Width = Int where 240 <= it <= 1400
 
@@ -41,16 +41,58 @@ test "nor is one in the example, in the longest life, or in one that hasn't begu
   expect_every_tile_shows(arranged(chosen, Timeline(lived, day("2027-03-01")), width), width)
 }
 
+fn expect_weeks_in_their_heaps(laid_out: Layout, timeline: Timeline, theme: Theme) {
+  for i, heap in heaps.sort_weeks(timeline, [theme], timeline.lived) {
+    group = laid_out.groups[i]
+    expect group.label.y == group.tiles.bottom() and group.label.x <= group.tiles.x
+    expect heap.weeks.all(week => group.tiles.holds(laid_out.spots[week]))
+  }
+}
+
 test "each week stands in its own heap, over that heap's label" (
   sketches: List<Sketch>,
   days_old: Days,
   width: Width,
 ) {
   timeline = sketched(sketches, days_old)
-  laid_out = arranged(:heaps(:home), timeline, width)
-  for i, heap in heaps.sort_weeks(timeline, [:home], timeline.lived) {
-    group = laid_out.groups[i]
-    expect group.label.y == group.tiles.bottom() and group.label.x <= group.tiles.x
-    expect heap.weeks.all(week => group.tiles.holds(laid_out.spots[week]))
+  expect_weeks_in_their_heaps(arranged(:heaps(:home), timeline, width), timeline, :home)
+}
+
+fn overlap(a: layout.Area, b: layout.Area) -> Bool {
+  a.x < b.x + b.width and b.x < a.x + a.width and a.y < b.bottom() and b.y < a.bottom()
+}
+
+fn expect_every_label_shows(laid_out: Layout, width: Int) {
+  for i, group in laid_out.groups {
+    label = group.label
+    expect 0 <= label.x <= width - label.width and 0 <= label.y <= laid_out.height - label.height
+    expect not laid_out.groups.any(other => overlap(label, other.tiles))
+    expect not laid_out.groups[..i].any(other => overlap(label, other.label))
   }
+}
+
+test "a life of 40 to 90 years shows every tile and label, in every arrangement" (
+  seed: u32,
+  theme: Theme,
+  width: Width,
+) {
+  set_time_limit(120s)
+  timeline = long_life(seed)
+  for chosen in [Arrangement.calendar, :chapters, :heaps(theme)] {
+    laid_out = arranged(chosen, timeline, width)
+    expect_every_tile_shows(laid_out, width)
+    expect_every_label_shows(laid_out, width)
+    if chosen is :heaps(_) { expect_weeks_in_their_heaps(laid_out, timeline, theme) }
+  }
+}
+
+test "a run of short chapters before a big birthday doesn't push their titles off the bottom" {
+  var restless = Life(day("1987-06-01"))
+  for year in 2017..2027 {
+    for theme in [Theme.home, :job] {
+      restless.put(span(theme, "{theme.noun} {year}", "{year}-01-01"))
+    }
+  }
+
+  expect_every_label_shows(arranged(:calendar, Timeline(restless, day("2027-03-01")), 1000), 1000)
 }

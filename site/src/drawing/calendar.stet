@@ -45,11 +45,17 @@ pub fn arrange(timeline: Timeline, chapters: [Chapter], width: Int) -> Layout {
   grid = Grid(width)
   big_age = weeks.next_big_age(timeline.life.birth, timeline.today)
   ahead = max(timeline.birthday_week(big_age) + 1 - timeline.lived, 0)
+  groups: List<Group> = if grid.has_margin {
+    titles_in_margin(grid, timeline, chapters)
+  } else {
+    []
+  }
+
   Layout {
     pitch: grid.pitch,
-    height: (big_age + 1) * grid.pitch,
+    height: max((big_age + 1) * grid.pitch, groups.last()?.label.bottom() else 0),
     spots: List.filled_by(timeline.lived, week => grid.spot(timeline, week)),
-    groups: if grid.has_margin { titles_in_margin(grid, timeline, chapters) } else { [] },
+    groups,
     weeks_ahead: List.filled_by(ahead, i => grid.spot(timeline, timeline.lived + i)),
     ages: List.filled_by(big_age / 5 + 1, i => AgeMark { age: 5 * i, y: 5 * i * grid.pitch }),
   }

@@ -1,4 +1,4 @@
-import ./samples { Days, Sketch, after_weeks, over_weeks, sketched }
+import ./samples { Days, Sketch, after_weeks, long_life, over_weeks, sketched }
 
 test "a heap overtakes in the week that it gets one more tile, even if that's still to come" {
   homes = [over_weeks(:home, "A", 0, last: 9), over_weeks(:home, "B", 10)]
@@ -67,6 +67,19 @@ fn tally_slowly(timeline: Timeline, theme: Theme) -> List<Overtaking> {
 test "it agrees with a week-by-week tally" (sketches: List<Sketch>, days_old: Days) {
   timeline = sketched(sketches.map(it => Sketch { ..it, theme: :job }), days_old)
   expect Race(timeline, :job).overtakings == tally_slowly(timeline, :job)
+}
+
+// The page takes a heap's label from the race, and its tiles from today's heap in that position.
+test "a long life's runners are today's heaps, and it agrees with the tally too" (
+  seed: u32,
+  theme: Theme,
+) {
+  set_time_limit(120s)
+  timeline = long_life(seed)
+  race = Race(timeline, theme)
+  so_far = race.heaps.map(it => Heap { ..it, weeks: it.weeks.filter(week => week < race.lived) })
+  expect so_far == heaps.sort_weeks(timeline, [theme], timeline.lived)
+  expect race.overtakings == tally_slowly(timeline, theme)
 }
 
 test "a long story keeps the overtakings nearest to today, and counts the rest" {

@@ -1,4 +1,5 @@
 // Helpers that build lives for the tests.
+import random
 import time { Date }
 import ./life { Life, Span, Theme }
 import ./timeline { Timeline }
@@ -46,4 +47,24 @@ pub fn sketched(sketches: [Sketch], days_old: Days) -> Timeline {
   }
 
   Timeline(life, weeks.days_after(birth, days_old))
+}
+
+// A life of 40 to 90 years, with up to 60 spans. Generated lists and numbers lean small, so this
+// grows from a seed. Its dates bunch around a few moments, as real ones do, and those may be
+// before the birth or after today.
+pub fn long_life(seed: u32) -> Timeline {
+  var rng = random.new(seed)
+  (today, days_old) = (day("2027-03-01"), 14_610 + rng.below(18_263))
+  birth = weeks.days_after(today, -days_old)
+  moments = List.filled_by(2 + rng.below(30), _ => rng.below(days_old + 2000) - 500)
+  spread = [1, 14, 150][rng.below(3)]
+  var life = Life(birth)
+  for i in 0..rng.below(61) {
+    days = List.filled_by(2, _ => moments[rng.below(moments.size)] + rng.below(spread)).sorted()
+    end = if rng.chance(0.9) { some(weeks.days_after(birth, days[1])) } else { none }
+    (theme, name) = (Theme.all[rng.below(4)], "Name {rng.below(5)}")
+    life.put(Span { id: "{i}", theme, name, start: weeks.days_after(birth, days[0]), end })
+  }
+
+  Timeline(life, today)
 }
