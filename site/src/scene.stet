@@ -1,5 +1,6 @@
 // How the weeks are arranged on the screen.
 import ./drawing/arrangement { Arrangement }
+import ./drawing/layout as placing { Width }
 import ./drawing/pour { Pose }
 import ./journal
 import ./rules/chapters { Grain }
@@ -7,7 +8,7 @@ import ./rules/race { Race }
 
 const pour_milliseconds = 2200.0
 
-pub var width: Size = 900
+pub var width: Width = 900
 pub var chosen = Arrangement.calendar
 var poured_from: Pose? = none
 var progress = 0.0
@@ -57,6 +58,6 @@ action start_pouring() {
   @poured_from = none
 }
 
-pub fn resize(new_width: Size) {
+pub fn resize(new_width: Width) {
   if new_width != @width { @width = new_width }
 }

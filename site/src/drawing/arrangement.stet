@@ -6,7 +6,7 @@ import ../rules/timeline { Timeline }
 import ../rules/weeks
 import ./calendar
 import ./chapter_blocks
-import ./layout { Layout }
+import ./layout { Layout, Width }
 import ./shelves
 
 pub type Arrangement = calendar | chapters | heaps(Theme)
@@ -24,7 +24,7 @@ pub fn Arrangement.themes(self) -> List<Theme> {
   if self is :heaps(theme) { [theme] } else { Theme.all }
 }
 
-pub fn Arrangement.lay_out(self, timeline: Timeline, chapters: [Chapter], width: Size) -> Layout {
+pub fn Arrangement.lay_out(self, timeline: Timeline, chapters: [Chapter], width: Width) -> Layout {
   // Whatever the spans are, there's one spot for each week from the birth to today.
   claim result.spots.size == weeks.lived(timeline.life.birth, timeline.today)
 

@@ -2,9 +2,9 @@ import ../rules/example
 import ../rules/life { Life, Theme }
 import ../rules/samples { Days, Sketch, day, long_life, sketched, span }
 
-type Width = Int where 240 <= it <= 1400
+type StageWidth = Int where 240 <= it <= 1400
 
-fn arranged(chosen: Arrangement, timeline: Timeline, width: Size) -> Layout {
+fn arranged(chosen: Arrangement, timeline: Timeline, width: Width) -> Layout {
   chosen.lay_out(timeline, chapters.propose(timeline, :fine), width)
 }
 
@@ -29,7 +29,7 @@ test "no tile is hidden or off the edge" (
   sketches: List<Sketch>,
   days_old: Days,
   chosen: Arrangement,
-  width: Width,
+  width: StageWidth,
 ) {
   expect_every_tile_shows(arranged(chosen, sketched(sketches, days_old), width), width)
 }
@@ -52,7 +52,7 @@ fn expect_weeks_in_their_heaps(laid_out: Layout, timeline: Timeline, theme: Them
 test "each week stands in its own heap, over that heap's label" (
   sketches: List<Sketch>,
   days_old: Days,
-  width: Width,
+  width: StageWidth,
 ) {
   timeline = sketched(sketches, days_old)
   expect_weeks_in_their_heaps(arranged(:heaps(:home), timeline, width), timeline, :home)
@@ -74,7 +74,7 @@ fn expect_every_label_shows(laid_out: Layout, width: Int) {
 test "a life of 40 to 90 years shows every tile and label, in every arrangement" (
   seed: u32,
   theme: Theme,
-  width: Width,
+  width: StageWidth,
 ) {
   set_time_limit(120s)
   timeline = long_life(seed)

@@ -1,5 +1,9 @@
 // Where everything goes in one arrangement. It's all in whole pixels, which keeps the tiles crisp.
 
+// The stage is never laid out narrower than this.
+pub const narrowest = 240
+pub type Width = Size where it >= narrowest
+
 pub data Point { x: Int, y: Int }
 pub data Area { x: Int, y: Int, width: Int, height: Int }
 pub data AgeMark { age: Int, y: Int }
@@ -14,7 +18,8 @@ pub fn Area.holds(self, point: Point) -> Bool {
 }
 
 // `spots` has the top left corner of each week's tile, by the week's number. So a week can't be in
-// two places, and none is missing if there are as many spots as weeks.
+// two places, and none is missing if there are as many spots as weeks. `pitch` is a tile's size
+// with its gap.
 pub data Layout {
   pitch: Int,
   height: Int,
@@ -24,7 +29,26 @@ pub data Layout {
   ages: List<AgeMark> = [],
 }
 
+// Squares of this size, with their corners at these points, share no pixel.
+pub spec fn are_apart(a: Point, b: Point, size: Int) -> Bool {
+  a.x + size <= b.x or b.x + size <= a.x or a.y + size <= b.y or b.y + size <= a.y
+}
+
+pub spec fn Layout.hides_no_tile(self) -> Bool {
+  @pitch >= 4 and every later in 0..@spots.size {
+    every earlier in 0..later { are_apart(@spots[earlier], @spots[later], @pitch) }
+  }
+}
+
+pub spec fn Layout.fits(self, width: Int) -> Bool {
+  every spot in @spots {
+    0 <= spot.x <= width - @pitch and 0 <= spot.y <= @height - @pitch
+  }
+}
+
 pub fn Layout.tile_size(self) -> Int {
+  claim if @pitch >= 4 { 3 <= result < @pitch }
+
   if @pitch >= 10 { @pitch - 2 } else { @pitch - 1 }
 }
 

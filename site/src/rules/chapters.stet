@@ -18,6 +18,15 @@ pub Grain is Json
 // It holds the weeks from `start` up to, but not including, `stop`.
 pub data Chapter { start: Int, stop: Int, changes: List<Change> }
 
+pub spec fn run_end_to_end(chapters: [Chapter], lived: Size) -> Bool {
+  chapters.size > 0
+    and chapters[0].start == 0
+    and chapters[chapters.size - 1].stop == lived
+    and every i in 1..chapters.size {
+      chapters[i - 1].stop == chapters[i].start and chapters[i].start > 0
+    }
+}
+
 // The first of these is the prologue. It isn't proposed: it's what comes before the first chapter,
 // and it's there so that every week has a place.
 pub fn propose(timeline: Timeline, grain: Grain) -> List<Chapter> {
@@ -25,8 +34,7 @@ pub fn propose(timeline: Timeline, grain: Grain) -> List<Chapter> {
   claim every i in 1..result.size { things_changed(result[i].changes) >= 2 }
 
   // They run from birth to today with no gap or overlap, and no proposed chapter is empty.
-  claim result[0].start == 0 and result[result.size - 1].stop == timeline.lived
-  claim every i in 1..result.size { result[i - 1].stop == result[i].start }
+  claim run_end_to_end(result, timeline.lived)
   claim every i in 1..result.size { 0 < result[i].start < result[i].stop }
 
   var chapters: List<Chapter> = [Chapter { start: 0, stop: timeline.lived, changes: [] }]

@@ -217,7 +217,21 @@ pub fn Timeline.weeks_between(self, thread: Size, start: Int, stop: Int) -> Size
 pub fn Timeline.first_day(self, week: Int) -> Date { weeks.first_day(@life.birth, week) }
 
 // The week that holds a birthday counts as the first of the new age.
+pub spec fn is_age_in(birth: Date, week: Int, age: Int) -> Bool {
+  last_day = birth.day_number() + 7 * week + 6
+  age >= 0 and weeks.birthday_number(birth, age) <= last_day < weeks.birthday_number(birth, age + 1)
+}
+
+pub proof fn nobody_gets_younger(birth: Date, week: Int, age: Int, later: Int, later_age: Int) {
+  require is_age_in(birth, week, age) and is_age_in(birth, later, later_age) and week <= later
+  claim age <= later_age
+
+  if later_age < age { weeks.birthdays_are_a_year_apart(birth, later_age + 1, age) }
+}
+
 pub fn Timeline.age_in(self, week: Int) -> Int {
+  claim if week >= 0 { is_age_in(@life.birth, week, result) }
+
   weeks.age_on(@life.birth, weeks.last_day(@life.birth, week))
 }
 

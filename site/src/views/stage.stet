@@ -1,5 +1,6 @@
 import page
 import ../drawing/calendar
+import ../drawing/layout
 import ../drawing/stripes
 import ../journal
 import ../scene
@@ -12,7 +13,9 @@ import ./week_card { WeekPicker }
 pub view Stage() {
   task follow_width {
     await page.watch_rect("#stage", found => {
-      if found is some(box) { scene.resize(box.width.to_int_clamped(240, 4000)) }
+      if found is some(box) {
+        scene.resize(box.width.to_int_clamped(layout.narrowest, 4000))
+      }
     })
   }
 
