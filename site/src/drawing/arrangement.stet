@@ -1,5 +1,5 @@
 // The ways to lay out a life.
-import ../rules/chapters { Chapter }
+import ../rules/chapters { Chapter, run_end_to_end }
 import ../rules/heaps
 import ../rules/life { Theme }
 import ../rules/timeline { Timeline }
@@ -27,6 +27,15 @@ pub fn Arrangement.themes(self) -> List<Theme> {
 pub fn Arrangement.lay_out(self, timeline: Timeline, chapters: [Chapter], width: Width) -> Layout {
   // Whatever the spans are, there's one spot for each week from the birth to today.
   claim result.spots.size == weeks.lived(timeline.life.birth, timeline.today)
+
+  // No two weeks are in one place, and none is off the edge. `propose` only gives such chapters.
+  claim if run_end_to_end(chapters, timeline.lived) {
+    result.hides_no_tile() and result.fits(width)
+  }
+
+  claim if self is :heaps(theme) {
+    shelves.stands_in_heaps(result, heaps.sort_weeks(timeline, [theme], timeline.lived))
+  }
 
   match self {
     :calendar => calendar.arrange(timeline, chapters, width)

@@ -34,6 +34,10 @@ pub spec fn are_apart(a: Point, b: Point, size: Int) -> Bool {
   a.x + size <= b.x or b.x + size <= a.x or a.y + size <= b.y or b.y + size <= a.y
 }
 
+pub spec fn Area.encloses(self, corner: Point, size: Int) -> Bool {
+  @x <= corner.x <= @x + @width - size and @y <= corner.y <= @y + @height - size
+}
+
 pub spec fn Layout.hides_no_tile(self) -> Bool {
   @pitch >= 4 and every later in 0..@spots.size {
     every earlier in 0..later { are_apart(@spots[earlier], @spots[later], @pitch) }

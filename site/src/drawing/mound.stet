@@ -2,15 +2,20 @@
 
 // Levels count up from the ground.
 pub data Cell { column: Size, level: Size }
-pub data Mound { columns: Size, levels: Size, cells: List<Cell> }
+
+pub type Mound {
+  pub readonly columns: Size,
+  pub readonly levels: Size,
+  pub readonly cells: List<Cell>,
+}
+  claim every cell in @cells { cell.column < @columns and cell.level < @levels }
+  // No tile is hidden behind another.
+  claim every later in 0..@cells.size {
+    every earlier in 0..later { @cells[earlier] != @cells[later] }
+  }
 
 pub fn pile_up(tiles: Size, max_columns: Size) -> Mound {
-  claim result.cells.size == tiles
-
-  // No tile is hidden behind another.
-  claim every later in 0..tiles {
-    every earlier in 0..later { result.cells[earlier] != result.cells[later] }
-  }
+  claim result.cells.size == tiles and result.columns <= max(max_columns, 1)
 
   outline = outline_of((F64(tiles).sqrt() * 1.9).to_int_clamped(1, max(max_columns, 1)))
   var heights = List.filled(outline.size, Size(0)), cells = List<Cell>()

@@ -1,7 +1,9 @@
 // Stands heaps side by side, on as many shelves as they need.
-import ../rules/heaps { Heap }
-import ./layout { Area, Group, Layout, Point }
+import ../rules/heaps { Heap, is_ascending }
+import ./layout { Area, Group, Layout, Point, Width }
 import ./mound { Mound }
+
+part proofs/shelves
 
 const label_width = 118
 const label_height = 62
@@ -12,8 +14,34 @@ const wanted_height = 680
 const largest_pitch = 12
 const smallest_pitch = 4
 
-pub fn arrange(heaps: [Heap], lived: Size, width: Size) -> Layout {
+// Each of the weeks is in one of the heaps, and in no other.
+pub spec fn share_out(heaps: [Heap], lived: Size) -> Bool {
+  opaque
+
+  (every week in 0..lived {
+    any heap in heaps { heap.weeks.has(week) }
+  })
+    and (every heap in heaps { is_ascending(heap.weeks) })
+    and every i, heap in heaps {
+      every week in heap.weeks {
+        week < lived and every earlier in 0..i { not heaps[earlier].weeks.has(week) }
+      }
+    }
+}
+
+pub spec fn stands_in_heaps(laid_out: Layout, heaps: [Heap]) -> Bool {
+  laid_out.groups.size == heaps.size and every i, heap in heaps {
+    every week in heap.weeks {
+      week < laid_out.spots.size
+        and laid_out.groups[i].tiles.encloses(laid_out.spots[week], laid_out.pitch)
+    }
+  }
+}
+
+pub fn arrange(heaps: [Heap], lived: Size, width: Width) -> Layout {
+  proved require share_out(heaps, lived)
   claim result.spots.size == lived
+  claim result.hides_no_tile() and result.fits(width) and stands_in_heaps(result, heaps)
 
   for pitch in reverse smallest_pitch + 1..=largest_pitch {
     tried = arrange_at(pitch, heaps, lived, width)
@@ -23,32 +51,117 @@ pub fn arrange(heaps: [Heap], lived: Size, width: Size) -> Layout {
   arrange_at(smallest_pitch, heaps, lived, width)
 }
 
-fn arrange_at(pitch: Size, heaps: [Heap], lived: Size, width: Size) -> Layout {
+fn arrange_at(pitch: Size, heaps: [Heap], lived: Size, width: Width) -> Layout {
+  proved require share_out(heaps, lived) and smallest_pitch <= pitch <= largest_pitch
+  claim result.spots.size == lived
+  claim stands_in_heaps(result, heaps)
+  claim result.fits(width)
+  claim result.hides_no_tile()
+
   mounds = heaps.map(heap => mound.pile_up(heap.weeks.size, (width - gap) / pitch))
   groups = stand(mounds, pitch, width)
   var spots = List.filled(lived, Point { x: 0, y: 0 })
   for i, heap in heaps {
-    area = groups[i].tiles
-    for rank, week in heap.weeks {
-      cell = mounds[i].cells[rank]
-      y = area.bottom() - (cell.level + 1) * pitch
-      spots[week] = Point { x: area.x + cell.column * pitch, y }
+    invariant spots.size == lived
+    invariant every done in 0..i {
+      is_filled(spots, heaps[done].weeks, groups[done].tiles, pitch)
+    }
+
+    spec before = spots
+    fill(edit spots, heap.weeks, mounds[i], groups[i].tiles, pitch)
+    prove every done in 0..i {
+      every week in heaps[done].weeks { week < lived and not heap.weeks.has(week) }
+    }
+
+    prove every done in 0..i {
+      is_filled(spots, heaps[done].weeks, groups[done].tiles, pitch)
+    } by {
+      stays_filled(before, spots, heaps[done].weeks, groups[done].tiles, pitch)
+    }
+  }
+
+  prove every later in 0..lived {
+    every earlier in 0..later { layout.are_apart(spots[earlier], spots[later], pitch) }
+  } by {
+    heaps_keep_weeks_apart(spots, heaps, groups, pitch, earlier, later)
+  }
+
+  prove every week in 0..lived {
+    any group in groups { group.tiles.encloses(spots[week], pitch) }
+  } by {
+    if heaps.find_where(it => it.weeks.has(week)) is some(i) {
+      prove groups[i].tiles.encloses(spots[week], pitch)
     }
   }
 
   Layout { pitch, height: groups.last()?.label.bottom() else 0, spots, groups }
 }
 
+// Puts each of a heap's weeks in its cell of the mound.
+fn fill(edit spots: [Point], weeks: [Size], shape: Mound, area: Area, pitch: Size) {
+  proved require is_sized_for(area, shape, pitch) and is_ascending(weeks)
+  claim is_filled(spots, weeks, area, pitch)
+  claim every week, spot in old spots { weeks.has(week) or spots[week] == spot }
+
+  for rank, week in weeks {
+    invariant every other, spot in old spots { weeks.has(other) or spots[other] == spot }
+    invariant rank <= shape.cells.size
+    invariant every done in 0..rank {
+      weeks[done] < spots.size and is_corner(spots[weeks[done]], shape.cells[done], area, pitch)
+    }
+
+    cell = shape.cells[rank]
+    y = area.bottom() - (cell.level + 1) * pitch
+    spots[week] = Point { x: area.x + cell.column * pitch, y }
+  }
+}
+
 // Fills each shelf in turn, and shares out its spare room.
-fn stand(mounds: [Mound], pitch: Size, width: Size) -> List<Group> {
+fn stand(mounds: [Mound], pitch: Size, width: Width) -> List<Group> {
+  proved require every it in mounds { it.columns * pitch + gap <= width }
+  claim result.size == mounds.size and are_in_reading_order(result)
+  claim every i, group in result { is_sized_for(group.tiles, mounds[i], pitch) }
+  claim every group in result {
+    is_within(
+      group.tiles,
+      width,
+      result[result.size - 1].label.y + result[result.size - 1].label.height,
+    )
+  }
+
   var groups = List<Group>(), top = 0
   while groups.size < mounds.size {
+    invariant groups.size <= mounds.size and are_in_reading_order(groups) and top >= 0
+    invariant every i, group in groups {
+      is_sized_for(group.tiles, mounds[i], pitch) and is_within(group.tiles, width, top)
+    }
+
+    invariant if groups.last() is some(last) { top == last.label.y + last.label.height }
+
+    spec placed = groups.size
     waiting = mounds[groups.size..]
     shelf = waiting[..how_many_fit(waiting, pitch, width)]
     ground = top + gap + (shelf.map(it => it.levels).max() else 0) * pitch
     spare = (width - shelf.sum(it => room_for(it, pitch))) / shelf.size
+    prove spare >= 0 and room_for_all(shelf, pitch) + shelf.size * spare <= width
     var left = 0
-    for standing in shelf {
+    for done, standing in shelf {
+      invariant groups.size == placed + done and are_in_reading_order(groups)
+      invariant left == room_for_all(shelf[..done], pitch) + done * spare and left >= 0
+      invariant every i, group in groups {
+        is_sized_for(group.tiles, mounds[i], pitch) and is_within(group.tiles, width, ground)
+      }
+
+      invariant every group in groups {
+        group.tiles.y + group.tiles.height <= top or group.tiles.x + group.tiles.width <= left
+      }
+
+      invariant if done > 0 and groups.last() is some(last) {
+        last.label.y + last.label.height == ground + label_height
+      }
+
+      proof room_grows(shelf, done, pitch)
+      proof scaling_keeps_order(done, shelf.size, spare)
       room = room_for(standing, pitch) + spare
       label = Area { x: left + gap / 2, y: ground, width: room - gap, height: label_height }
       groups.push(Group { tiles: area_above(label, standing, pitch), label })
@@ -61,9 +174,15 @@ fn stand(mounds: [Mound], pitch: Size, width: Size) -> List<Group> {
   groups
 }
 
-fn how_many_fit(mounds: [Mound], pitch: Size, width: Size) -> Size {
+fn how_many_fit(mounds: [Mound], pitch: Size, width: Width) -> Size {
+  proved require every it in mounds { it.columns * pitch + gap <= width }
+  claim min(mounds.size, 1) <= result <= mounds.size
+    and room_for_all(mounds[..result], pitch) <= width
+
   var used = 0
   for i, next in mounds {
+    invariant used == room_for_all(mounds[..i], pitch) and used <= width
+
     used += room_for(next, pitch)
     if used > width { return max(i, 1) }
   }
