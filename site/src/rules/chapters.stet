@@ -27,6 +27,20 @@ pub spec fn run_end_to_end(chapters: [Chapter], lived: Size) -> Bool {
     }
 }
 
+spec fn strength(changes: [Change]) -> Int {
+  2 * changes.count(it => it.kind == :began) + changes.count(it => it.kind == :ended)
+}
+
+// The chapter starts at the turning point, or close by at one that outranks it.
+pub spec fn stands_for(chapter: Chapter, point: TurningPoint, shortest: Int) -> Bool {
+  chapter.start > 0 and (chapter.start - point.week).abs() < shortest and outranks(chapter, point)
+}
+
+spec fn outranks(chapter: Chapter, point: TurningPoint) -> Bool {
+  (ours, theirs) = (strength(chapter.changes), strength(point.changes))
+  ours > theirs or (ours == theirs and chapter.start <= point.week)
+}
+
 // The first of these is the prologue. It isn't proposed: it's what comes before the first chapter,
 // and it's there so that every week has a place.
 pub fn propose(timeline: Timeline, grain: Grain) -> List<Chapter> {
@@ -37,22 +51,71 @@ pub fn propose(timeline: Timeline, grain: Grain) -> List<Chapter> {
   claim run_end_to_end(result, timeline.lived)
   claim every i in 1..result.size { 0 < result[i].start < result[i].stop }
 
+  // The figures are written out again, so that a slip in the table breaks the proof.
+  spec shortest = match grain {
+    :broad => 365
+    :natural => 130
+    :fine => 40
+  }
+
+  claim every i in 1..result.size - 1 { result[i].stop - result[i].start >= shortest }
+
+  // A turning point is only passed over for one that's too close, and at least as strong.
+  claim every point in turning_points.find(timeline) {
+    any chapter in result { stands_for(chapter, point, shortest) }
+  }
+
   var chapters: List<Chapter> = [Chapter { start: 0, stop: timeline.lived, changes: [] }]
-  for point in turning_points.find(timeline).sorted_by(rank) {
+  ranked = turning_points.find(timeline).sorted_by(rank)
+  for done, point in ranked {
+    invariant every chapter in chapters {
+      chapter.start == 0
+        or chapter.stop >= timeline.lived
+        or chapter.stop - chapter.start >= shortest
+    }
+
+    invariant every i in 1..chapters.size { chapters[i].start < timeline.lived }
+    invariant every seen in ranked[..done] {
+      any chapter in chapters { stands_for(chapter, seen, shortest) }
+    }
+
+    invariant every chapter in chapters {
+      every waiting in ranked[done..] { chapter.start == 0 or outranks(chapter, waiting) }
+    }
+
+    proof some_chapter_has(chapters, timeline.lived, point.week)
+    spec before = chapters
     position = chapters.find_where(it => it.start < point.week < it.stop) else continue
     (start, stop) = (chapters[position].start, chapters[position].stop)
     if point.week - start < grain.shortest and start > 0 { continue }
     if stop - point.week < grain.shortest and stop < timeline.lived { continue }
     chapters[position].stop = point.week
     chapters.insert(position + 1, Chapter { start: point.week, stop, changes: point.changes })
+    prove every i, chapter in before {
+      chapters[if i > position { i + 1 } else { i }].start == chapter.start
+        and chapters[if i > position { i + 1 } else { i }].changes == chapter.changes
+    }
+
+    prove stands_for(chapters[position + 1], point, shortest)
   }
 
   chapters
 }
 
+proof fn some_chapter_has(chapters: [Chapter], lived: Size, week: Int) {
+  require run_end_to_end(chapters, lived) and 0 <= week < lived
+  claim any chapter in chapters { chapter.start <= week < chapter.stop }
+
+  if chapters.find_where(it => week < it.stop) is some(first) {
+    prove chapters[first].start <= week
+  }
+}
+
 // The strongest turning points come first, and then the earliest. A beginning counts for twice as
 // much as an ending, since it says more about the years that follow.
 fn rank(point: TurningPoint) -> (Int, Int) {
+  claim result.0 == -strength(point.changes) and result.1 == point.week
+
   (-point.changes.sum(it => if it.kind == :began { 2 } else { 1 }), point.week)
 }
 
