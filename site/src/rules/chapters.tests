@@ -1,5 +1,5 @@
-import ./life { Span }
-import ./samples { after_weeks, day, over_weeks, span }
+import ./life { Span, Theme }
+import ./samples { after_weeks, day, long_life, over_weeks, span }
 
 fn starts(spans: [Span], grain: Grain = :natural) -> List<Int> {
   propose(after_weeks(1000, spans), grain).map(it => it.start)
@@ -76,4 +76,66 @@ test "the prologue isn't held to the shortest chapter's length" {
   life.put(span(:companion, "Biscuit", "1981-07-01"))
   proposed = propose(Timeline(life, day("2027-03-01")), grain)
   expect proposed.map(it => it.first_day(life)) == [day("1980-05-05"), day("1981-07-01")]
+}
+
+test "a move is one change, even if the old home was entered twice with ends a week apart" {
+  expect starts([
+    span(:home, "A", "2000-01-01", end: "2010-01-01"),
+    span(:home, "A", "2005-01-01", end: "2010-01-03"),
+    span(:home, "B", "2010-01-04"),
+  ]) == [0]
+}
+
+// Compares each week with the ones on either side. An ending is dated as it was entered.
+fn changes_slowly(timeline: Timeline) -> List<Change> {
+  var found = List<Change>()
+  for week in -1..timeline.lived {
+    for thread in timeline.threads_in(week, Theme.all) {
+      own = timeline.stretches.filter(it => it.thread == thread)
+      theme = timeline.threads[thread].theme
+      if not own.any(it => it.covers(week - 1)) {
+        found.push(Change { week, kind: :began, theme, thread })
+      }
+
+      if own.any(it => it.covers(week + 1)) { continue }
+      end = own.filter(it => it.covers(week)).filter_map(it => it.span.end).max()
+        else panic("it never ends")
+      found.push(Change {
+        week: weeks.week_of(timeline.life.birth, end),
+        kind: :ended,
+        theme,
+        thread,
+      })
+    }
+  }
+
+  found.filter(it => 0 < it.week < timeline.lived)
+}
+
+fn starts_slowly(timeline: Timeline, shortest: Int) -> List<Int> {
+  changes = changes_slowly(timeline)
+  var candidates = List<(Int, Int)>(), taken = List<Int>()
+  for opening in changes {
+    together = changes.filter(it => 0 <= it.week - opening.week <= 17)
+    (began, ended) =
+      (together.filter(it => it.kind == :began), together.filter(it => it.kind == :ended))
+    is_a_move = began.size == 1 and ended.size == 1 and began[0].theme == ended[0].theme
+    if together.size == 1 or is_a_move { continue }
+    candidates.push(
+      (-2 * began.size - ended.size, began.map(it => it.week).min() else opening.week)
+    )
+  }
+
+  for (_, week) in candidates.sorted() {
+    if taken.all(it => (it - week).abs() >= shortest) { taken.push(week) }
+  }
+
+  [0] + taken.sorted()
+}
+
+test "a long life's chapters agree with a week-by-week search" (seed: u32, grain: Grain) {
+  set_time_limit(120s)
+  timeline = long_life(seed)
+  proposed = propose(timeline, grain)
+  expect proposed.map(it => it.start) == starts_slowly(timeline, [365, 130, 40][Int(grain)])
 }
