@@ -121,6 +121,8 @@ fn rank(point: TurningPoint) -> (Int, Int) {
 
 // The date, as it was entered, that the chapter starts from.
 pub fn Chapter.first_day(self, life: Life) -> Date {
+  claim weeks.week_of(life.birth, result) == @start
+
   if @start == 0 { return life.birth }
   days = life.spans.map(it => it.start).sorted() + life.spans.filter_map(it => it.end).sorted()
   days.first_where(day => weeks.week_of(life.birth, day) == @start) else panic("no span opens it")

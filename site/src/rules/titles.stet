@@ -11,6 +11,8 @@ const max_letters_in_two_names = 19
 // Proposed chapters are more than twice as far apart, so no title is near two of them.
 const slack = 120
 
+spec fn days_apart(a: Date, b: Date) -> Int { (a.day_number() - b.day_number()).abs() }
+
 fn is_near(title: Title, day: Date) -> Bool { time.days_between(title.day, day).abs() <= slack }
 
 // Older titles were all saved without `is_after_prologue`, so it only counts near the birth.
@@ -23,12 +25,30 @@ pub fn of(chapter: Chapter, timeline: Timeline) -> Text {
   given(timeline.life, chapter.first_day(timeline.life)) else suggested(chapter, timeline)
 }
 
+// A chapter that has moved may be near a title that it once left behind, so the newest one wins.
 pub fn given(life: Life, day: Date) -> Text? {
-  life.titles.first_where(it => is_for(it, life.birth, day))?.text
+  life.titles.last_where(it => is_for(it, life.birth, day))?.text
 }
 
 // A blank title goes back to the suggestion.
 pub fn give(edit life: Life, day: Date, typed: Str) {
+  claim life.birth == old life.birth and life.spans == old life.spans
+
+  // A proposed chapter keeps its title if it moves by up to 120 days.
+  claim every moved: Date {
+    if day != life.birth
+        and moved != life.birth
+        and days_apart(day, moved) <= 120
+        and not unicode.trim(typed).is_empty() {
+      given(life, moved) == unicode.trim(typed)
+    }
+  }
+
+  // No title that's further off is lost.
+  claim every title in old life.titles {
+    days_apart(title.day, day) <= 120 or life.titles.has(title)
+  }
+
   birth = life.birth
   life.titles.retain(it => not is_for(it, birth, day))
   text = unicode.trim(typed)

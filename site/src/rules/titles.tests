@@ -48,3 +48,10 @@ test "titles that were saved without saying whose they are still find their chap
   expect given(life, life.birth) == "Small" and given(life, day("2010-01-01")) == "Flour"
   expect given(life, day("2000-01-20")) is none
 }
+
+test "a title that was left behind doesn't displace a newer one" {
+  var life = born_in_2000([])
+  give(edit life, day("2010-01-01"), "Left behind")
+  give(edit life, day("2010-07-01"), "Flour")
+  expect given(life, day("2010-03-15")) == "Flour"
+}

@@ -64,7 +64,9 @@ fn changes_so_far(timeline: Timeline) -> List<Change> {
     }
 
     (some(end), some(last)) = (stretch.span.end, stretch.last) else continue
-    is_outlasted = timeline.stretches.any(it => it.thread == thread and it.last == last and (it.span.end else end) > end)
+    is_outlasted = timeline.stretches.any(
+      it => it.thread == thread and it.last == last and (it.span.end else end) > end
+    )
     if not is_outlasted and not timeline.threads_in(last + 1, [theme]).has(thread) {
       week = weeks.week_of(timeline.life.birth, end)
       add_once(edit changes, Change { week, kind: :ended, theme, thread })
