@@ -1,7 +1,6 @@
 // The tests' clock starts on March 1, 2027, when Nora is 17,999 days old and in her 2,572nd week.
-import json
 import test_tabs { BrowserTab, css, open_tab }
-import ./reading { add_span, attribute, begin, choose, tiles }
+import ./reading { add_span, attribute, begin, choose, open_life, tiles }
 import ./rules/life { Life }
 import ./rules/samples { day, span }
 
@@ -55,9 +54,7 @@ fn open_crowded_life() -> BrowserTab {
     crowded.put(span(Theme.all[i % 4], name, "{1938 + i}-06-01", end: "{1943 + i}-07-01"))
   }
 
-  tab = open_tab("/")
-  tab.store(:local, "life", "\{\"life\": {json.encode(crowded)}}")
-  tab
+  open_life(crowded)
 }
 
 test "a long and crowded life fits a phone" {

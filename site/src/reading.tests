@@ -1,5 +1,7 @@
 // Helpers that use the page, and read its drawing back.
+import json
 import test_tabs { BrowserTab, css, open_tab, role, wait }
+import ./rules/life { Life }
 
 pub data Tile { x: Int, y: Int, size: Int, colors: List<Text>, is_dimmed: Bool }
 
@@ -43,6 +45,12 @@ pub fn begin(birth: Str) -> BrowserTab {
   tab = open_tab("/")
   tab.type("Your birth date", birth)
   tab.click("Begin")
+  tab
+}
+
+pub fn open_life(saved: Life) -> BrowserTab {
+  tab = open_tab("/")
+  tab.store(:local, "life", "\{\"life\": {json.encode(saved)}}")
   tab
 }
 

@@ -1,0 +1,71 @@
+import ../rules/example
+import ../rules/samples { day, long_life }
+import ./layout { Point }
+
+// What stands between each `before` and the next `after`.
+fn pieces(picture: Str, before: Str, after: Str) -> List<Text> {
+  picture.split_text(before).list()[1..].map(rest => "{rest.cut_text(after).0}")
+}
+
+fn numbers(text: Str) -> List<Int> { text.words().list().filter_map(it => it.to_int()) }
+
+fn nora(chosen: Arrangement) -> Text {
+  timeline = Timeline(example.life(), day("2027-03-01"))
+  draw(chosen, timeline, chapters.propose(timeline, :natural))
+}
+
+test "a picture has every week once, in its place and inside the frame" (
+  seed: u32,
+  chosen: Arrangement,
+) {
+  set_time_limit(120s)
+  timeline = long_life(seed)
+  proposed = chapters.propose(timeline, :fine)
+  (picture, laid_out) = (draw(chosen, timeline, proposed), chosen.lay_out(timeline, proposed, 1000))
+  (frame, corner) =
+    (numbers(pieces(picture, `viewBox="`, `"`)[0]), numbers(pieces(picture, "translate(", ")")[0]))
+  var drawn = List<Point>()
+  for blank in pieces(picture, `<path d="M`, "/>").filter(it => it.contains("#d9d2c4")) {
+    for line in blank.cut('"').0.split('M') {
+      [x, y, size] = numbers(line.replace("h", " ")) else panic("not a tile")
+      expect size == laid_out.tile_size()
+      expect corner[0] + x + size <= frame[2] and corner[1] + y + size <= frame[3]
+      drawn.push(Point { x, y })
+    }
+  }
+
+  expect drawn.sorted_by(it => (it.y, it.x)) == laid_out.spots.sorted_by(it => (it.y, it.x))
+}
+
+test "a shared week's stripes lie side by side" {
+  // Her second batch of weeks has a home and a school.
+  paths = pieces(nora(:calendar), `" stroke=`, "/>").map(it => it.words().list().join(" "))
+  expect paths[2..5] == [
+    `"#d9d2c4" stroke-width="11" transform="translate(0 5.5)"`,
+    `"#1f8a78" stroke-width="5.5" transform="translate(0 2.75)"`,
+    `"#f5cf5b" stroke-width="5.5" transform="translate(0 8.25)"`,
+  ]
+}
+
+test "each chapter is labeled with its own length, below the one before" {
+  picture = nora(each(Arrangement.calendar, :chapters))
+  expect pieces(picture, `<tspan font-size="12" fill="#6b6357">`, " weeks")
+    == ["405", "207", "371", "237", "620", "182", "550"]
+  tops = pieces(picture, `<text x="735" y="`, `"`).flat_map(it => numbers(it))
+  expect tops.size == 7
+  for i in 1..7 { expect tops[i] >= tops[i - 1] + 20 }
+}
+
+test "each heap's name is under the middle of its own tiles" {
+  picture = nora(:heaps(:home))
+  groups =
+    Arrangement.heaps(:home).lay_out(Timeline(example.life(), day("2027-03-01")), [], 1000).groups
+  labels = pieces(picture, `<g transform="translate(`, "</g>")[1..]
+  for i, name in ["Whitby", "Leeds", "Glasgow", "Nothing recorded", "London", "Lisbon"] {
+    (at, heap) = (numbers(labels[i].cut(')').0), groups[i].tiles)
+    expect labels[i].contains(">{name}<")
+    expect (at[0] - heap.x - heap.width / 2).abs() <= 1 and at[1] == heap.bottom()
+  }
+}
+
+expect shorten("Estúdio Azul", 49) == "Estúdio…" and shorten("Estúdio", 49) == "Estúdio"

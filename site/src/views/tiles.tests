@@ -1,0 +1,28 @@
+import test_tabs { open_tab }
+import ../reading { attribute, begin }
+
+with test_tabs
+
+test "a week with nothing recorded is painted as a whole square" {
+  tab = begin("2027-01-01")
+  expect reading.tiles(tab)[0].size == 10
+  expect attribute(tab, ".blank", "stroke-width") == "10"
+  expect attribute(tab, ".blank", "transform") == "translate(0 5)"
+}
+
+fn as_rgb(hex: Str) -> Text {
+  parts = [1, 3, 5].filter_map(at => hex[at..at + 2].parse_digits(16))
+  "rgb({parts[0]}, {parts[1]}, {parts[2]})"
+}
+
+test "each span's swatch is the color of a stripe on its weeks" {
+  set_time_limit(120s)
+  tab = open_tab("/")
+  drawn = reading.tiles(tab)
+
+  // In week 1,100, Nora is in Glasgow, at art school, at the record shop and with Callum.
+  for theme, row in [3, 4, 1, 2] {
+    swatch = ".spans section:nth-child({theme + 1}) li:nth-child({row}) .swatch"
+    expect attribute(tab, swatch, "style").contains(as_rgb(drawn[1100].colors[theme]))
+  }
+}
