@@ -1,5 +1,5 @@
 import test_tabs { BrowserTab, css, open_blank_tab, open_tab }
-import ../reading { attribute, choose }
+import ../reading { add_span, attribute, begin, choose }
 
 with test_tabs
 
@@ -28,6 +28,7 @@ test "hovering over a heap shows when it overtook the others, and when it will" 
     "Will overtake London Jul 8, 2028",
     "Will overtake Leeds Mar 15, 2031",
   ]
+  expect tab.texts(css(".heap-card p")) == ["Dates to come assume that life goes on as entered."]
 
   // The chart reaches week 2,922, when Lisbon has 900 tiles. It has 550 today, in week 2,572.
   expect attribute(tab, ".race .own .forecast", "points").starts_with("246.5,32.7 ")
@@ -52,7 +53,7 @@ test "the keyboard opens a card, which counts the weeks that are shared with oth
   tab = open_heaps("Companions")
   tab.focus(css("#heap-3"))
   expect tab.is_visible("Tiago has 1,028 weeks across all the heaps.")
-  tab.press("escape")
+  if each(true, false) { tab.press("escape") } else { tab.focus("Save a picture") }
   expect not tab.is_visible(css(".heap-card"))
 }
 
@@ -74,6 +75,7 @@ test "what has happened and what's to come are told apart" {
   choose(tab, "Homes")
   tab.hover(heap("London"))
   expect tab.texts(css(".heap-card .to-come")) == ["Will be overtaken by Lisbon Jul 8, 2028"]
+  expect tab.texts(css(".heap-card p")) == ["Dates to come assume that life goes on as entered."]
 }
 
 test "an open card goes if another tab takes its heap away" {
@@ -82,4 +84,30 @@ test "an open card goes if another tab takes its heap away" {
   tab.store(:local, "life", `{"life": {"birth": "2027-02-01"}}`)
   expect tab.texts(css(".heap")) == ["Nothing recorded 5 weeks · 100%"]
   expect not tab.is_visible(css(".heap-card"))
+}
+
+// York has weeks 0 to 520, and Hull starts in week 522. Week 1,043 holds the twentieth birthday.
+test "the headline gives the age on the day itself, even in a birthday's week" {
+  tab = begin("1980-05-05")
+  add_span(tab, "home", "York", "5 May 1980", "29 Apr 1990")
+  choose(tab, "Homes")
+  expect tab.texts(css(".caption strong")) == ["Every week is in just one heap."]
+  add_span(tab, "home", "Hull", "7 May 1990", "")
+  expect tab.texts(css(".caption strong")) == ["Hull overtook York on May 1, 2000, at age 19."]
+  choose(tab, "Jobs")
+  expect tab.texts(css(".caption strong")) == ["No jobs yet."]
+}
+
+// The chart is 84 high for 900 tiles. Today the heaps have 35, 202, 405, 620, 760 and 550.
+test "each line of the chart has its own heap's color, and reaches its size at today's mark" {
+  tab = open_heaps("Homes")
+  tab.hover(heap("Lisbon"))
+  lines = List.filled_by(tab.count(css(".runner")), i => ".runner:nth-of-type({i + 1})")
+  expect lines.map(it => attribute(tab, it, "stroke"))
+    == ["#a39a89", "#4c7d3a", "#1f8a78", "#b2cc62", "#86c9a0", "#17a7ad"]
+  for i, y in ["80.7", "65.1", "46.2", "26.1", "13.1", "32.7"] {
+    expect attribute(tab, "{lines[i]} :first-child", "points").ends_with(" 246.5,{y}")
+  }
+
+  expect attribute(tab, ".race text:last-of-type", "x") == "246.5"
 }

@@ -16,6 +16,7 @@ test "the heaps are labeled with their weeks, and a home that's returned to is o
     "London 620 weeks · 24%",
     "Lisbon 550 weeks · 21%",
   ]
+  expect tab.texts(css(".unrecorded strong")) == ["Nothing recorded"]
 }
 
 test "each heap has as many tiles as its label says, with a stripe for each of its names" {

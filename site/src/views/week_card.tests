@@ -1,4 +1,4 @@
-import test_tabs { css, open_tab }
+import test_tabs { css, open_tab, role, wait }
 import ../reading { begin, choose, tiles }
 
 with test_tabs
@@ -11,6 +11,8 @@ test "pointing at a tile gives its dates, and what was going on" {
   tab.point_at(css(".picker"), F64(tile.x + 3), F64(tile.y + 3))
   expect tab.texts(css(".week-card"))
     == ["Week 2,023 · age 38 Aug 20, 2016 – Aug 26, 2016 Lisbon Tiago Inês"]
+  (ring, stage) = (tab.bounding_box(css("#picked-week")), tab.bounding_box(css("#stage")))
+  expect ((ring.x - stage.x).round(), (ring.y - stage.y).round()) == (F64(tile.x), F64(tile.y))
   tab.point_at(css(".picker"), 5.0, F64(tile.y + 3))
   expect not tab.is_visible(css(".week-card"))
 }
@@ -32,4 +34,26 @@ test "the arrow keys go through the weeks, and stop at birth and at today" {
   for key in ["left", "up"] { tab.press(key) }
   expect tab.texts(css(".week-card"))
     == ["Week 1 · born Mar 1, 2026 – Mar 7, 2026 Nothing recorded"]
+}
+
+test "an arrow moves a week to the side, or 52 weeks up or down" {
+  tab = open_tab("/")
+  tab.focus(css(".picker"))
+  for (key, week) in [
+    ("left", 2572), ("up", 2520), ("up", 2468), ("left", 2467), ("down", 2519), ("right", 2520),
+  ] {
+    tab.press(key)
+    expect tab.texts(css(".week-card h3"))[0].starts_with("Week {week.with_commas()} ")
+  }
+}
+
+test "no week is picked while the tiles are in the air" {
+  tab = begin("2026-03-01")
+  tab.set_frame_rate(2)
+  tab.click(role(:tab, "Chapters"))
+  tab.point_at(css(".picker"), 30.0, 4.0)
+  expect not tab.is_visible(css(".week-card"))
+  wait(4s)
+  tab.point_at(css(".picker"), 31.0, 4.0)
+  expect tab.is_visible(css(".week-card"))
 }
