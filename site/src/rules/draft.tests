@@ -40,3 +40,15 @@ test "a span that's being renamed doesn't overlap its old self" {
   expect renamed.overlapped_names(born_in_2000([leeds])).is_empty()
   expect Draft { ..renamed, id: "new" }.overlapped_names(born_in_2000([leeds])) == ["Leeds"]
 }
+
+test "a span may last one day, or end on the day of birth" {
+  expect typed("A", "2 May 2018", "2 May 2018").end == day("2018-05-02")
+  expect typed("A", "1990", "1 Jan 2000").end == day("2000-01-01")
+}
+
+test "moving in on the day of moving out isn't an overlap, but sharing a bare year is" {
+  life = born_in_2000([span(:home, "Leeds", "2000-01-01", end: "2013-12-31")])
+  york = Draft { id: "new", theme: :home, name: "York", from: "31 Dec 2013" }
+  expect york.overlapped_names(life).is_empty()
+  expect Draft { ..york, from: "2013" }.overlapped_names(life) == ["Leeds"]
+}

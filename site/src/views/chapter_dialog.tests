@@ -17,7 +17,24 @@ test "a second change makes a chapter, which can be named and unnamed" {
   tab.reload()
   expect tab.texts(css(".chapter")) == ["Early years 1990", "Us 2010"]
   tab.click(css(".chapter strong", text: "Us"))
+  expect tab.value("What do you call it?") == "Us"
   tab.type("What do you call it?", "")
   tab.click("Save")
   expect tab.texts(css(".chapter strong")) == ["Early years", "York and Sam"]
+}
+
+test "a prologue of a few weeks has its own length and its own name" {
+  tab = begin("2020-01-01")
+  add_span(tab, "home", "York", "29 Jan 2020", "")
+  add_span(tab, "companion", "Sam", "29 Jan 2020", "")
+  tab.click(css(".chapter strong", text: "Early years"))
+  expect tab.texts(css("dialog p"))
+    == ["4 weeks from January 1, 2020, at age 0.", "Before the first chapter."]
+  tab.type("What do you call it?", "Hospital")
+  tab.click("Save")
+  tab.click(css(".chapter strong", text: "York and Sam"))
+  tab.type("What do you call it?", "Home")
+  tab.click("Save")
+  tab.reload()
+  expect tab.texts(css(".chapter strong")) == ["Hospital", "Home"]
 }

@@ -32,6 +32,7 @@ test "asking for fewer chapters keeps every tile, and is remembered" {
   tab = open_tab("/")
   choose(tab, "Chapters")
   tab.click("Fewer")
+  expect tab.texts(css(".segmented [aria-pressed=true]")) == ["Fewer"]
   wait(4s)
   expect tiles(tab).size == 2572
   tab.reload()

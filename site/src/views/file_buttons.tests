@@ -75,3 +75,17 @@ test "the picture is of the arrangement that's showing, with every tile and its 
   paths = picture.split_text(`<path d="`).list()[1..]
   expect paths.sum(path => path.cut('"').0.bytes.count(it => it == 'M')) == 374 + 61
 }
+
+test "thinking better of starting over erases nothing" {
+  tab = living_in("Leeds")
+  tab.click("Start over")
+  tab.click("Cancel")
+  tab.reload()
+  expect tab.texts(css(".span")) == ["Leeds 2020–now"]
+}
+
+test "a backup of someone born today opens" {
+  tab = open_tab("/")
+  open_backup(tab, `{"birth": "2027-03-01"}`)
+  expect tab.has_text(css(".born"), "March 1, 2027")
+}

@@ -1,5 +1,5 @@
 import test_tabs { css, open_blank_tab, open_tab, role, wait }
-import ../reading { begin, tiles }
+import ../reading { add_span, begin, tiles }
 
 with test_tabs
 
@@ -28,6 +28,16 @@ test "the birth date can be changed, even to today" {
   tab.type("Your birth date", "2027-03-01")
   tab.click("Save")
   expect tiles(tab).size == 1 and not tab.is_visible(role(:dialog))
+}
+
+test "correcting the birth date keeps the spans" {
+  tab = begin("2020-03-20")
+  add_span(tab, "home", "Leeds", "2021", "")
+  tab.click("Change birth date")
+  tab.type("Your birth date", "2020-03-02")
+  tab.click("Save")
+  expect tab.has_text(css(".born"), "March 2, 2020")
+  expect tab.texts(css(".span")) == ["Leeds 2021–now"]
 }
 
 test "a page that's left open gains a tile at the person's own midnight" {

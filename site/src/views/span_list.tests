@@ -52,6 +52,14 @@ test "a mistake keeps what was typed, and Cancel saves none of it" {
   expect tab.texts(css(".span")) == ["Leeds 2004–now"]
 }
 
+test "a mistake isn't thrown away to add another" {
+  tab = begin("2020-05-06")
+  tab.click("Add a job")
+  fill_in(tab, "Bakery", "someday", "")
+  tab.click("Save and add another")
+  expect tab.is_visible(css(".mistake")) and tab.value("Name") == "Bakery"
+}
+
 test "a span that's removed can be put back" {
   tab = begin("2024-01-01")
   add_span(tab, "home", "Leeds", "2024", "2024")
