@@ -43,6 +43,20 @@ pub fn sort_weeks(timeline: Timeline, themes: [Theme], count: Size) -> List<Heap
 
   var heaps = List<Heap>()
   for week in 0..count {
+    // Without these, the proof takes a long search, and doesn't always succeed.
+    invariant every other in 0..count {
+      heaps.sum(heap => heap.weeks.count(it => it == other)) == Int(other < week)
+    }
+
+    invariant every heap in heaps { heap.weeks.size > 0 and is_ascending(heap.weeks) }
+    invariant every heap in heaps {
+      every done in heap.weeks { done < week }
+    }
+
+    invariant every later in 0..heaps.size {
+      every earlier in 0..later { heaps[earlier].weeks[0] < heaps[later].weeks[0] }
+    }
+
     threads = timeline.threads_in(week, themes)
     match heaps.find_last_where(heap => heap.threads == threads) {
       some(position) => heaps[position].weeks.push(week)
