@@ -5,6 +5,8 @@ import ../rules/timeline { Timeline, is_age_in, nobody_gets_younger }
 import ../rules/weeks
 import ./layout { AgeMark, Area, Group, Layout, Point, Width }
 
+part proofs/calendar
+
 const columns = 53
 pub const age_margin = 26
 const notes_width = 232
@@ -45,46 +47,6 @@ pub fn Grid.spot(self, timeline: Timeline, week: Int) -> Point {
   Point { x: age_margin + (week - timeline.birthday_week(age)) * @pitch, y: age * @pitch }
 }
 
-pub proof fn spots_are_in_reading_order(
-  grid: Grid,
-  birth: Date,
-  week: Int,
-  a: Point,
-  later: Int,
-  b: Point,
-) {
-  require grid.is_spot(birth, week, a) and grid.is_spot(birth, later, b) and week < later
-  claim a.y + grid.pitch <= b.y or (a.y == b.y and a.x + grid.pitch <= b.x)
-
-  prove every age: Int {
-    every later_age: Int {
-      if grid.is_spot_at(birth, week, age, a) and grid.is_spot_at(birth, later, later_age, b) {
-        a.y + grid.pitch <= b.y or (a.y == b.y and a.x + grid.pitch <= b.x)
-      }
-    }
-  } by {
-    nobody_gets_younger(birth, week, age, later, later_age)
-  }
-}
-
-proof fn rows_follow_birthdays(grid: Grid, birth: Date, week: Int, spot: Point, row: Int) {
-  require grid.is_spot(birth, week, spot) and row >= 0
-
-  spec last_day = birth.day_number() + 7 * week + 6
-  claim if weeks.birthday_number(birth, row) <= last_day { row * grid.pitch <= spot.y }
-  claim if last_day < weeks.birthday_number(birth, row + 1) { spot.y <= row * grid.pitch }
-
-  prove every age: Int {
-    if is_age_in(birth, week, age) {
-      (weeks.birthday_number(birth, row) > last_day or row <= age)
-        and (last_day >= weeks.birthday_number(birth, row + 1) or age <= row)
-    }
-  } by {
-    if age < row { weeks.birthdays_are_a_year_apart(birth, age + 1, row) }
-    if row < age { weeks.birthdays_are_a_year_apart(birth, row + 1, age) }
-  }
-}
-
 pub fn Grid.spots(self, timeline: Timeline) -> List<Point> {
   claim result.size == timeline.lived
   claim every week, spot in result { @is_spot(timeline.life.birth, week, spot) }
@@ -95,6 +57,7 @@ pub fn Grid.spots(self, timeline: Timeline) -> List<Point> {
   claim every later in 0..result.size {
     every earlier in 0..later { layout.are_apart(result[earlier], result[later], @pitch) }
   } by {
+    // A later week is further along the same row, or on a lower one.
     spots_are_in_reading_order(
       self,
       timeline.life.birth,

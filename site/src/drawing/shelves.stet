@@ -62,16 +62,8 @@ fn arrange_at(pitch: Size, heaps: [Heap], lived: Size, width: Width) -> Layout {
   groups = stand(mounds, pitch, width)
   var spots = List.filled(lived, Point { x: 0, y: 0 })
   for i, heap in heaps {
-    invariant spots.size == lived
-    invariant every done in 0..i {
-      is_filled(spots, heaps[done].weeks, groups[done].tiles, pitch)
-    }
-
     spec before = spots
     fill(edit spots, heap.weeks, mounds[i], groups[i].tiles, pitch)
-    prove every done in 0..i {
-      every week in heaps[done].weeks { week < lived and not heap.weeks.has(week) }
-    }
 
     prove every done in 0..i {
       is_filled(spots, heaps[done].weeks, groups[done].tiles, pitch)
@@ -88,10 +80,6 @@ fn arrange_at(pitch: Size, heaps: [Heap], lived: Size, width: Width) -> Layout {
 
   prove every week in 0..lived {
     any group in groups { group.tiles.encloses(spots[week], pitch) }
-  } by {
-    if heaps.find_where(it => it.weeks.has(week)) is some(i) {
-      prove groups[i].tiles.encloses(spots[week], pitch)
-    }
   }
 
   Layout { pitch, height: groups.last()?.label.bottom() else 0, spots, groups }
@@ -104,7 +92,6 @@ fn fill(edit spots: [Point], weeks: [Size], shape: Mound, area: Area, pitch: Siz
   claim every week, spot in old spots { weeks.has(week) or spots[week] == spot }
 
   for rank, week in weeks {
-    invariant every other, spot in old spots { weeks.has(other) or spots[other] == spot }
     invariant rank <= shape.cells.size
     invariant every done in 0..rank {
       weeks[done] < spots.size and is_corner(spots[weeks[done]], shape.cells[done], area, pitch)
@@ -136,8 +123,6 @@ fn stand(mounds: [Mound], pitch: Size, width: Width) -> List<Group> {
       is_sized_for(group.tiles, mounds[i], pitch) and is_within(group.tiles, width, top)
     }
 
-    invariant if groups.last() is some(last) { top == last.label.y + last.label.height }
-
     spec placed = groups.size
     waiting = mounds[groups.size..]
     shelf = waiting[..how_many_fit(waiting, pitch, width)]
@@ -160,7 +145,6 @@ fn stand(mounds: [Mound], pitch: Size, width: Width) -> List<Group> {
         last.label.y + last.label.height == ground + label_height
       }
 
-      proof room_grows(shelf, done, pitch)
       proof scaling_keeps_order(done, shelf.size, spare)
       room = room_for(standing, pitch) + spare
       label = Area { x: left + gap / 2, y: ground, width: room - gap, height: label_height }
@@ -181,8 +165,6 @@ fn how_many_fit(mounds: [Mound], pitch: Size, width: Width) -> Size {
 
   var used = 0
   for i, next in mounds {
-    invariant used == room_for_all(mounds[..i], pitch) and used <= width
-
     used += room_for(next, pitch)
     if used > width { return max(i, 1) }
   }

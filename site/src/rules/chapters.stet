@@ -68,12 +68,6 @@ pub fn propose(timeline: Timeline, grain: Grain) -> List<Chapter> {
   var chapters: List<Chapter> = [Chapter { start: 0, stop: timeline.lived, changes: [] }]
   ranked = turning_points.find(timeline).sorted_by(rank)
   for done, point in ranked {
-    invariant every chapter in chapters {
-      chapter.start == 0
-        or chapter.stop >= timeline.lived
-        or chapter.stop - chapter.start >= shortest
-    }
-
     invariant every i in 1..chapters.size { chapters[i].start < timeline.lived }
     invariant every seen in ranked[..done] {
       any chapter in chapters { stands_for(chapter, seen, shortest) }
@@ -105,10 +99,6 @@ pub fn propose(timeline: Timeline, grain: Grain) -> List<Chapter> {
 proof fn some_chapter_has(chapters: [Chapter], lived: Size, week: Int) {
   require run_end_to_end(chapters, lived) and 0 <= week < lived
   claim any chapter in chapters { chapter.start <= week < chapter.stop }
-
-  if chapters.find_where(it => week < it.stop) is some(first) {
-    prove chapters[first].start <= week
-  }
 }
 
 // The strongest turning points come first, and then the earliest. A beginning counts for twice as

@@ -86,10 +86,6 @@ fn overtakings_among(runners: [Heap]) -> List<Overtaking> {
 
   var overtakings = List<Overtaking>()
   for winner, ours in runners {
-    invariant every it: Overtaking {
-      overtakings.has(it) == (it.is_true_of(runners) and it.winner < winner)
-    }
-
     for loser, theirs in runners {
       invariant every it: Overtaking {
         overtakings.has(it)
@@ -143,9 +139,7 @@ pub fn Race.has_happened(self, overtaking: Overtaking) -> Bool { overtaking.week
 
 // How many tiles a heap has before a week begins.
 pub fn Race.size_before(self, heap: Size, week: Int) -> Size {
-  claim result == tiles_before(@heaps[heap].weeks, week) by {
-    counts_up_to(@heaps[heap].weeks, week, result)
-  }
+  claim result == tiles_before(@heaps[heap].weeks, week)
 
   @heaps[heap].weeks.partition_point(it => it < week)
 }

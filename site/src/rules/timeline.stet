@@ -112,11 +112,6 @@ fn last_week(life: Life, span: Span) -> Int? {
 
   end = try span.end
   week = weeks.week_of(life.birth, end)
-  prove every next in life.spans {
-    (next.start >= end) == (next.start.day_number() >= end.day_number())
-  } by {
-    time.epoch_day_is_monotonic(next.start, end)
-  }
 
   is_handed_over = life.spans.any(next => {
     next.theme == span.theme and next.start >= end and weeks.week_of(life.birth, next.start) == week
@@ -168,20 +163,6 @@ pub fn Timeline.threads_in(self, week: Int, themes: [Theme]) -> List<Size> {
     any stretch in @stretches { stretch.thread == thread and stretch.covers(week) }
   }
 
-  prove every stretch in @stretches { stretch.covers(week) == has_week(@life, stretch.span, week) }
-  prove every stretch in @stretches { stretch.thread < @threads.size }
-  prove every stretch in @stretches {
-    @threads[stretch.thread].is_named(stretch.span.theme, stretch.span.name)
-  }
-
-  prove every stretch in @stretches {
-    if themes.has(stretch.span.theme) and has_week(@life, stretch.span, week) {
-      any thread in found {
-        @threads[thread].is_named(stretch.span.theme, stretch.span.name)
-      }
-    }
-  }
-
   found
 }
 
@@ -225,8 +206,6 @@ pub spec fn is_age_in(birth: Date, week: Int, age: Int) -> Bool {
 pub proof fn nobody_gets_younger(birth: Date, week: Int, age: Int, later: Int, later_age: Int) {
   require is_age_in(birth, week, age) and is_age_in(birth, later, later_age) and week <= later
   claim age <= later_age
-
-  if later_age < age { weeks.birthdays_are_a_year_apart(birth, later_age + 1, age) }
 }
 
 pub fn Timeline.age_in(self, week: Int) -> Int {

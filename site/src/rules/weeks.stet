@@ -31,7 +31,6 @@ pub fn last_day(birth: Date, week: Int) -> Date {
 pub fn days_after(day: Date, days: Int) -> Date {
   claim result.day_number() == day.day_number() + days
 
-  proof time.date_round_trip_from_day(day.day_number() + days)
   day.plus_days(days) else panic("the day is outside the calendar")
 }
 
@@ -44,7 +43,7 @@ spec fn day_number_of(year: Int, month: time.Month, day: Int) -> Int {
 }
 
 proof fn day_numbers_agree(date: Date) {
-  claim day_number_of(date.year, date.month, date.day) == date.day_number() by { cases date.month }
+  claim day_number_of(date.year, date.month, date.day) == date.day_number()
 }
 
 // Someone born on February 29 has their birthday on the 28th in other years.
@@ -63,9 +62,7 @@ pub proof fn birthdays_are_a_year_apart(birth: Date, younger: Int, older: Int) {
   claim 365 * (older - younger) <= days <= 366 * (older - younger)
 
   if younger < older {
-    prove 365 <= birthday_number(birth, older) - birthday_number(birth, older - 1) <= 366 by {
-      cases birth.month
-    }
+    prove 365 <= birthday_number(birth, older) - birthday_number(birth, older - 1) <= 366
 
     birthdays_are_a_year_apart(birth, younger, older - 1)
   }
@@ -84,12 +81,9 @@ pub fn age_on(birth: Date, day: Date) -> Int {
   }
 
   years = day.year - birth.year
-  proof time.epoch_day_is_monotonic(day, birthday(birth, years))
   proof time.epoch_day_is_monotonic(day, birth)
   proof day_numbers_agree(day)
-  proof day_numbers_agree(birth)
   prove day.day_number() < birthday_number(birth, years + 1)
-  prove if years > 0 { birthday_number(birth, years - 1) <= day.day_number() }
   if day < birthday(birth, years) { years - 1 } else { years }
 }
 
@@ -99,10 +93,7 @@ pub fn next_big_age(birth: Date, today: Date) -> Int {
   claim result == 10 or birthday_number(birth, result - 10) < today.day_number()
 
   age_yesterday = max(age_on(birth, days_after(today, -1)), 0)
-  proof day_numbers_agree(birth)
   spec decade = age_yesterday / 10 * 10
-  proof birthdays_are_a_year_apart(birth, 0, decade + 10)
-  proof birthdays_are_a_year_apart(birth, decade, age_yesterday)
   proof birthdays_are_a_year_apart(birth, age_yesterday + 1, decade + 10)
   age_yesterday / 10 * 10 + 10
 }

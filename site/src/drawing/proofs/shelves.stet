@@ -36,13 +36,6 @@ spec fn room_for_all(mounds: [Mound], pitch: Size) -> Int {
   mounds.sum(it => max(it.columns * pitch, label_width) + gap)
 }
 
-proof fn room_grows(mounds: [Mound], done: Int, pitch: Size) {
-  require 0 <= done < mounds.size
-  claim room_for_all(mounds[..done + 1], pitch) <= room_for_all(mounds, pitch)
-  claim room_for_all(mounds[..done + 1], pitch)
-    == room_for_all(mounds[..done], pitch) + max(mounds[done].columns * pitch, label_width) + gap
-}
-
 proof fn stays_filled(before: [Point], after: [Point], weeks: [Size], area: Area, pitch: Size) {
   require is_filled(before, weeks, area, pitch) and after.size == before.size
   require every week in weeks { after[week] == before[week] }
@@ -61,10 +54,4 @@ proof fn heaps_keep_weeks_apart(
   require groups.size == heaps.size and are_in_reading_order(groups)
   require every i, heap in heaps { is_filled(spots, heap.weeks, groups[i].tiles, pitch) }
   claim layout.are_apart(spots[a], spots[b], pitch)
-
-  if heaps.find_where(it => it.weeks.has(a)) is some(i)
-      and heaps.find_where(it => it.weeks.has(b)) is some(j) {
-    prove groups[i].tiles.encloses(spots[a], pitch) and groups[j].tiles.encloses(spots[b], pitch)
-    prove if i == j { layout.are_apart(spots[a], spots[b], pitch) }
-  }
 }

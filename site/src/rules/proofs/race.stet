@@ -12,21 +12,10 @@ spec fn passes_at(ours: [Size], theirs: [Size], size: Int) -> Bool {
     and (size == theirs.size or ours[size] < theirs[size])
 }
 
-// The tiles that come before a week are the first ones in the heap.
-proof fn counts_a_prefix(weeks: [Size], week: Int) {
-  require heaps.is_ascending(weeks)
-  claim 0 <= tiles_before(weeks, week) <= weeks.size
-  claim every i in 0..weeks.size { (weeks[i] < week) == (i < tiles_before(weeks, week)) }
-
-  if weeks.size > 0 { counts_a_prefix(weeks[..weeks.size - 1], week) }
-}
-
 proof fn counts_up_to(weeks: [Size], week: Int, size: Int) {
   require heaps.is_ascending(weeks) and 0 <= size <= weeks.size
   claim (tiles_before(weeks, week) >= size) == (size == 0 or weeks[size - 1] < week)
   claim (tiles_before(weeks, week) <= size) == (size == weeks.size or weeks[size] >= week)
-
-  counts_a_prefix(weeks, week)
 }
 
 proof fn passing_overtakes(ours: [Size], theirs: [Size], size: Int) {
@@ -34,14 +23,9 @@ proof fn passing_overtakes(ours: [Size], theirs: [Size], size: Int) {
   claim overtakes(ours, theirs, ours[size])
 
   (behind, week) = (ours[size - 1], ours[size])
-  counts_up_to(ours, week + 1, size + 1)
-  counts_up_to(theirs, week + 1, size)
-  counts_up_to(ours, behind, size - 1)
   counts_up_to(theirs, behind, size)
-  prove lead(ours, theirs, behind) < 0
   prove every since in behind + 1..=week { lead(ours, theirs, since) == 0 } by {
     counts_up_to(ours, since, size)
-    counts_up_to(theirs, since, size)
   }
 }
 
@@ -52,10 +36,6 @@ proof fn one_tile_a_week(weeks: [Size], week: Int) {
   claim 0 <= size <= weeks.size
   claim tiles_before(weeks, week + 1)
     == if size < weeks.size and weeks[size] == week { size + 1 } else { size }
-
-  counts_a_prefix(weeks, week)
-  counts_up_to(weeks, week + 1, size)
-  if size < weeks.size { counts_up_to(weeks, week + 1, size + 1) }
 }
 
 // Two heaps never grow in the same week, so while they stay level, neither grows.
@@ -66,12 +46,7 @@ proof fn level_heaps_stand_still(ours: [Size], theirs: [Size], from: Int, to: In
   decreases to - from
   claim tiles_before(ours, from) == tiles_before(ours, to)
 
-  if from < to {
-    level_heaps_stand_still(ours, theirs, from + 1, to)
-    one_tile_a_week(ours, from)
-    one_tile_a_week(theirs, from)
-    prove lead(ours, theirs, from) == 0 and lead(ours, theirs, from + 1) == 0
-  }
+  if from < to { level_heaps_stand_still(ours, theirs, from + 1, to) }
 }
 
 proof fn overtaking_passes(ours: [Size], theirs: [Size], behind: Int, week: Int) {
@@ -84,13 +59,8 @@ proof fn overtaking_passes(ours: [Size], theirs: [Size], behind: Int, week: Int)
   claim passes_at(ours, theirs, size) and ours[size] == week
 
   level_heaps_stand_still(ours, theirs, behind + 1, week)
-  prove lead(ours, theirs, behind + 1) == 0 and lead(ours, theirs, week) == 0
   one_tile_a_week(ours, behind)
-  one_tile_a_week(theirs, behind)
-  one_tile_a_week(ours, week)
-  one_tile_a_week(theirs, week)
   counts_up_to(theirs, behind, size)
-  counts_up_to(theirs, week + 1, size)
 }
 
 proof fn passing_is_overtaking(ours: [Size], theirs: [Size], week: Int) {
