@@ -1,0 +1,282 @@
+Mistakes for plant_mistakes.py. Each names a file in site/src and the check that has to catch it,
+and then gives the right code and the wrong.
+
+rules/chapters.stet: test rules/chapters.tests
+- | 365
++ | 360
+
+rules/chapters.stet: prove rules/chapters.stet
+- | 365
++ | 360
+
+rules/chapters.stet: test rules/chapters.tests
+- | 130
++ | 125
+
+rules/chapters.stet: test rules/chapters.tests
+- | 40
++ | 38
+
+rules/chapters.stet: test rules/chapters.tests
+- { 2 } else { 1 }
++ { 3 } else { 1 }
+
+rules/chapters.stet: prove rules/chapters.stet
+- { 2 } else { 1 }
++ { 3 } else { 1 }
+
+rules/chapters.stet: test rules/chapters.tests
+- grain.shortest and start > 0
++ grain.shortest
+
+rules/chapters.stet: prove rules/chapters.stet
+- grain.shortest and start > 0
++ grain.shortest
+
+rules/titles.stet: test rules/titles.tests
+- slack = 120
++ slack = 110
+
+rules/titles.stet: prove rules/titles.stet
+- slack = 120
++ slack = 110
+
+rules/turning_points.stet: test rules/chapters.tests
+- reach = 17
++ reach = 16
+
+rules/race.stet: test rules/race.tests
+- weeks_ahead = 5218
++ weeks_ahead = 4000
+
+rules/race.stet: prove rules/race.stet
+- weeks_ahead = 5218
++ weeks_ahead = 4000
+
+rules/race.stet: prove rules/race.stet
+- found.push(ours[size])
++ found.push(ours[size - 1])
+
+rules/race.stet: prove rules/race.stet
+- theirs.size + 1)
++ theirs.size)
+
+rules/weeks.stet: prove rules/weeks.stet
+- days_after(birth, 7 * week)
++ days_after(birth, 7 * week + 1)
+
+rules/timeline.stet: prove rules/timeline.stet
+- life.spans.sorted_by
++ life.spans.filter(it => it.start <= today).sorted_by
+
+rules/timeline.stet: prove rules/timeline.stet
+- { week - 1 } else { week }
++ { week - 1 } else { week + 1 }
+
+rules/timeline.stet: prove rules/timeline.stet
+- { return position }
++ { return position / 2 }
+
+drawing/calendar.stet: prove drawing/calendar.stet
+- y: age * @pitch }
++ y: min(age, 80) * @pitch }
+
+drawing/chapter_blocks.stet: prove drawing/chapter_blocks.stet
+- max(group.tiles.bottom(), group.label.bottom())
++ group.label.bottom()
+
+drawing/shelves.stet: prove drawing/shelves.stet
+- area.x + cell.column * pitch
++ area.x + min(cell.column, 100) * pitch
+
+drawing/shelves.stet: test drawing/arrangement.tests
+- area.x + cell.column * pitch
++ area.x + min(cell.column, 100) * pitch
+
+views/tiles.stet: test app.tests
+- translate(0 {stripe.middle})
++ translate(0 {stripe.thickness})
+
+views/tiles.stet: test app.tests
+- stroke-width={stripe.thickness}
++ stroke-width={@size}
+
+views/tiles.stet: test views/tiles.tests
+- stroke-width={@size}
++ stroke-width={@size - @size}
+
+views/tiles.stet: test views/tiles.tests
+- translate(0 {F64(@size) / 2.0})
++ translate(0 {F64(@size) * 2.0})
+
+views/swatch.stet: test views/tiles.tests
+- colors.of(thread)
++ colors.shade(thread.theme, 0)
+
+views/stage.stet: test app.tests
+- y={mark.y + @half}
++ y={mark.y - @half}
+
+views/stage.stet: test views/stage.tests
+- height={scene.layout.height}
++ height={scene.layout.height / 2}
+
+views/stage.stet: test views/stage.tests
+- journal.timeline.lived.with_noun
++ (journal.timeline.lived + 1).with_noun
+
+views/stage.stet: test views/stage.tests
+- translate({@half} {@half})
++ translate(0 {@half})
+
+views/stage.stet: test views/stage.tests
+- to_int_clamped(layout.narrowest, 4000)
++ to_int_clamped(340, 4000)
+
+views/heap_card.stet: test views/heap_card.tests
+- if race.has_happened(overtaking) { "overtook" }
++ if race.has_happened(overtaking) { "will overtake" }
+
+views/heap_card.stet: test views/heap_card.tests
+- class.to-come={not race
++ class.to-come={race
+
+views/heap_card.stet: test views/heap_card.tests
+- weeks.age_on(journal.life.birth, journal.timeline.first_day(overtaking.week))
++ weeks.age_on(journal.life.birth, journal.timeline.first_day(overtaking.week + 1))
+
+views/heap_card.stet: test views/heap_card.tests
+- any(it => not race.has_happened(it))
++ all(it => not race.has_happened(it))
+
+views/heap_card.stet: test views/heap_card.tests
+- if @story.untold > 0
++ if @story.untold >= 0
+
+views/heap_card.stet: test views/heap_card.tests
+- not @story.told.any(it => it.winner == heap)
++ not @story.told.all(it => it.winner == heap)
+
+views/heap_labels.stet: test views/heap_card.tests
+- on.blur={if @open == heap
++ on.blur={if @open != heap
+
+views/heap_labels.stet: test views/heap_labels.tests
+- class.unrecorded={race
++ class.unrecorded={not race
+
+views/race_chart.stet: test views/heap_card.tests
+- stroke={color_of(race, runner)}
++ stroke={color_of(race, heap)}
+
+views/race_chart.stet: test views/heap_card.tests
+- growth(race, runner, 0,
++ growth(race, heap, 0,
+
+views/race_chart.stet: test views/heap_card.tests
+- <text x={@scale.x(race.lived)}
++ <text x={@scale.x(@last_week)}
+
+views/week_card.stet: test views/week_card.tests
+- style.top="{spot.y}px"
++ style.top="{spot.x}px"
+
+views/week_card.stet: test views/week_card.tests
+- step(52)
++ step(50)
+
+views/week_card.stet: test views/week_card.tests
+- step(-52)
++ step(-53)
+
+views/week_card.stet: test views/week_card.tests
+- step(-1)
++ step(-2)
+
+views/week_card.stet: test views/week_card.tests
+- if scene.is_pouring { none } else { scene.layout.week_at(x, y) }
++ scene.layout.week_at(x, y)
+
+views/caption.stet: test views/chapter_notes.tests
+- journal.grain == grain
++ journal.grain != grain
+
+views/caption.stet: test views/heap_card.tests
+- not journal.life.spans.any(it => it.theme == theme)
++ journal.life.spans.is_empty()
+
+views/chapter_dialog.stet: test views/chapter_dialog.tests
+- titles.given(journal.life, @day) else ""
++ ""
+
+views/chapter_dialog.stet: test views/chapter_dialog.tests
+- chapter.stop - chapter.start
++ journal.timeline.lived - chapter.start
+
+views/chapter_notes.stet: test views/week_card.tests
+- style.left="{area.x}px"
++ style.left="{area.x / 2}px"
+
+views/span_dialog.stet: test views/span_list.tests
+- if save() { on.another() }
++ _ = save(); on.another()
+
+views/span_list.stet: test views/tiles.tests
+- threads[stretch.thread]}
++ threads[min(stretch.thread, 5)]}
+
+views/file_buttons.stet: test views/file_buttons.tests
+- if await may_erase("Start over?", "Erase") { journal.replace_life(none) }
++ _ = await may_erase("Start over?", "Erase"); journal.replace_life(none)
+
+views/file_buttons.stet: test views/file_buttons.tests
+- life.birth > journal.today
++ life.birth >= journal.today
+
+journal.stet: test views/masthead.tests
+- own.birth = birth
++ own = Life(birth)
+
+drawing/chapter_blocks.stet: test views/chapter_notes.tests
+- age: timeline.age_in(chapter.start)
++ age: timeline.age_in(chapter.stop)
+
+drawing/calendar.stet: test drawing/arrangement.tests
+- max(tiles.y, groups.last()?.label.bottom() else 0)
++ tiles.y
+
+drawing/poster.stet: test drawing/poster.tests
+- pose.spots[week]
++ pose.spots[week / 2]
+
+drawing/poster.stet: test drawing/poster.tests
+- it.stop - it.start
++ it.stop
+
+drawing/poster.stet: test drawing/poster.tests
+- laid_out.groups[i].label
++ laid_out.groups[i / 2].label
+
+drawing/poster.stet: test drawing/poster.tests
+- heading_height + height + margin
++ height + margin
+
+drawing/poster.stet: test drawing/poster.tests
+- translate(0 {stripe.middle})
++ translate(0 {stripe.thickness})
+
+rules/draft.stet: test rules/draft.tests
+- and other.id != span.id
++ and other.id != ""
+
+rules/draft.stet: test rules/draft.tests
+- span.start < end
++ span.start <= end
+
+rules/draft.stet: test rules/draft.tests
+- if end < birth
++ if end <= birth
+
+rules/draft.stet: test rules/draft.tests
+- if end < start
++ if end <= start
