@@ -7,6 +7,7 @@ only been tried in Chromium.
     stet run --watch                  # serves the page, and needs Node 22.15 or later
     stet prove --thorough             # proves the claims
     stet test --thorough --scripts    # runs the tests, and needs Chromium
+    slow/plant_mistakes.py            # checks that those catch slow/mistakes.txt, in ten minutes
 
 ## Using it
 
@@ -25,35 +26,59 @@ any arrangement as an SVG picture.
 
 ## The rules that it keeps
 
+A proof here covers every life, but only the calls that return. That the code doesn't panic is only
+tested. So is all that the views and the saved picture draw, which the tests read back.
+
 **Every week lived appears exactly once in every arrangement, even if nothing is recorded in it.**
 
-- Proved: each arrangement, and each frame of a pour, has one position for each week. Each week is
-  sorted into exactly one heap, and no two tiles of a heap get the same column and level. The
-  prologue and the chapters run from birth to today with no gap or overlap.
-- Only tested: turning those into pixels, so that no resting tile covers another or is off the
-  edge, and drawing them. Page tests read the tiles back from the SVG and count them.
+- Proved: each arrangement has one position for each week. At rest, no two of its tiles overlap, and
+  none is off the edge, at any width from 240 pixels. Each week is sorted into exactly one heap, and
+  stands in that heap's area. The prologue and the chapters run from birth to today with no gap or
+  overlap. Each frame of a pour has one position for each week, though tiles may cross in the air.
+- Only tested: that a tile is painted at each of those positions, that a pour ends with the tiles at
+  rest, and that each label is by its own tiles and clear of the others. The tests include generated
+  lives of 40 to 90 years.
 
 **A proposed chapter begins only in a week when an entered span starts or ends.**
 
-- Proved: just that, from the dates as they were entered, and that the week has been lived.
-- Only tested: what counts as several things changing, that a chapter is proposed where there
-  should be one, and which of two close turning points wins.
+- Proved: just that, from the dates as they were entered, and that the week has been lived. No
+  finished chapter is shorter than the lengths below. A turning point that was found starts a
+  chapter, unless one starts too close by that's stronger, or as strong and earlier.
+- Only tested: finding the turning points, and what changed in each. The chapters are compared with
+  a slow week-by-week search, on generated lives.
 
 **Overlapping spans never make the life longer.**
 
 - Proved: the number of weeks depends only on the birth date and today's, and a theme's heaps add
   up to just that number.
 
-The rest is only tested, including which weeks a span covers, reading typed dates, and saving. The
-overtakings are compared with a slow week-by-week tally, on generated lives.
+**Every entered span has just its own weeks.**
+
+- Proved: the timeline has each span once. It covers just the weeks that its dates give, by the rule
+  below, and they count toward its own theme and name. A span always keeps its first week, and no
+  day of it falls in a week that's blank for its theme.
+
+**The overtaking dates are true.**
+
+- Proved: an overtaking is found for a week exactly when that week's tile puts one of today's heaps
+  ahead of another that was last ahead of it, from birth to 5,218 weeks from now. The headline and
+  the cards choose only from those, and a card counts those that it leaves out. Turning a week into
+  its first day, and a day into an age, are proved too.
+- Only tested: which ones they choose, that none is listed twice, whether each is past or to come,
+  and putting the names and dates into words.
+
+It's also proved that a name that's just been given to a proposed chapter is found again if the
+chapter moves by up to 120 days. The rest is only tested, including the prologue's name, reading
+typed dates, and saving.
 
 ## Where the brief was silent
 
 - Weeks count from the day of birth, and the one that's under way counts as lived. A row starts
   with the week of a birthday, so some rows have 53. A birth date is between 1900 and today.
 - A span covers every week that it touches, except that the week of a move goes to the new home,
-  and likewise in the other themes. A rough start is the first day that it could mean, and a rough
-  end the last. Spans with the same theme and name count as one thing.
+  and likewise in the other themes, unless the old span also began that week. A rough start is the
+  first day that it could mean, and a rough end the last. Spans with the same theme and name count
+  as one thing.
 - A week with two jobs can't be in both jobs' heaps, so it goes in a striped heap for the pair. A
   heap's card also gives each name's total across the heaps.
 - A heap overtakes another that was ahead of it on the first day of the week in which it gets one
@@ -61,18 +86,19 @@ overtakings are compared with a slow week-by-week tally, on generated lives.
   carry on, and that future dates come true. A card lists the overtakings nearest to today, and
   counts the rest.
 - A turning point is two or more changes within 17 weeks, where a move counts as one. The strongest
-  are taken first, and a beginning weighs twice as much as an ending. A finished chapter lasts at
-  least 130 weeks, or 365 with Fewer, or 40 with More.
+  are taken first, and then the earliest, and a beginning weighs twice as much as an ending. A
+  finished chapter lasts at least 130 weeks, or 365 with Fewer, or 40 with More.
 - The weeks before the first chapter are a prologue, and not a proposed chapter, since no span need
   start at birth. So it isn't held to the shortest chapter's length, and can be as short as a week.
   Like a chapter, it can hold a turning point that lost to a stronger one close by.
-- A chapter keeps the name that you gave it if a correction moves it by up to 120 days.
+- A chapter keeps the name that you gave it if a correction moves it by up to 120 days. If it's then
+  near two names, it has the newer. The prologue's name is its own, however short it is.
 
 ## The code
 
 In site/src, rules/ works out weeks, heaps and chapters, and drawing/ works out where they go.
 Neither has any vars or views. journal.stet holds what's saved, scene.stet holds what's showing, and
-views/ draws them.
+views/ draws them. The longer proofs' lemmas are in rules/proofs/ and drawing/proofs/.
 
 It uses Stet's look, tabs, dialogs, toasts, floating panels, file button and icons. It leaves these:
 
