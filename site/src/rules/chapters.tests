@@ -86,6 +86,15 @@ test "a move is one change, even if the old home was entered twice with ends a w
   ]) == [0]
 }
 
+// December 31, 2010 is the last day of one of this person's weeks.
+test "a job that's renewed just as another begins adds no change" {
+  expect starts([
+    span(:job, "Bakery", "2005-01-01", end: "2010-12-31"),
+    span(:job, "Bakery", "2011-01-01"),
+    span(:job, "Band", "2010-12-31"),
+  ]) == [0]
+}
+
 // Compares each week with the ones on either side. An ending is dated as it was entered.
 fn changes_slowly(timeline: Timeline) -> List<Change> {
   var found = List<Change>()
