@@ -17,6 +17,24 @@ pub spec fn a_span_starts_or_ends(life: Life, week: Int) -> Bool {
   }
 }
 
+// Whether one of a thread's spans has a day in this week, going by the dates as they were entered.
+spec fn has_a_day_in(timeline: Timeline, thread: Size, week: Int) -> Bool {
+  opens = timeline.life.birth.day_number() + 7 * week
+  any stretch in timeline.stretches {
+    stretch.thread == thread
+      and stretch.span.start.day_number() <= opens + 6
+      and if stretch.span.end is some(end) { opens <= end.day_number() } else { true }
+  }
+}
+
+// What began wasn't there the week before, and what ended isn't there the week after.
+spec fn Change.is_true_of(self, timeline: Timeline) -> Bool {
+  neighbor = if @kind == :began { @week - 1 } else { @week + 1 }
+  has_a_day_in(timeline, @thread, @week)
+    and not has_a_day_in(timeline, @thread, neighbor)
+    and timeline.threads[@thread].theme == @theme
+}
+
 // Neighboring turning points may share changes, since each change opens a window of its own.
 pub fn find(timeline: Timeline) -> List<TurningPoint> {
   claim every point in result {
@@ -52,6 +70,11 @@ pub fn things_changed(changes: [Change]) -> Int {
 fn changes_so_far(timeline: Timeline) -> List<Change> {
   claim every change in result {
     0 < change.week < timeline.lived and a_span_starts_or_ends(timeline.life, change.week)
+  }
+
+  // Every change is true, and none since the week of birth is missing.
+  claim every it: Change {
+    result.has(it) == (0 < it.week < timeline.lived and it.is_true_of(timeline))
   }
 
   var changes = List<Change>()
