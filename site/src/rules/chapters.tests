@@ -95,30 +95,26 @@ test "a job that's renewed just as another begins adds no change" {
   ]) == [0]
 }
 
-// Compares each week with the ones on either side. An ending is dated as it was entered.
+// Compares each week with the ones on either side, going by the dates as they were entered.
 fn changes_slowly(timeline: Timeline) -> List<Change> {
   var found = List<Change>()
-  for week in -1..timeline.lived {
-    for thread in timeline.threads_in(week, Theme.all) {
-      own = timeline.stretches.filter(it => it.thread == thread)
-      theme = timeline.threads[thread].theme
-      if not own.any(it => it.covers(week - 1)) {
-        found.push(Change { week, kind: :began, theme, thread })
-      }
+  for thread, named in timeline.threads {
+    own = timeline.stretches.filter(it => it.thread == thread).map(it => it.span)
+    is_there = List.filled_by(timeline.lived + 1, week => {
+      (first, last) = (timeline.first_day(week), weeks.last_day(timeline.life.birth, week))
+      own.any(it => it.start <= last and (it.end else last) >= first)
+    })
 
-      if own.any(it => it.covers(week + 1)) { continue }
-      end = own.filter(it => it.covers(week)).filter_map(it => it.span.end).max()
-        else panic("it never ends")
-      found.push(Change {
-        week: weeks.week_of(timeline.life.birth, end),
-        kind: :ended,
-        theme,
-        thread,
-      })
+    for week in 1..timeline.lived {
+      for (kind, neighbor) in [(Kind.began, week - 1), (Kind.ended, week + 1)] {
+        if is_there[week] and not is_there[neighbor] {
+          found.push(Change { week, kind, theme: named.theme, thread })
+        }
+      }
     }
   }
 
-  found.filter(it => 0 < it.week < timeline.lived)
+  found
 }
 
 fn starts_slowly(timeline: Timeline, shortest: Int) -> List<Int> {

@@ -1,6 +1,6 @@
 // Finds the moments when several things changed together.
 import ./life { Life, Theme }
-import ./timeline { Timeline }
+import ./timeline { Stretch, Timeline }
 import ./weeks
 
 // Changes are "together" within about four months, which reaches across a summer holiday.
@@ -78,25 +78,52 @@ fn changes_so_far(timeline: Timeline) -> List<Change> {
   }
 
   var changes = List<Change>()
-  for stretch in timeline.stretches {
+  for done, stretch in timeline.stretches {
     invariant every change in changes { a_span_starts_or_ends(timeline.life, change.week) }
+    invariant every change in changes { change.is_true_of(timeline) }
+    invariant every seen in timeline.stretches[..done] {
+      every it: Change {
+        if it.is_true_of(timeline) and it.is_dated_by(seen, timeline.life) { changes.has(it) }
+      }
+    }
 
     (theme, thread) = (stretch.span.theme, stretch.thread)
-    if not timeline.threads_in(stretch.first - 1, [theme]).has(thread) {
+    if not touches(timeline, thread, stretch.first - 1) {
       add_once(edit changes, Change { week: stretch.first, kind: :began, theme, thread })
     }
 
-    (some(end), some(last)) = (stretch.span.end, stretch.last) else continue
-    is_outlasted = timeline.stretches.any(
-      it => it.thread == thread and it.last == last and (it.span.end else end) > end
-    )
-    if not is_outlasted and not timeline.threads_in(last + 1, [theme]).has(thread) {
-      week = weeks.week_of(timeline.life.birth, end)
+    week = weeks.week_of(timeline.life.birth, stretch.span.end else continue)
+    if not touches(timeline, thread, week + 1) {
       add_once(edit changes, Change { week, kind: :ended, theme, thread })
     }
   }
 
+  prove every it: Change { changes.has(it) == it.is_true_of(timeline) } by {
+    some_span_dates(timeline, it)
+  }
+
   changes.filter(it => 0 < it.week < timeline.lived).sorted_by(it => it.week)
+}
+
+spec fn Change.is_dated_by(self, stretch: Stretch, life: Life) -> Bool {
+  day = if @kind == :began { some(stretch.span.start) } else { stretch.span.end }
+  @thread == stretch.thread and day is some(date) and weeks.week_of(life.birth, date) == @week
+}
+
+proof fn some_span_dates(timeline: Timeline, change: Change) {
+  claim if change.is_true_of(timeline) {
+    any stretch in timeline.stretches { change.is_dated_by(stretch, timeline.life) }
+  }
+}
+
+// This includes a week whose tile was handed over to the next span, since that's no break.
+fn touches(timeline: Timeline, thread: Size, week: Int) -> Bool {
+  claim result == has_a_day_in(timeline, thread, week)
+
+  timeline.stretches.any(it => {
+    last = it.span.end.map(end => weeks.week_of(timeline.life.birth, end))
+    it.thread == thread and it.first <= week <= (last else week)
+  })
 }
 
 // A span that was entered twice is still one change.
