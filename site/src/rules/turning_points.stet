@@ -35,6 +35,11 @@ spec fn Change.is_true_of(self, timeline: Timeline) -> Bool {
     and timeline.threads[@thread].theme == @theme
 }
 
+spec fn TurningPoint.is_opened_by(self, opening: Change, all: [Change]) -> Bool {
+  @changes == all.filter(it => opening.week <= it.week <= opening.week + 17)
+    and opening.week <= @week <= opening.week + 17
+}
+
 // Neighboring turning points may share changes, since each change opens a window of its own.
 pub fn find(timeline: Timeline) -> List<TurningPoint> {
   claim every point in result {
@@ -42,6 +47,18 @@ pub fn find(timeline: Timeline) -> List<TurningPoint> {
   }
 
   claim every point in result { things_changed(point.changes) >= 2 }
+
+  // A turning point has all the changes of some 17 weeks, and no such weeks are overlooked.
+  spec so_far = changes_so_far(timeline)
+  claim every point in result {
+    any opening in so_far { point.is_opened_by(opening, so_far) }
+  }
+
+  claim every opening in so_far {
+    if things_changed(so_far.filter(it => opening.week <= it.week <= opening.week + 17)) >= 2 {
+      any point in result { point.is_opened_by(opening, so_far) }
+    }
+  }
 
   all = changes_so_far(timeline)
   var points = List<TurningPoint>()
