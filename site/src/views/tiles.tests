@@ -1,5 +1,6 @@
 import test_tabs { open_tab }
-import ../reading { attribute, begin }
+import ../reading { attribute, begin, open_life }
+import ../rules/samples { born_in_2000, over_weeks }
 
 with test_tabs
 
@@ -25,4 +26,10 @@ test "each span's swatch is the color of a stripe on its weeks" {
     swatch = ".spans section:nth-child({theme + 1}) li:nth-child({row}) .swatch"
     expect attribute(tab, swatch, "style").contains(as_rgb(drawn[1100].colors[theme]))
   }
+}
+
+test "a seventh job that overlaps the first is still striped" {
+  jobs = List.filled_by(6, i => over_weeks(:job, "Job {i}", 10 * i + 10, last: 10 * i + 19))
+  tab = open_life(born_in_2000([over_weeks(:job, "Band", 0)] + jobs))
+  expect Set.of(reading.tiles(tab)[65].colors).size == 2
 }
