@@ -1,5 +1,7 @@
+import random
 import ../rules/example
-import ../rules/samples { day, long_life }
+import ../rules/life { Span }
+import ../rules/samples { after_weeks, day, long_life, over_weeks }
 import ./layout { Point }
 
 // What stands between each `before` and the next `after`.
@@ -45,6 +47,34 @@ test "a shared week's stripes lie side by side" {
     `"#1f8a78" stroke-width="5.5" transform="translate(0 2.75)"`,
     `"#f5cf5b" stroke-width="5.5" transform="translate(0 8.25)"`,
   ]
+}
+
+// Each lane is a run of spans with new names, so there are never more at once than there are lanes.
+fn in_lanes(theme: Theme, lanes: Int, seed: u32) -> Timeline {
+  var rng = random.new(seed), spans = List<Span>()
+  for lane in 0..lanes {
+    cuts = Set.of(List.filled_by(2 + rng.below(12), _ => rng.below(300))).keys().sorted()
+    for i in 1..cuts.size {
+      spans.push(over_weeks(theme, "{lane} {i}", cuts[i - 1], last: cuts[i] - 1))
+    }
+  }
+
+  after_weeks(300, spans)
+}
+
+type Lanes = Int where 2 <= it <= 9
+
+test "a shared week is never one color, and up to six things at once have one each" (
+  theme: Theme,
+  lanes: Lanes,
+  seed: u32,
+) {
+  set_time_limit(120s)
+  picture = draw(:heaps(theme), in_lanes(theme, lanes, seed), [])
+  for tile in picture.split_text("#d9d2c4").list()[1..] {
+    painted = pieces(tile, `stroke="#`, `"`)
+    expect Set.of(painted).size >= min(painted.size, if lanes <= 6 { 6 } else { 2 })
+  }
 }
 
 test "each chapter is labeled with its own length, below the one before" {
