@@ -110,8 +110,8 @@ views/tiles.stet: test views/tiles.tests
 + translate(0 {F64(@size) * 2.0})
 
 views/swatch.stet: test views/tiles.tests
-- colors.of(thread)
-+ colors.shade(thread.theme, 0)
+- palette[thread]
++ palette[thread / 2]
 
 views/stage.stet: test app.tests
 - y={mark.y + @half}
@@ -222,8 +222,8 @@ views/span_dialog.stet: test views/span_list.tests
 + _ = save(); on.another()
 
 views/span_list.stet: test views/tiles.tests
-- threads[stretch.thread]}
-+ threads[min(stretch.thread, 5)]}
+- {stretch.thread}
++ {min(stretch.thread, 5)}
 
 views/file_buttons.stet: test views/file_buttons.tests
 - if await may_erase("Start over?", "Erase") { journal.replace_life(none) }

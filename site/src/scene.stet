@@ -1,5 +1,6 @@
 // How the weeks are arranged on the screen.
 import ./drawing/arrangement { Arrangement }
+import ./drawing/colors
 import ./drawing/layout as placing { Width }
 import ./drawing/pour { Pose }
 import ./journal
@@ -15,6 +16,7 @@ var progress = 0.0
 var lit_span: Text? = none
 
 pub live layout = @chosen.lay_out(journal.timeline, journal.chapters, @width)
+pub live palette = colors.choose(journal.timeline)
 pub live race: Race? = if @chosen is :heaps(theme) { Race(journal.timeline, theme) } else { none }
 pub live is_pouring = @poured_from is not none
 live resting = pour.at_rest(@layout, @chosen.themes())

@@ -1,22 +1,47 @@
 // Each theme has a family of colors. They go from dark to light and back, so that a thread stands
 // out from the one before it, and they all show on both a light page and a dark one.
+import ../rules/heaps
 import ../rules/life { Theme }
-import ../rules/timeline { Thread }
+import ../rules/timeline { Timeline }
 
 const greens: [Literal; 6] = ["#1f8a78", "#86c9a0", "#4c7d3a", "#b2cc62", "#17a7ad", "#9adbd6"]
 const golds: [Literal; 6] = ["#f5cf5b", "#d98f1f", "#f2b93f", "#a8701f", "#ead98a", "#c2a12a"]
 const blues: [Literal; 6] = ["#7fb2ec", "#3560b5", "#ab97e6", "#5a4aa8", "#4b94d1", "#bcc4f2"]
 const reds: [Literal; 6] = ["#ee8a5e", "#b23a6b", "#de4f43", "#f6a9b4", "#96382c", "#df7cb9"]
 
-pub fn of(thread: Thread) -> Literal { shade(thread.theme, thread.order) }
+pub data Paint { theme: Theme, color: Literal }
 
-pub fn shade(theme: Theme, order: Size) -> Literal {
-  family = match theme {
-    :home => greens
-    :school => golds
-    :job => blues
-    :companion => reds
+// A paint for each of the timeline's threads. They take their family's colors in turn, but pass
+// over any that would hide a stripe.
+pub fn choose(timeline: Timeline) -> List<Paint> {
+  batches = heaps.sort_weeks(timeline, Theme.all, timeline.lived)
+  var paints = List<Paint>()
+  for position, thread in timeline.threads {
+    family = family_of(thread.theme)
+    turn = paints.count(it => it.theme == thread.theme)
+    in_turn = List.filled_by(family.size, i => family[(turn + i) % family.size])
+    tiles = batches.filter(it => it.threads.has(position)).map(batch => {
+      earlier = batch.threads.filter(it => it < position and paints[it].theme == thread.theme)
+      earlier.map(it => paints[it].color)
+    })
+
+    color = in_turn.min_by(it => clashes(it, tiles)) else panic("a family has no colors")
+    paints.push(Paint { theme: thread.theme, color })
   }
 
-  family[order % family.size]
+  paints
+}
+
+// Given the colors that some tiles have so far, it's worst to leave one all of a color, and next
+// worst to repeat one.
+fn clashes(color: Literal, tiles: [List<Literal>]) -> (Int, Int) {
+  repeating = tiles.filter(tile => tile.has(color))
+  (repeating.count(tile => tile.all(it => it == color)), repeating.size)
+}
+
+table family_of(theme: Theme) -> [Literal; 6] {
+  :home => greens
+  :school => golds
+  :job => blues
+  :companion => reds
 }

@@ -8,6 +8,7 @@ import ../rules/timeline { Timeline }
 import ../rules/titles
 import ../wording
 import ./arrangement { Arrangement }
+import ./colors
 import ./layout { Area }
 import ./pour { Pose }
 import ./stripes { Stripe }
@@ -64,11 +65,12 @@ fn names_and_sizes(
 fn tiles(timeline: Timeline, pose: Pose) -> List<Html> {
   size = pose.tile_size
   blank = Stripe { color: "#d9d2c4", middle: F64(size) / 2.0, thickness: F64(size) }
+  palette = colors.choose(timeline)
   var paths = List<Html>()
   for batch in heaps.sort_weeks(timeline, Theme.all, timeline.lived) {
     lines = stripes.lines(batch.weeks.map(week => pose.spots[week]), size)
-    threads = batch.threads.map(thread => timeline.threads[thread])
-    for stripe in [blank] + stripes.of(threads, size, pose.strengths) {
+    paints = batch.threads.map(thread => palette[thread])
+    for stripe in [blank] + stripes.of(paints, size, pose.strengths) {
       paths.push("""
         <path d="{lines}" stroke="{stripe.color}" stroke-width="{stripe.thickness}"
           transform="translate(0 {stripe.middle})"/>

@@ -1,22 +1,21 @@
 // How tiles are painted. Thousands of elements would move too slowly, so all the tiles that look
 // alike are one path, with a short line for each tile. That path is stroked once for each stripe.
 import ../rules/life { Theme }
-import ../rules/timeline { Thread }
-import ./colors
+import ./colors { Paint }
 import ./layout { Point }
 
 // `middle` is measured down from the tile's top edge.
 pub data Stripe { color: Literal, middle: F64, thickness: F64 }
 
-// The threads share the tile by their themes' strengths. If those come to less than one whole
+// The paints share the tile by their themes' strengths. If those come to less than one whole
 // stripe, the rest of the tile is blank.
-pub fn of(threads: [Thread], tile_size: Int, strengths: [F64]) -> List<Stripe> {
-  whole = max(threads.sum(thread => strengths[Int(thread.theme)]), 1.0)
+pub fn of(paints: [Paint], tile_size: Int, strengths: [F64]) -> List<Stripe> {
+  whole = max(paints.sum(paint => strengths[Int(paint.theme)]), 1.0)
   var stripes = List<Stripe>(), top = 0.0
-  for thread in threads {
-    thickness = F64(tile_size) * strengths[Int(thread.theme)] / whole
+  for paint in paints {
+    thickness = F64(tile_size) * strengths[Int(paint.theme)] / whole
     if thickness == 0.0 { continue }
-    stripes.push(Stripe { color: colors.of(thread), middle: top + thickness / 2.0, thickness })
+    stripes.push(Stripe { color: paint.color, middle: top + thickness / 2.0, thickness })
     top += thickness
   }
 
@@ -24,8 +23,8 @@ pub fn of(threads: [Thread], tile_size: Int, strengths: [F64]) -> List<Stripe> {
 }
 
 test "the stripes that show fill the tile, side by side" {
-  threads = [Theme.home, :school, :job].map(theme => Thread { theme, name: "", order: 0 })
-  shown = of(threads, 10, [1.0, 0.0, 1.0, 0.0])
+  paints = [Theme.home, :school, :job].map(theme => Paint { theme, color: "red" })
+  shown = of(paints, 10, [1.0, 0.0, 1.0, 0.0])
   expect shown.map(it => (it.middle, it.thickness)) == [(2.5, 5.0), (7.5, 5.0)]
 }
 

@@ -5,8 +5,8 @@ import ./life { Life, Span, Theme }
 import ./weeks
 
 // One home, school, job or companion. Spans with the same theme and name share a thread, so going
-// back to a place adds to the time spent there. `order` is its place among those of its theme.
-pub data Thread { theme: Theme, name: Text, order: Size }
+// back to a place adds to the time spent there.
+pub data Thread { theme: Theme, name: Text }
 
 // The weeks that a span covers, with both ends included. `thread` is a position in `threads`.
 pub data Stretch { span: Span, thread: Size, first: Int, last: Int? }
@@ -97,8 +97,7 @@ fn find_or_add_thread(edit threads: List<Thread>, span: Span) -> Size {
   name = unicode.name_key(span.name)
   found = threads.find_where(it => it.theme == span.theme and unicode.name_key(it.name) == name)
   if found is some(position) { return position }
-  order = threads.count(it => it.theme == span.theme)
-  threads.push(Thread { theme: span.theme, name: span.name, order })
+  threads.push(Thread { theme: span.theme, name: span.name })
   threads.size - 1
 }
 

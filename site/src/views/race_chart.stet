@@ -1,7 +1,6 @@
 // A small chart of how a heap and its rivals grew, with a ring where one passes another.
-import ../drawing/colors
-import ../journal
 import ../rules/race { Overtaking, Race }
+import ../scene
 
 const width = 280
 const height = 84
@@ -44,5 +43,5 @@ fn growth(race: Race, heap: Size, from: Int, to: Int, scale: Scale) -> Text {
 
 fn color_of(race: Race, heap: Size) -> Literal {
   thread = race.heaps[heap].threads.last() else return "#a39a89"
-  colors.of(journal.timeline.threads[thread])
+  scene.palette[thread].color
 }

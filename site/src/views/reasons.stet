@@ -13,10 +13,9 @@ view Names(heading: Str, threads: List<Size>) {
   if threads.is_empty() { return }
   <span class="names">
     "{heading}:"
-    for position in threads {
-      thread = journal.timeline.threads[position]
+    for thread in threads {
       " "
-      <span class="name"><Swatch thread={thread}/>{thread.name}</span>
+      <span class="name"><Swatch thread={thread}/>{journal.timeline.threads[thread].name}</span>
     }
   </span>
 }

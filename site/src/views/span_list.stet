@@ -86,7 +86,7 @@ view Row(stretch: Stretch, on.open) {
 }
 
 view Summary(stretch: Stretch) {
-  <Swatch thread={journal.timeline.threads[stretch.thread]}/>
+  <Swatch thread={stretch.thread}/>
   <span class="name">{stretch.span.name}</span>
   <small>{years_of(stretch.span)}</small>
 }

@@ -1,6 +1,5 @@
-import ../drawing/colors
-import ../rules/timeline { Thread }
+import ../scene
 
-pub view Swatch(thread: Thread) {
-  <span class="swatch" style.background-color={colors.of(thread)}></span>
+pub view Swatch(thread: Size) {
+  <span class="swatch" style.background-color={scene.palette[thread].color}></span>
 }

@@ -83,9 +83,8 @@ view WeekCard(week: Size) {
       "{locale.date(weeks.first_day(@birth, week))} – {locale.date(weeks.last_day(@birth, week))}"
     </p>
     <ul>
-      for position in @threads {
-        thread = journal.timeline.threads[position]
-        <li><Swatch thread={thread}/>{thread.name}</li>
+      for thread in @threads {
+        <li><Swatch thread={thread}/>{journal.timeline.threads[thread].name}</li>
       }
       if @threads.is_empty() { <li><em>"Nothing recorded"</em></li> }
     </ul>
