@@ -40,8 +40,8 @@ fn clashes(color: Literal, tiles: [List<Literal>]) -> (Int, Int) {
 }
 
 table family_of(theme: Theme) -> [Literal; 6] {
-  :home => greens
-  :school => golds
-  :job => blues
+  :home      => greens
+  :school    => golds
+  :job       => blues
   :companion => reds
 }

@@ -1,4 +1,4 @@
-import test_tabs { css }
+import test_tabs { BrowserTab, css }
 import ../reading { add_span, begin, choose }
 
 with test_tabs
@@ -37,4 +37,21 @@ test "a prologue of a few weeks has its own length and its own name" {
   tab.click("Save")
   tab.reload()
   expect tab.texts(css(".chapter strong")) == ["Hospital", "Home"]
+}
+
+fn rename(tab: BrowserTab, title: Str, typed: Str) {
+  tab.click(css(".chapter strong", text: title))
+  tab.type("What do you call it?", typed)
+  tab.click("Save")
+}
+
+test "the prologue keeps its name when the year of birth is corrected" {
+  tab = begin("2021-05-05")
+  add_span(tab, "home", "York", "5 May 2021", "")
+  add_span(tab, "companion", "Sam", "5 May 2021", "")
+  rename(tab, "The story so far", "Small")
+  tab.click("Change birth date")
+  tab.type("Your birth date", "2020-05-05")
+  tab.click("Save")
+  expect tab.texts(css(".chapter")) == ["Small 2020", "York and Sam 2021"]
 }
