@@ -234,7 +234,7 @@ views/file_buttons.stet: test views/file_buttons.tests
 + life.birth >= journal.today
 
 journal.stet: test views/masthead.tests
-- own.birth = birth
+- titles.correct_birth(edit own, birth)
 + own = Life(birth)
 
 drawing/chapter_blocks.stet: test views/chapter_notes.tests

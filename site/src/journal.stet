@@ -30,7 +30,11 @@ pub fn set_grain(next: Grain) { @saved_grain.set(next) }
 
 pub fn set_birth(birth: BirthDate) {
   @saved.change(it => {
-    if edit it.life is some(own) { own.birth = birth } else { it.life = Life(birth) }
+    if edit it.life is some(own) {
+      titles.correct_birth(edit own, birth)
+    } else {
+      it.life = Life(birth)
+    }
   })
 }
 

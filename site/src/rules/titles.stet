@@ -2,7 +2,7 @@
 import time { Date }
 import unicode
 import ./chapters { Chapter }
-import ./life { Life, Title }
+import ./life { BirthDate, Life, Title }
 import ./timeline { Timeline }
 
 const max_letters_in_two_names = 19
@@ -55,6 +55,18 @@ pub fn give(edit life: Life, day: Date, typed: Str) {
   if not text.is_empty() {
     life.titles.push(Title { day, text, is_after_prologue: day != birth })
   }
+}
+
+pub fn correct_birth(edit life: Life, birth: BirthDate) {
+  claim life.birth == birth and life.spans == old life.spans
+
+  // The prologue keeps its title, and no chapter gains or loses one.
+  claim given(life, birth) == given(old life, old life.birth)
+  claim every day: Date {
+    day == birth or day == old life.birth or given(life, day) == given(old life, day)
+  }
+
+  life.birth = birth
 }
 
 // A chapter is named for the one or two new things that fill most of it, or else for what ended.
