@@ -66,6 +66,14 @@ pub fn correct_birth(edit life: Life, birth: BirthDate) {
     day == birth or day == old life.birth or given(life, day) == given(old life, day)
   }
 
+  life.titles = life.titles.map(title => {
+    if is_for(title, life.birth, life.birth) {
+      Title { ..title, day: birth }
+    } else {
+      Title { ..title, is_after_prologue: true }
+    }
+  })
+
   life.birth = birth
 }
 
