@@ -55,3 +55,26 @@ test "the prologue keeps its name when the year of birth is corrected" {
   tab.click("Save")
   expect tab.texts(css(".chapter")) == ["Small 2020", "York and Sam 2021"]
 }
+
+// Someone moved to York with Sam on January 1, 2025, and has called that chapter "Us".
+fn open_named_chapter() -> BrowserTab {
+  tab = begin("2023-01-01")
+  add_span(tab, "home", "York", "2025", "")
+  add_span(tab, "companion", "Sam", "2025", "")
+  rename(tab, "York and Sam", "Us")
+  tab
+}
+
+fn move_chapter(tab: BrowserTab, from: Str) {
+  for name in ["York", "Sam"] {
+    tab.click(css(".span .name", text: name))
+    tab.type("From", from)
+    tab.click("Save")
+  }
+}
+
+test "a chapter keeps its name through a second small correction" {
+  tab = open_named_chapter()
+  for month in ["Apr 2025", "Jun 2025"] { move_chapter(tab, month) }
+  expect tab.texts(css(".chapter strong")) == ["Early years", "Us"]
+}
