@@ -1,5 +1,6 @@
 import test_tabs { BrowserTab, css }
 import ../reading { add_span, begin, choose }
+import ../rules/samples
 
 with test_tabs
 
@@ -77,4 +78,16 @@ test "a chapter keeps its name through a second small correction" {
   tab = open_named_chapter()
   for month in ["Apr 2025", "Jun 2025"] { move_chapter(tab, month) }
   expect tab.texts(css(".chapter strong")) == ["Early years", "Us"]
+}
+
+test "a chapter keeps its name through a run of corrections of up to 120 days, either way" {
+  set_time_limit(120s)
+  tab = open_named_chapter()
+  var day = samples.day("2025-01-01")
+  side = each(-1, 1)
+  for days in [120, 120, 1, -60, 120] {
+    day = weeks.days_after(day, side * days)
+    move_chapter(tab, "{day}")
+    expect tab.texts(css(".chapter strong")) == ["Early years", "Us"]
+  }
 }
