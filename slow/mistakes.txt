@@ -235,7 +235,7 @@ views/file_buttons.stet: test views/file_buttons.tests
 
 journal.stet: test views/masthead.tests
 - titles.correct_birth(edit own, birth)
-+ own = Life(birth)
++ { own = Life(birth) }
 
 drawing/chapter_blocks.stet: test views/chapter_notes.tests
 - age: timeline.age_in(chapter.start)

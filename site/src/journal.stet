@@ -29,13 +29,13 @@ pub live chapters = propose(@timeline, @grain)
 pub fn set_grain(next: Grain) { @saved_grain.set(next) }
 
 pub fn set_birth(birth: BirthDate) {
-  @saved.change(it => {
-    if edit it.life is some(own) {
-      titles.correct_birth(edit own, birth)
-    } else {
-      it.life = Life(birth)
-    }
-  })
+  if @is_example {
+    @saved.change(it => {
+      if it.life is none { it.life = Life(birth) }
+    })
+  } else {
+    change_life(own => titles.correct_birth(edit own, birth))
+  }
 }
 
 pub fn replace_life(next: Life?) {
@@ -43,26 +43,26 @@ pub fn replace_life(next: Life?) {
   @saved.set(Saved { life: next })
 }
 
-pub fn put_span(span: Span) {
-  @saved.change(it => {
-    if edit it.life is some(own) { own.put(span) }
-  })
-}
+pub fn put_span(span: Span) { change_life(own => own.put(span)) }
 
 pub action remove_span(id: Text) {
   overlap if running
 
   span = copy (@life.spans.first_where(it => it.id == id) else return)
-  @saved.change(it => {
-    if edit it.life is some(own) { own.remove(id) }
-  })
-
+  change_life(own => own.remove(id))
   if await toasts.show_with_button("Removed {span.name}.", "Undo") { put_span(span) }
 }
 
-pub fn give_title(day: Date, text: Str) {
+pub fn give_title(day: Date, text: Str) { change_life(own => titles.give(edit own, day, text)) }
+
+// A change may move the chapters, so their titles first catch up with them.
+fn change_life(change: pure fn(edit Life)) {
+  days = @chapters.map(chapter => chapter.first_day(@life))
   @saved.change(it => {
-    if edit it.life is some(own) { titles.give(edit own, day, text) }
+    if edit it.life is some(own) {
+      for day in days { titles.follow(edit own, day) }
+      change(edit own)
+    }
   })
 }
 

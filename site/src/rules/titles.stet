@@ -57,6 +57,24 @@ pub fn give(edit life: Life, day: Date, typed: Str) {
   }
 }
 
+// Notes where a chapter with a title has got to, so that its next move is measured from there. The
+// earlier day is kept too, since a chapter may only be passing through while spans are corrected.
+pub fn follow(edit life: Life, day: Date) {
+  claim life.birth == old life.birth and life.spans == old life.spans
+  claim every title in old life.titles { life.titles.has(title) }
+  claim given(life, day) == given(old life, day)
+  claim every moved: Date {
+    if day != life.birth and moved != life.birth and days_apart(day, moved) <= 120 {
+      given(life, day) is none or given(life, moved) is not none
+    }
+  }
+
+  title = life.titles.last_where(it => is_for(it, life.birth, day)) else return
+  if title.day != day {
+    life.titles.push(Title { day, text: title.text, is_after_prologue: day != life.birth })
+  }
+}
+
 pub fn correct_birth(edit life: Life, birth: BirthDate) {
   claim life.birth == birth and life.spans == old life.spans
 
