@@ -1,4 +1,4 @@
-import test_tabs { BrowserTab, css }
+import test_tabs { BrowserTab, css, wait }
 import ../reading { add_span, begin, choose }
 import ../rules/samples
 
@@ -90,4 +90,15 @@ test "a chapter keeps its name through a run of corrections of up to 120 days, e
     move_chapter(tab, "{day}")
     expect tab.texts(css(".chapter strong")) == ["Early years", "Us"]
   }
+}
+
+test "turning a phone upright keeps the name that's being typed" {
+  tab = begin("2023-01-01")
+  tab.resize(844, 390)
+  tab.click(css(".chapter"))
+  tab.type("What do you call it?", "Small")
+  tab.resize(390, 844)
+  wait(1s)
+  expect tab.count(css(".chapter")) == 0
+  expect tab.value("What do you call it?") == "Small"
 }
