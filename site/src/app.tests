@@ -1,5 +1,5 @@
 // The tests' clock starts on March 1, 2027, when Nora is 17,999 days old and in her 2,572nd week.
-import test_tabs { BrowserTab, css, open_tab }
+import test_tabs { BrowserTab, css, open_tab, wait }
 import ./reading { add_span, attribute, begin, choose, open_life, tiles }
 import ./rules/life { Life }
 import ./rules/samples { day, span }
@@ -44,6 +44,35 @@ test "with no spans, each arrangement says what to do, and still has every week"
   choose(tab, "Schools")
   expect tab.is_visible("No schools yet.")
   expect tab.texts(css(".heap")) == ["Nothing recorded 53 weeks · 100%"]
+}
+
+type Mishap = stray_click | narrower_window | change_in_another_tab
+
+test "no mishap throws away what's being typed in a dialog" {
+  set_time_limit(120s)
+  (opener, field, typed) = each(
+    ("#add-home", "Name", "Leeds"),
+    (".chapter", "What do you call it?", "Small"),
+    (".born button", "Your birth date", "2026-02-03"),
+  )
+
+  tab = begin("2026-01-01")
+  tab.click(css(opener))
+  tab.type(field, typed)
+  for mishap in Mishap.all {
+    match mishap {
+      :stray_click => {
+        tab.point_at(css("dialog"), -20.0, -20.0)
+        tab.pointer_down()
+        tab.pointer_up()
+      }
+      :narrower_window => tab.resize(390, 844)
+      :change_in_another_tab => add_span(open_tab("/"), "job", "Bakery", "2027", "")
+    }
+
+    wait(1s)
+    expect tab.value(field) == typed
+  }
 }
 
 // Ninety years, with eighty long-named spans that each overlap the next of their theme.
