@@ -18,7 +18,7 @@ pub view ChapterDialog(chapter: Chapter, on.close) {
     on.close()
   }
 
-  <dialog.Dialog aria-label={@title} on.close={on.close()}>
+  <dialog.AlertDialog aria-label={@title} on.close={on.close()}>
     <h2>{@title}</h2>
     <p>
       "{wording.duration(chapter.stop - chapter.start)} from {locale.date(@day, :long)}, at age {@age}."
@@ -42,5 +42,5 @@ pub view ChapterDialog(chapter: Chapter, on.close) {
         if not journal.is_example { <button class="primary">"Save"</button> }
       </footer>
     </form>
-  </dialog.Dialog>
+  </dialog.AlertDialog>
 }

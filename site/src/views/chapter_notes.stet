@@ -10,8 +10,7 @@ import ./reasons { Reasons }
 // Beside the whole grid there's only room for the titles, so the notes are brief.
 pub view ChapterNotes(is_brief: Bool) {
   for number, chapter in journal.chapters key chapter.start {
-    group = scene.layout.groups.get(number) else continue
-    <Note chapter={chapter} area={group.label}>
+    <Note chapter={chapter} place={scene.layout.groups.get(number)?.label}>
       if is_brief {
         <span class="brief"><Title chapter={chapter}/><small>"{first_year(chapter)}"</small></span>
       } else {
@@ -23,19 +22,22 @@ pub view ChapterNotes(is_brief: Bool) {
   }
 }
 
-view Note(chapter: Chapter, area: Area, children: view()) {
+// A narrow grid has no place for a note, but a dialog that's already open stays open.
+view Note(chapter: Chapter, place: Area?, children: view()) {
   var is_open = false
 
-  <button
-    class="chapter plain fades-in"
-    style.left="{area.x}px"
-    style.top="{area.y}px"
-    style.width="{area.width}px"
-    style.height="{area.height - 3}px"
-    on.click={@is_open = true}
-  >
-    children()
-  </button>
+  if place is some(area) {
+    <button
+      class="chapter plain fades-in"
+      style.left="{area.x}px"
+      style.top="{area.y}px"
+      style.width="{area.width}px"
+      style.height="{area.height - 3}px"
+      on.click={@is_open = true}
+    >
+      children()
+    </button>
+  }
   if @is_open {
     <ChapterDialog chapter={chapter} on.close={@is_open = false}/>
   }

@@ -46,9 +46,10 @@ view Born() {
     </button>
   </p>
   if @is_changing {
-    <dialog.Dialog aria-label="When were you born?" on.close={@is_changing = false}>
+    <dialog.AlertDialog aria-label="When were you born?" on.close={@is_changing = false}>
       <h2>"When were you born?"</h2>
       <BirthForm known={journal.life.birth} button="Save" on.done={@is_changing = false}/>
-    </dialog.Dialog>
+      <footer><button class="ghost" on.click={@is_changing = false}>"Cancel"</button></footer>
+    </dialog.AlertDialog>
   }
 }

@@ -27,7 +27,15 @@ test "the birth date can be changed, even to today" {
   expect tab.value("Your birth date") == "1987-03-20"
   tab.type("Your birth date", "2027-03-01")
   tab.click("Save")
-  expect tiles(tab).size == 1 and not tab.is_visible(role(:dialog))
+  expect tiles(tab).size == 1 and not tab.is_visible(css("dialog"))
+}
+
+test "thinking better of a new birth date keeps the old one" {
+  tab = begin("2020-03-20")
+  tab.click("Change birth date")
+  tab.type("Your birth date", "2020-03-02")
+  tab.click("Cancel")
+  expect tab.has_text(css(".born"), "March 20, 2020") and not tab.is_visible(css("dialog"))
 }
 
 test "correcting the birth date keeps the spans" {
