@@ -98,4 +98,11 @@ test "each heap's name is under the middle of its own tiles" {
   }
 }
 
+test "a name that XML can't hold doesn't spoil the picture" {
+  forbidden = each("\u{b}", "\u{ffff}")
+  timeline = after_weeks(9, [over_weeks(:job, "Fish{forbidden}Chips", 0)])
+  picture = draw(:heaps(:job), timeline, [])
+  expect picture.contains("Chips") and not picture.contains(forbidden)
+}
+
 expect shorten("Estúdio Azul", 49) == "Estúdio…" and shorten("Estúdio", 49) == "Estúdio"
