@@ -36,7 +36,7 @@ pub fn draw(chosen: Arrangement, timeline: Timeline, chapters: [Chapter]) -> Tex
   }
 
   dates = "{rough_date.write(timeline.life.birth)} to {rough_date.write(timeline.today)}"
-  framed(parts, "{wording.weeks(timeline.lived)}, from {dates}", laid_out.height).text()
+  framed(parts, "{wording.weeks(timeline.lived)}, from {dates}", laid_out.height).xml()
 }
 
 fn framed(parts: List<Html>, subtitle: Str, height: Int) -> Html {
