@@ -1,5 +1,6 @@
 import test_tabs { BrowserTab, css, open_blank_tab, open_tab }
-import ../reading { add_span, attribute, begin, choose }
+import ../reading { add_span, attribute, begin, choose, open_life }
+import ../rules/samples { born_in_2000, over_weeks }
 
 with test_tabs
 
@@ -110,4 +111,15 @@ test "each line of the chart has its own heap's color, and reaches its size at t
   }
 
   expect attribute(tab, ".race text:last-of-type", "x") == "246.5"
+}
+
+// Settled passed six short stays in the last ten weeks, and will pass the blank weeks in 2053.
+test "a card doesn't say that what it leaves out is further off than what it lists" {
+  stays = List.filled_by(6, i => over_weeks(:home, "Stay {i}", 10 * i, last: 11 * i))
+  tab = open_life(born_in_2000(stays + [over_weeks(:home, "Settled", 1408)]))
+  choose(tab, "Homes")
+  tab.hover(heap("Settled"))
+  expect tab.texts(css(".heap-card time")).map(it => it[it.size - 4..].to_int() else 0)
+    == [2027, 2027, 2027, 2027, 2053]
+  expect tab.texts(css(".heap-card p"))[0] == "And 2 more."
 }
