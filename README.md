@@ -83,7 +83,8 @@ typed dates, and saving.
   heap's card also gives each name's total across the heaps.
 - A heap overtakes another that was ahead of it on the first day of the week in which it gets one
   more tile. Forecasts look a hundred years ahead, among today's heaps. They assume that open spans
-  carry on, and that future dates come true. A card lists the overtakings nearest to today, and
+  carry on, and that future dates come true. A card lists the last four times that its heap
+  overtook and the next three, with the last two times that it was overtaken and the next one. It
   counts the rest.
 - A turning point is two or more changes within 17 weeks, where a move counts as one. The strongest
   are taken first, and then the earliest, and a beginning weighs twice as much as an ending. A

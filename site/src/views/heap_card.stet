@@ -32,7 +32,7 @@ pub view HeapCard(race: Race, heap: Size) {
         }
       </ol>
     }
-    if @story.untold > 0 { <p>"And {@story.untold} more, further from today."</p> }
+    if @story.untold > 0 { <p>"And {@story.untold} more."</p> }
     if not @story.told.any(it => it.winner == heap) {
       <p>"It hasn’t overtaken another heap, and isn’t on course to."</p>
     }

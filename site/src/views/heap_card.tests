@@ -44,10 +44,8 @@ test "a heap that never overtook says so, and says what overtook it" {
   tab.hover(heap("Whitby"))
   expect tab.texts(css(".heap-card li"))
     == ["Overtaken by London Jan 10, 2009", "Overtaken by Lisbon May 25, 2024"]
-  expect tab.texts(css(".heap-card p")) == [
-    "And 1 more, further from today.",
-    "It hasn’t overtaken another heap, and isn’t on course to.",
-  ]
+  expect tab.texts(css(".heap-card p"))
+    == ["And 1 more.", "It hasn’t overtaken another heap, and isn’t on course to."]
 }
 
 test "the keyboard opens a card, which counts the weeks that are shared with other heaps" {
