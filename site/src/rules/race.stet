@@ -153,7 +153,8 @@ pub fn Race.headline(self) -> Overtaking? {
   news.last()
 }
 
-// The overtakings that a heap had a part in. If there are many, it keeps those nearest to today.
+// The overtakings that a heap had a part in. Of its wins and of its losses, it keeps the latest few
+// and the next few, so one that's left out may be nearer to today than one of another kind.
 pub data Story { told: List<Overtaking>, untold: Size }
 
 pub fn Race.story_of(self, heap: Size) -> Story {
@@ -166,6 +167,15 @@ pub fn Race.story_of(self, heap: Size) -> Story {
 
   // A card with no win on it says that there are none.
   claim if @overtakings.any(it => it.winner == heap) { result.told.any(it => it.winner == heap) }
+
+  // It tells of the latest win, and of the next.
+  claim every win in @overtakings {
+    if win.winner == heap {
+      any it in result.told {
+        it.winner == heap and (win.week <= it.week < @lived or @lived <= it.week <= win.week)
+      }
+    }
+  }
 
   wins = @overtakings.filter(it => it.winner == heap)
   losses = @overtakings.filter(it => it.loser == heap)
@@ -180,6 +190,16 @@ fn Race.around_today(
   past: Size,
   future: Size,
 ) -> List<Overtaking> {
+  proved require is_by_date(overtakings) and past > 0 and future > 0
+  claim every other in overtakings {
+    any it in result {
+      other.week <= it.week < @lived or @lived <= it.week <= other.week
+    }
+  }
+
   today = overtakings.partition_point(it => @has_happened(it))
-  overtakings[max(today - past, 0)..min(today + future, overtakings.size)]
+  kept = overtakings[max(today - past, 0)..min(today + future, overtakings.size)]
+  prove if today > 0 { kept[min(today, past) - 1] == overtakings[today - 1] }
+  prove if today < overtakings.size { kept[min(today, past)] == overtakings[today] }
+  kept
 }
