@@ -92,3 +92,13 @@ test "pointing at a span lights just its weeks" {
   tab.hover(css("h1"))
   expect tiles(tab).all(tile => not tile.is_dimmed)
 }
+
+test "tabbing to a span lights just its weeks" {
+  tab = begin("2026-01-01")
+  add_span(tab, "home", "Leeds", "1 Jan 2026", "21 Jan 2026")
+  tab.focus("Add a home")
+  tab.press("tab")
+  expect tiles(tab).count(tile => not tile.is_dimmed) == 3
+  tab.press("tab")
+  expect tiles(tab).all(tile => not tile.is_dimmed)
+}
