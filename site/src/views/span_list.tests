@@ -102,3 +102,19 @@ test "tabbing to a span lights just its weeks" {
   tab.press("tab")
   expect tiles(tab).all(tile => not tile.is_dimmed)
 }
+
+test "the keyboard lights what the pointer does, for every span of the example" {
+  set_time_limit(120s)
+  tab = open_tab("/")
+  tab.focus(css(".chapter:last-of-type"))
+  for theme in 1..=4 {
+    section = ".spans section:nth-child({theme})"
+    for row in 1..=tab.count(css("{section} li")) {
+      tab.hover(css("{section} li:nth-child({row})"))
+      dimmed = tab.count(css(".dimmed"))
+      tab.hover(css("{section} h2"))
+      tab.press("tab")
+      expect dimmed > 0 and tab.count(css(".dimmed")) == dimmed
+    }
+  }
+}
