@@ -15,7 +15,7 @@ The page opens on an invented life. Enter your birth date to begin your own, and
 date can be as rough as `1998` or `Sep 1998`.
 
 - **Weeks** has a row for each year. Point at a tile, or use the arrow keys, to read that week.
-  Point at a span in the list to light its weeks.
+  Point at a span in the list, or tab to it, to light its weeks.
 - **Chapters** pulls the grid apart where several things changed together. Ask for fewer or more,
   and click one to name it.
 - **Homes, Schools, Jobs and Companions** pour the tiles into heaps. Hover over a heap, tap it or

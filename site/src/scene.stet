@@ -26,7 +26,7 @@ pub live pose = match @poured_from {
   none => @resting
 }
 
-// While someone points at a span, the weeks that don't have its thread are dimmed.
+// While someone points at a span or tabs to it, the weeks that don't have its thread are dimmed.
 pub live lit_thread = journal.timeline.stretches.first_where(it => it.span.id == @lit_span)?.thread
 
 pub fn light(span_id: Text?) { @lit_span = span_id }

@@ -69,9 +69,15 @@ view Row(stretch: Stretch, on.open) {
     on.open()
   }
 
-  <li on.pointerenter={scene.light(stretch.span.id)} on.pointerleave={scene.light(none)}>
+  // It's Tab that lights a span, and not the focus, which also comes back here after an edit.
+  <li
+    on.pointerenter={scene.light(stretch.span.id)}
+    on.pointerleave={scene.light(none)}
+    on.keyup={if event.key == "Tab" { scene.light(stretch.span.id) }}
+    on.focusout={scene.light(none)}
+  >
     if journal.is_example {
-      <div class="span"><Summary stretch={stretch}/></div>
+      <div class="span" tabindex="0"><Summary stretch={stretch}/></div>
     } else {
       <button
         class="span plain"
