@@ -1,4 +1,4 @@
-import test_tabs { css, open_tab, role, wait }
+import test_tabs { BrowserTab, css, open_tab, role, wait }
 import ../reading { begin, choose, tiles }
 
 with test_tabs
@@ -56,4 +56,19 @@ test "no week is picked while the tiles are in the air" {
   wait(4s)
   tab.point_at(css(".picker"), 31.0, 4.0)
   expect tab.is_visible(css(".week-card"))
+}
+
+fn is_in_sight(tab: BrowserTab, selector: Str, window_height: F64) -> Bool {
+  box = tab.bounding_box(css(selector))
+  box.y >= 0.0 and box.y + box.height <= window_height
+}
+
+test "the first arrow brings today's tile into sight" {
+  set_time_limit(120s)
+  tab = open_tab("/")
+  tab.resize(1280, 700)
+  choose(tab, "Chapters")
+  tab.focus(css(".picker"))
+  tab.press("left")
+  expect is_in_sight(tab, "#picked-week", 700.0)
 }
