@@ -72,3 +72,15 @@ test "the first arrow brings today's tile into sight" {
   tab.press("left")
   expect is_in_sight(tab, "#picked-week", 700.0)
 }
+
+test "the picked tile and its card stay in sight, from today to birth and back" {
+  set_time_limit(120s)
+  tab = open_tab("/")
+  tab.resize(1280, 400)
+  choose(tab, each("Weeks", "Chapters"))
+  tab.focus(css(".picker"))
+  for key in List.filled(51, "up") + List.filled(50, "down") {
+    tab.press(key)
+    expect is_in_sight(tab, "#picked-week", 400.0) and is_in_sight(tab, ".week-card", 400.0)
+  }
+}
