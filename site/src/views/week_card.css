@@ -5,6 +5,7 @@
   aspect-ratio: 1;
   outline: 2px solid var(--foreground);
   pointer-events: none;
+  scroll-margin: 1rem;
 }
 
 .week-card { display: grid; gap: 0.2rem; max-width: 16rem }

@@ -18,6 +18,7 @@ pub view WeekPicker() {
   fn step(by: Int) {
     last = max(journal.timeline.lived - 1, 0)
     @picked = if @picked is some(week) { (week + by).clamp(0, last) } else { last }
+    Window.scroll_into_view("picked-week")
   }
 
   task close_on_press_elsewhere {
