@@ -37,7 +37,8 @@ pub fn Life.new(birth: BirthDate) -> Life { Life { birth } }
 
 // Adds a span, or replaces the one that has its id.
 pub fn Life.put(edit self, span: Span) {
-  claim @spans.has(span) and @birth == old @birth
+  claim @spans.has(span) and @birth == old @birth and @titles == old @titles
+  claim every other in @spans { other == span or (old @spans).has(other) }
   claim every other in old @spans { other.id == span.id or @spans.has(other) }
 
   match @spans.find_where(other => other.id == span.id) {
@@ -47,7 +48,8 @@ pub fn Life.put(edit self, span: Span) {
 }
 
 pub fn Life.remove(edit self, id: Str) {
-  claim every span in @spans { span.id != id }
+  claim @birth == old @birth and @titles == old @titles
+  claim every span in @spans { span.id != id and (old @spans).has(span) }
   claim every span in old @spans { span.id == id or @spans.has(span) }
 
   if @spans.find_where(span => span.id == id) is some(position) { _ = @spans.remove(position) }

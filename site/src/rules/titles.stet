@@ -44,6 +44,20 @@ pub fn give(edit life: Life, day: Date, typed: Str) {
     }
   }
 
+  // The prologue takes a title too, and a blank one leaves none.
+  claim if unicode.trim(typed).is_empty() {
+    given(life, day) is none
+  } else {
+    given(life, day) == unicode.trim(typed)
+  }
+
+  // The prologue and a chapter never rename each other, and nor do two chapters.
+  claim every other: Date {
+    if (day == life.birth) != (other == life.birth) or days_apart(day, other) > 240 {
+      given(life, other) == given(old life, other)
+    }
+  }
+
   // No title that's further off is lost.
   claim every title in old life.titles {
     days_apart(title.day, day) <= 120 or life.titles.has(title)
