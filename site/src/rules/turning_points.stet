@@ -40,6 +40,21 @@ spec fn TurningPoint.is_opened_by(self, opening: Change, all: [Change]) -> Bool 
     and opening.week <= @week <= opening.week + 17
 }
 
+// A turning point has all the changes of some 17 weeks, and no such weeks are overlooked.
+pub spec fn are_all_turning_points(points: [TurningPoint], timeline: Timeline) -> Bool {
+  opaque
+
+  all = changes_so_far(timeline)
+  (every point in points {
+    any opening in all { point.is_opened_by(opening, all) }
+  })
+    and every opening in all {
+      if things_changed(all.filter(it => opening.week <= it.week <= opening.week + 17)) >= 2 {
+        any point in points { point.is_opened_by(opening, all) }
+      }
+    }
+}
+
 // Neighboring turning points may share changes, since each change opens a window of its own.
 pub fn find(timeline: Timeline) -> List<TurningPoint> {
   claim every point in result {
@@ -47,18 +62,7 @@ pub fn find(timeline: Timeline) -> List<TurningPoint> {
   }
 
   claim every point in result { things_changed(point.changes) >= 2 }
-
-  // A turning point has all the changes of some 17 weeks, and no such weeks are overlooked.
-  spec so_far = changes_so_far(timeline)
-  claim every point in result {
-    any opening in so_far { point.is_opened_by(opening, so_far) }
-  }
-
-  claim every opening in so_far {
-    if things_changed(so_far.filter(it => opening.week <= it.week <= opening.week + 17)) >= 2 {
-      any point in result { point.is_opened_by(opening, so_far) }
-    }
-  }
+  claim are_all_turning_points(result, timeline)
 
   all = changes_so_far(timeline)
   var points = List<TurningPoint>()
