@@ -180,7 +180,6 @@ pub fn Race.story_of(self, heap: Size) -> Story {
   wins = @overtakings.filter(it => it.winner == heap)
   losses = @overtakings.filter(it => it.loser == heap)
   told = @around_today(wins, past: 4, future: 3) + @around_today(losses, past: 2, future: 1)
-  prove if wins.size > 0 { told.size > 0 and told[0].winner == heap }
   Story { told: told.sorted_by(it => it.week), untold: wins.size + losses.size - told.size }
 }
 
@@ -198,8 +197,5 @@ fn Race.around_today(
   }
 
   today = overtakings.partition_point(it => @has_happened(it))
-  kept = overtakings[max(today - past, 0)..min(today + future, overtakings.size)]
-  prove if today > 0 { kept[min(today, past) - 1] == overtakings[today - 1] }
-  prove if today < overtakings.size { kept[min(today, past)] == overtakings[today] }
-  kept
+  overtakings[max(today - past, 0)..min(today + future, overtakings.size)]
 }

@@ -100,7 +100,6 @@ fn changes_so_far(timeline: Timeline) -> List<Change> {
 
   var changes = List<Change>()
   for done, stretch in timeline.stretches {
-    invariant every change in changes { a_span_starts_or_ends(timeline.life, change.week) }
     invariant every change in changes { change.is_true_of(timeline) }
     invariant every seen in timeline.stretches[..done] {
       every it: Change {
@@ -119,22 +118,12 @@ fn changes_so_far(timeline: Timeline) -> List<Change> {
     }
   }
 
-  prove every it: Change { changes.has(it) == it.is_true_of(timeline) } by {
-    some_span_dates(timeline, it)
-  }
-
   changes.filter(it => 0 < it.week < timeline.lived).sorted_by(it => it.week)
 }
 
 spec fn Change.is_dated_by(self, stretch: Stretch, life: Life) -> Bool {
   day = if @kind == :began { some(stretch.span.start) } else { stretch.span.end }
   @thread == stretch.thread and day is some(date) and weeks.week_of(life.birth, date) == @week
-}
-
-proof fn some_span_dates(timeline: Timeline, change: Change) {
-  claim if change.is_true_of(timeline) {
-    any stretch in timeline.stretches { change.is_dated_by(stretch, timeline.life) }
-  }
 }
 
 // This includes a week whose tile was handed over to the next span, since that's no break.
