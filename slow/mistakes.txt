@@ -280,3 +280,19 @@ rules/draft.stet: test rules/draft.tests
 rules/draft.stet: test rules/draft.tests
 - if end < start
 + if end <= start
+
+rules/turning_points.stet: prove rules/turning_points.stet
+- things_changed(changes) < 2
++ things_changed(changes) < 3
+
+rules/race.stet: prove rules/race.stet
+- future: 3
++ future: 0
+
+rules/life.stet: prove rules/life.stet
+- none => @spans.push(span)
++ none => { @spans.push(span); @titles.clear() }
+
+rules/titles.stet: prove rules/titles.stet
+- retain(it => not is_for(it, birth, day))
++ retain(it => not is_near(it, day))
