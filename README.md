@@ -9,6 +9,23 @@ only been tried in Chromium.
     stet test --thorough --scripts    # runs the tests, and needs Chromium
     slow/plant_mistakes.py            # checks that those catch slow/mistakes.txt, in ten minutes
 
+## Open questions
+
+The brief doesn't settle these. Each says what the page does now.
+
+- **Should a name with no chapter be listed somewhere?** If one edit moves a chapter by more than
+  120 days, or a stronger turning point takes its place, its name stays saved but isn't shown.
+- **Is it a move when one companion goes and another comes?** It is now, so a death and a birth in
+  one season count as one change, and make no chapter. The newcomer also takes the week that they
+  share. In any theme, that happens even if the old span is renewed on the next week's first day.
+- **Should two tabs' edits to one span be merged?** The later Save wins on every field. And if
+  another tab moves a chapter that's being named, its dialog closes.
+- **What should happen to a saved life that can't be read?** The page says so, and beginning again
+  sets it aside in the browser. Nothing offers it back, and Start over doesn't erase it.
+- **Is `2004-05` a school year?** It's read as May 2004, which the form shows before it's saved.
+- **Should forecasts stop at a likely age?** They look a hundred years ahead, at any age.
+- **Should the saved picture have a key?** It has none, and it cuts long labels short.
+
 ## Using it
 
 The page opens on an invented life. Enter your birth date to begin your own, and then add spans. A
@@ -42,10 +59,11 @@ tested. So is all that the views and the saved picture draw, which the tests rea
 **A proposed chapter begins only in a week when an entered span starts or ends.**
 
 - Proved: just that, from the dates as they were entered, and that the week has been lived. No
-  finished chapter is shorter than the lengths below. A turning point that was found starts a
-  chapter, unless one starts too close by that's stronger, or as strong and earlier.
-- Only tested: finding the turning points, and what changed in each. The chapters are compared with
-  a slow week-by-week search, on generated lives.
+  finished chapter is shorter than the lengths below. A turning point starts a chapter, unless one
+  starts too close by that's stronger, or as strong and earlier. A turning point has just the
+  changes that the dates give for its 17 weeks, and no such weeks with enough changes are missed.
+- Only tested: counting whether there are enough, and which of those weeks the chapter starts in.
+  The chapters are compared with a slow week-by-week search, on generated lives.
 
 **Overlapping spans never make the life longer.**
 
@@ -62,14 +80,16 @@ tested. So is all that the views and the saved picture draw, which the tests rea
 
 - Proved: an overtaking is found for a week exactly when that week's tile puts one of today's heaps
   ahead of another that was last ahead of it, from birth to 5,218 weeks from now. The headline and
-  the cards choose only from those, and a card counts those that it leaves out. Turning a week into
-  its first day, and a day into an age, are proved too.
-- Only tested: which ones they choose, that none is listed twice, whether each is past or to come,
+  the cards choose only from those. A card has the latest week in which its heap overtook, and the
+  next, and counts what it leaves out. Turning a week into its first day, and a day into an age, are
+  proved too.
+- Only tested: which others they choose, that none is listed twice, whether each is past or to come,
   and putting the names and dates into words.
 
 It's also proved that a name that's just been given to a proposed chapter is found again if the
-chapter moves by up to 120 days. The rest is only tested, including the prologue's name, reading
-typed dates, and saving.
+chapter moves by up to 120 days. The prologue keeps its name when the birth date is corrected, and
+naming it or a chapter never renames the other. The rest is only tested, including a name's later
+moves, the stripes' colors, reading typed dates, and saving.
 
 ## Where the brief was silent
 
@@ -81,19 +101,24 @@ typed dates, and saving.
   as one thing.
 - A week with two jobs can't be in both jobs' heaps, so it goes in a striped heap for the pair. A
   heap's card also gives each name's total across the heaps.
+- Each theme has six colors, which its names take in turn, passing over one that would hide a
+  stripe. Two stripes only match if a name overlaps earlier names of all six colors.
 - A heap overtakes another that was ahead of it on the first day of the week in which it gets one
   more tile. Forecasts look a hundred years ahead, among today's heaps. They assume that open spans
   carry on, and that future dates come true. A card lists the last four times that its heap
   overtook and the next three, with the last two times that it was overtaken and the next one. It
   counts the rest.
+- A name begins in a week if it has a day in it and none in the week before, and ends likewise. So a
+  renewal isn't a change, and nor is anything in the week of birth.
 - A turning point is two or more changes within 17 weeks, where a move counts as one. The strongest
   are taken first, and then the earliest, and a beginning weighs twice as much as an ending. A
   finished chapter lasts at least 130 weeks, or 365 with Fewer, or 40 with More.
 - The weeks before the first chapter are a prologue, and not a proposed chapter, since no span need
   start at birth. So it isn't held to the shortest chapter's length, and can be as short as a week.
   Like a chapter, it can hold a turning point that lost to a stronger one close by.
-- A chapter keeps the name that you gave it if a correction moves it by up to 120 days. If it's then
-  near two names, it has the newer. The prologue's name is its own, however short it is.
+- A chapter keeps the name that you gave it if each correction moves it by up to 120 days. While
+  Fewer, Natural or More leaves it out, that's 120 days in all. If it's then near two names, it has
+  the newer. The prologue's name is its own, however short it is.
 
 ## The code
 
