@@ -16,13 +16,9 @@ The brief doesn't settle these. Each says what the page does now.
 - **Should a name with no chapter be listed somewhere?** If one edit moves a chapter by more than
   120 days, or a stronger turning point takes its place, its name stays saved but isn't shown.
 - **Is it a move when one companion goes and another comes?** It is now, so a death and a birth in
-  one season count as one change, and make no chapter. The newcomer also takes the week that they
-  share. In any theme, that happens even if the old span is renewed on the next week's first day.
-- **Should two tabs' edits to one span be merged?** The later Save wins on every field. And if
-  another tab moves a chapter that's being named, its dialog closes.
+  one season count as one change, and make no chapter.
 - **What should happen to a saved life that can't be read?** The page says so, and beginning again
   sets it aside in the browser. Nothing offers it back, and Start over doesn't erase it.
-- **Is `2004-05` a school year?** It's read as May 2004, which the form shows before it's saved.
 - **Should forecasts stop at a likely age?** They look a hundred years ahead, at any age.
 - **Should the saved picture have a key?** It has none, and it cuts long labels short.
 
@@ -96,9 +92,11 @@ moves, the stripes' colors, reading typed dates, and saving.
 - Weeks count from the day of birth, and the one that's under way counts as lived. A row starts
   with the week of a birthday, so some rows have 53. A birth date is between 1900 and today.
 - A span covers every week that it touches, except that the week of a move goes to the new home,
-  and likewise in the other themes, unless the old span also began that week. A rough start is the
-  first day that it could mean, and a rough end the last. Spans with the same theme and name count
-  as one thing.
+  and likewise in the other themes, unless the old span also began that week. That holds even if the
+  old span is renewed on the next week's first day. Spans with the same theme and name count as one
+  thing.
+- A rough start is the first day that it could mean, and a rough end the last.
+- `2004-05` is May 2004, and not a school year. The form shows that before it's saved.
 - A week with two jobs can't be in both jobs' heaps, so it goes in a striped heap for the pair. A
   heap's card also gives each name's total across the heaps.
 - Each theme has six colors, which its names take in turn, passing over one that would hide a
@@ -119,6 +117,8 @@ moves, the stripes' colors, reading typed dates, and saving.
 - A chapter keeps the name that you gave it if each correction moves it by up to 120 days. While
   Fewer, Natural or More leaves it out, that's 120 days in all. If it's then near two names, it has
   the newer. The prologue's name is its own, however short it is.
+- If two tabs edit one span, the later Save wins on every field. A naming dialog may close if
+  another tab moves its chapter.
 
 ## The code
 

@@ -6,6 +6,10 @@ test "a year or a month stands for all of its days" {
   expect read(month) == Period { first: day("1996-02-01"), last: day("1996-02-29") }
 }
 
+test "what looks like a school year is a month" {
+  expect read("2004-05")?.first == day("2004-05-01") and read("2004-05") == read("May 2004")
+}
+
 test "a day can be written in several ways" {
   text = each("1998-09-04", "4 Sept. 1998", "September 4th, 1998")
   expect read(text) == Period { first: day("1998-09-04"), last: day("1998-09-04") }

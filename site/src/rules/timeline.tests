@@ -17,6 +17,16 @@ test "the week of a move belongs to the new home" {
   expect names_by_week(after_weeks(4, homes)) == ["A", "A", "B", "B"]
 }
 
+test "the week of a move goes to the new span, even beside a renewal" {
+  timeline = after_weeks(3, [
+    span(:job, "A", "2000-01-01", end: "2000-01-14"),
+    span(:job, "A", "2000-01-15"),
+    span(:job, "B", "2000-01-14"),
+  ])
+
+  expect names_by_week(timeline) == ["A", "B", "A+B"]
+}
+
 test "spans that really overlap share the week, and so do those of different themes" {
   old_home = span(:home, "A", "2000-01-01", end: "2000-01-10")
   next = each(span(:home, "B", "2000-01-09"), span(:job, "B", "2000-01-11"))

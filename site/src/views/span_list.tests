@@ -84,6 +84,17 @@ test "two tabs that add spans at the same time keep both" {
   }
 }
 
+test "of two tabs that edit one span, the later Save wins" {
+  first = begin("2024-01-01")
+  add_span(first, "home", "Leeds", "2024", "")
+  second = open_tab("/")
+  for tab in [first, second] { tab.click("Edit Leeds, 2024–now") }
+  first.type("Name", "York")
+  second.type("Until", "2025")
+  for tab in [first, second] { tab.click("Save") }
+  for tab in [first, second] { expect tab.texts(css(".span")) == ["Leeds 2024–2025"] }
+}
+
 test "pointing at a span lights just its weeks" {
   set_time_limit(120s)
   tab = open_tab("/")
