@@ -54,6 +54,11 @@ pub fn open_life(saved: Life) -> BrowserTab {
   tab
 }
 
+pub fn open_backup(tab: BrowserTab, contents: Str) {
+  tab.add_file("backup.json", "application/json", contents.bytes)
+  tab.type(css("input[type=file]"), "backup.json")
+}
+
 pub fn fill_in(tab: BrowserTab, name: Str, from: Str, until: Str) {
   tab.type("Name", name)
   tab.type("From", from)
@@ -64,4 +69,17 @@ pub fn add_span(tab: BrowserTab, noun: Str, name: Str, from: Str, until: Str) {
   tab.click("Add a {noun}")
   fill_in(tab, name, from, until)
   tab.click("Save")
+}
+
+pub fn open_span(tab: BrowserTab, name: Str) { tab.click(css(".span .name", text: name)) }
+
+pub fn change_from(tab: BrowserTab, name: Str, from: Str) {
+  open_span(tab, name)
+  tab.type("From", from)
+  tab.click("Save")
+}
+
+// Each heap's label, as far as its number of weeks.
+pub fn heap_sizes(tab: BrowserTab) -> List<Text> {
+  tab.texts(css(".heap")).map(it => "{it.cut_text(" week").0}")
 }

@@ -1,5 +1,5 @@
 import test_tabs { BrowserTab, css, open_tab }
-import ../reading { add_span, begin, choose }
+import ../reading { add_span, begin, choose, open_backup }
 
 with test_tabs
 
@@ -7,11 +7,6 @@ fn living_in(town: Str) -> BrowserTab {
   tab = begin("2020-01-01")
   add_span(tab, "home", town, "2020", "")
   tab
-}
-
-fn open_backup(tab: BrowserTab, contents: Str) {
-  tab.add_file("backup.json", "application/json", contents.bytes)
-  tab.type(css("input[type=file]"), "backup.json")
 }
 
 test "a backup brings the life to another browser" {

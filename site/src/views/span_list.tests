@@ -1,5 +1,7 @@
-import test_tabs { css, open_tab, role }
-import ../reading { add_span, begin, choose, fill_in, tiles }
+import test_tabs { BrowserTab, css, open_tab, role }
+import ../reading {
+  add_span, begin, change_from, choose, fill_in, heap_sizes, open_backup, open_span, tiles,
+}
 
 with test_tabs
 
@@ -128,4 +130,52 @@ test "the keyboard lights what the pointer does, for every span of the example" 
       expect dimmed > 0 and tab.count(css(".dimmed")) == dimmed
     }
   }
+}
+
+fn open_three_homes() -> BrowserTab {
+  tab = begin("1967-06-14")
+  add_span(tab, "home", "Derby", "1975", "1985")
+  add_span(tab, "home", "Hull", "1967", "1975")
+  add_span(tab, "home", "Bristol", "1985", "")
+  tab
+}
+
+fn expect_three_homes(tab: BrowserTab) {
+  choose(tab, "Homes")
+  expect heap_sizes(tab) == ["Hull 394", "Derby 521", "Bristol 2,201"]
+  tab.focus(css("#heap-1"))
+  expect tab.texts(css(".heap-card li"))[0] == "Overtook Hull Jul 21, 1982"
+  open_span(tab, "Derby")
+  expect ["From", "Until"].map(field => tab.value(field)) == ["1975", "1985"]
+  expect tab.texts(css("dialog small")) == ["January 1, 1975", "January 1, 1985"]
+  expect not tab.is_visible(css(".overlaps"))
+}
+
+test "homes that meet in a bare year don't overlap, and are edited as years" {
+  set_time_limit(120s)
+  tab = open_three_homes()
+  expect_three_homes(tab)
+  tab.reload()
+  expect_three_homes(tab)
+  tab.click("Cancel")
+  tab.click("Back up")
+  phone = open_tab("/", browser: "phone")
+  open_backup(phone, tab.downloads()[0].text())
+  expect_three_homes(phone)
+}
+
+test "a rough end follows the next span as that's edited or removed" {
+  set_time_limit(120s)
+  tab = open_three_homes()
+  choose(tab, "Homes")
+  change_from(tab, "Derby", "Sep 1975")
+  expect heap_sizes(tab) == ["Hull 428", "Derby 487", "Bristol 2,201"]
+  open_span(tab, "Hull")
+  expect tab.texts(css("#hint-Until")) == ["September 1, 1975"]
+  tab.click("Cancel")
+  open_span(tab, "Derby")
+  tab.click("Remove")
+  expect heap_sizes(tab) == ["Hull 447", "Nothing recorded 468", "Bristol 2,201"]
+  open_span(tab, "Hull")
+  expect tab.texts(css("#hint-Until")) == ["December 31, 1975"]
 }
