@@ -1,3 +1,7 @@
+import random
+import ./chapters
+import ./race { Race }
+import ./timeline { Timeline }
 import ./samples { born_in_2000, day, span }
 
 fn typed(name: Str, from: Str, until: Str) -> Span {
@@ -51,4 +55,81 @@ test "moving in on the day of moving out isn't an overlap, but sharing a bare ye
   york = Draft { id: "new", theme: :home, name: "York", from: "31 Dec 2013" }
   expect york.overlapped_names(life).is_empty()
   expect Draft { ..york, from: "2013" }.overlapped_names(life) == ["Leeds"]
+}
+
+fn entered(drafts: [Draft]) -> Timeline {
+  var life = born_in_2000([])
+  for draft in drafts { life.put(draft.to_span(life.birth)) }
+  Timeline(life, day("2006-01-01"))
+}
+
+// It's written like 2003, 2003-02 or 2003-02-28. There are few of them, so that they often meet.
+fn any_date(edit rng: random.Rng) -> Text {
+  (month, day_of_month) = (["01", "02", "09", "12"][rng.below(4)], ["01", "02", "31"][rng.below(3)])
+  whole = "{2000 + rng.below(4)}-{month}-{day_of_month}"
+    .replace("02-31", "02-28")
+    .replace("09-31", "09-30")
+  whole.first_bytes([4, 7, 10][rng.below(3)])
+}
+
+fn first_day_of(date: Str) -> Text { "{date}-01-01".first_bytes(10) }
+
+// Goes through the days of the Until, and stops at one on which a later span of the theme starts.
+fn with_exact_days(draft: Draft, all: [Draft]) -> Draft {
+  var exact = Draft { ..draft, from: first_day_of(draft.from) }
+  if draft.until.is_empty() { return exact }
+  starts = all.filter(it => it.theme == draft.theme).map(it => first_day_of(it.from))
+  for date in day(first_day_of(draft.until)).through(day("2004-01-01")) {
+    if not "{date}".starts_with(draft.until) { break }
+    exact.until = "{date}"
+    if exact.until > exact.from and starts.has(exact.until) { break }
+  }
+
+  exact
+}
+
+test "rough dates, entered in any order, give the life that their exact days do" (seed: u32) {
+  set_time_limit(120s)
+  var rng = random.new(seed), drafts = List<Draft>()
+  for i in 0..2 + rng.below(9) {
+    dates = [any_date(edit rng), any_date(edit rng)].sorted()
+    (theme, name) = ([Theme.home, :companion][rng.below(2)], "Name {rng.below(5)}")
+    until = if rng.chance(0.9) { dates[1] } else { "" }
+    drafts.push(Draft { id: "{i}", theme, name, from: dates[0], until })
+  }
+
+  exact_drafts = drafts.map(it => with_exact_days(it, drafts))
+  (rough, exact) = (entered(drafts), entered(exact_drafts))
+  for week in 0..rough.lived {
+    expect rough.threads_in(week, Theme.all) == exact.threads_in(week, Theme.all)
+  }
+
+  expect Race(rough, :home).overtakings == Race(exact, :home).overtakings
+  proposed = chapters.propose(rough, :fine)
+  expect proposed == chapters.propose(exact, :fine)
+  expect proposed.all(it => it.first_day(rough.life) == it.first_day(exact.life))
+  for i, draft in drafts {
+    names = exact_drafts[i].overlapped_names(exact.life)
+    expect draft.overlapped_names(rough.life) == names
+    expect draft.overlapped_names(entered(drafts.filter(it => it != draft)).life) == names
+  }
+}
+
+test "homes that each start when the last one ended never overlap, however rough the dates" (
+  seed: u32,
+) {
+  var rng = random.new(seed)
+  moves = List.filled_by(6, i => ["", "Mar ", "9 Nov "][rng.below(3)] + "{2000 + i}")
+  var homes = List.filled_by(5, i => Draft {
+    id: "{i}",
+    theme: :home,
+    name: "{i}",
+    from: moves[i],
+    until: moves[i + 1],
+  })
+
+  rng.shuffle(edit homes)
+  timeline = entered(homes)
+  for week in 0..timeline.lived { expect timeline.threads_in(week, [:home]).size <= 1 }
+  expect timeline.life.spans.map(Draft.of) == homes
 }

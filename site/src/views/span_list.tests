@@ -179,3 +179,32 @@ test "a rough end follows the next span as that's edited or removed" {
   open_span(tab, "Hull")
   expect tab.texts(css("#hint-Until")) == ["December 31, 1975"]
 }
+
+test "exact days are never adjusted, whether they were saved earlier or are typed now" {
+  set_time_limit(120s)
+  tab = begin("1967-06-14")
+  if each(true, false) {
+    tab.store(
+      :local,
+      "life",
+      """
+        \{"life":\{"birth":"1967-06-14","spans":[
+        \{"id":"1","theme":"home","name":"Hull","start":"1967-01-01","end":"1975-12-31"},
+        \{"id":"2","theme":"home","name":"Derby","start":"1975-01-01","end":"1985-12-31"},
+        \{"id":"3","theme":"home","name":"Bristol","start":"1985-01-01"}],"titles":[]}}
+        """,
+    )
+  } else {
+    add_span(tab, "home", "Hull", "1 Jan 1967", "31 Dec 1975")
+    add_span(tab, "home", "Derby", "1 Jan 1975", "31 Dec 1985")
+    add_span(tab, "home", "Bristol", "1 Jan 1985", "")
+  }
+
+  choose(tab, "Homes")
+  expect heap_sizes(tab) == [
+    "Hull only 394", "Hull + Derby 53", "Derby only 468", "Derby + Bristol 53",
+    "Bristol only 2,148",
+  ]
+  open_span(tab, "Derby")
+  expect ["From", "Until"].map(field => tab.value(field)) == ["1 Jan 1975", "31 Dec 1985"]
+}
