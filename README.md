@@ -54,7 +54,7 @@ tested. So is all that the views and the saved picture draw, which the tests rea
 
 **A proposed chapter begins only in a week when an entered span starts or ends.**
 
-- Proved: just that, from the dates as they were entered, and that the week has been lived. No
+- Proved: just that, from the days that the dates mean, and that the week has been lived. No
   finished chapter is shorter than the lengths below. A turning point starts a chapter, unless one
   starts too close by that's stronger, or as strong and earlier. A turning point has just the
   changes that the dates give for its 17 weeks, and no such weeks with enough changes are missed.
@@ -71,6 +71,13 @@ tested. So is all that the views and the saved picture draw, which the tests rea
 - Proved: the timeline has each span once. It covers just the weeks that its dates give, by the rule
   below, and they count toward its own theme and name. A span always keeps its first week, and no
   day of it falls in a week that's blank for its theme.
+
+**A rough date means a day within the year or month that was typed.**
+
+- Proved: a span ends within its saved Until's year or month, or on its exact day, and not before it
+  starts. If later spans of the theme start by then, it ends with the earliest, in whatever order
+  they were entered. The proofs of the weeks, heaps, chapters and overtakings all go by that day.
+- Only tested: reading what's typed, writing it back, and the form's hints and overlap warning.
 
 **The overtaking dates are true.**
 
@@ -95,7 +102,14 @@ moves, the stripes' colors, reading typed dates, and saving.
   and likewise in the other themes, unless the old span also began that week. That holds even if the
   old span is renewed on the next week's first day. Spans with the same theme and name count as one
   thing.
-- A rough start is the first day that it could mean, and a rough end the last.
+- A rough From is the first day that it could mean. If other spans of the theme start within a rough
+  Until's year or month, and after this span starts, it ends on the day that the earliest of them
+  starts. Otherwise it ends on the last day. The form shows each date as rough as it was entered,
+  with its day beneath.
+- That's a guess, and it hides a real overlap within that year or month. A job until `2004` is taken
+  to end when another starts in March 2004, even if you held both until Christmas, and so is a
+  companion. It hides a gap too. To say otherwise, type the exact day, which is never adjusted. A
+  life that was saved before the page kept dates rough has only exact days.
 - `2004-05` is May 2004, and not a school year. The form shows that before it's saved.
 - A week with two jobs can't be in both jobs' heaps, so it goes in a striped heap for the pair. A
   heap's card also gives each name's total across the heaps.

@@ -274,12 +274,12 @@ rules/draft.stet: test rules/draft.tests
 + span.start <= end
 
 rules/draft.stet: test rules/draft.tests
-- if end < birth
-+ if end <= birth
+- if until.last < birth
++ if until.last <= birth
 
 rules/draft.stet: test rules/draft.tests
-- if end < start
-+ if end <= start
+- if until.last < from.first
++ if until.last <= from.first
 
 rules/turning_points.stet: prove rules/turning_points.stet
 - things_changed(changes) < 2

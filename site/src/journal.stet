@@ -57,7 +57,7 @@ pub fn give_title(day: Date, text: Str) { change_life(own => titles.give(edit ow
 
 // A change may move the chapters, so their titles first catch up with them.
 fn change_life(change: pure fn(edit Life)) {
-  days = @chapters.map(chapter => chapter.first_day(@life))
+  days = @chapters.map(chapter => chapter.first_day(@timeline))
   @saved.change(it => {
     if edit it.life is some(own) {
       for day in days { titles.follow(edit own, day) }

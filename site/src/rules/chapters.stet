@@ -109,13 +109,14 @@ fn rank(point: TurningPoint) -> (Int, Int) {
   (-point.changes.sum(it => if it.kind == :began { 2 } else { 1 }), point.week)
 }
 
-// The date, as it was entered, that the chapter starts from.
-pub fn Chapter.first_day(self, life: Life) -> Date {
-  claim weeks.week_of(life.birth, result) == @start
+// The day that the chapter starts from, on which one of the spans starts or ends.
+pub fn Chapter.first_day(self, timeline: Timeline) -> Date {
+  claim weeks.week_of(timeline.life.birth, result) == @start
 
-  if @start == 0 { return life.birth }
-  days = life.spans.map(it => it.start).sorted() + life.spans.filter_map(it => it.end).sorted()
-  days.first_where(day => weeks.week_of(life.birth, day) == @start) else panic("no span opens it")
+  (birth, stretches) = (timeline.life.birth, timeline.stretches[..])
+  if @start == 0 { return birth }
+  days = stretches.map(it => it.span.start).sorted() + stretches.filter_map(it => it.end).sorted()
+  days.first_where(day => weeks.week_of(birth, day) == @start) else panic("no span opens it")
 }
 
 // The threads that began, or that ended, as the chapter opened.

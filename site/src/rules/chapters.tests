@@ -74,8 +74,9 @@ test "the prologue isn't held to the shortest chapter's length" {
   life.put(span(:home, "Whitby", "1980-05-05", end: "1981-06-30"))
   life.put(span(:home, "Leeds", "1981-07-01"))
   life.put(span(:companion, "Biscuit", "1981-07-01"))
-  proposed = propose(Timeline(life, day("2027-03-01")), grain)
-  expect proposed.map(it => it.first_day(life)) == [day("1980-05-05"), day("1981-07-01")]
+  timeline = Timeline(life, day("2027-03-01"))
+  proposed = propose(timeline, grain)
+  expect proposed.map(it => it.first_day(timeline)) == [day("1980-05-05"), day("1981-07-01")]
 }
 
 test "a move is one change, even if the old home was entered twice with ends a week apart" {

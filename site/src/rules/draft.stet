@@ -18,12 +18,12 @@ pub table Mistake | message: Str {
 }
 
 pub fn Draft.of(span: Span) -> Draft {
-  until = span.end.map(rough_date.write) else ""
+  until = span.end.map(end => rough_date.write(end, precision: span.end_precision)) else ""
   Draft {
     id: span.id,
     theme: span.theme,
     name: span.name,
-    from: rough_date.write(span.start),
+    from: rough_date.write(span.start, precision: span.start_precision),
     until,
   }
 }
@@ -36,38 +36,50 @@ pub fn Draft.next_in(life: Life, theme: Theme, id: Str) -> Draft {
     else => none
   }
 
-  Draft { id, theme, from: start.map(rough_date.write) else "" }
+  Draft { id, theme, from: start.map(day => rough_date.write(day)) else "" }
 }
 
-// A span runs from the first day that `from` could mean, to the last that `until` could.
 pub fn Draft.to_span(self, birth: Date) -> Span fails Mistake {
+  if unicode.trim(@name).is_empty() { fail Mistake.no_name }
+  @read_dates(birth)
+}
+
+fn Draft.read_dates(self, birth: Date) -> Span fails Mistake {
+  from = rough_date.read(@from) else fail Mistake.unclear_start
   name = unicode.trim(@name)
-  if name.is_empty() { fail Mistake.no_name }
-  start = rough_date.read(@from)?.first else fail Mistake.unclear_start
-  if @until.is_blank() { return Span { id: @id, theme: @theme, name, start } }
-  end = rough_date.read(@until)?.last else fail Mistake.unclear_end
-  if end < start { fail Mistake.backward }
-  if end < birth { fail Mistake.before_birth }
-  Span { id: @id, theme: @theme, name, start, end }
+  open = Span { id: @id, theme: @theme, name, start: from.first, start_precision: from.precision }
+  if @until.is_blank() { return open }
+  until = rough_date.read(@until) else fail Mistake.unclear_end
+  if until.last < from.first { fail Mistake.backward }
+  if until.last < birth { fail Mistake.before_birth }
+  Span { ..open, end: until.last, end_precision: until.precision }
+}
+
+// The day that it would end on, as far as that can be told from what's been typed so far.
+pub fn Draft.end_in(self, take life: Life) -> Date? {
+  span = @read_dates(life.birth) catch _ { return rough_date.read(@until)?.last }
+  life.put(span)
+  life.end_of(span)
 }
 
 // The other spans of its theme that it runs alongside. One that ends on the day that it starts
 // doesn't count, and nor does one with the same name.
-pub fn Draft.overlapped_names(self, life: Life) -> List<Text> {
+pub fn Draft.overlapped_names(self, take life: Life) -> List<Text> {
   span = @to_span(life.birth) catch _ { return [] }
+  life.put(span)
   overlapped = life.spans.filter(other => {
     other.theme == span.theme
       and other.id != span.id
       and unicode.name_key(other.name) != unicode.name_key(span.name)
-      and starts_before_end(span, other)
-      and starts_before_end(other, span)
+      and starts_before_end(life, span, other)
+      and starts_before_end(life, other, span)
   })
 
   Set.of(overlapped.map(it => it.name)).keys()
 }
 
-fn starts_before_end(span: Span, other: Span) -> Bool {
-  end = other.end else return true
+fn starts_before_end(life: Life, span: Span, other: Span) -> Bool {
+  end = life.end_of(other) else return true
   span.start < end
 }
 

@@ -57,6 +57,15 @@ test "moving in on the day of moving out isn't an overlap, but sharing a bare ye
   expect Draft { ..york, from: "2013" }.overlapped_names(life) == ["Leeds"]
 }
 
+test "the form gives the day that an Until means, even before there's a name" {
+  derby = span(:home, "Derby", "2010-09-01")
+  (life, hull) =
+    (born_in_2000([derby]), Draft { id: "new", theme: :home, from: "2005", until: "2010" })
+  expect hull.end_in(life) == day("2010-09-01")
+  expect Draft { ..hull, from: each("", "Sep 2010") }.end_in(life) == day("2010-12-31")
+  expect Draft { ..hull, id: derby.id }.end_in(life) == day("2010-12-31")
+}
+
 fn entered(drafts: [Draft]) -> Timeline {
   var life = born_in_2000([])
   for draft in drafts { life.put(draft.to_span(life.birth)) }
@@ -107,7 +116,7 @@ test "rough dates, entered in any order, give the life that their exact days do"
   expect Race(rough, :home).overtakings == Race(exact, :home).overtakings
   proposed = chapters.propose(rough, :fine)
   expect proposed == chapters.propose(exact, :fine)
-  expect proposed.all(it => it.first_day(rough.life) == it.first_day(exact.life))
+  expect proposed.all(it => it.first_day(rough) == it.first_day(exact))
   for i, draft in drafts {
     names = exact_drafts[i].overlapped_names(exact.life)
     expect draft.overlapped_names(rough.life) == names

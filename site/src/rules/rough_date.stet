@@ -1,7 +1,8 @@
 // Few people remember the day that they left a school, so a date may be just a month or a year.
 import time { Date }
 
-pub data Period { first: Date, last: Date }
+pub type Precision = day | month | year
+pub data Period { first: Date, last: Date, precision: Precision = :day }
 
 // Reads "1998", "Sep 1998", "9/1998", "14 September 1998", "Sep 14th, 1998" or "1998-09-14". It
 // refuses "3/4/1998", which is March to some people and April to others.
@@ -19,18 +20,31 @@ pub fn read(text: Str) -> Period? {
   }
 }
 
-// A form that `read` gives back exactly.
-pub fn write(day: Date) -> Text {
-  "{day.day} {time.month_names[day.month - 1].first_bytes(3)} {day.year.zero_pad(4)}"
+// A form that `read` gives back as just this day, or its month or its year.
+pub fn write(day: Date, precision: Precision = :day) -> Text {
+  (month, year) = (time.month_names[day.month - 1].first_bytes(3), day.year.zero_pad(4))
+  match precision {
+    :day => "{day.day} {month} {year}"
+    :month => "{month} {year}"
+    :year => year
+  }
+}
+
+pub fn are_written_alike(a: Date, b: Date, precision: Precision) -> Bool {
+  match precision {
+    :day => a == b
+    :month => a.year == b.year and a.month == b.month
+    :year => a.year == b.year
+  }
 }
 
 fn whole_year(year: Int) -> Period? {
-  Period { first: try Date.of(year, 1, 1), last: try Date.of(year, 12, 31) }
+  Period { first: try Date.of(year, 1, 1), last: try Date.of(year, 12, 31), precision: :year }
 }
 
 fn whole_month(year: Str, month: Str) -> Period? {
   first = try Date.of(try read_year(year), try read_month(month), 1)
-  Period { first, last: first.year_month().last_day() }
+  Period { first, last: first.year_month().last_day(), precision: :month }
 }
 
 fn one_day(year: Str, month: Str, day: Str) -> Period? {

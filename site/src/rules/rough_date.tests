@@ -1,9 +1,11 @@
 import ./samples { day }
 
 test "a year or a month stands for all of its days" {
-  expect read(" 1998 ") == Period { first: day("1998-01-01"), last: day("1998-12-31") }
+  expect read(" 1998 ")
+    == Period { first: day("1998-01-01"), last: day("1998-12-31"), precision: :year }
   month = each("Feb 1996", "FEBRUARY 1996", "1996-02", "2/1996")
-  expect read(month) == Period { first: day("1996-02-01"), last: day("1996-02-29") }
+  expect read(month)
+    == Period { first: day("1996-02-01"), last: day("1996-02-29"), precision: :month }
 }
 
 test "what looks like a school year is a month" {
@@ -21,4 +23,13 @@ test "what's unclear or impossible is refused" {
 
 test "what's written reads back" (date: Date) {
   expect read(write(date)) == Period { first: date, last: date }
+}
+
+test "what's written roughly reads back as rough, around the same day" (
+  date: Date,
+  precision: Precision,
+) {
+  period = read(write(date, precision: precision)) else panic("it can't be read")
+  expect period.precision == precision and period.first <= date <= period.last
+  expect are_written_alike(period.first, period.last, precision)
 }

@@ -8,18 +8,19 @@ import ./weeks
 // back to a place adds to the time spent there.
 pub data Thread { theme: Theme, name: Text }
 
-// The weeks that a span covers, with both ends included. `thread` is a position in `threads`.
-pub data Stretch { span: Span, thread: Size, first: Int, last: Int? }
+// The weeks that a span covers, with both ends included. `thread` is a position in `threads`, and
+// `end` is the day that the span's end is taken to mean.
+pub data Stretch { span: Span, end: Date?, thread: Size, first: Int, last: Int? }
 
 pub fn Stretch.covers(self, week: Int) -> Bool { @first <= week <= (@last else week) }
 
-// Whether a week is a span's, going only by the dates as they were entered.
+// Whether a week is a span's, going only by the days that the entered dates mean.
 pub spec fn has_week(life: Life, span: Span, week: Int) -> Bool {
   opaque
 
   opens = life.birth.day_number() + 7 * week
   (start, closes) = (span.start.day_number(), opens + 6)
-  end = span.end else return start <= closes
+  end = life.end_of(span) else return start <= closes
   is_left_for_another = start < opens and any next in life.spans {
     next.theme == span.theme and end.day_number() <= next.start.day_number() <= closes
   }
@@ -30,7 +31,7 @@ pub spec fn has_week(life: Life, span: Span, week: Int) -> Bool {
 // Handing a week over never makes a span vanish, or leaves a recorded day in a blank week.
 pub proof fn no_day_is_lost(life: Life, span: Span, day: Date) {
   require life.spans.has(span)
-  require span.start.day_number() <= day.day_number() <= (span.end else day).day_number()
+  require span.start.day_number() <= day.day_number() <= (life.end_of(span) else day).day_number()
   claim has_week(life, span, weeks.week_of(life.birth, span.start))
   claim any other in life.spans {
     other.theme == span.theme and has_week(life, other, weeks.week_of(life.birth, day))
@@ -60,6 +61,7 @@ pub type Timeline {
   claim every stretch in @stretches {
     @life.spans.has(stretch.span)
       and stretch.first == weeks.week_of(@life.birth, stretch.span.start)
+      and stretch.end == @life.end_of(stretch.span)
   }
   // A stretch covers just its span's weeks.
   claim every stretch in @stretches {
@@ -84,8 +86,8 @@ pub fn Timeline.new(life: Life, today: Date) -> Timeline {
     invariant stretches.map(it => it.span) == in_order[..done]
 
     thread = find_or_add_thread(edit threads, span)
-    first = weeks.week_of(life.birth, span.start)
-    stretches.push(Stretch { span, thread, first, last: last_week(life, span) })
+    (first, end) = (weeks.week_of(life.birth, span.start), life.end_of(span))
+    stretches.push(Stretch { span, end, thread, first, last: last_week(life, span) })
   }
 
   Timeline { life, today, lived: weeks.lived(life.birth, today), threads, stretches }
@@ -109,7 +111,7 @@ fn last_week(life: Life, span: Span) -> Int? {
     (first <= week <= (result else week)) == has_week(life, span, week)
   }
 
-  end = try span.end
+  end = try life.end_of(span)
   week = weeks.week_of(life.birth, end)
 
   is_handed_over = life.spans.any(next => {

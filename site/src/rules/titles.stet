@@ -22,7 +22,7 @@ fn is_for(title: Title, birth: Date, day: Date) -> Bool {
 }
 
 pub fn of(chapter: Chapter, timeline: Timeline) -> Text {
-  given(timeline.life, chapter.first_day(timeline.life)) else suggested(chapter, timeline)
+  given(timeline.life, chapter.first_day(timeline)) else suggested(chapter, timeline)
 }
 
 // A chapter that has moved may be near a title that it once left behind, so the newest one wins.

@@ -13,17 +13,17 @@ pub data TurningPoint { week: Int, changes: List<Change> }
 pub spec fn a_span_starts_or_ends(life: Life, week: Int) -> Bool {
   any span in life.spans {
     weeks.week_of(life.birth, span.start) == week
-      or (span.end is some(end) and weeks.week_of(life.birth, end) == week)
+      or (life.end_of(span) is some(end) and weeks.week_of(life.birth, end) == week)
   }
 }
 
-// Whether one of a thread's spans has a day in this week, going by the dates as they were entered.
+// Whether one of a thread's spans has a day in this week, going by the days that its dates mean.
 spec fn has_a_day_in(timeline: Timeline, thread: Size, week: Int) -> Bool {
   opens = timeline.life.birth.day_number() + 7 * week
   any stretch in timeline.stretches {
     stretch.thread == thread
       and stretch.span.start.day_number() <= opens + 6
-      and if stretch.span.end is some(end) { opens <= end.day_number() } else { true }
+      and if stretch.end is some(end) { opens <= end.day_number() } else { true }
   }
 }
 
@@ -108,11 +108,12 @@ fn changes_so_far(timeline: Timeline) -> List<Change> {
     }
 
     (theme, thread) = (stretch.span.theme, stretch.thread)
+    prove timeline.threads[thread].theme == theme
     if not touches(timeline, thread, stretch.first - 1) {
       add_once(edit changes, Change { week: stretch.first, kind: :began, theme, thread })
     }
 
-    week = weeks.week_of(timeline.life.birth, stretch.span.end else continue)
+    week = weeks.week_of(timeline.life.birth, stretch.end else continue)
     if not touches(timeline, thread, week + 1) {
       add_once(edit changes, Change { week, kind: :ended, theme, thread })
     }
@@ -122,7 +123,7 @@ fn changes_so_far(timeline: Timeline) -> List<Change> {
 }
 
 spec fn Change.is_dated_by(self, stretch: Stretch, life: Life) -> Bool {
-  day = if @kind == :began { some(stretch.span.start) } else { stretch.span.end }
+  day = if @kind == :began { some(stretch.span.start) } else { stretch.end }
   @thread == stretch.thread and day is some(date) and weeks.week_of(life.birth, date) == @week
 }
 
@@ -131,7 +132,7 @@ fn touches(timeline: Timeline, thread: Size, week: Int) -> Bool {
   claim result == has_a_day_in(timeline, thread, week)
 
   timeline.stretches.any(it => {
-    last = it.span.end.map(end => weeks.week_of(timeline.life.birth, end))
+    last = it.end.map(end => weeks.week_of(timeline.life.birth, end))
     it.thread == thread and it.first <= week <= (last else week)
   })
 }

@@ -9,7 +9,7 @@ import ./reasons { Reasons }
 
 pub view ChapterDialog(chapter: Chapter, on.close) {
   live title = titles.of(chapter, journal.timeline)
-  live day = chapter.first_day(journal.life)
+  live day = chapter.first_day(journal.timeline)
   live age = weeks.age_on(journal.life.birth, @day)
   var typed = titles.given(journal.life, @day) else ""
 

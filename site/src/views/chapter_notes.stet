@@ -53,4 +53,4 @@ fn summary(number: Size, chapter: Chapter) -> Text {
   "{place} · {first_year(chapter)}–{until} · {wording.weeks(chapter.stop - chapter.start)}"
 }
 
-fn first_year(chapter: Chapter) -> Int { chapter.first_day(journal.life).year }
+fn first_year(chapter: Chapter) -> Int { chapter.first_day(journal.timeline).year }

@@ -59,7 +59,7 @@ pub view SpanDialog(opened: Draft, on.another, on.close) {
 // Under each date is the day that it's taken to mean.
 view Fields(edit draft: Draft) {
   live start = rough_date.read(@draft.from).map(it => locale.date(it.first, :long))
-  live end = rough_date.read(@draft.until).map(it => locale.date(it.last, :long))
+  live end = @draft.end_in(journal.life).map(day => locale.date(day, :long))
 
   <label>
     "Name"

@@ -7,7 +7,7 @@ with test_tabs
 
 test "overlapping spans stripe the weeks that they share, and add none" {
   tab = begin("2024-01-01")
-  add_span(tab, "job", "Bakery", "2020", "2025")
+  add_span(tab, "job", "Bakery", "2020", "Dec 2025")
   tab.click("Add a job")
   fill_in(tab, "Band", "Jul 2025", "2040")
   expect tab.texts(css("dialog small")) == ["July 1, 2025", "December 31, 2040"]
@@ -48,7 +48,7 @@ test "a mistake keeps what was typed, and Cancel saves none of it" {
     and tab.value("Name") == "York"
   tab.click("Cancel")
   tab.click("Edit Leeds, 2004–2010")
-  expect tab.value("From") == "1 Jan 2004" and not tab.is_visible(css(".mistake"))
+  expect tab.value("From") == "2004" and not tab.is_visible(css(".mistake"))
   tab.type("Until", "")
   tab.click("Save")
   expect tab.texts(css(".span")) == ["Leeds 2004–now"]
