@@ -51,3 +51,21 @@ test "an early turning point ends the prologue, unless a stronger one is close b
   for name in ["Ann", "Bo", "Cy"] { add_span(tab, "companion", name, "Jul 1982", "") }
   expect tab.texts(css(".reasons")) == ["Before the first chapter.", "Began: Ann Bo Cy"]
 }
+
+test "a death and a birth make a chapter, where a move makes none" {
+  set_time_limit(120s)
+  tab = begin("1967-06-14")
+  noun = each("companion", "home")
+  add_span(tab, noun, "Dad", "14 Jun 1967", "10 Feb 2004")
+  add_span(tab, noun, "Amy", "20 Mar 2004", "")
+  choose(tab, "Chapters")
+  if noun == "home" {
+    expect tab.texts(css(".caption strong")) == ["No chapters yet."]
+    return
+  }
+
+  expect tab.texts(css(".caption strong")) == ["1 chapter."]
+  tab.click(css(".chapter strong", text: "Amy"))
+  expect tab.texts(css("dialog p"))
+    == ["23 years from March 20, 2004, at age 36.", "Began: Amy Ended: Dad"]
+}
