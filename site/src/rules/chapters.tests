@@ -125,7 +125,10 @@ fn starts_slowly(timeline: Timeline, shortest: Int) -> List<Int> {
     together = changes.filter(it => 0 <= it.week - opening.week <= 17)
     (began, ended) =
       (together.filter(it => it.kind == :began), together.filter(it => it.kind == :ended))
-    is_a_move = began.size == 1 and ended.size == 1 and began[0].theme == ended[0].theme
+    is_a_move = began.size == 1
+      and ended.size == 1
+      and began[0].theme == ended[0].theme
+      and ended[0].theme != :companion
     if together.size == 1 or is_a_move { continue }
     candidates.push(
       (-2 * began.size - ended.size, began.map(it => it.week).min() else opening.week)
