@@ -15,8 +15,6 @@ The brief doesn't settle these. Each says what the page does now.
 
 - **Should a name with no chapter be listed somewhere?** If one edit moves a chapter by more than
   120 days, or a stronger turning point takes its place, its name stays saved but isn't shown.
-- **Is it a move when one companion goes and another comes?** It is now, so a death and a birth in
-  one season count as one change, and make no chapter.
 - **What should happen to a saved life that can't be read?** The page says so, and beginning again
   sets it aside in the browser. Nothing offers it back, and Start over doesn't erase it.
 - **Should forecasts stop at a likely age?** They look a hundred years ahead, at any age.
@@ -58,8 +56,9 @@ tested. So is all that the views and the saved picture draw, which the tests rea
   finished chapter is shorter than the lengths below. A turning point starts a chapter, unless one
   starts too close by that's stronger, or as strong and earlier. A turning point has just the
   changes that the dates give for its 17 weeks, and no such weeks with enough changes are missed.
-- Only tested: counting whether there are enough, and which of those weeks the chapter starts in.
-  The chapters are compared with a slow week-by-week search, on generated lives.
+  Any two are enough, unless they're just a move.
+- Only tested: which of those weeks the chapter starts in, and that no change is listed twice. The
+  chapters are compared with a slow week-by-week search, on generated lives.
 
 **Overlapping spans never make the life longer.**
 
@@ -122,7 +121,8 @@ moves, the stripes' colors, reading typed dates, and saving.
   counts the rest.
 - A name begins in a week if it has a day in it and none in the week before, and ends likewise. So a
   renewal isn't a change, and nor is anything in the week of birth.
-- A turning point is two or more changes within 17 weeks, where a move counts as one. The strongest
+- A turning point is two or more changes within 17 weeks. A move between homes, schools or jobs
+  counts as one, but each companion's beginning and ending is a change of its own. The strongest
   are taken first, and then the earliest, and a beginning weighs twice as much as an ending. A
   finished chapter lasts at least 130 weeks, or 365 with Fewer, or 40 with More.
 - The weeks before the first chapter are a prologue, and not a proposed chapter, since no span need

@@ -87,7 +87,7 @@ pub fn things_changed(changes: [Change]) -> Int {
   Theme.all.sum(theme => {
     began = changes.count(it => it.theme == theme and it.kind == :began)
     ended = changes.count(it => it.theme == theme and it.kind == :ended)
-    max(began, ended)
+    if theme == :companion { began + ended } else { max(began, ended) }
   })
 }
 
