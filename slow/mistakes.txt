@@ -296,3 +296,7 @@ rules/life.stet: prove rules/life.stet
 rules/titles.stet: prove rules/titles.stet
 - retain(it => not is_for(it, birth, day))
 + retain(it => not is_near(it, day))
+
+journal.stet: test views/chapter_dialog.tests
+- for day in days
++ for day in days[..min(days.size, 2)]

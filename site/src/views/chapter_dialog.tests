@@ -1,5 +1,6 @@
 import test_tabs { BrowserTab, css, wait }
-import ../reading { add_span, begin, choose }
+import ../reading { add_span, begin, change_from, choose, open_life }
+import ../rules/life { Life, Theme }
 import ../rules/samples
 
 with test_tabs
@@ -67,11 +68,7 @@ fn open_named_chapter() -> BrowserTab {
 }
 
 fn move_chapter(tab: BrowserTab, from: Str) {
-  for name in ["York", "Sam"] {
-    tab.click(css(".span .name", text: name))
-    tab.type("From", from)
-    tab.click("Save")
-  }
+  for name in ["York", "Sam"] { change_from(tab, name, from) }
 }
 
 test "a chapter keeps its name through a second small correction" {
@@ -90,6 +87,44 @@ test "a chapter keeps its name through a run of corrections of up to 120 days, e
     move_chapter(tab, "{day}")
     expect tab.texts(css(".chapter strong")) == ["Early years", "Us"]
   }
+}
+
+test "a second chapter keeps its name through two small corrections" {
+  set_time_limit(120s)
+  tab = begin("1967-06-14")
+  add_span(tab, "home", "Bristol", "1985", "2000")
+  add_span(tab, "school", "University", "1985", "1988")
+  add_span(tab, "home", "Oxford", "Jan 2009", "")
+  add_span(tab, "job", "College", "Jan 2009", "")
+  choose(tab, "Chapters")
+  rename(tab, "Oxford and College", "Spires")
+  for month in ["Apr 2009", "Jun 2009"] {
+    for name in ["Oxford", "College"] { change_from(tab, name, month) }
+  }
+
+  expect tab.texts(css(".chapter strong")) == ["Early years", "Bristol and University", "Spires"]
+}
+
+test "so does every chapter, from the first to the last" {
+  set_time_limit(120s)
+  var named = Life(samples.day("2010-01-01"))
+  years: List<Text> = ["2011", "2014", "2017", "2020", "2023", "2026"]
+  for year in years {
+    for theme in [Theme.home, :job] {
+      named.put(samples.span(theme, "{theme.noun} {year}", "{year}-01-01"))
+    }
+
+    titles.give(edit named, samples.day("{year}-01-01"), year)
+  }
+
+  tab = open_life(named)
+  for month in ["Apr", "Jun"] {
+    for year in years {
+      for noun in ["home", "job"] { change_from(tab, "{noun} {year}", "{month} {year}") }
+    }
+  }
+
+  expect tab.texts(css(".chapter strong"))[1..] == years
 }
 
 test "turning a phone upright keeps the name that's being typed" {
