@@ -83,3 +83,11 @@ pub fn change_from(tab: BrowserTab, name: Str, from: Str) {
 pub fn heap_sizes(tab: BrowserTab) -> List<Text> {
   tab.texts(css(".heap")).map(it => "{it.cut_text(" week").0}")
 }
+
+pub fn rename(tab: BrowserTab, title: Str, typed: Str) {
+  tab.click(css(".chapter strong", text: title))
+  tab.type("What do you call it?", typed)
+  tab.click("Save")
+}
+
+pub fn names_without_a_chapter(tab: BrowserTab) -> List<Text> { tab.texts(css(".spare-names .name")) }

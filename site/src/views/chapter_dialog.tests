@@ -1,5 +1,7 @@
 import test_tabs { BrowserTab, css, wait }
-import ../reading { add_span, begin, change_from, choose, open_life }
+import ../reading {
+  add_span, begin, change_from, choose, names_without_a_chapter, open_life, rename,
+}
 import ../rules/life { Life, Theme }
 import ../rules/samples
 
@@ -39,12 +41,6 @@ test "a prologue of a few weeks has its own length and its own name" {
   tab.click("Save")
   tab.reload()
   expect tab.texts(css(".chapter strong")) == ["Hospital", "Home"]
-}
-
-fn rename(tab: BrowserTab, title: Str, typed: Str) {
-  tab.click(css(".chapter strong", text: title))
-  tab.type("What do you call it?", typed)
-  tab.click("Save")
 }
 
 test "the prologue keeps its name when the year of birth is corrected" {
@@ -103,6 +99,7 @@ test "a second chapter keeps its name through two small corrections" {
   }
 
   expect tab.texts(css(".chapter strong")) == ["Early years", "Bristol and University", "Spires"]
+  expect not tab.is_visible("Names without a chapter")
 }
 
 test "so does every chapter, from the first to the last" {
@@ -136,4 +133,28 @@ test "turning a phone upright keeps the name that's being typed" {
   wait(1s)
   expect tab.count(css(".chapter")) == 0
   expect tab.value("What do you call it?") == "Small"
+}
+
+test "a name that loses its chapter is listed, until it's given again or forgotten" {
+  set_time_limit(120s)
+  tab = begin("1967-06-14")
+  add_span(tab, "home", "Bristol", "1985", "")
+  add_span(tab, "school", "University", "1985", "1988")
+  choose(tab, "Chapters")
+  rename(tab, "Bristol and University", "Freedom")
+  change_from(tab, "Bristol", "Sep 1985")
+  change_from(tab, "University", "Oct 1985")
+  expect tab.texts(css(".chapter strong"))[1] == "Bristol and University"
+  expect names_without_a_chapter(tab) == ["Freedom"] and tab.is_visible("Names without a chapter")
+  if each(true, false) {
+    rename(tab, "Bristol and University", "Freedom")
+    expect not tab.is_visible("Names without a chapter")
+    rename(tab, "Freedom", "Away")
+  } else {
+    tab.click("Forget Freedom")
+    for name in ["Bristol", "University"] { change_from(tab, name, "1985") }
+    expect tab.texts(css(".chapter strong"))[1] == "Bristol and University"
+  }
+
+  expect not tab.is_visible("Names without a chapter")
 }
