@@ -13,6 +13,8 @@ const slack = 120
 
 spec fn days_apart(a: Date, b: Date) -> Int { (a.day_number() - b.day_number()).abs() }
 
+spec fn has_name(life: Life, name: Text) -> Bool { any title in life.titles { title.text == name } }
+
 fn is_near(title: Title, day: Date) -> Bool { time.days_between(title.day, day).abs() <= slack }
 
 // Older titles were all saved without `is_after_prologue`, so it only counts near the birth.
@@ -62,6 +64,9 @@ pub fn give(edit life: Life, day: Date, typed: Str) {
   claim every title in old life.titles {
     days_apart(title.day, day) <= 120 or life.titles.has(title)
   }
+
+  // No name is lost, except the one that's replaced.
+  claim every title in old life.titles { title.text == given(old life, day) or has_name(life, title.text) }
 
   birth = life.birth
   life.titles.retain(it => not is_for(it, birth, day))

@@ -1,6 +1,6 @@
 import test_tabs { BrowserTab, css, wait }
 import ../reading {
-  add_span, begin, change_from, choose, names_without_a_chapter, open_life, rename,
+  add_span, begin, change_from, choose, names_without_a_chapter, open_life, open_span, rename,
 }
 import ../rules/life { Life, Theme }
 import ../rules/samples
@@ -157,4 +157,38 @@ test "a name that loses its chapter is listed, until it's given again or forgott
   }
 
   expect not tab.is_visible("Names without a chapter")
+}
+
+type Loss = moved | span_removed | outranked | left_out | born_later
+
+test "however a chapter goes, its name is listed once, and goes back when the chapter returns" {
+  set_time_limit(120s)
+  tab = open_named_chapter()
+  choose(tab, "Chapters")
+  tab.click("More")
+  move_chapter(tab, "Feb 2025")
+  for name in ["Ann", "Bo", "Cy"] { add_span(tab, "companion", name, "2027", "") }
+  for loss in Loss.all {
+    for is_lost in [true, false] {
+      match loss {
+        :moved => move_chapter(tab, if is_lost { "2024" } else { "Feb 2025" })
+        :span_removed => {
+          if is_lost { open_span(tab, "Sam") }
+          tab.click(if is_lost { "Remove" } else { "Undo" })
+        }
+        :outranked => for name in ["Ann", "Bo", "Cy"] {
+          change_from(tab, name, if is_lost { "Sep 2025" } else { "2027" })
+        }
+        :left_out => tab.click(if is_lost { "Fewer" } else { "More" })
+        :born_later => {
+          tab.click("Change birth date")
+          tab.type("Your birth date", if is_lost { "2025-03-01" } else { "2023-01-01" })
+          tab.click("Save")
+        }
+      }
+
+      expect names_without_a_chapter(tab).join(" ") == if is_lost { "Us" } else { "" }
+      expect tab.texts(css(".chapter strong")).has("Us") != is_lost
+    }
+  }
 }
