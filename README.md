@@ -13,8 +13,6 @@ only been tried in Chromium.
 
 The brief doesn't settle these. Each says what the page does now.
 
-- **Should a name with no chapter be listed somewhere?** If one edit moves a chapter by more than
-  120 days, or a stronger turning point takes its place, its name stays saved but isn't shown.
 - **What should happen to a saved life that can't be read?** The page says so, and beginning again
   sets it aside in the browser. Nothing offers it back, and Start over doesn't erase it.
 - **Should forecasts stop at a likely age?** They look a hundred years ahead, at any age.
@@ -28,7 +26,7 @@ date can be as rough as `1998` or `Sep 1998`.
 - **Weeks** has a row for each year. Point at a tile, or use the arrow keys, to read that week.
   Point at a span in the list, or tab to it, to light its weeks.
 - **Chapters** pulls the grid apart where several things changed together. Ask for fewer or more,
-  and click one to name it.
+  and click one to name it. A name that loses its chapter is listed above them.
 - **Homes, Schools, Jobs and Companions** pour the tiles into heaps. Hover over a heap, tap it or
   tab to it, to see when it overtook others, or will.
 
@@ -88,10 +86,16 @@ tested. So is all that the views and the saved picture draw, which the tests rea
 - Only tested: which others they choose, that none is listed twice, whether each is past or to come,
   and putting the names and dates into words.
 
-It's also proved that a name that's just been given to a proposed chapter is found again if the
-chapter moves by up to 120 days. The prologue keeps its name when the birth date is corrected, and
-naming it or a chapter never renames the other. The rest is only tested, including a name's later
-moves, the stripes' colors, reading typed dates, and saving.
+**A chapter's name is on a chapter or in the list, until you replace, clear or forget it.**
+
+- Proved: the list has just the saved names that none of the chapters has, once each. Naming a
+  chapter removes only the name that it had, and renames no other chapter. Forget removes just its
+  own name, and editing a span or the birth date removes none. The prologue keeps its name when the
+  birth date is corrected. A name that's just been given to a proposed chapter is found again if the
+  chapter moves by up to 120 days.
+- Only tested: that the page gives those rules the right chapters, and a name's later moves.
+
+The rest is only tested, including the stripes' colors and saving.
 
 ## Where the brief was silent
 
@@ -131,6 +135,11 @@ moves, the stripes' colors, reading typed dates, and saving.
 - A chapter keeps the name that you gave it if each correction moves it by up to 120 days. While
   Fewer, Natural or More leaves it out, that's 120 days in all. If it's then near two names, it has
   the newer. The prologue's name is its own, however short it is.
+- "Names without a chapter" lists once each name that no showing chapter has. A name leaves the list
+  when its chapter returns, or when you give it to a chapter, which takes it from one that Fewer,
+  Natural or More is leaving out. Forget removes it for good.
+- A name that you replace or clear is gone, unless another chapter has it too, showing or left out.
+  A life that was saved before there was a list may still hold a name that you'd replaced.
 - If two tabs edit one span, the later Save wins on every field. A naming dialog may close if
   another tab moves its chapter.
 

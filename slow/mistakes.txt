@@ -294,8 +294,8 @@ rules/life.stet: prove rules/life.stet
 + none => { @spans.push(span); @titles.clear() }
 
 rules/titles.stet: prove rules/titles.stet
-- retain(it => not is_for(it, birth, day))
-+ retain(it => not is_near(it, day))
+- it.text != name or namesakes
++ not is_near(it, day) or namesakes
 
 journal.stet: test views/chapter_dialog.tests
 - for day in days

@@ -3,8 +3,9 @@ import json { Json }
 import locale
 import storage
 import time { Date }
+import unicode
 import widgets/toasts
-import ./rules/chapters { Grain, propose }
+import ./rules/chapters { Chapter, Grain, propose }
 import ./rules/example
 import ./rules/life { BirthDate, Life, Span }
 import ./rules/timeline { Timeline }
@@ -25,6 +26,7 @@ pub live life = @saved.value.life else example.life()
 pub live timeline = Timeline(@life, @today)
 pub live grain = @saved_grain.value
 pub live chapters = propose(@timeline, @grain)
+pub live spare_names = titles.spare(@life, first_days(@chapters))
 
 pub fn set_grain(next: Grain) { @saved_grain.set(next) }
 
@@ -53,11 +55,24 @@ pub action remove_span(id: Text) {
   if await toasts.show_with_button("Removed {span.name}.", "Undo") { put_span(span) }
 }
 
-pub fn give_title(day: Date, text: Str) { change_life(own => titles.give(edit own, day, text)) }
+// A chapter that this grain leaves out keeps its name, unless that's taken from the spare ones.
+pub fn give_title(day: Date, typed: Str) {
+  name = unicode.trim(typed)
+  days = Grain.all.flat_map(it => first_days(propose(@timeline, it)))
+  is_taken = @spare_names.has(name) and days.any(it => titles.given(@life, it) == name)
+  change_life(own => {
+    if is_taken { titles.forget(edit own, name) }
+    titles.give(edit own, day, name, days)
+  })
+}
+
+pub fn forget_title(name: Text) { change_life(own => titles.forget(edit own, name)) }
+
+fn first_days(of: [Chapter]) -> List<Date> { of.map(chapter => chapter.first_day(@timeline)) }
 
 // A change may move the chapters, so their titles first catch up with them.
 fn change_life(change: pure fn(edit Life)) {
-  days = @chapters.map(chapter => chapter.first_day(@timeline))
+  days = first_days(@chapters)
   @saved.change(it => {
     if edit it.life is some(own) {
       for day in days { titles.follow(edit own, day) }

@@ -90,4 +90,6 @@ pub fn rename(tab: BrowserTab, title: Str, typed: Str) {
   tab.click("Save")
 }
 
-pub fn names_without_a_chapter(tab: BrowserTab) -> List<Text> { tab.texts(css(".spare-names .name")) }
+pub fn names_without_a_chapter(tab: BrowserTab) -> List<Text> {
+  tab.texts(css(".spare-names .name"))
+}

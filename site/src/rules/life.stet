@@ -23,12 +23,12 @@ pub data Span {
   end: Date? = none,
   start_precision: Precision = :day,
   end_precision: Precision = :day,
-}
-  where @start.day_number() <= (@end else @start).day_number()
+} where @start.day_number() <= (@end else @start).day_number()
 
 // The person's own name for the chapter that starts on about this day. The first chapter may start
-// just after the prologue does, so the day alone can't tell the two apart.
-pub data Title { day: Date, text: Text, is_after_prologue: Bool = false }
+// just after the prologue does, so the day alone can't tell the two apart. If a chapter's newer
+// name is cleared, this one mustn't show through, so `cleared_on` has that chapter's first day.
+pub data Title { day: Date, text: Text, is_after_prologue: Bool = false, cleared_on: Date? = none }
 
 pub type Life {
   pub birth: BirthDate,
@@ -82,19 +82,24 @@ pub fn Life.end_of(self, span: Span) -> Date? {
   claim (result is none) == (span.end is none)
 
   // The day is one that what was typed could mean, and is never before the start.
-  claim if result is some(day) { span.could_end_on(day) and span.start.day_number() <= day.day_number() }
+  claim if result is some(day) {
+    span.could_end_on(day) and span.start.day_number() <= day.day_number()
+  }
 
   // It's the earliest on which a later span of the theme starts, or else the last.
   claim every next in @spans {
     if span.gives_way_to(next) { result is some(day) and day <= next.start }
   }
 
-  claim result == span.end or any next in @spans { span.gives_way_to(next) and result == next.start }
+  claim result == span.end
+    or any next in @spans { span.gives_way_to(next) and result == next.start }
 
   var end = try span.end
   for next in @spans {
     is_later = next.theme == span.theme and next.start > span.start
-    if is_later and next.start < end and rough_date.are_written_alike(next.start, end, span.end_precision) {
+    if is_later
+        and next.start < end
+        and rough_date.are_written_alike(next.start, end, span.end_precision) {
       end = next.start
     }
   }

@@ -13,14 +13,24 @@ const slack = 120
 
 spec fn days_apart(a: Date, b: Date) -> Int { (a.day_number() - b.day_number()).abs() }
 
-spec fn has_name(life: Life, name: Text) -> Bool { any title in life.titles { title.text == name } }
+spec fn has_name(life: Life, name: Text) -> Bool {
+  any title in life.titles { title.text == name }
+}
 
 fn is_near(title: Title, day: Date) -> Bool { time.days_between(title.day, day).abs() <= slack }
 
 // Older titles were all saved without `is_after_prologue`, so it only counts near the birth.
+fn names_prologue(title: Title, birth: Date) -> Bool {
+  is_near(title, birth) and not title.is_after_prologue
+}
+
 fn is_for(title: Title, birth: Date, day: Date) -> Bool {
-  names_prologue = is_near(title, birth) and not title.is_after_prologue
-  if day == birth { names_prologue } else { is_near(title, day) and not names_prologue }
+  if title.cleared_on == day { return false }
+  if names_prologue(title, birth) { day == birth } else { day != birth and is_near(title, day) }
+}
+
+fn are_two_chapters(birth: Date, day: Date, other: Date) -> Bool {
+  (day == birth) != (other == birth) or time.days_between(day, other).abs() > 2 * slack
 }
 
 pub fn of(chapter: Chapter, timeline: Timeline) -> Text {
@@ -32,8 +42,42 @@ pub fn given(life: Life, day: Date) -> Text? {
   life.titles.last_where(it => is_for(it, life.birth, day))?.text
 }
 
-// A blank title goes back to the suggestion.
-pub fn give(edit life: Life, day: Date, typed: Str) {
+// The names that none of the chapters that start on these days has.
+pub fn spare(life: Life, days: [Date]) -> List<Text> {
+  claim every name: Text {
+    result.has(name) == (has_name(life, name) and every day in days { given(life, day) != name })
+  }
+
+  claim every later in 0..result.size {
+    every earlier in 0..later { result[earlier] != result[later] }
+  }
+
+  showing = days.map(day => given(life, day))
+  Set.of(life.titles.map(it => it.text).filter(name => not showing.has(name))).keys()
+}
+
+pub fn forget(edit life: Life, name: Text) {
+  claim life.birth == old life.birth and life.spans == old life.spans
+  claim every other: Text {
+    has_name(life, other) == (has_name(old life, other) and other != name)
+  }
+
+  claim every day: Date {
+    given(old life, day) == name or given(life, day) == given(old life, day)
+  }
+
+  life.titles.retain(it => it.text != name)
+}
+
+spec fn has_namesake(life: Life, day: Date, days: [Date]) -> Bool {
+  any other in days {
+    are_two_chapters(life.birth, day, other) and given(life, other) == given(life, day)
+  }
+}
+
+// Names the chapter that starts on `day`, where `days` has every chapter's. A blank title goes back
+// to the suggestion.
+pub fn give(edit life: Life, day: Date, typed: Str, days: [Date]) {
   claim life.birth == old life.birth and life.spans == old life.spans
 
   // A proposed chapter keeps its title if it moves by up to 120 days.
@@ -55,25 +99,67 @@ pub fn give(edit life: Life, day: Date, typed: Str) {
 
   // The prologue and a chapter never rename each other, and nor do two chapters.
   claim every other: Date {
-    if (day == life.birth) != (other == life.birth) or days_apart(day, other) > 240 {
+    if ((day == life.birth) != (other == life.birth) or days_apart(day, other) > 240)
+        and (days.has(other) or given(old life, other) != given(old life, day)) {
       given(life, other) == given(old life, other)
     }
   }
 
-  // No title that's further off is lost.
-  claim every title in old life.titles {
-    days_apart(title.day, day) <= 120 or life.titles.has(title)
+  // No name is lost, except the one that's replaced. That only stays if another chapter has it.
+  claim every name: Text {
+    has_name(life, name)
+      == (name == given(life, day)
+        or if name == given(old life, day) {
+          has_namesake(old life, day, days)
+        } else {
+          has_name(old life, name)
+        })
   }
 
-  // No name is lost, except the one that's replaced.
-  claim every title in old life.titles { title.text == given(old life, day) or has_name(life, title.text) }
-
-  birth = life.birth
-  life.titles.retain(it => not is_for(it, birth, day))
   text = unicode.trim(typed)
-  if not text.is_empty() {
-    life.titles.push(Title { day, text, is_after_prologue: day != birth })
+  if text.is_empty() or given(life, day) != text { take_away(edit life, day, days) }
+  if text.is_empty() {
+    keep_clear(edit life, day)
+  } else {
+    life.titles.push(Title { day, text, is_after_prologue: day != life.birth })
   }
+}
+
+// Removes a chapter's name from all the days that it has followed, but not from other chapters.
+fn take_away(edit life: Life, day: Date, days: [Date]) {
+  claim life.birth == old life.birth and life.spans == old life.spans
+  claim every other: Date {
+    if given(old life, other) != given(old life, day)
+        or (days.has(other) and are_two_chapters(life.birth, day, other)) {
+      given(life, other) == given(old life, other)
+    }
+  }
+
+  claim every text: Text {
+    has_name(life, text)
+      == if text == given(old life, day) {
+        has_namesake(old life, day, days)
+      } else {
+        has_name(old life, text)
+      }
+  }
+
+  (birth, name) = (life.birth, given(life, day))
+  namesakes =
+    days.filter(other => are_two_chapters(birth, day, other) and given(life, other) == name)
+  life.titles.retain(it => it.text != name or namesakes.any(other => is_for(it, birth, other)))
+}
+
+fn keep_clear(edit life: Life, day: Date) {
+  claim life.birth == old life.birth and life.spans == old life.spans and given(life, day) is none
+  claim every text: Text { has_name(life, text) == has_name(old life, text) }
+  claim every other: Date {
+    if are_two_chapters(life.birth, day, other) { given(life, other) == given(old life, other) }
+  }
+
+  life.titles = life.titles.map(title => {
+    if is_for(title, life.birth, day) { Title { ..title, cleared_on: day } } else { title }
+  })
 }
 
 // Notes where a chapter with a title has got to, so that its next move is measured from there. The
@@ -81,6 +167,7 @@ pub fn give(edit life: Life, day: Date, typed: Str) {
 pub fn follow(edit life: Life, day: Date) {
   claim life.birth == old life.birth and life.spans == old life.spans
   claim every title in old life.titles { life.titles.has(title) }
+  claim every name: Text { has_name(life, name) == has_name(old life, name) }
   claim given(life, day) == given(old life, day)
   claim every moved: Date {
     if day != life.birth and moved != life.birth and days_apart(day, moved) <= 120 {
@@ -89,13 +176,14 @@ pub fn follow(edit life: Life, day: Date) {
   }
 
   title = life.titles.last_where(it => is_for(it, life.birth, day)) else return
-  if title.day != day {
+  if title.day != day or title.cleared_on is not none {
     life.titles.push(Title { day, text: title.text, is_after_prologue: day != life.birth })
   }
 }
 
 pub fn correct_birth(edit life: Life, birth: BirthDate) {
   claim life.birth == birth and life.spans == old life.spans
+  claim life.titles.map(it => it.text) == (old life.titles).map(it => it.text)
 
   // The prologue keeps its title, and no chapter gains or loses one.
   claim given(life, birth) == given(old life, old life.birth)
@@ -104,8 +192,9 @@ pub fn correct_birth(edit life: Life, birth: BirthDate) {
   }
 
   life.titles = life.titles.map(title => {
-    if is_for(title, life.birth, life.birth) {
-      Title { ..title, day: birth }
+    if names_prologue(title, life.birth) {
+      cleared_on: Date? = if title.cleared_on == life.birth { birth } else { none }
+      Title { ..title, day: birth, cleared_on }
     } else {
       Title { ..title, is_after_prologue: true }
     }

@@ -15,16 +15,16 @@ test "a chapter is named for what lasted, or else for what ended" {
 
 test "a title outlasts a small correction to its chapter's date" {
   var life = born_in_2000([])
-  give(edit life, day("2010-01-01"), " Flour ")
+  give(edit life, day("2010-01-01"), " Flour ", [])
   expect given(life, day("2010-04-01")) == "Flour" and given(life, day("2010-06-01")) is none
-  give(edit life, day("2010-04-01"), " ")
+  give(edit life, day("2010-04-01"), " ", [])
   expect life.titles.is_empty()
 }
 
 test "a title follows its chapter for 120 days either way, and no further" {
   var life = born_in_2000([])
   (named, side) = (day("2010-01-01"), each(-1, 1))
-  give(edit life, named, "Flour")
+  give(edit life, named, "Flour", [])
   expect given(life, weeks.days_after(named, side * 120)) == "Flour"
   expect given(life, weeks.days_after(named, side * 121)) is none
 }
@@ -32,9 +32,9 @@ test "a title follows its chapter for 120 days either way, and no further" {
 test "a short prologue and the chapter after it keep their own titles" {
   var life = born_in_2000([])
   (birth, chapter) = (life.birth, day("2000-02-01"))
-  give(edit life, chapter, "Home at last")
+  give(edit life, chapter, "Home at last", [])
   expect given(life, birth) is none
-  give(edit life, birth, "Hospital")
+  give(edit life, birth, "Hospital", [])
   expect given(life, birth) == "Hospital" and given(life, chapter) == "Home at last"
 
   // Now the birth is on the very day that the chapter was named for.
@@ -51,7 +51,26 @@ test "titles that were saved without saying whose they are still find their chap
 
 test "a title that was left behind doesn't displace a newer one" {
   var life = born_in_2000([])
-  give(edit life, day("2010-01-01"), "Left behind")
-  give(edit life, day("2010-07-01"), "Flour")
+  give(edit life, day("2010-01-01"), "Left behind", [])
+  give(edit life, day("2010-07-01"), "Flour", [])
   expect given(life, day("2010-03-15")) == "Flour"
+}
+
+test "a name that's replaced or cleared isn't left on the days that its chapter has passed" {
+  var life = born_in_2000([])
+  days = ["2010-01-01", "2010-04-01", "2010-07-01", "2010-10-01"].map(it => day(it))
+  give(edit life, days[0], "Flour", [days[0]])
+  for moved in days { follow(edit life, moved) }
+  give(edit life, days[3], each("Bread", ""), [days[3]])
+  expect spare(life, [days[3]]).is_empty() and given(life, days[0]) is none
+}
+
+test "a name that's hidden by a newer one stays spare when that's replaced or cleared" {
+  var life = born_in_2000([])
+  between = day("2010-03-15")
+  give(edit life, day("2010-01-01"), "Left behind", [])
+  give(edit life, day("2010-07-01"), "Flour", [])
+  give(edit life, between, each("Bread", ""), [between])
+  expect spare(life, [between]) == ["Left behind"]
+  expect given(life, day("2009-11-01")) == "Left behind"
 }

@@ -81,7 +81,10 @@ pub fn find(timeline: Timeline) -> List<TurningPoint> {
 // To leave one home for another is one change, and not two. But no companion replaces another.
 pub fn things_changed(changes: [Change]) -> Int {
   // Any two changes are enough for a turning point, unless they're just a move.
-  spec is_a_move = changes.size == 2 and changes[0].kind != changes[1].kind and changes[0].theme == changes[1].theme and changes[0].theme != :companion
+  spec is_a_move = changes.size == 2
+    and changes[0].kind != changes[1].kind
+    and changes[0].theme == changes[1].theme
+    and changes[0].theme != :companion
   claim (result >= 2) == (changes.size >= 2 and not is_a_move)
 
   Theme.all.sum(theme => {

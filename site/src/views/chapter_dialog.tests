@@ -1,4 +1,4 @@
-import test_tabs { BrowserTab, css, wait }
+import test_tabs { BrowserTab, css, open_tab, wait }
 import ../reading {
   add_span, begin, change_from, choose, names_without_a_chapter, open_life, open_span, rename,
 }
@@ -111,7 +111,7 @@ test "so does every chapter, from the first to the last" {
       named.put(samples.span(theme, "{theme.noun} {year}", "{year}-01-01"))
     }
 
-    titles.give(edit named, samples.day("{year}-01-01"), year)
+    titles.give(edit named, samples.day("{year}-01-01"), year, [])
   }
 
   tab = open_life(named)
@@ -190,5 +190,47 @@ test "however a chapter goes, its name is listed once, and goes back when the ch
       expect names_without_a_chapter(tab).join(" ") == if is_lost { "Us" } else { "" }
       expect tab.texts(css(".chapter strong")).has("Us") != is_lost
     }
+  }
+}
+
+test "renaming a chapter leaves its namesake alone, even while that isn't showing" {
+  set_time_limit(120s)
+  tab = open_named_chapter()
+  for name in ["Ann", "Bo"] { add_span(tab, "companion", name, "2026", "") }
+  choose(tab, "Chapters")
+  tab.click("More")
+  rename(tab, "Ann and Bo", "Us")
+  tab.click("Fewer")
+  expect names_without_a_chapter(tab).is_empty()
+  rename(tab, "Us", "Two")
+  expect names_without_a_chapter(tab) == ["Us"]
+  tab.click("More")
+  expect tab.texts(css(".chapter strong")) == ["Early years", "Two", "Us"]
+}
+
+test "a name that's taken from a chapter that isn't showing, and then replaced, isn't listed" {
+  set_time_limit(120s)
+  tab = open_named_chapter()
+  for name in ["Ann", "Bo", "Cy"] { add_span(tab, "companion", name, "2026", "") }
+  choose(tab, "Chapters")
+  expect names_without_a_chapter(tab) == ["Us"]
+  rename(tab, "Ann and Bo", " Us")
+  rename(tab, "Us", "Five")
+  expect names_without_a_chapter(tab).is_empty()
+}
+
+test "a name that's forgotten in one tab stays forgotten when another saves a name" {
+  set_time_limit(120s)
+  first = open_named_chapter()
+  move_chapter(first, "2026")
+  second = open_tab("/")
+  for tab in [first, second] { choose(tab, "Chapters") }
+  second.click(css(".chapter strong", text: "York and Sam"))
+  second.type("What do you call it?", "Later")
+  first.click("Forget Us")
+  second.click("Save")
+  for tab in [first, second] {
+    expect tab.texts(css(".chapter strong")) + names_without_a_chapter(tab)
+      == ["Early years", "Later"]
   }
 }

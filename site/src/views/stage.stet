@@ -7,6 +7,7 @@ import ../scene
 import ./caption { Caption }
 import ./chapter_notes { ChapterNotes }
 import ./heap_labels { HeapLabels }
+import ./spare_names { SpareNames }
 import ./tiles { Tiles }
 import ./week_card { WeekPicker }
 
@@ -20,6 +21,7 @@ pub view Stage() {
   }
 
   <Caption/>
+  if scene.chosen is :chapters { <SpareNames/> }
   <div id="stage" aria-busy={scene.is_pouring}>
     <svg
       width={scene.width}
