@@ -124,6 +124,17 @@ test "so does every chapter, from the first to the last" {
   expect tab.texts(css(".chapter strong"))[1..] == years
 }
 
+test "a small correction doesn't swap a chapter's name for a newer one that it comes near" {
+  set_time_limit(120s)
+  tab = open_named_chapter()
+  move_chapter(tab, "Jul 2025")
+  rename(tab, "York and Sam", "Summer")
+  for month in ["Jan 2025", "Apr 2025"] {
+    move_chapter(tab, month)
+    expect tab.texts(css(".chapter strong")) == ["Early years", "Us"]
+  }
+}
+
 test "turning a phone upright keeps the name that's being typed" {
   tab = begin("2023-01-01")
   tab.resize(844, 390)
