@@ -171,7 +171,7 @@ pub fn follow(edit life: Life, day: Date) {
   claim given(life, day) == given(old life, day)
   claim every moved: Date {
     if day != life.birth and moved != life.birth and days_apart(day, moved) <= 120 {
-      given(life, day) is none or given(life, moved) is not none
+      given(life, day) is none or given(life, moved) == given(life, day)
     }
   }
 

@@ -1,4 +1,5 @@
 import json
+import random
 import ./samples { after_weeks, born_in_2000, day, over_weeks }
 import ./weeks
 
@@ -73,4 +74,44 @@ test "a name that's hidden by a newer one stays spare when that's replaced or cl
   give(edit life, between, each("Bread", ""), [between])
   expect spare(life, [between]) == ["Left behind"]
   expect given(life, day("2009-11-01")) == "Left behind"
+}
+
+// The prologue and three chapters are named, cleared and moved about, and spare names forgotten.
+test "each name stays until it's replaced or forgotten, and on its chapter through small moves" (
+  seed: u32,
+) {
+  set_time_limit(120s)
+  var rng = random.new(seed), life = born_in_2000([]), names = Set<Text>()
+  var days = List.filled_by(4, i => weeks.days_after(life.birth, 600 * i))
+  for step in 0..150 {
+    for first in days { follow(edit life, first) }
+    (chapter, before) = (rng.below(4), days.map(it => given(life, it)))
+    var expected = copy before
+    match rng.below(6) {
+      0 | 1 => {
+        name = if rng.chance(0.3) { "" } else { "Name {rng.below(step + 1)}" }
+        give(edit life, days[chapter], name, days)
+        expected[chapter] = if name.is_empty() { none } else { name }
+        names.retain(it => it != before[chapter] or expected.has(it))
+        if not name.is_empty() { names.add(name) }
+      }
+      2 => if spare(life, days).get(chapter) is some(name) {
+        forget(edit life, name)
+        names.swap_remove(name)
+      }
+      else => {
+        // With so few distances, a chapter often comes back to the very day that it left.
+        by = [-180, -120, 120, 180][rng.below(4)]
+        moved = weeks.days_after(days[chapter], by)
+        is_crowded =
+          days[1..].any(it => it != days[chapter] and time.days_between(it, moved).abs() < 274)
+        if chapter == 0 or moved <= life.birth or is_crowded { continue }
+        days[chapter] = moved
+        if by.abs() > 120 or before[chapter] is none { expected[chapter] = given(life, moved) }
+      }
+    }
+
+    expect days.map(it => given(life, it)) == expected
+    expect spare(life, days).sorted() == names.keys().filter(it => not expected.has(it)).sorted()
+  }
 }
