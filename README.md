@@ -91,9 +91,10 @@ tested. So is all that the views and the saved picture draw, which the tests rea
 - Proved: the list has just the saved names that none of the chapters has, once each. Naming a
   chapter removes only the name that it had, and renames no other chapter. Forget removes just its
   own name, and editing a span or the birth date removes none. The prologue keeps its name when the
-  birth date is corrected. A name that's just been given to a proposed chapter is found again if the
-  chapter moves by up to 120 days.
-- Only tested: that the page gives those rules the right chapters, and a name's later moves.
+  birth date is corrected. Once a name has been given to a proposed chapter, or has caught up with
+  it, the chapter keeps it through a move of up to 120 days.
+- Only tested: that the page gives those rules the right chapters, and has each one's name catch up
+  before every change.
 
 The rest is only tested, including the stripes' colors and saving.
 
@@ -133,8 +134,8 @@ The rest is only tested, including the stripes' colors and saving.
   start at birth. So it isn't held to the shortest chapter's length, and can be as short as a week.
   Like a chapter, it can hold a turning point that lost to a stronger one close by.
 - A chapter keeps the name that you gave it if each correction moves it by up to 120 days. While
-  Fewer, Natural or More leaves it out, that's 120 days in all. If it's then near two names, it has
-  the newer. The prologue's name is its own, however short it is.
+  Fewer, Natural or More leaves it out, that's 120 days in all. A chapter that turns up near two
+  names has the one that was last in use. The prologue's name is its own, however short it is.
 - "Names without a chapter" lists once each name that no showing chapter has. A name leaves the list
   when its chapter returns, or when you give it to a chapter, which takes it from one that Fewer,
   Natural or More is leaving out. Forget removes it for good.

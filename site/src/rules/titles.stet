@@ -175,10 +175,10 @@ pub fn follow(edit life: Life, day: Date) {
     }
   }
 
-  title = life.titles.last_where(it => is_for(it, life.birth, day)) else return
-  if title.day != day or title.cleared_on is not none {
-    life.titles.push(Title { day, text: title.text, is_after_prologue: day != life.birth })
-  }
+  text = given(life, day) else return
+  newest = Title { day, text, is_after_prologue: day != life.birth }
+  life.titles.retain(it => it != newest)
+  life.titles.push(newest)
 }
 
 pub fn correct_birth(edit life: Life, birth: BirthDate) {
