@@ -121,3 +121,34 @@ test "a card doesn't say that what it leaves out is further off than what it lis
     == [2027, 2027, 2027, 2027, 2053]
   expect tab.texts(css(".heap-card p"))[0] == "And 2 more."
 }
+
+fn open_farm_and_flat(born: Int, moved: Int) -> BrowserTab {
+  tab = begin("{born}-06-14")
+  add_span(tab, "home", "Farm", "14 Jun {born}", "Dec {moved - 1}")
+  add_span(tab, "home", "Flat", "Jan {moved}", "")
+  choose(tab, "Homes")
+  tab.hover(heap("Flat"))
+  tab
+}
+
+test "nothing is forecast for the age of 145" {
+  set_time_limit(120s)
+  tab = open_farm_and_flat(1947, 2020)
+  expect tab.texts(css(".caption strong")) == ["Every week is in just one heap."]
+  for name in ["Flat", "Farm"] {
+    tab.hover(heap(name))
+    expect tab.texts(css(".heap-card p"))
+      == ["It hasn’t overtaken another heap, and isn’t on course to."]
+    expect tab.count(css(".heap-card li, .race")) == 0
+  }
+}
+
+test "a date is forecast if it's before the hundredth birthday, or within ten years" {
+  set_time_limit(120s)
+  (born, moved, date, age) =
+    each((1947, 1997, "Jul 14, 2046", 99), (1927, 1980, "Jul 20, 2032", 105))
+  tab = open_farm_and_flat(born, moved)
+  expect tab.texts(css(".caption strong"))
+    == ["Flat is on course to overtake Farm on {date}, at age {age}."]
+  expect tab.texts(css(".heap-card li")) == ["Will overtake Farm {date}"]
+}
