@@ -3,6 +3,7 @@
 import ./heaps { Heap }
 import ./life { Theme }
 import ./timeline { Timeline }
+import ./weeks as dates
 
 part proofs/race
 
@@ -52,8 +53,18 @@ pub spec fn is_by_date(listed: [Overtaking]) -> Bool {
   }
 }
 
+// The week begins before the hundredth birthday, or less than ten years from today.
+pub spec fn is_in_sight(timeline: Timeline, week: Int) -> Bool {
+  day = timeline.life.birth.day_number() + 7 * week
+  day < dates.birthday_number(timeline.life.birth, 100)
+    or day < dates.birthday_number(timeline.today, 10)
+}
+
 pub fn Race.new(timeline: Timeline, theme: Theme) -> Race {
   claim result.lived == timeline.lived
+
+  // Nobody is promised a date that they can't hope to see.
+  claim every it in result.overtakings { is_in_sight(timeline, it.week) }
 
   // The runners are today's heaps, and each has just its own weeks, for a hundred years to come.
   claim every heap in result.heaps { heap.weeks[0] < timeline.lived }

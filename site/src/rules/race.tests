@@ -49,7 +49,10 @@ test "a forecast looks a hundred years ahead, which is 5,218 weeks" {
 fn tally_slowly(timeline: Timeline, theme: Theme) -> List<Overtaking> {
   today = heaps.sort_weeks(timeline, [theme], timeline.lived)
   var sizes = List.filled(today.size, 0), leads = Set<(Size, Size)>(), found = List<Overtaking>()
+  limits =
+    [timeline.life.birth.plus_months(1200), timeline.today.plus_months(120)].filter_map(it => it)
   for week in 0..timeline.lived + 5218 {
+    if limits.all(limit => timeline.first_day(week) >= limit) { break }
     threads = timeline.threads_in(week, [theme])
     winner = today.find_where(heap => heap.threads == threads) else continue
     sizes[winner] += 1

@@ -152,3 +152,12 @@ test "a date is forecast if it's before the hundredth birthday, or within ten ye
     == ["Flat is on course to overtake Farm on {date}, at age {age}."]
   expect tab.texts(css(".heap-card li")) == ["Will overtake Farm {date}"]
 }
+
+// They've lived 4,160 weeks, and 5,218 begin before their hundredth birthday. The chart is 280
+// wide.
+test "a chart stops where the forecasts do" {
+  set_time_limit(120s)
+  tab = open_farm_and_flat(1947, 1997)
+  expect attribute(tab, ".race text:last-of-type", "x") == "223.2"
+  expect attribute(tab, ".race .own .forecast", "points").ends_with(" 279.2,0.5 280.0,0.0")
+}
