@@ -15,7 +15,6 @@ The brief doesn't settle these. Each says what the page does now.
 
 - **What should happen to a saved life that can't be read?** The page says so, and beginning again
   sets it aside in the browser. Nothing offers it back, and Start over doesn't erase it.
-- **Should forecasts stop at a likely age?** They look a hundred years ahead, at any age.
 - **Should the saved picture have a key?** It has none, and it cuts long labels short.
 
 ## Using it
@@ -79,7 +78,7 @@ tested. So is all that the views and the saved picture draw, which the tests rea
 **The overtaking dates are true.**
 
 - Proved: an overtaking is found for a week exactly when that week's tile puts one of today's heaps
-  ahead of another that was last ahead of it, from birth to 5,218 weeks from now. The headline and
+  ahead of another that was last ahead of it, from birth to the forecasts' limit. The headline and
   the cards choose only from those. A card has the latest week in which its heap overtook, and the
   next, and counts what it leaves out. Turning a week into its first day, and a day into an age, are
   proved too.
@@ -120,10 +119,11 @@ The rest is only tested, including the stripes' colors and saving.
 - Each theme has six colors, which its names take in turn, passing over one that would hide a
   stripe. Two stripes only match if a name overlaps earlier names of all six colors.
 - A heap overtakes another that was ahead of it on the first day of the week in which it gets one
-  more tile. Forecasts look a hundred years ahead, among today's heaps. They assume that open spans
-  carry on, and that future dates come true. A card lists the last four times that its heap
-  overtook and the next three, with the last two times that it was overtaken and the next one. It
-  counts the rest.
+  more tile. A date is only forecast if it's before the hundredth birthday, or less than ten years
+  from today, and a card's chart stops there too. Forecasts are among today's heaps, and assume that
+  open spans carry on, and that future dates come true.
+- A card lists the last four times that its heap overtook and the next three, with the last two
+  times that it was overtaken and the next one. It counts the rest.
 - A name begins in a week if it has a day in it and none in the week before, and ends likewise. So a
   renewal isn't a change, and nor is anything in the week of birth.
 - A turning point is two or more changes within 17 weeks. A move between homes, schools or jobs

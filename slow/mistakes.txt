@@ -46,12 +46,12 @@ rules/turning_points.stet: test rules/chapters.tests
 + reach = 16
 
 rules/race.stet: test rules/race.tests
-- weeks_ahead = 5218
-+ weeks_ahead = 4000
+- oldest_age = 100
++ oldest_age = 99
 
 rules/race.stet: prove rules/race.stet
-- weeks_ahead = 5218
-+ weeks_ahead = 4000
+- oldest_age = 100
++ oldest_age = 99
 
 rules/race.stet: prove rules/race.stet
 - found.push(ours[size])

@@ -1,5 +1,6 @@
 // When one heap overtakes another. To look ahead, spans with no end are taken to carry on, and
 // dates in the future to come true.
+import time
 import ./heaps { Heap }
 import ./life { Theme }
 import ./timeline { Timeline }
@@ -7,15 +8,18 @@ import ./weeks as dates
 
 part proofs/race
 
-// A hundred years.
-const weeks_ahead = 5218
+// Forecasts run to this birthday, or for this many years if that's later.
+const oldest_age = 100
+const years_ahead = 10
 
 // `winner` and `loser` are positions in the race's heaps.
 pub data Overtaking { week: Size, winner: Size, loser: Size }
 
 // A theme's heaps, in the same order as today's, but with their weeks to come as well.
+// `horizon` is the first week that's too far off to forecast.
 pub type Race {
   pub readonly lived: Size,
+  pub readonly horizon: Size,
   pub readonly heaps: List<Heap>,
   pub readonly overtakings: List<Overtaking>,
 }
@@ -62,11 +66,14 @@ pub spec fn is_in_sight(timeline: Timeline, week: Int) -> Bool {
 
 pub fn Race.new(timeline: Timeline, theme: Theme) -> Race {
   claim result.lived == timeline.lived
+  claim every week: Int { (week < result.horizon) == is_in_sight(timeline, week) }
 
   // Nobody is promised a date that they can't hope to see.
-  claim every it in result.overtakings { is_in_sight(timeline, it.week) }
+  claim every it in result.overtakings { is_in_sight(timeline, it.week) } by {
+    overtaking_takes_a_tile(result.heaps[it.winner].weeks, result.heaps[it.loser].weeks, it.week)
+  }
 
-  // The runners are today's heaps, and each has just its own weeks, for a hundred years to come.
+  // The runners are today's heaps, and each has just its own weeks, as far as the horizon.
   claim every heap in result.heaps { heap.weeks[0] < timeline.lived }
 
   claim every week in 0..timeline.lived {
@@ -76,14 +83,23 @@ pub fn Race.new(timeline: Timeline, theme: Theme) -> Race {
   claim every heap in result.heaps {
     every week: Size {
       heap.weeks.has(week)
-        == (week < timeline.lived + 5218 and timeline.threads_in(week, [theme]) == heap.threads)
+        == (week < result.horizon and timeline.threads_in(week, [theme]) == heap.threads)
     }
   }
 
-  lived = timeline.lived
-  runners =
-    heaps.sort_weeks(timeline, [theme], lived + weeks_ahead).filter(it => it.weeks[0] < lived)
-  Race { lived, heaps: runners, overtakings: overtakings_among(runners) }
+  (lived, horizon) = (timeline.lived, horizon_of(timeline))
+  runners = heaps.sort_weeks(timeline, [theme], horizon).filter(it => it.weeks[0] < lived)
+  Race { lived, horizon, heaps: runners, overtakings: overtakings_among(runners) }
+}
+
+fn horizon_of(timeline: Timeline) -> Size {
+  claim every week: Int { (week < result) == is_in_sight(timeline, week) }
+  claim timeline.lived <= result
+
+  birth = timeline.life.birth
+  to_birthday = time.days_between(birth, dates.birthday(birth, oldest_age))
+  to_years_ahead = time.days_between(birth, dates.birthday(timeline.today, years_ahead))
+  max(to_birthday, to_years_ahead).ceil_div(7)
 }
 
 fn overtakings_among(runners: [Heap]) -> List<Overtaking> {

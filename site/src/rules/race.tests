@@ -35,14 +35,23 @@ test "the unrecorded weeks can overtake, but that's never the headline" {
   expect race.overtakings.size == 1 and race.headline() is none
 }
 
-test "a forecast looks a hundred years ahead, which is 5,218 weeks" {
+// The hundredth birthday is in week 5,217, and ten years from the end of week 4,999 is in 5,521.
+test "a forecast looks as far as the hundredth birthday, or ten years ahead if that's later" {
   // B is level with A after its first week back, and passes it in the next.
   so_far = [over_weeks(:home, "A", 0, last: 1), over_weeks(:home, "B", 2, last: 2)]
-  last_in_sight = 2 + 5218
-  in_time = Race(after_weeks(3, so_far + [over_weeks(:home, "B", last_in_sight - 1)]), :home)
-  too_late = Race(after_weeks(3, so_far + [over_weeks(:home, "B", last_in_sight)]), :home)
-  expect in_time.overtakings == [Overtaking { week: last_in_sight, winner: 1, loser: 0 }]
-  expect too_late.overtakings.is_empty()
+  (lived, last_in_sight) = each((3, 5217), (4000, 5217), (5000, 5521))
+  in_time = Race(after_weeks(lived, so_far + [over_weeks(:home, "B", last_in_sight - 1)]), :home)
+  too_late = Race(after_weeks(lived, so_far + [over_weeks(:home, "B", last_in_sight)]), :home)
+
+  // Once the blank weeks between are a heap, they pass both.
+  early: List<Overtaking> = if lived == 3 { [] } else { [Overtaking { week: 4, winner: 2, loser: 1 }, Overtaking { week: 5, winner: 2, loser: 0 }] }
+  expect in_time.overtakings == early + [Overtaking { week: last_in_sight, winner: 1, loser: 0 }]
+  expect too_late.overtakings == early
+}
+
+test "an overtaking that has happened stays, at any age" {
+  homes = [over_weeks(:home, "A", 0, last: 2799), over_weeks(:home, "B", 2800)]
+  expect Race(after_weeks(5700, homes), :home).headline()?.week == 5600
 }
 
 // Adds one tile at a time, and remembers who last led in each pair.

@@ -159,5 +159,5 @@ test "a chart stops where the forecasts do" {
   set_time_limit(120s)
   tab = open_farm_and_flat(1947, 1997)
   expect attribute(tab, ".race text:last-of-type", "x") == "223.2"
-  expect attribute(tab, ".race .own .forecast", "points").ends_with(" 279.2,0.5 280.0,0.0")
+  expect attribute(tab, ".race .own .forecast", "points").ends_with(" 279.1,0.5 280.0,0.0")
 }

@@ -16,7 +16,7 @@ fn Scale.y(self, size: Int) -> Text { (F64((@size - size) * height) / F64(@size)
 pub view RaceChart(race: Race, heap: Size, marks: List<Overtaking>) {
   live runners =
     Set.of(marks.flat_map(it => [it.winner, it.loser])).keys().sorted_by(it => it == heap)
-  live last_week = max(race.lived, marks.last()?.week else 0) * 21 / 20 + 1
+  live last_week = min(max(race.lived, marks.last()?.week else 0) * 21 / 20 + 1, race.horizon)
   live largest = @runners.map(it => race.size_before(it, @last_week)).max() else 1
   live scale = Scale { weeks: @last_week, size: @largest }
 

@@ -38,6 +38,14 @@ proof fn one_tile_a_week(weeks: [Size], week: Int) {
     == if size < weeks.size and weeks[size] == week { size + 1 } else { size }
 }
 
+proof fn overtaking_takes_a_tile(ours: [Size], theirs: [Size], week: Size) {
+  require heaps.is_ascending(ours) and heaps.is_ascending(theirs) and overtakes(ours, theirs, week)
+  claim ours.has(week)
+
+  one_tile_a_week(ours, week)
+  one_tile_a_week(theirs, week)
+}
+
 // Two heaps never grow in the same week, so while they stay level, neither grows.
 proof fn level_heaps_stand_still(ours: [Size], theirs: [Size], from: Int, to: Int) {
   require heaps.is_ascending(ours) and heaps.is_ascending(theirs) and from <= to
