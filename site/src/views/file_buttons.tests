@@ -51,6 +51,31 @@ test "if what's saved can't be read, the page says so" {
   expect tab.has_text(css(".mistake"), "couldn’t be read")
 }
 
+const offer = "Download the unreadable life"
+
+fn is_stored_anywhere(tab: BrowserTab, text: Str) -> Bool {
+  tab.stored_keys(:local).any(key => (tab.stored(:local, key) else "").contains(text))
+}
+
+test "an unreadable life is offered as it was, until Start over erases it" {
+  set_time_limit(120s)
+  tab = open_tab("/")
+  tab.store(:local, "life", "garbled")
+  tab.click(offer)
+  tab.type("Your birth date", "1967-06-14")
+  tab.click("Begin")
+  tab.click(offer)
+  tab.reload()
+  tab.click(offer)
+  expect tab.downloads().map(it => it.text()) == ["garbled", "garbled", "garbled"]
+  tab.click("Start over")
+  tab.click("Cancel")
+  expect tab.is_visible(offer) and is_stored_anywhere(tab, "garbled")
+  tab.click("Start over")
+  tab.click("Erase")
+  expect not tab.is_visible(offer) and not is_stored_anywhere(tab, "garbled")
+}
+
 test "the picture is of the arrangement that's showing, with every tile and its labels" {
   tab = begin("2020-01-01")
   add_span(tab, "job", "Fish & <Chips>", "2026", "")
