@@ -76,6 +76,46 @@ test "an unreadable life is offered as it was, until Start over erases it" {
   expect not tab.is_visible(offer) and not is_stored_anywhere(tab, "garbled")
 }
 
+type Sequel = nothing | begin_again | open_a_backup
+
+test "whatever was saved and whatever came next, Start over leaves none of it under any key" {
+  set_time_limit(120s)
+  (saved, is_unreadable) = each(
+    (" \{\"life\": \"Évora\r\n", true),
+    (`{"life": {"birth": "9999-01-01", "titles": [{"day": "2020-01-01", "text": "Évora"}]}}`, true),
+    (`{"life": {"birth": "2020-01-01", "from_a_later_version": "Évora"}}`, false),
+  )
+
+  (tab, other) = (open_tab("/"), open_tab("/"))
+  for sequel in Sequel.all {
+    tab.store(:local, "life", saved)
+    for open in [tab, other] { open.reload() }
+    match sequel {
+      :nothing => {}
+      :begin_again => {
+        if not is_unreadable { tab.click("Change birth date") }
+        tab.type("Your birth date", "2026-01-01")
+        tab.press("enter")
+      }
+      :open_a_backup => {
+        open_backup(tab, `{"birth": "2026-01-01"}`)
+        if not is_unreadable { tab.click("Replace") }
+      }
+    }
+
+    expect [tab, other].all(it => it.is_visible(offer) == is_unreadable)
+    if is_unreadable {
+      other.click(offer)
+      expect other.downloads().last()?.text() == saved
+    }
+
+    tab.click("Start over")
+    tab.click("Erase")
+    expect not is_stored_anywhere(tab, "Évora")
+    expect [tab, other].all(it => not it.is_visible(offer) and it.has_text(css(".lede"), "Nora"))
+  }
+}
+
 test "the picture is of the arrangement that's showing, with every tile and its labels" {
   tab = begin("2020-01-01")
   add_span(tab, "job", "Fish & <Chips>", "2026", "")
