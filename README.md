@@ -13,8 +13,6 @@ only been tried in Chromium.
 
 The brief doesn't settle these. Each says what the page does now.
 
-- **What should happen to a saved life that can't be read?** The page says so, and beginning again
-  sets it aside in the browser. Nothing offers it back, and Start over doesn't erase it.
 - **Should the saved picture have a key?** It has none, and it cuts long labels short.
 
 ## Using it
@@ -141,6 +139,9 @@ The rest is only tested, including the stripes' colors and saving.
   Natural or More is leaving out. Forget removes it for good.
 - A name that you replace or clear is gone, unless another chapter has it too, showing or left out.
   A life that was saved before there was a list may still hold a name that you'd replaced.
+- While the browser holds a saved life that can't be read, the page offers its text to download.
+  Beginning again or opening a backup sets it aside, in place of any earlier one, and Start over
+  erases it.
 - If two tabs edit one span, the later Save wins on every field. A naming dialog may close if
   another tab moves its chapter.
 

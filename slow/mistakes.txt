@@ -226,8 +226,8 @@ views/span_list.stet: test views/tiles.tests
 + {min(stretch.thread, 5)}
 
 views/file_buttons.stet: test views/file_buttons.tests
-- if await may_erase("Start over?", "Erase") { journal.replace_life(none) }
-+ _ = await may_erase("Start over?", "Erase"); journal.replace_life(none)
+- if await may_erase("Start over?", "Erase", also: also) { journal.erase() }
++ _ = await may_erase("Start over?", "Erase", also: also); journal.erase()
 
 views/file_buttons.stet: test views/file_buttons.tests
 - life.birth > journal.today

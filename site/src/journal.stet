@@ -19,9 +19,20 @@ Saved is Json
 live saved = storage.slot("life", Saved {}, on.outside_change: remove_span.stop())
 live saved_grain = storage.slot("grain", Grain.natural)
 
+// A life that can't be read stays where it is until the next save, when the slot sets it aside.
+live saved_text = storage.slot("life", "", from_text: as_it_is)
+live set_aside = storage.slot("life.unread", "", from_text: as_it_is)
+
+fn as_it_is(text: Str) -> Text? { text }
+
 pub var today = read_today()
 pub live is_example = @saved.value.life is none
 pub live is_unreadable = @saved.is_unreadable
+
+pub live unreadable_texts = Set.of(
+  [if @is_unreadable { @saved_text.found } else { none }, @set_aside.found].filter_map(it => it)
+).keys()
+
 pub live life = @saved.value.life else example.life()
 pub live timeline = Timeline(@life, @today)
 pub live grain = @saved_grain.value
@@ -43,6 +54,12 @@ pub fn set_birth(birth: BirthDate) {
 pub fn replace_life(next: Life?) {
   remove_span.stop()
   @saved.set(Saved { life: next })
+}
+
+// The slot keeps a copy of any text that it couldn't read, or could only read in part.
+pub fn erase() {
+  replace_life(none)
+  for key in ["life", "life.unread", "life.replaced"] { _ = Storage.set(:local, key, none) }
 }
 
 pub fn put_span(span: Span) { change_life(own => own.put(span)) }

@@ -44,7 +44,12 @@ test "a forecast looks as far as the hundredth birthday, or ten years ahead if t
   too_late = Race(after_weeks(lived, so_far + [over_weeks(:home, "B", last_in_sight)]), :home)
 
   // Once the blank weeks between are a heap, they pass both.
-  early: List<Overtaking> = if lived == 3 { [] } else { [Overtaking { week: 4, winner: 2, loser: 1 }, Overtaking { week: 5, winner: 2, loser: 0 }] }
+  early: List<Overtaking> = if lived == 3 {
+    []
+  } else {
+    [Overtaking { week: 4, winner: 2, loser: 1 }, Overtaking { week: 5, winner: 2, loser: 0 }]
+  }
+
   expect in_time.overtakings == early + [Overtaking { week: last_in_sight, winner: 1, loser: 0 }]
   expect too_late.overtakings == early
 }

@@ -28,9 +28,15 @@ pub view FileButtons() {
       <Icon name={icons.folder_open}/>
       "Open a backup"
     </uploads.FileButton>
-    if not journal.is_example {
+    if not journal.is_example or not journal.unreadable_texts.is_empty() {
       <button class="ghost small" on.click={start_over()}>
         <Icon name={icons.eraser}/>"Start over"
+      </button>
+    }
+    for i, text in journal.unreadable_texts key i {
+      <button class="ghost small" on.click={download_unreadable(text)}>
+        <Icon name={icons.download}/>
+        if i == 0 { "Download the unreadable life" } else { "Download an earlier one" }
       </button>
     }
   </div>
@@ -44,6 +50,10 @@ fn save_picture() {
 fn back_up() {
   name = "life-in-weeks-{journal.today}.json"
   Files.download(Files.from_bytes(name, "application/json", json.encode(journal.life)))
+}
+
+fn download_unreadable(text: Str) {
+  Files.download(Files.from_bytes("life-in-weeks-unreadable.txt", "text/plain", text))
 }
 
 action restore(file: File) {
@@ -65,10 +75,16 @@ action restore(file: File) {
 action start_over() {
   skip if running
 
-  if await may_erase("Start over?", "Erase") { journal.replace_life(none) }
+  also = if journal.unreadable_texts.is_empty() {
+    ""
+  } else {
+    " It erases the life that couldn’t be read too."
+  }
+
+  if await may_erase("Start over?", "Erase", also: also) { journal.erase() }
 }
 
-fn may_erase(question: Str, accept: Str) -> Bool {
-  detail = "This erases the birth date, spans and chapter names that are in this browser."
+fn may_erase(question: Str, accept: Str, also: Str = "") -> Bool {
+  detail = "This erases the birth date, spans and chapter names that are in this browser.{also}"
   await dialog.confirm(question, detail: detail, accept: accept, is_destructive: true)
 }

@@ -76,6 +76,18 @@ test "an unreadable life is offered as it was, until Start over erases it" {
   expect not tab.is_visible(offer) and not is_stored_anywhere(tab, "garbled")
 }
 
+test "two unreadable lives are both offered, and both erased, even if the storage is full" {
+  tab = open_tab("/")
+  tab.store(:local, "life.unread", "garbled long ago")
+  tab.store(:local, "life", "garbled")
+  tab.set_storage_full(true)
+  for button in [offer, "Download an earlier one", "Start over"] { tab.click(button) }
+  expect tab.downloads().map(it => it.text()) == ["garbled", "garbled long ago"]
+  expect tab.has_text(css("dialog"), "the life that couldn’t be read")
+  tab.click("Erase")
+  expect not tab.is_visible(offer) and not is_stored_anywhere(tab, "garbled")
+}
+
 type Sequel = nothing | begin_again | open_a_backup
 
 test "whatever was saved and whatever came next, Start over leaves none of it under any key" {
