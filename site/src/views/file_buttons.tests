@@ -148,6 +148,23 @@ test "the picture is of the arrangement that's showing, with every tile and its 
   expect paths.sum(path => path.cut('"').0.bytes.count(it => it == 'M')) == 374 + 61
 }
 
+test "a picture's key and labels have a long name whole" {
+  set_time_limit(120s)
+  (tab, name) = (begin("1967-06-14"), "St Mary’s Church of England Primary School")
+  add_span(tab, "school", name, "Sep 1972", "Jul 1974")
+  tab.click("Save a picture")
+  choose(tab, "Schools")
+  tab.click("Save a picture")
+  [grid, poured] = tab.downloads().map(it => it.text()) else panic("a picture is missing")
+  expect grid.contains(`stroke="#f5cf5b"`)
+  expect words_of(grid.cut_text(`fill="#f5cf5b"`).1 else "") == name
+  expect words_of(poured).contains("{name} 101 weeks")
+}
+
+fn words_of(markup: Str) -> Text {
+  markup.split('<').list().map(it => it.cut('>').1 else "").join("").words().list().join(" ")
+}
+
 test "thinking better of starting over erases nothing" {
   tab = living_in("Leeds")
   tab.click("Start over")
