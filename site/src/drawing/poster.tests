@@ -1,8 +1,10 @@
 import random
+import test_tabs { BoundingBox }
 import ../rules/example
-import ../rules/life { Span }
+import ../rules/life { Life, Span }
 import ../rules/samples { after_weeks, day, long_life, over_weeks }
 import ./layout { Point }
+import ./typesetting { writings }
 
 // What stands between each `before` and the next `after`.
 fn pieces(picture: Str, before: Str, after: Str) -> List<Text> {
@@ -103,6 +105,92 @@ test "a name that XML can't hold doesn't spoil the picture" {
   timeline = after_weeks(9, [over_weeks(:job, "Fish{forbidden}Chips", 0)])
   picture = draw(:heaps(:job), timeline, [])
   expect picture.contains("Chips") and not picture.contains(forbidden)
+}
+
+const long_names: List<Text> = [
+  "Al",
+  "St Mary’s Church of England Primary School",
+  "Llanfairpwllgwyngyllgogerychwyrndrobwllllantysiliogogogoch",
+  "W".repeat(60),
+  "Café Ющ 😀😀 東東東東東東東東東東 THE OLD MILL ".repeat(4) + "from a backup",
+]
+
+fn with_long_names(timeline: Timeline) -> Timeline {
+  var renamed = Life(timeline.life.birth)
+  for span in timeline.life.spans {
+    renamed.put(Span { ..span, name: long_names[numbers(span.name)[0]] })
+  }
+
+  Timeline(renamed, timeline.today)
+}
+
+fn tile_boxes(picture: Str) -> List<BoundingBox> {
+  corner = numbers(pieces(picture, "translate(", ")")[0])
+  pieces(picture, `<path d="M`, `"`).join("M").split('M').list().map(line => {
+    [x, y, size] = numbers(line.replace("h", " ")) else panic("not a tile")
+    BoundingBox {
+      x: F64(corner[0] + x),
+      y: F64(corner[1] + y),
+      width: F64(size),
+      height: F64(size),
+    }
+  })
+}
+
+test "every label is whole and in the frame, and clear of the tiles and all other text" (
+  seed: u32,
+  chosen: Arrangement,
+) {
+  set_time_limit(120s)
+  timeline = with_long_names(long_life(seed))
+  proposed = chapters.propose(timeline, :fine)
+  picture = draw(chosen, timeline, proposed)
+  labels = if chosen is :heaps(theme) {
+    all = heaps.sort_weeks(timeline, [theme], timeline.lived)
+    all.map(heap => "{heap.label(timeline, all)} {wording.weeks(heap.weeks.size)}")
+  } else {
+    proposed.map(it => "{titles.of(it, timeline)} {wording.weeks(it.stop - it.start)}")
+  }
+
+  written = writings(picture)
+  expect written.map(it => it.text.trim()).join(" ").contains(labels.join(" "))
+
+  frame = numbers(pieces(picture, `viewBox="`, `"`)[0]).map(it => F64(it))
+  var taken = tile_boxes(picture)
+  for writing in written {
+    for box in writing.boxes {
+      expect 0.0 <= box.x <= frame[2] - box.width and 0.0 <= box.y <= frame[3] - box.height
+      expect not taken.any(it => it.overlaps(box))
+    }
+
+    taken.extend(writing.boxes)
+  }
+}
+
+test "the key has just the names whose colors show, by theme, each after its own color" (
+  seed: u32,
+  chosen: Arrangement,
+) {
+  set_time_limit(120s)
+  timeline = with_long_names(long_life(seed))
+  picture = draw(chosen, timeline, chapters.propose(timeline, :natural))
+  var expected = List<(Text?, Text)>()
+  for position, paint in colors.choose(timeline) {
+    if timeline.weeks_with(position) == 0 or (chosen is :heaps(theme) and theme != paint.theme) {
+      continue
+    }
+
+    heading: (Text?, Text) = (none, paint.theme.heading)
+    if not expected.has(heading) { expected.push(heading) }
+    expected.push(("{paint.color}", timeline.threads[position].name))
+  }
+
+  written = writings(picture)
+  last_label =
+    written.find_last_where(it => it.text.contains(" week")) else panic("there's no label")
+  expect written[last_label + 1..].map(it => (it.after, it.text)) == expected
+  painted = Set.of(pieces(picture, `stroke="`, `"`).filter(it => it != "#d9d2c4"))
+  expect Set.of(expected.filter_map(it => it.0)) == painted
 }
 
 expect shorten("Estúdio Azul", 49) == "Estúdio…" and shorten("Estúdio", 49) == "Estúdio"
