@@ -254,8 +254,8 @@ drawing/poster.stet: test drawing/poster.tests
 + it.stop
 
 drawing/poster.stet: test drawing/poster.tests
-- laid_out.groups[i].label
-+ laid_out.groups[i / 2].label
+- (group.label, labels[i])
++ (laid_out.groups[i / 2].label, labels[i])
 
 drawing/poster.stet: test drawing/poster.tests
 - heading_height + height + margin

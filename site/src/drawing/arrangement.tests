@@ -41,7 +41,7 @@ test "nor is one in the example, in the longest life, or in one that hasn't begu
   expect_every_tile_shows(arranged(chosen, Timeline(lived, day("2027-03-01")), width), width)
 }
 
-fn expect_weeks_in_their_heaps(laid_out: Layout, timeline: Timeline, theme: Theme) {
+pub fn expect_weeks_in_their_heaps(laid_out: Layout, timeline: Timeline, theme: Theme) {
   for i, heap in heaps.sort_weeks(timeline, [theme], timeline.lived) {
     group = laid_out.groups[i]
     expect group.label.y == group.tiles.bottom() and group.label.x <= group.tiles.x

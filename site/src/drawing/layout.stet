@@ -63,3 +63,18 @@ pub fn Layout.week_at(self, x: F64, y: F64) -> Size? {
     spot => Area { x: spot.x, y: spot.y, width: @pitch, height: @pitch }.holds(point)
   )
 }
+
+// Moves everything from `y` on further down, and lets the labels that end there fill the gap.
+pub fn Layout.open_gap(edit self, y: Int, gap: Size) {
+  claim @spots.size == old @spots.size
+  claim if (old self).hides_no_tile() { @hides_no_tile() }
+
+  @spots = @spots.map(spot => if spot.y >= y { Point { ..spot, y: spot.y + gap } } else { spot })
+  for edit group in @groups {
+    if group.label.bottom() == y { group.label.height += gap }
+    if group.label.y >= y { group.label.y += gap }
+    if group.tiles.y >= y { group.tiles.y += gap }
+  }
+
+  @height += gap
+}

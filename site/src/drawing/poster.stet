@@ -9,34 +9,58 @@ import ../rules/titles
 import ../wording
 import ./arrangement { Arrangement }
 import ./colors
-import ./layout { Area }
+import ./layout { Area, Layout }
+import ./lettering { line_height }
 import ./pour { Pose }
 import ./stripes { Stripe }
 
 const width = 1000
 const margin = 50
 const heading_height = 130
+const name_size = 15
+const count_size = 12
+
+// What's written by a heap or a chapter. `height` is the room that it needs.
+data Label { lines: List<Text>, count: Text, height: Int }
 
 pub fn draw(chosen: Arrangement, timeline: Timeline, chapters: [Chapter]) -> Text {
-  laid_out = chosen.lay_out(timeline, chapters, width)
+  (laid_out, labels) = arrange(chosen, timeline, chapters)
   var parts = tiles(timeline, pour.at_rest(laid_out, chosen.themes()))
   for mark in laid_out.ages {
     parts.push("<text x='18' y='{mark.y + 9}' font-size='11' text-anchor='end'>{mark.age}</text>")
   }
 
-  for i, (name, size) in names_and_sizes(chosen, timeline, chapters) {
-    area = laid_out.groups[i].label
+  for i, group in laid_out.groups {
+    (area, label) = (group.label, labels[i])
     parts.push(
-      if chosen is :heaps(_) {
-        label_below(area, name, size)
-      } else {
-        label_beside(area, name, size)
-      }
+      if chosen is :heaps(_) { label_below(area, label) } else { label_beside(area, label) }
     )
   }
 
   dates = "{rough_date.write(timeline.life.birth)} to {rough_date.write(timeline.today)}"
   framed(parts, "{wording.weeks(timeline.lived)}, from {dates}", laid_out.height).xml()
+}
+
+// It's the page's layout, with room made for each label in full.
+fn arrange(chosen: Arrangement, timeline: Timeline, chapters: [Chapter]) -> (Layout, List<Label>) {
+  var laid_out = chosen.lay_out(timeline, chapters, width), labels = List<Label>()
+  for i, (name, size) in names_and_sizes(chosen, timeline, chapters) {
+    area = laid_out.groups[i].label
+    if chosen is :heaps(_) {
+      labels.push(fit_below(area, name, wording.weeks(size)))
+      if labels[i].height > area.height {
+        laid_out.open_gap(area.bottom(), labels[i].height - area.height)
+      }
+    } else {
+      labels.push(fit_beside(area, name, wording.weeks(size)))
+      top = if i == 0 { area.y } else { max(area.y, laid_out.groups[i - 1].label.bottom()) }
+      bottom = max(area.bottom(), top + labels[i].height)
+      laid_out.groups[i].label = Area { ..area, y: top, height: bottom - top }
+      laid_out.height = max(laid_out.height, bottom)
+    }
+  }
+
+  (laid_out, labels)
 }
 
 fn framed(parts: List<Html>, subtitle: Str, height: Int) -> Html {
@@ -81,30 +105,37 @@ fn tiles(timeline: Timeline, pose: Pose) -> List<Html> {
   paths
 }
 
-fn label_below(area: Area, name: Str, size: Int) -> Html {
+fn fit_below(area: Area, name: Str, count: Text) -> Label {
+  lines = lettering.wrap(name, name_size, area.width)
+  Label { lines, count, height: lines.size * line_height + 26 }
+}
+
+fn label_below(area: Area, label: Label) -> Html {
   """
     <g transform="translate({area.x + area.width / 2} {area.y})" text-anchor="middle">
-    <text y="20" font-size="15">{shorten(name, area.width)}</text>
-    <text y="37" font-size="12" fill="#6b6357">{wording.weeks(size)}</text>
+    <text y="20" font-size="{name_size}">{lettering.set(label.lines, 0, 20)}</text>
+    <text y="{19 + label.lines.size * line_height}" font-size="{count_size}" fill="#6b6357">{label.count}</text>
     </g>
     """
 }
 
-fn label_beside(area: Area, name: Str, size: Int) -> Html {
-  """
-    <rect x="{area.x}" y="{area.y}" width="2" height="{area.height - 3}" fill="#c9c0ae"/>
-    <text x="{area.x + 12}" y="{area.y + 13}" font-size="15">{shorten(name, area.width - 50)}
-    <tspan font-size="12" fill="#6b6357">{wording.weeks(size)}</tspan></text>
-    """
+// The count follows the name, even into the picture's margin, or else has a line of its own.
+fn fit_beside(area: Area, name: Str, count: Text) -> Label {
+  room = area.width - 12
+  var lines = lettering.wrap("{name} ", name_size, room)
+  last_width = lettering.width_of(lines[lines.size - 1], name_size)
+  if last_width + lettering.width_of(count, count_size) >= room + margin { lines.push("") }
+  Label { lines, count, height: lines.size * line_height + 2 }
 }
 
-// Text doesn't wrap in SVG, so a name is cut to the letters that are likely to fit.
-fn shorten(name: Str, room: Int) -> Text {
-  var kept = ""
-  for letter in name.chars {
-    if kept.char_count() >= room / 7 { return kept + "…" }
-    kept.push_char(letter)
-  }
+fn label_beside(area: Area, label: Label) -> Html {
+  (x, y) = (area.x + 12, area.y + 13)
+  count: Html = """
+    <tspan font-size="{count_size}" fill="#6b6357">{label.count}</tspan>
+    """
 
-  kept
+  """
+    <rect x="{area.x}" y="{area.y}" width="2" height="{area.height - 3}" fill="#c9c0ae"/>
+    <text x="{x}" y="{y}" font-size="{name_size}">{lettering.set(label.lines, x, y, ending: count)}</text>
+    """
 }

@@ -25,7 +25,7 @@ test "a picture has every week once, in its place and inside the frame" (
   set_time_limit(120s)
   timeline = long_life(seed)
   proposed = chapters.propose(timeline, :fine)
-  (picture, laid_out) = (draw(chosen, timeline, proposed), chosen.lay_out(timeline, proposed, 1000))
+  (picture, laid_out) = (draw(chosen, timeline, proposed), arrange(chosen, timeline, proposed).0)
   (frame, corner) =
     (numbers(pieces(picture, `viewBox="`, `"`)[0]), numbers(pieces(picture, "translate(", ")")[0]))
   var drawn = List<Point>()
@@ -167,6 +167,12 @@ test "every label is whole and in the frame, and clear of the tiles and all othe
   }
 }
 
+test "with room made for long labels, each heap still stands on its own" (seed: u32, theme: Theme) {
+  set_time_limit(120s)
+  timeline = with_long_names(long_life(seed))
+  arrangement.expect_weeks_in_their_heaps(arrange(:heaps(theme), timeline, []).0, timeline, theme)
+}
+
 test "the key has just the names whose colors show, by theme, each after its own color" (
   seed: u32,
   chosen: Arrangement,
@@ -192,5 +198,3 @@ test "the key has just the names whose colors show, by theme, each after its own
   painted = Set.of(pieces(picture, `stroke="`, `"`).filter(it => it != "#d9d2c4"))
   expect Set.of(expected.filter_map(it => it.0)) == painted
 }
-
-expect shorten("Estúdio Azul", 49) == "Estúdio…" and shorten("Estúdio", 49) == "Estúdio"
