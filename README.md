@@ -13,7 +13,8 @@ only been tried in Chromium.
 
 The brief doesn't settle these. Each says what the page does now.
 
-- **Should the saved picture have a key?** It has none, and it cuts long labels short.
+- **Should a theme have more than six colors?** A seventh name repeats one, so a picture's key can
+  have two names beside the same color. They're in order of date.
 
 ## Using it
 
@@ -139,6 +140,9 @@ The rest is only tested, including the stripes' colors and saving.
   Natural or More is leaving out. Forget removes it for good.
 - A name that you replace or clear is gone, unless another chapter has it too, showing or left out.
   A life that was saved before there was a list may still hold a name that you'd replaced.
+- A saved picture has a key, by theme, of the names whose colors it shows. Its labels are whole, and
+  a long one wraps and pushes down what's below it. The viewer chooses the font, so the lines are
+  broken by a generous estimate of their width.
 - While the browser holds a saved life that can't be read, the page offers its text to download.
   Beginning again or opening a backup sets it aside, in place of any earlier one, and Start over
   erases it.

@@ -8,7 +8,8 @@ import ../rules/timeline { Timeline }
 import ../rules/titles
 import ../wording
 import ./arrangement { Arrangement }
-import ./colors
+import ./color_key
+import ./colors { Paint }
 import ./layout { Area, Layout }
 import ./lettering { line_height }
 import ./pour { Pose }
@@ -25,7 +26,8 @@ data Label { lines: List<Text>, count: Text, height: Int }
 
 pub fn draw(chosen: Arrangement, timeline: Timeline, chapters: [Chapter]) -> Text {
   (laid_out, labels) = arrange(chosen, timeline, chapters)
-  var parts = tiles(timeline, pour.at_rest(laid_out, chosen.themes()))
+  palette = colors.choose(timeline)
+  var parts = tiles(timeline, palette, pour.at_rest(laid_out, chosen.themes()))
   for mark in laid_out.ages {
     parts.push("<text x='18' y='{mark.y + 9}' font-size='11' text-anchor='end'>{mark.age}</text>")
   }
@@ -37,8 +39,9 @@ pub fn draw(chosen: Arrangement, timeline: Timeline, chapters: [Chapter]) -> Tex
     )
   }
 
+  key = color_key.draw(timeline, chosen.themes(), palette, laid_out.height, width)
   dates = "{rough_date.write(timeline.life.birth)} to {rough_date.write(timeline.today)}"
-  framed(parts, "{wording.weeks(timeline.lived)}, from {dates}", laid_out.height).xml()
+  framed(parts + key.parts, "{wording.weeks(timeline.lived)}, from {dates}", key.bottom).xml()
 }
 
 // It's the page's layout, with room made for each label in full.
@@ -86,10 +89,9 @@ fn names_and_sizes(
   all.map(heap => (heap.label(timeline, all), Int(heap.weeks.size)))
 }
 
-fn tiles(timeline: Timeline, pose: Pose) -> List<Html> {
+fn tiles(timeline: Timeline, palette: [Paint], pose: Pose) -> List<Html> {
   size = pose.tile_size
   blank = Stripe { color: "#d9d2c4", middle: F64(size) / 2.0, thickness: F64(size) }
-  palette = colors.choose(timeline)
   var paths = List<Html>()
   for batch in heaps.sort_weeks(timeline, Theme.all, timeline.lived) {
     lines = stripes.lines(batch.weeks.map(week => pose.spots[week]), size)
