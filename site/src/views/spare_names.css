@@ -6,8 +6,8 @@
   background: var(--card);
 }
 
-h2 { margin: 0; font-size: 1.05rem }
-ul { display: flex; flex-wrap: wrap; gap: 0 1.5rem; margin: 0; padding: 0 }
-li { display: flex; gap: 0.3rem; align-items: center; margin: 0 }
+h2 { margin: 0 0 0.3rem; font-size: 1.05rem }
+ul { display: flex; flex-wrap: wrap; gap: 0.3rem 1.5rem; margin: 0; padding: 0 }
+li { display: flex; gap: 0.5rem; align-items: center; margin: 0 }
 .name { font: italic 1rem var(--font-heading); overflow-wrap: anywhere }
 button { flex: none }

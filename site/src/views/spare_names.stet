@@ -9,11 +9,7 @@ pub view SpareNames() {
       for name in journal.spare_names {
         <li>
           <span class="name">{name}</span>
-          <button
-            class="ghost small"
-            aria-label="Forget {name}"
-            on.click={journal.forget_title(name)}
-          >
+          <button class="small" aria-label="Forget {name}" on.click={journal.forget_title(name)}>
             "Forget"
           </button>
         </li>
