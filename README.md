@@ -7,7 +7,7 @@ only been tried in Chromium.
     stet run --watch                  # serves the page, and needs Node 22.15 or later
     stet prove --thorough             # proves the claims
     stet test --thorough --scripts    # runs the tests, and needs Chromium
-    slow/plant_mistakes.py            # checks that those catch slow/mistakes.txt, in ten minutes
+    slow/plant_mistakes.py            # checks that those catch slow/mistakes.txt, in half an hour
 
 ## Open questions
 

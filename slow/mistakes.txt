@@ -300,3 +300,43 @@ rules/titles.stet: prove rules/titles.stet
 journal.stet: test views/chapter_dialog.tests
 - for day in days
 + for day in days[..min(days.size, 2)]
+
+rules/life.stet: prove rules/life.stet
+- next.start > span.start
++ next.start >= span.start
+
+rules/chapters.stet: test rules/draft.tests
+- filter_map(it => it.end)
++ filter_map(it => it.span.end)
+
+views/span_dialog.stet: test views/span_list.tests
+- @draft.end_in(journal.life)
++ (rough_date.read(@draft.until)?.last)
+
+rules/turning_points.stet: prove rules/turning_points.stet
+- if theme == :companion {
++ if theme != :home {
+
+journal.stet: test views/chapter_dialog.tests
+- propose(@timeline, it)
++ propose(@timeline, if it == @grain { it } else { @grain })
+
+rules/race.stet: prove rules/race.stet
+- .ceil_div(7)
++ .floor_div(7) + 1
+
+drawing/poster.stet: test drawing/poster.tests
+- labels[i].height - area.height
++ (labels[i].height - area.height) / 2
+
+drawing/lettering.stet: test drawing/poster.tests
+- return 105
++ return 85
+
+drawing/color_key.stet: test drawing/poster.tests
+- palette[position]
++ palette[position / 2]
+
+journal.stet: test views/file_buttons.tests
+- , "life.replaced"]
++ ]
