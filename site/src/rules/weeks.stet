@@ -81,9 +81,7 @@ pub fn age_on(birth: Date, day: Date) -> Int {
   }
 
   years = day.year - birth.year
-  proof time.epoch_day_is_monotonic(day, birth)
   proof day_numbers_agree(day)
-  prove day.day_number() < birthday_number(birth, years + 1)
   if day < birthday(birth, years) { years - 1 } else { years }
 }
 
@@ -93,7 +91,5 @@ pub fn next_big_age(birth: Date, today: Date) -> Int {
   claim result == 10 or birthday_number(birth, result - 10) < today.day_number()
 
   age_yesterday = max(age_on(birth, days_after(today, -1)), 0)
-  spec decade = age_yesterday / 10 * 10
-  proof birthdays_are_a_year_apart(birth, age_yesterday + 1, decade + 10)
   age_yesterday / 10 * 10 + 10
 }

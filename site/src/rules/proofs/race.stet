@@ -24,9 +24,7 @@ proof fn passing_overtakes(ours: [Size], theirs: [Size], size: Int) {
 
   (behind, week) = (ours[size - 1], ours[size])
   counts_up_to(theirs, behind, size)
-  prove every since in behind + 1..=week { lead(ours, theirs, since) == 0 } by {
-    counts_up_to(ours, since, size)
-  }
+  prove every since in behind + 1..=week { lead(ours, theirs, since) == 0 }
 }
 
 proof fn one_tile_a_week(weeks: [Size], week: Int) {
@@ -43,7 +41,6 @@ proof fn overtaking_takes_a_tile(ours: [Size], theirs: [Size], week: Size) {
   claim ours.has(week)
 
   one_tile_a_week(ours, week)
-  one_tile_a_week(theirs, week)
 }
 
 // Two heaps never grow in the same week, so while they stay level, neither grows.
