@@ -85,6 +85,11 @@ pub fn Timeline.new(life: Life, today: Date) -> Timeline {
   for done, span in in_order {
     invariant stretches.map(it => it.span) == in_order[..done]
 
+    // Without this, the proof takes a long search.
+    invariant every later, named in threads {
+      every earlier in 0..later { not threads[earlier].is_named(named.theme, named.name) }
+    }
+
     thread = find_or_add_thread(edit threads, span)
     (first, end) = (weeks.week_of(life.birth, span.start), life.end_of(span))
     stretches.push(Stretch { span, end, thread, first, last: last_week(life, span) })
