@@ -15,6 +15,8 @@ The brief doesn't settle these. Each says what the page does now.
 
 - **Should a theme have more than six colors?** A seventh name repeats one, so a picture's key can
   have two names beside the same color. They're in order of date.
+- **Should a replaced name be listed if a hidden chapter has it too?** If two chapters have one
+  name, and you rename one while Fewer leaves the other out, the other keeps it, so it's listed.
 
 ## Using it
 
@@ -70,8 +72,8 @@ tested. So is all that the views and the saved picture draw, which the tests rea
 **A rough date means a day within the year or month that was typed.**
 
 - Proved: a span ends within its saved Until's year or month, or on its exact day, and not before it
-  starts. If later spans of the theme start by then, it ends with the earliest, in whatever order
-  they were entered. The proofs of the weeks, heaps, chapters and overtakings all go by that day.
+  starts. If later spans of the theme start in that time, it ends as the earliest starts, in any
+  order of entry. The proofs of the weeks, heaps, chapters and overtakings all go by that day.
 - Only tested: reading what's typed, writing it back, and the form's hints and overlap warning.
 
 **The overtaking dates are true.**
@@ -92,7 +94,8 @@ tested. So is all that the views and the saved picture draw, which the tests rea
   birth date is corrected. Once a name has been given to a proposed chapter, or has caught up with
   it, the chapter keeps it through a move of up to 120 days.
 - Only tested: that the page gives those rules the right chapters, and has each one's name catch up
-  before every change.
+  before every change. So is taking a listed name from a chapter that's left out, which is the one
+  way that naming a chapter changes another.
 
 The rest is only tested, including the stripes' colors and saving.
 
