@@ -266,8 +266,8 @@ drawing/poster.stet: test drawing/poster.tests
 + translate(0 {stripe.thickness})
 
 rules/draft.stet: test rules/draft.tests
-- and other.id != span.id
-+ and other.id != ""
+- != unicode.name_key(span.name)
++ != ""
 
 rules/draft.stet: test rules/draft.tests
 - span.start < end

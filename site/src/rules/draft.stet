@@ -69,7 +69,6 @@ pub fn Draft.overlapped_names(self, take life: Life) -> List<Text> {
   life.put(span)
   overlapped = life.spans.filter(other => {
     other.theme == span.theme
-      and other.id != span.id
       and unicode.name_key(other.name) != unicode.name_key(span.name)
       and starts_before_end(life, span, other)
       and starts_before_end(life, other, span)

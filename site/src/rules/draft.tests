@@ -72,6 +72,17 @@ fn entered(drafts: [Draft]) -> Timeline {
   Timeline(life, day("2006-01-01"))
 }
 
+test "a chapter that opens with endings isn't dated by a rough end's unused last day" {
+  timeline = entered([
+    Draft { id: "1", theme: :home, name: "Hull", from: "2000", until: "2002" },
+    Draft { id: "2", theme: :home, name: "Derby", from: "2002" },
+    Draft { id: "3", theme: :companion, name: "Ann", from: "2000", until: "2 Jan 2003" },
+    Draft { id: "4", theme: :companion, name: "Bo", from: "2000", until: "2 Jan 2003" },
+  ])
+
+  expect chapters.propose(timeline, :natural)[1].first_day(timeline) == day("2003-01-02")
+}
+
 // It's written like 2003, 2003-02 or 2003-02-28. There are few of them, so that they often meet.
 fn any_date(edit rng: random.Rng) -> Text {
   (month, day_of_month) = (["01", "02", "09", "12"][rng.below(4)], ["01", "02", "31"][rng.below(3)])
