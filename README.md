@@ -13,10 +13,8 @@ only been tried in Chromium.
 
 The brief doesn't settle these. Each says what the page does now.
 
-- **Should a theme have more than six colors?** A seventh name repeats one, so a picture's key can
-  have two names beside the same color. They're in order of date.
-- **Should a replaced name be listed if a hidden chapter has it too?** If two chapters have one
-  name, and you rename one while Fewer leaves the other out, the other keeps it, so it's listed.
+- **Should a name that has every week so far be forecast to fall below half?** Its "Other weeks" is
+  empty and left out, and forecasts are among today's heaps, so there's none until that has a week.
 
 ## Using it
 
@@ -28,7 +26,8 @@ date can be as rough as `1998` or `Sep 1998`.
 - **Chapters** pulls the grid apart where several things changed together. Ask for fewer or more,
   and click one to name it. A name that loses its chapter is listed above them.
 - **Homes, Schools, Jobs and Companions** pour the tiles into heaps. Hover over a heap, tap it or
-  tab to it, to see when it overtook others, or will.
+  tab to it, to see when it overtook others, or will. The theme's names are listed above. Press one
+  to follow it, which pours the life into its weeks and the others, and press it again to go back.
 
 Your life is kept in the browser, and isn't sent anywhere. You can back it up to a file, and save
 any arrangement as an SVG picture.
@@ -118,12 +117,26 @@ The rest is only tested, including the stripes' colors and saving.
 - `2004-05` is May 2004, and not a school year. The form shows that before it's saved.
 - A week with two jobs can't be in both jobs' heaps, so it goes in a striped heap for the pair. A
   heap's card also gives each name's total across the heaps.
-- Each theme has six colors, which its names take in turn, passing over one that would hide a
-  stripe. Two stripes only match if a name overlaps earlier names of all six colors.
+- Each theme has ten colors, which its names take in turn, so the first ten all differ. Later ones
+  pass over a color that would hide a stripe. Two stripes only match if a name overlaps earlier
+  names of all ten colors.
 - A heap overtakes another that was ahead of it on the first day of the week in which it gets one
   more tile. A date is only forecast if it's before the hundredth birthday, or less than ten years
   from today, and a card's chart stops there too. Forecasts are among today's heaps, and assume that
   open spans carry on, and that future dates come true.
+- A theme lists its names that have a week lived, with the largest total first. A shared week counts
+  once for each of its names. Ties are alphabetical, ignoring case.
+- The listed names race by the heaps' rules and limit, but two may gain in the same week. A name
+  overtakes when its total gets ahead of one that was last ahead, so drawing level isn't enough.
+- The headline tells of the names' next overtaking, or else the latest. If several share that week,
+  it takes the winner, and then the loser, that's first in the list.
+- A followed name has one heap in its own color, and "Other weeks" has the rest, unless there are
+  none. The headline tells when one of the two next overtakes the other, or last did, as passing
+  half of the life or falling below it. With no such time, it gives the name's weeks. The name's
+  card tells of its race with the other names, and the card of "Other weeks" of these two heaps.
+- Following ends when you press the name again, choose another arrangement or reload, or when the
+  name leaves the list, even if it then comes back.
+- A card's chart numbers the end of each line, and has a key that says whose it is.
 - A card lists the last four times that its heap overtook and the next three, with the last two
   times that it was overtaken and the next one. It counts the rest.
 - A name begins in a week if it has a day in it and none in the week before, and ends likewise. So a
@@ -142,7 +155,8 @@ The rest is only tested, including the stripes' colors and saving.
   when its chapter returns, or when you give it to a chapter, which takes it from one that Fewer,
   Natural or More is leaving out. Forget removes it for good.
 - A name that you replace or clear is gone, unless another chapter has it too, showing or left out.
-  A life that was saved before there was a list may still hold a name that you'd replaced.
+  So a replaced name is listed if a left-out chapter has it too. A life that was saved before there
+  was a list may still hold a name that you'd replaced.
 - A saved picture has a key, by theme, of the names whose colors it shows. Its labels are whole, and
   a long one wraps and pushes down what's below it. The viewer chooses the font, so the lines are
   broken by a generous estimate of their width.
