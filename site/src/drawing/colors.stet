@@ -4,10 +4,25 @@ import ../rules/heaps
 import ../rules/life { Theme }
 import ../rules/timeline { Timeline }
 
-const greens: [Literal; 6] = ["#1f8a78", "#86c9a0", "#4c7d3a", "#b2cc62", "#17a7ad", "#9adbd6"]
-const golds: [Literal; 6] = ["#f5cf5b", "#d98f1f", "#f2b93f", "#a8701f", "#ead98a", "#c2a12a"]
-const blues: [Literal; 6] = ["#7fb2ec", "#3560b5", "#ab97e6", "#5a4aa8", "#4b94d1", "#bcc4f2"]
-const reds: [Literal; 6] = ["#ee8a5e", "#b23a6b", "#de4f43", "#f6a9b4", "#96382c", "#df7cb9"]
+const greens: [Literal; 10] = [
+  "#1f8a78", "#86c9a0", "#4c7d3a", "#b2cc62", "#17a7ad", "#9adbd6", "#146572", "#52ac46", "#6be6a4",
+  "#2ccbe3",
+]
+
+const golds: [Literal; 10] = [
+  "#f5cf5b", "#d98f1f", "#f2b93f", "#a8701f", "#ead98a", "#c2a12a", "#755c18", "#cab288", "#968c14",
+  "#83774c",
+]
+
+const blues: [Literal; 10] = [
+  "#7fb2ec", "#3560b5", "#ab97e6", "#5a4aa8", "#4b94d1", "#bcc4f2", "#9a64be", "#64769a", "#6470dc",
+  "#6a567e",
+]
+
+const reds: [Literal; 10] = [
+  "#ee8a5e", "#b23a6b", "#de4f43", "#f6a9b4", "#96382c", "#df7cb9", "#8c2a7a", "#b07486", "#d4569a",
+  "#8e5864",
+]
 
 pub data Paint { theme: Theme, color: Literal }
 
@@ -39,7 +54,7 @@ fn clashes(color: Literal, tiles: [List<Literal>]) -> (Int, Int) {
   (repeating.count(tile => tile.all(it => it == color)), repeating.size)
 }
 
-table family_of(theme: Theme) -> [Literal; 6] {
+table family_of(theme: Theme) -> [Literal; 10] {
   :home      => greens
   :school    => golds
   :job       => blues

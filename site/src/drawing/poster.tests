@@ -64,9 +64,9 @@ fn in_lanes(theme: Theme, lanes: Int, seed: u32) -> Timeline {
   after_weeks(300, spans)
 }
 
-type Lanes = Int where 2 <= it <= 9
+type Lanes = Int where 2 <= it <= 13
 
-test "a shared week is never one color, and up to six things at once have one each" (
+test "a shared week is never one color, and up to ten things at once have one each" (
   theme: Theme,
   lanes: Lanes,
   seed: u32,
@@ -75,7 +75,7 @@ test "a shared week is never one color, and up to six things at once have one ea
   picture = draw(:heaps(theme), in_lanes(theme, lanes, seed), [])
   for tile in picture.split_text("#d9d2c4").list()[1..] {
     painted = pieces(tile, `stroke="#`, `"`)
-    expect Set.of(painted).size >= min(painted.size, if lanes <= 6 { 6 } else { 2 })
+    expect Set.of(painted).size >= min(painted.size, if lanes <= 10 { 10 } else { 2 })
   }
 }
 

@@ -28,8 +28,9 @@ test "each span's swatch is the color of a stripe on its weeks" {
   }
 }
 
-test "a seventh job that overlaps the first is still striped" {
-  jobs = List.filled_by(6, i => over_weeks(:job, "Job {i}", 10 * i + 10, last: 10 * i + 19))
+test "a seventh or eleventh job that overlaps the first is still striped" {
+  count = each(6, 10)
+  jobs = List.filled_by(count, i => over_weeks(:job, "Job {i}", 10 * i + 10, last: 10 * i + 19))
   tab = open_life(born_in_2000([over_weeks(:job, "Band", 0)] + jobs))
-  expect Set.of(reading.tiles(tab)[65].colors).size == 2
+  expect Set.of(reading.tiles(tab)[10 * count + 5].colors).size == 2
 }
