@@ -1,8 +1,9 @@
-// When one heap overtakes another. To look ahead, spans with no end are taken to carry on, and
-// dates in the future to come true.
+// When one heap or name overtakes another. To look ahead, spans with no end are taken to carry on,
+// and dates in the future to come true.
 import time
 import ./heaps { Heap }
 import ./life { Theme }
+import ./names
 import ./timeline { Timeline }
 import ./weeks as dates
 
@@ -15,7 +16,7 @@ const years_ahead = 10
 // `winner` and `loser` are positions in the race's heaps.
 pub data Overtaking { week: Size, winner: Size, loser: Size }
 
-// A theme's heaps, in the same order as today's, but with their weeks to come as well.
+// Today's heaps, or a heap for each name, with their weeks to come as well. Names may share weeks.
 // `horizon` is the first week that's too far off to forecast.
 pub type Race {
   pub readonly lived: Size,
@@ -92,6 +93,28 @@ pub fn Race.new(timeline: Timeline, theme: Theme) -> Race {
   Race { lived, horizon, heaps: runners, overtakings: overtakings_among(runners) }
 }
 
+// Each listed name runs with all of its weeks, so two may gain in the same week.
+pub fn Race.of_names(timeline: Timeline, theme: Theme) -> Race {
+  spec listed = names.listed(timeline, theme)
+  claim result.lived == timeline.lived
+  claim every week: Int { (week < result.horizon) == is_in_sight(timeline, week) }
+
+  // The runners are the listed names, in order, and each has just its own weeks.
+  claim result.heaps.size == listed.size
+  claim every i, heap in result.heaps {
+    heap.threads == [listed[i]] and every week: Size {
+      heap.weeks.has(week) == (week < result.horizon and timeline.runs_through(listed[i], week))
+    }
+  }
+
+  horizon = horizon_of(timeline)
+  runners = names.listed(timeline, theme).map(thread => {
+    Heap { threads: [thread], weeks: timeline.part_weeks(thread, horizon).0 }
+  })
+
+  Race { lived: timeline.lived, horizon, heaps: runners, overtakings: overtakings_among(runners) }
+}
+
 fn horizon_of(timeline: Timeline) -> Size {
   claim every week: Int { (week < result) == is_in_sight(timeline, week) }
   claim timeline.lived <= result
@@ -104,10 +127,6 @@ fn horizon_of(timeline: Timeline) -> Size {
 
 fn overtakings_among(runners: [Heap]) -> List<Overtaking> {
   proved require every heap in runners { heaps.is_ascending(heap.weeks) }
-  proved require every i, ours in runners {
-    every j, theirs in runners { i == j or share_no_week(ours.weeks, theirs.weeks) }
-  }
-
   claim every it: Overtaking { result.has(it) == it.is_true_of(runners) }
   claim is_by_date(result)
 
@@ -138,25 +157,20 @@ fn overtakings_among(runners: [Heap]) -> List<Overtaking> {
   overtakings
 }
 
-// We overtake when they got to some size first, but we're the first to get to the next. So it isn't
-// overtaking to draw level, or to pull away from a heap that has only drawn level.
+// Whoever gets to a size first is then ahead. So we overtake when we're first to a size, and they
+// were first to the last one that wasn't a dead heat. Drawing level isn't enough.
 fn passing_weeks(ours: [Size], theirs: [Size]) -> List<Size> {
   proved require heaps.is_ascending(ours) and heaps.is_ascending(theirs)
-  proved require ours == theirs or share_no_week(ours, theirs)
-  claim every week: Size { result.has(week) == overtakes(ours, theirs, week) } by {
-    passing_is_overtaking(ours, theirs, week)
-  }
+  claim every week: Size { result.has(week) == overtakes(ours, theirs, week) }
 
-  var found = List<Size>()
-  for size in 1..min(ours.size, theirs.size + 1) {
-    was_behind = theirs[size - 1] < ours[size - 1]
-    gets_ahead = size == theirs.size or ours[size] < theirs[size]
-    if was_behind and gets_ahead { found.push(ours[size]) }
-  }
-
-  prove every week: Size {
-    found.has(week)
-      == any size in 1..ours.size { ours[size] == week and passes_at(ours, theirs, size) }
+  var found = List<Size>(), was_behind = false
+  for size in 0..min(ours.size, theirs.size + 1) {
+    if size == theirs.size or ours[size] < theirs[size] {
+      if was_behind { found.push(ours[size]) }
+      was_behind = false
+    } else if theirs[size] < ours[size] {
+      was_behind = true
+    }
   }
 
   found

@@ -1,3 +1,4 @@
+import ./life { Span }
 import ./samples { Days, Sketch, after_weeks, long_life, over_weeks, sketched }
 
 test "a heap overtakes in the week that it gets one more tile, even if that's still to come" {
@@ -59,31 +60,49 @@ test "an overtaking that has happened stays, at any age" {
   expect Race(after_weeks(5700, homes), :home).headline()?.week == 5600
 }
 
-// Adds one tile at a time, and remembers who last led in each pair.
-fn tally_slowly(timeline: Timeline, theme: Theme) -> List<Overtaking> {
-  today = heaps.sort_weeks(timeline, [theme], timeline.lived)
-  var sizes = List.filled(today.size, 0), leads = Set<(Size, Size)>(), found = List<Overtaking>()
+// Goes a week at a time, and remembers who last led in each pair. `gains` is given a runner and the
+// week's threads.
+fn tally_slowly(
+  timeline: Timeline,
+  theme: Theme,
+  runners: Size,
+  gains: fn(Size, [Size]) -> Bool,
+) -> List<Overtaking> {
+  var sizes = List.filled(runners, 0), leads = Set<(Size, Size)>(), found = List<Overtaking>()
   limits =
     [timeline.life.birth.plus_months(1200), timeline.today.plus_months(120)].filter_map(it => it)
   for week in 0..timeline.lived + 5218 {
     if limits.all(limit => timeline.first_day(week) >= limit) { break }
     threads = timeline.threads_in(week, [theme])
-    winner = today.find_where(heap => heap.threads == threads) else continue
-    sizes[winner] += 1
-    for loser, size in sizes {
-      if sizes[winner] <= size { continue }
-      if leads.has((loser, winner)) { found.push(Overtaking { week, winner, loser }) }
-      leads.swap_remove((loser, winner))
-      leads.add((winner, loser))
+    gainers = List.filled_by(runners, it => Size(it)).filter(it => gains(it, threads))
+    for gainer in gainers { sizes[gainer] += 1 }
+    for winner in gainers {
+      for loser, size in sizes {
+        if sizes[winner] <= size { continue }
+        if leads.has((loser, winner)) { found.push(Overtaking { week, winner, loser }) }
+        leads.swap_remove((loser, winner))
+        leads.add((winner, loser))
+      }
     }
   }
 
   found
 }
 
+fn tally_heaps(timeline: Timeline, theme: Theme) -> List<Overtaking> {
+  today = heaps.sort_weeks(timeline, [theme], timeline.lived)
+  tally_slowly(timeline, theme, today.size, (heap, threads) => today[heap].threads == threads)
+}
+
+fn tally_names(timeline: Timeline, theme: Theme) -> List<Overtaking> {
+  listed = names.listed(timeline, theme)
+  tally_slowly(timeline, theme, listed.size, (name, threads) => threads.has(listed[name]))
+}
+
 test "it agrees with a week-by-week tally" (sketches: List<Sketch>, days_old: Days) {
   timeline = sketched(sketches.map(it => Sketch { ..it, theme: :job }), days_old)
-  expect Race(timeline, :job).overtakings == tally_slowly(timeline, :job)
+  expect Race(timeline, :job).overtakings == tally_heaps(timeline, :job)
+  expect Race.of_names(timeline, :job).overtakings == tally_names(timeline, :job)
 }
 
 // The page takes a heap's label from the race, and its tiles from today's heap in that position.
@@ -96,7 +115,45 @@ test "a long life's runners are today's heaps, and it agrees with the tally too"
   race = Race(timeline, theme)
   so_far = race.heaps.map(it => Heap { ..it, weeks: it.weeks.filter(week => week < race.lived) })
   expect so_far == heaps.sort_weeks(timeline, [theme], timeline.lived)
-  expect race.overtakings == tally_slowly(timeline, theme)
+  expect race.overtakings == tally_heaps(timeline, theme)
+}
+
+test "so do a long life's names" (seed: u32, theme: Theme) {
+  set_time_limit(120s)
+  timeline = long_life(seed)
+  expect Race.of_names(timeline, theme).overtakings == tally_names(timeline, theme)
+}
+
+// Each bit says whether a name has that week, so they're often level, and often gain together.
+test "and so do two names over every five weeks that they could have" {
+  set_time_limit(120s)
+  for bits in 0..1024 {
+    var spans = List<Span>()
+    for bit in 0..10 {
+      week = bit % 5
+      if (bits >> bit) % 2 == 1 { spans.push(over_weeks(:job, "{bit / 5}", week, last: week)) }
+    }
+
+    timeline = after_weeks(5, spans)
+    expect Race.of_names(timeline, :job).overtakings == tally_names(timeline, :job)
+  }
+}
+
+test "names that stay level while both gain have one overtaking, when one gets ahead" {
+  timeline = after_weeks(99, [
+    over_weeks(:companion, "Ann", 0, last: 9),
+    over_weeks(:companion, "Bob", 10),
+    over_weeks(:companion, "Ann", 20, last: 29),
+  ])
+
+  expect Race.of_names(timeline, :companion).overtakings
+    == [Overtaking { week: 30, winner: 0, loser: 1 }]
+}
+
+test "a name doesn't overtake one that was never ahead, or race before it has a week" {
+  jobs = [over_weeks(:job, "A", 0, last: 9), over_weeks(:job, "B", 0, last: 4)]
+  race = Race.of_names(after_weeks(20, jobs + [over_weeks(:job, "C", 20)]), :job)
+  expect race.heaps.size == 2 and race.overtakings == []
 }
 
 test "a long story keeps the overtakings nearest to today, and counts the rest" {

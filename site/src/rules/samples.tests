@@ -1,6 +1,7 @@
 // Helpers that build lives for the tests.
 import random
 import time { Date }
+import ./draft { Draft }
 import ./life { Life, Span, Theme }
 import ./timeline { Timeline }
 import ./weeks
@@ -67,4 +68,27 @@ pub fn long_life(seed: u32) -> Timeline {
   }
 
   Timeline(life, today)
+}
+
+// Someone born on June 14, 1967, whose spans are typed as in the form: a name, From and Until.
+pub fn born_in_1967(theme: Theme, typed: [(Text, Text, Text)]) -> Life {
+  var life = Life(day("1967-06-14"))
+  for i, (name, from, until) in typed {
+    draft = Draft { id: "{i}", theme, name, from, until }
+    life.put(draft.to_span(life.birth) catch _ { panic("the span has a mistake") })
+  }
+
+  life
+}
+
+pub fn seven_companions() -> Life {
+  born_in_1967(:companion, [
+    ("Mum", "1967", "2015"),
+    ("Dad", "1967", "2004"),
+    ("Pete", "1986", "1990"),
+    ("David", "1993", ""),
+    ("Amy", "1997", ""),
+    ("Tom", "2000", ""),
+    ("Rex", "2009", "2021"),
+  ])
 }

@@ -1,6 +1,7 @@
 // A life's dates, turned into weeks.
 import time { Date }
 import unicode
+import ./heaps { is_ascending }
 import ./life { Life, Span, Theme }
 import ./weeks
 
@@ -170,6 +171,29 @@ pub fn Timeline.threads_in(self, week: Int, themes: [Theme]) -> List<Size> {
   }
 
   found
+}
+
+// Whether a week is a thread's, going only by the days that its spans' dates mean.
+pub spec fn Timeline.runs_through(self, thread: Size, week: Int) -> Bool {
+  any stretch in @stretches { stretch.thread == thread and has_week(@life, stretch.span, week) }
+}
+
+// Parts the first `count` weeks into those that a thread runs through, and the others.
+pub fn Timeline.part_weeks(self, thread: Size, count: Size) -> (List<Size>, List<Size>) {
+  claim every week: Size {
+    result.0.has(week) == (week < count and @runs_through(thread, week))
+  }
+
+  claim every week: Size { result.1.has(week) == (week < count and not result.0.has(week)) }
+  claim is_ascending(result.0) and is_ascending(result.1)
+
+  own = @stretches.filter(it => it.thread == thread)
+  var with_it = List<Size>(), without = List<Size>()
+  for week in 0..count {
+    if own.any(it => it.covers(week)) { with_it.push(week) } else { without.push(week) }
+  }
+
+  (with_it, without)
 }
 
 // How many of the weeks lived a thread runs through, whether or not it shares them.
