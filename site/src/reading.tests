@@ -93,3 +93,5 @@ pub fn rename(tab: BrowserTab, title: Str, typed: Str) {
 pub fn names_without_a_chapter(tab: BrowserTab) -> List<Text> {
   tab.texts(css(".spare-names .name"))
 }
+
+pub fn headline(tab: BrowserTab) -> Text { tab.texts(css(".caption strong")).join(" ") }

@@ -185,13 +185,27 @@ pub fn Race.size_before(self, heap: Size, week: Int) -> Size {
   @heaps[heap].weeks.partition_point(it => it < week)
 }
 
-// The next overtaking, or else the latest. It's no news when the unrecorded weeks overtake.
+// The next overtaking, or else the latest. Of those in one week, it has the first winner, and then
+// the first loser.
 pub fn Race.headline(self) -> Overtaking? {
+  claim (result is none) == @overtakings.is_empty()
   claim if result is some(it) { it.is_true_of(@heaps) }
+  claim if result is some(it) {
+    every other in @overtakings {
+      if other.week >= @lived { @lived <= it.week <= other.week } else { other.week <= it.week }
+    }
+  }
 
-  news = @overtakings.filter(it => not @heaps[it.winner].threads.is_empty())
-  if news.first_where(it => not @has_happened(it)) is some(next) { return next }
-  news.last()
+  claim if result is some(it) {
+    every other in @overtakings {
+      if other.week == it.week {
+        it.winner < other.winner or (it.winner == other.winner and it.loser <= other.loser)
+      }
+    }
+  }
+
+  nearest = @overtakings.first_where(it => not @has_happened(it)) else try @overtakings.last()
+  @overtakings.filter(it => it.week == nearest.week).min_by(it => (it.winner, it.loser))
 }
 
 // The overtakings that a heap had a part in. Of its wins and of its losses, it keeps the latest few

@@ -17,7 +17,7 @@ test "drawing level isn't overtaking, and nor is pulling away again" {
     over_weeks(:home, "A", 20),
   ]
 
-  expect Race(after_weeks(each(15, 40), homes), :home).headline() is none
+  expect Race.of_names(after_weeks(each(15, 40), homes), :home).headline() is none
 }
 
 test "the headline is the next overtaking, or else the latest" {
@@ -27,13 +27,24 @@ test "the headline is the next overtaking, or else the latest" {
     over_weeks(:home, "C", 15),
   ]
 
-  weeks = [16, 21, 99].map(lived => Race(after_weeks(lived, homes), :home).headline()?.week else 0)
-  expect weeks == [20, 25, 25]
+  races = [16, 21, 99].map(lived => Race.of_names(after_weeks(lived, homes), :home))
+  expect races.map(it => it.headline()?.week else 0) == [20, 25, 25]
+}
+
+test "of those in one week, the headline has the winner and then the loser that's listed first" {
+  (early, late) = (["b", "A"], ["d", "C"])
+  jobs =
+    early.map(it => over_weeks(:job, it, 0, last: 9)) + late.map(it => over_weeks(:job, it, 10))
+  (lived, winner, loser) = each((15, 2, 0), (99, 0, 2))
+  race = Race.of_names(after_weeks(lived, jobs), :job)
+  expect race.overtakings.map(it => it.week) == [20, 20, 20, 20]
+  expect race.headline() == Overtaking { week: 20, winner, loser }
 }
 
 test "the unrecorded weeks can overtake, but that's never the headline" {
-  race = Race(after_weeks(99, [over_weeks(:school, "A", 0, last: 9)]), :school)
-  expect race.overtakings.size == 1 and race.headline() is none
+  timeline = after_weeks(99, [over_weeks(:school, "A", 0, last: 9)])
+  expect Race(timeline, :school).overtakings.size == 1
+  expect Race.of_names(timeline, :school).headline() is none
 }
 
 // The hundredth birthday is in week 5,217, and ten years from the end of week 4,999 is in 5,521.
@@ -57,7 +68,7 @@ test "a forecast looks as far as the hundredth birthday, or ten years ahead if t
 
 test "an overtaking that has happened stays, at any age" {
   homes = [over_weeks(:home, "A", 0, last: 2799), over_weeks(:home, "B", 2800)]
-  expect Race(after_weeks(5700, homes), :home).headline()?.week == 5600
+  expect Race.of_names(after_weeks(5700, homes), :home).headline()?.week == 5600
 }
 
 // Goes a week at a time, and remembers who last led in each pair. `gains` is given a runner and the

@@ -92,3 +92,16 @@ pub fn seven_companions() -> Life {
     ("Rex", "2009", "2021"),
   ])
 }
+
+pub fn eight_homes() -> Life {
+  born_in_1967(:home, [
+    ("Hull", "1967", "1975"),
+    ("Derby", "1975", "1985"),
+    ("Bristol", "1985", "1988"),
+    ("Brixton", "1988", "1991"),
+    ("Hackney", "1991", "1996"),
+    ("Reading", "1996", "2009"),
+    ("Oxford", "2009", "2019"),
+    ("Lewes", "2019", ""),
+  ])
+}

@@ -10,7 +10,7 @@ pub view Caption() {
       if scene.chosen is :heaps(theme) and not journal.life.spans.any(it => it.theme == theme) {
         <strong>"No {theme.noun}s yet."</strong>
         " Add one, and its weeks will get a heap of their own."
-      } else if scene.race is some(race) {
+      } else if scene.name_race is some(race) {
         <strong>{heap_card.headline(race)}</strong>
         " Point at a heap for its story."
       } else if scene.chosen is :chapters {

@@ -42,7 +42,7 @@ pub view HeapCard(race: Race, heap: Size) {
   </article>
 }
 
-// One sentence on the whole race, to go above the heaps.
+// One sentence on the names' race, to go above the heaps.
 pub fn headline(race: Race) -> Text {
   overtaking = race.headline() else return "Every week is in just one heap."
   (winner, loser) = (name_of(race, overtaking.winner), name_of(race, overtaking.loser))
