@@ -18,10 +18,15 @@ var lit_span: Text? = none
 pub live layout = @chosen.lay_out(journal.timeline, journal.chapters, @width)
 pub live palette = colors.choose(journal.timeline)
 pub live race: Race? = if @chosen is :heaps(theme) { Race(journal.timeline, theme) } else { none }
-pub live name_race: Race? =
-  if @chosen is :heaps(theme) { Race.of_names(journal.timeline, theme) } else { none }
+
+pub live name_race: Race? = if @chosen is :heaps(theme) {
+  Race.of_names(journal.timeline, theme)
+} else {
+  none
+}
+
 pub live is_pouring = @poured_from is not none
-live resting = pour.at_rest(@layout, @chosen.themes())
+live resting = pour.at_rest(@layout, @chosen.shown_threads(journal.timeline))
 
 pub live pose = match @poured_from {
   some(from) => pour.between(from, @resting, @progress)

@@ -1,6 +1,6 @@
 // The ways to lay out a life.
 import ../rules/chapters { Chapter, run_end_to_end }
-import ../rules/heaps
+import ../rules/heaps { Heap }
 import ../rules/life { Theme }
 import ../rules/timeline { Timeline }
 import ../rules/weeks
@@ -9,19 +9,34 @@ import ./chapter_blocks
 import ./layout { Layout, Width }
 import ./shelves
 
-pub type Arrangement = calendar | chapters | heaps(Theme)
+pub type Arrangement = calendar | chapters | heaps(Theme) | following(thread: Size)
 
 pub fn Arrangement.label(self) -> Text {
   match self {
     :calendar => "Weeks"
     :chapters => "Chapters"
     :heaps(theme) => theme.heading
+    :following(_) => "One name"
   }
 }
 
-// The themes whose stripes show.
-pub fn Arrangement.themes(self) -> List<Theme> {
-  if self is :heaps(theme) { [theme] } else { Theme.all }
+// For each of the timeline's threads, whether its stripes show.
+pub fn Arrangement.shown_threads(self, timeline: Timeline) -> List<Bool> {
+  List.filled_by(timeline.threads.size, thread => match self {
+    :calendar | :chapters => true
+    :heaps(theme) => timeline.threads[thread].theme == theme
+    :following(followed) => thread == followed
+  })
+}
+
+pub fn Arrangement.has_heaps(self) -> Bool { self is :heaps(_) | :following(_) }
+
+pub fn Arrangement.heaps_in(self, timeline: Timeline) -> List<Heap> {
+  match self {
+    :calendar | :chapters => []
+    :heaps(theme) => heaps.sort_weeks(timeline, [theme], timeline.lived)
+    :following(thread) => heaps.follow(timeline, thread, timeline.lived)
+  }
 }
 
 pub fn Arrangement.lay_out(self, timeline: Timeline, chapters: [Chapter], width: Width) -> Layout {
@@ -37,11 +52,13 @@ pub fn Arrangement.lay_out(self, timeline: Timeline, chapters: [Chapter], width:
     shelves.stands_in_heaps(result, heaps.sort_weeks(timeline, [theme], timeline.lived))
   }
 
+  claim if self is :following(thread) {
+    shelves.stands_in_heaps(result, heaps.follow(timeline, thread, timeline.lived))
+  }
+
   match self {
     :calendar => calendar.arrange(timeline, chapters, width)
     :chapters => chapter_blocks.arrange(timeline, chapters, width)
-    :heaps(theme) => {
-      shelves.arrange(heaps.sort_weeks(timeline, [theme], timeline.lived), timeline.lived, width)
-    }
+    :heaps(_) | :following(_) => shelves.arrange(@heaps_in(timeline), timeline.lived, width)
   }
 }

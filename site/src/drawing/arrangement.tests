@@ -36,7 +36,7 @@ test "no tile is hidden or off the edge" (
 
 test "nor is one in the example, in the longest life, or in one that hasn't begun" {
   lived = each(example.life(), Life(day("1900-01-01")), Life(day("2030-01-01")))
-  chosen = each(Arrangement.calendar, :chapters, :heaps(:job))
+  chosen = each(Arrangement.calendar, :chapters, :heaps(:job), :following(0))
   width = each(240, 1100)
   expect_every_tile_shows(arranged(chosen, Timeline(lived, day("2027-03-01")), width), width)
 }
@@ -78,7 +78,7 @@ test "a life of 40 to 90 years shows every tile and label, in every arrangement"
 ) {
   set_time_limit(120s)
   timeline = long_life(seed)
-  for chosen in [Arrangement.calendar, :chapters, :heaps(theme)] {
+  for chosen in [Arrangement.calendar, :chapters, :heaps(theme), :following(seed % 8)] {
     laid_out = arranged(chosen, timeline, width)
     expect_every_tile_shows(laid_out, width)
     expect_every_label_shows(laid_out, width)

@@ -15,12 +15,12 @@ const columns = 5
 pub data Key { parts: List<Html> = [], bottom: Int }
 
 // A name with no week yet has no color in the picture, so it's left out.
-pub fn draw(timeline: Timeline, themes: [Theme], palette: [Paint], top: Int, width: Int) -> Key {
+pub fn draw(timeline: Timeline, shown: [Bool], palette: [Paint], top: Int, width: Int) -> Key {
   var key = Key { bottom: top }
-  for theme in themes {
+  for theme in Theme.all {
     var entries = List<(Text, Paint)>()
     for position, thread in timeline.threads {
-      if thread.theme == theme and timeline.weeks_with(position) > 0 {
+      if thread.theme == theme and shown[position] and timeline.weeks_with(position) > 0 {
         entries.push((thread.name, palette[position]))
       }
     }

@@ -26,8 +26,8 @@ data Label { lines: List<Text>, count: Text, height: Int }
 
 pub fn draw(chosen: Arrangement, timeline: Timeline, chapters: [Chapter]) -> Text {
   (laid_out, labels) = arrange(chosen, timeline, chapters)
-  palette = colors.choose(timeline)
-  var parts = tiles(timeline, palette, pour.at_rest(laid_out, chosen.themes()))
+  (palette, shown) = (colors.choose(timeline), chosen.shown_threads(timeline))
+  var parts = tiles(timeline, palette, pour.at_rest(laid_out, shown))
   for mark in laid_out.ages {
     parts.push("<text x='18' y='{mark.y + 9}' font-size='11' text-anchor='end'>{mark.age}</text>")
   }
@@ -35,11 +35,11 @@ pub fn draw(chosen: Arrangement, timeline: Timeline, chapters: [Chapter]) -> Tex
   for i, group in laid_out.groups {
     (area, label) = (group.label, labels[i])
     parts.push(
-      if chosen is :heaps(_) { label_below(area, label) } else { label_beside(area, label) }
+      if chosen.has_heaps() { label_below(area, label) } else { label_beside(area, label) }
     )
   }
 
-  key = color_key.draw(timeline, chosen.themes(), palette, laid_out.height, width)
+  key = color_key.draw(timeline, shown, palette, laid_out.height, width)
   dates = "{rough_date.write(timeline.life.birth)} to {rough_date.write(timeline.today)}"
   framed(parts + key.parts, "{wording.weeks(timeline.lived)}, from {dates}", key.bottom).xml()
 }
@@ -49,7 +49,7 @@ fn arrange(chosen: Arrangement, timeline: Timeline, chapters: [Chapter]) -> (Lay
   var laid_out = chosen.lay_out(timeline, chapters, width), labels = List<Label>()
   for i, (name, size) in names_and_sizes(chosen, timeline, chapters) {
     area = laid_out.groups[i].label
-    if chosen is :heaps(_) {
+    if chosen.has_heaps() {
       labels.push(fit_below(area, name, wording.weeks(size)))
       if labels[i].height > area.height {
         laid_out.open_gap(area.bottom(), labels[i].height - area.height)
@@ -83,9 +83,11 @@ fn names_and_sizes(
   timeline: Timeline,
   chapters: [Chapter],
 ) -> List<(Text, Int)> {
-  :heaps(theme) =
-    chosen else return chapters.map(it => (titles.of(it, timeline), it.stop - it.start))
-  all = heaps.sort_weeks(timeline, [theme], timeline.lived)
+  if not chosen.has_heaps() {
+    return chapters.map(it => (titles.of(it, timeline), it.stop - it.start))
+  }
+
+  all = chosen.heaps_in(timeline)
   all.map(heap => (heap.label(timeline, all), Int(heap.weeks.size)))
 }
 
@@ -95,8 +97,7 @@ fn tiles(timeline: Timeline, palette: [Paint], pose: Pose) -> List<Html> {
   var paths = List<Html>()
   for batch in heaps.sort_weeks(timeline, Theme.all, timeline.lived) {
     lines = stripes.lines(batch.weeks.map(week => pose.spots[week]), size)
-    paints = batch.threads.map(thread => palette[thread])
-    for stripe in [blank] + stripes.of(paints, size, pose.strengths) {
+    for stripe in [blank] + stripes.of(batch.threads, palette, size, pose.strengths) {
       paths.push("""
         <path d="{lines}" stroke="{stripe.color}" stroke-width="{stripe.thickness}"
           transform="translate(0 {stripe.middle})"/>

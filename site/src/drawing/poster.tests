@@ -148,6 +148,11 @@ test "every label is whole and in the frame, and clear of the tiles and all othe
   labels = if chosen is :heaps(theme) {
     all = heaps.sort_weeks(timeline, [theme], timeline.lived)
     all.map(heap => "{heap.label(timeline, all)} {wording.weeks(heap.weeks.size)}")
+  } else if chosen is :following(thread) {
+    own = timeline.weeks_with(thread)
+    name = timeline.threads.get(thread)?.name else ""
+    both = [(name, own), ("Other weeks", timeline.lived - own)].filter(it => it.1 > 0)
+    both.map(it => "{it.0} {wording.weeks(it.1)}")
   } else {
     proposed.map(it => "{titles.of(it, timeline)} {wording.weeks(it.stop - it.start)}")
   }
@@ -186,6 +191,7 @@ test "the key has just the names whose colors show, by theme, each after its own
       continue
     }
 
+    if chosen is :following(thread) and thread != position { continue }
     heading: (Text?, Text) = (none, paint.theme.heading)
     if not expected.has(heading) { expected.push(heading) }
     expected.push(("{paint.color}", timeline.threads[position].name))
@@ -197,4 +203,19 @@ test "the key has just the names whose colors show, by theme, each after its own
   expect written[last_label + 1..].map(it => (it.after, it.text)) == expected
   painted = Set.of(pieces(picture, `stroke="`, `"`).filter(it => it != "#d9d2c4"))
   expect Set.of(expected.filter_map(it => it.0)) == painted
+}
+
+test "a followed name's picture has its color on just its own weeks, and no other color" (
+  seed: u32,
+) {
+  set_time_limit(120s)
+  timeline = long_life(seed)
+  for thread, paint in colors.choose(timeline) {
+    if thread % 4 != seed % 4 { continue }
+    picture = draw(:following(thread), timeline, [])
+    paths = pieces(picture, `<path d="`, "/>").filter(it => not it.contains("#d9d2c4"))
+    expect paths.all(it => it.contains(`stroke="` + "{paint.color}"))
+    expect paths.sum(path => path.cut('"').0.bytes.count(it => it == 'M'))
+      == timeline.weeks_with(thread)
+  }
 }

@@ -1,16 +1,15 @@
 // The tiles' flight from one arrangement to the next. They leave in the order that they were
 // lived, so the heaps grow and overtake each other just as they did.
-import ../rules/life { Theme }
 import ./layout { Layout, Point }
 
 // The part of the whole pour for which any one tile is in the air.
 const flight = 0.32
 
-// The tiles at one instant. `strengths` says how fully each theme's stripes show, from 0 to 1.
+// The tiles at one instant. `strengths` says how fully each thread's stripes show, from 0 to 1.
 pub data Pose { spots: List<Point>, tile_size: Int, strengths: List<F64> }
 
-pub fn at_rest(layout: Layout, themes: [Theme]) -> Pose {
-  strengths = Theme.all.map(theme => if themes.has(theme) { 1.0 } else { 0.0 })
+pub fn at_rest(layout: Layout, shown_threads: [Bool]) -> Pose {
+  strengths = shown_threads.map(is_shown => if is_shown { 1.0 } else { 0.0 })
   Pose { spots: layout.spots, tile_size: layout.tile_size(), strengths }
 }
 
@@ -28,13 +27,14 @@ pub fn between(from: Pose, to: Pose, progress: F64) -> Pose {
   // Tiles shrink before they land, and grow once most have left, so that they seldom overlap.
   early = ease(progress / flight)
   growth = if to.tile_size < from.tile_size { early } else { ease(progress) }
+
+  // If a name has come or gone since the pour began, the positions are no longer the same threads'.
+  faded = if from.strengths.size == to.strengths.size { from.strengths } else { to.strengths }
+  strengths = List.filled_by(faded.size, i => mix(faded[i], to.strengths[i], early))
   Pose {
     spots,
     tile_size: to_pixel(mix(F64(from.tile_size), F64(to.tile_size), growth)),
-    strengths: List.filled_by(
-      to.strengths.size,
-      i => mix(from.strengths[i], to.strengths[i], early),
-    ),
+    strengths,
   }
 }
 

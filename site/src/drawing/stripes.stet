@@ -7,15 +7,15 @@ import ./layout { Point }
 // `middle` is measured down from the tile's top edge.
 pub data Stripe { color: Literal, middle: F64, thickness: F64 }
 
-// The paints share the tile by their themes' strengths. If those come to less than one whole
-// stripe, the rest of the tile is blank.
-pub fn of(paints: [Paint], tile_size: Int, strengths: [F64]) -> List<Stripe> {
-  whole = max(paints.sum(paint => strengths[Int(paint.theme)]), 1.0)
+// The threads share the tile by their strengths. If those come to less than one whole stripe, the
+// rest of the tile is blank.
+pub fn of(threads: [Size], palette: [Paint], tile_size: Int, strengths: [F64]) -> List<Stripe> {
+  whole = max(threads.sum(thread => strengths[thread]), 1.0)
   var stripes = List<Stripe>(), top = 0.0
-  for paint in paints {
-    thickness = F64(tile_size) * strengths[Int(paint.theme)] / whole
+  for thread in threads {
+    thickness = F64(tile_size) * strengths[thread] / whole
     if thickness == 0.0 { continue }
-    stripes.push(Stripe { color: paint.color, middle: top + thickness / 2.0, thickness })
+    stripes.push(Stripe { color: palette[thread].color, middle: top + thickness / 2.0, thickness })
     top += thickness
   }
 
@@ -23,8 +23,8 @@ pub fn of(paints: [Paint], tile_size: Int, strengths: [F64]) -> List<Stripe> {
 }
 
 test "the stripes that show fill the tile, side by side" {
-  paints = [Theme.home, :school, :job].map(theme => Paint { theme, color: "red" })
-  shown = of(paints, 10, [1.0, 0.0, 1.0, 0.0])
+  palette = Theme.all.map(theme => Paint { theme, color: "red" })
+  shown = of([0, 1, 2], palette, 10, [1.0, 0.0, 1.0, 0.0])
   expect shown.map(it => (it.middle, it.thickness)) == [(2.5, 5.0), (7.5, 5.0)]
 }
 

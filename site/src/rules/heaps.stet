@@ -4,7 +4,8 @@ import ./life { Theme }
 import ./timeline { Timeline }
 
 // All the weeks that have just these threads. With no threads, it's those with nothing recorded.
-pub data Heap { threads: List<Size>, weeks: List<Size> }
+// While a name is followed, its heap has all of its weeks, and a heap with no threads has the rest.
+pub data Heap { threads: List<Size>, weeks: List<Size>, is_the_rest: Bool = false }
 
 pub spec fn is_ascending(weeks: [Size]) -> Bool {
   every later in 0..weeks.size {
@@ -67,11 +68,44 @@ pub fn sort_weeks(timeline: Timeline, themes: [Theme], count: Size) -> List<Heap
   heaps
 }
 
+// Sorts the first `count` weeks into one thread's and the rest, and leaves out an empty heap.
+pub fn follow(timeline: Timeline, thread: Size, count: Size) -> List<Heap> {
+  // Each week is there exactly once, and nothing else is.
+  claim every week in 0..count { result.sum(heap => heap.weeks.count(it => it == week)) == 1 }
+  claim result.sum(heap => heap.weeks.size) == count
+
+  // The name's heap comes first and has just its own weeks, and the other has none of them.
+  claim every heap in result {
+    every week: Size {
+      heap.weeks.has(week)
+        == (week < count and timeline.runs_through(thread, week) != heap.is_the_rest)
+    }
+  }
+
+  claim every heap in result {
+    if heap.is_the_rest { heap.threads == [] } else { heap.threads == [thread] }
+  }
+
+  claim result.size < 2
+    or (result.size == 2 and not result[0].is_the_rest and result[1].is_the_rest)
+  claim every heap in result { heap.weeks.size > 0 and is_ascending(heap.weeks) }
+
+  (own, rest) = timeline.part_weeks(thread, count)
+  var heaps = List<Heap>()
+  if not own.is_empty() { heaps.push(Heap { threads: [thread], weeks: own }) }
+  if not rest.is_empty() {
+    heaps.push(Heap { threads: [], weeks: rest, is_the_rest: true })
+  }
+
+  heaps
+}
+
 // If a job has weeks in a shared heap too, its own heap says "only". Otherwise "Overtook the
 // bakery" would seem to be about all of the bakery's weeks.
 pub fn Heap.label(self, timeline: Timeline, all: [Heap]) -> Text {
   names = @threads.map(thread => timeline.threads[thread].name).join(" + ")
   match @threads {
+    [] if @is_the_rest => "Other weeks"
     [] => "Nothing recorded"
     [thread] if all.count(heap => heap.threads.has(thread)) > 1 => "{names} only"
     else => names

@@ -17,7 +17,6 @@ pub view Tiles() {
 view Batch(batch: Heap) {
   live size = scene.pose.tile_size
   live lines = stripes.lines(batch.weeks.map(week => scene.pose.spots[week]), @size)
-  live paints = batch.threads.map(thread => scene.palette[thread])
 
   <g class="batch" class.dimmed={scene.lit_thread is some(lit) and not batch.threads.has(lit)}>
     <path
@@ -26,7 +25,7 @@ view Batch(batch: Heap) {
       stroke-width={@size}
       transform="translate(0 {F64(@size) / 2.0})"
     />
-    for i, stripe in stripes.of(@paints, @size, scene.pose.strengths) key i {
+    for i, stripe in stripes.of(batch.threads, scene.palette, @size, scene.pose.strengths) key i {
       <path
         class="stripe"
         d={@lines}
