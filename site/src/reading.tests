@@ -81,7 +81,12 @@ pub fn change_from(tab: BrowserTab, name: Str, from: Str) {
 
 // Each heap's label, as far as its number of weeks.
 pub fn heap_sizes(tab: BrowserTab) -> List<Text> {
-  tab.texts(css(".heap")).map(it => "{it.cut_text(" week").0}")
+  tab.texts(css(".heap")).map(before_last_week)
+}
+
+fn before_last_week(text: Text) -> Text {
+  parts = text.split_text(" week").list()
+  parts[..parts.size - 1].join(" week")
 }
 
 pub fn rename(tab: BrowserTab, title: Str, typed: Str) {
@@ -95,3 +100,24 @@ pub fn names_without_a_chapter(tab: BrowserTab) -> List<Text> {
 }
 
 pub fn headline(tab: BrowserTab) -> Text { tab.texts(css(".caption strong")).join(" ") }
+
+// Each listed name, as far as its number of weeks.
+pub fn name_totals(tab: BrowserTab) -> List<Text> {
+  tab.texts(css(".names button")).map(before_last_week)
+}
+
+pub fn pressed_names(tab: BrowserTab) -> List<Text> {
+  tab.texts(css(".names [aria-pressed=true] .name"))
+}
+
+// Presses a listed name, and waits for the tiles to land.
+pub fn press_name(tab: BrowserTab, name: Str) {
+  tab.click(css(".names .name", text: name))
+  wait(4s)
+}
+
+// The overtakings on a heap's card.
+pub fn story(tab: BrowserTab, heap: Str) -> List<Text> {
+  tab.hover(css(".heap strong", text: heap))
+  tab.texts(css(".heap-card li"))
+}

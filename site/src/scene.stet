@@ -1,10 +1,12 @@
 // How the weeks are arranged on the screen.
+import unicode
 import ./drawing/arrangement { Arrangement }
 import ./drawing/colors
 import ./drawing/layout as placing { Width }
 import ./drawing/pour { Pose }
 import ./journal
 import ./rules/chapters { Grain }
+import ./rules/names
 import ./rules/race { Race }
 
 const pour_milliseconds = 2200.0
@@ -15,9 +17,21 @@ var poured_from: Pose? = none
 var progress = 0.0
 var lit_span: Text? = none
 
-pub live layout = @chosen.lay_out(journal.timeline, journal.chapters, @width)
+// An edit can move a thread, or respell it, so the one that's followed is known by its name's key.
+pub var followed_key: Text? = none
+
+pub live listed: List<Size> = if @chosen is :heaps(theme) { names.listed(journal.timeline, theme) } else { [] }
+pub live followed = @listed.first_where(thread => key_of(thread) == @followed_key)
+pub live showing = if @followed is some(thread) { Arrangement.following(thread) } else { @chosen }
+pub live layout = @showing.lay_out(journal.timeline, journal.chapters, @width)
 pub live palette = colors.choose(journal.timeline)
-pub live race: Race? = if @chosen is :heaps(theme) { Race(journal.timeline, theme) } else { none }
+
+// The race between the heaps that are showing.
+pub live race: Race? = match @showing {
+  :calendar | :chapters => none
+  :heaps(theme) => Race(journal.timeline, theme)
+  :following(thread) => Race.of_halves(journal.timeline, thread)
+}
 
 pub live name_race: Race? = if @chosen is :heaps(theme) {
   Race.of_names(journal.timeline, theme)
@@ -26,7 +40,7 @@ pub live name_race: Race? = if @chosen is :heaps(theme) {
 }
 
 pub live is_pouring = @poured_from is not none
-live resting = pour.at_rest(@layout, @chosen.shown_threads(journal.timeline))
+live resting = pour.at_rest(@layout, @showing.shown_threads(journal.timeline))
 
 pub live pose = match @poured_from {
   some(from) => pour.between(from, @resting, @progress)
@@ -42,6 +56,21 @@ pub fn rearrange(next: Arrangement) {
   if next == @chosen { return }
   start_pouring()
   @chosen = next
+  @followed_key = none
+}
+
+pub fn key_of(thread: Size) -> Text { unicode.name_key(journal.timeline.threads[thread].name) }
+
+pub fn toggle_following(thread: Size) {
+  start_pouring()
+  @followed_key = if @followed == thread { none } else { key_of(thread) }
+}
+
+// Otherwise it would be followed again if it came back.
+task let_go_of_unlisted_name {
+  run while @followed_key is not none and @followed is none
+
+  @followed_key = none
 }
 
 pub fn recut(grain: Grain) {

@@ -115,6 +115,29 @@ pub fn Race.of_names(timeline: Timeline, theme: Theme) -> Race {
   Race { lived: timeline.lived, horizon, heaps: runners, overtakings: overtakings_among(runners) }
 }
 
+// A name against the other weeks, so whichever is ahead has more than half of the life.
+pub fn Race.of_halves(timeline: Timeline, thread: Size) -> Race {
+  claim result.lived == timeline.lived
+  claim every week: Int { (week < result.horizon) == is_in_sight(timeline, week) }
+
+  // The runners are today's heaps, and each has just its own weeks, as far as the horizon.
+  claim every heap in result.heaps { heap.weeks[0] < timeline.lived }
+  claim every week in 0..timeline.lived {
+    any heap in result.heaps { heap.weeks.has(week) }
+  }
+
+  claim every heap in result.heaps {
+    every week: Size {
+      heap.weeks.has(week)
+        == (week < result.horizon and timeline.runs_through(thread, week) != heap.is_the_rest)
+    }
+  }
+
+  (lived, horizon) = (timeline.lived, horizon_of(timeline))
+  runners = heaps.follow(timeline, thread, horizon).filter(it => it.weeks[0] < lived)
+  Race { lived, horizon, heaps: runners, overtakings: overtakings_among(runners) }
+}
+
 fn horizon_of(timeline: Timeline) -> Size {
   claim every week: Int { (week < result) == is_in_sight(timeline, week) }
   claim timeline.lived <= result

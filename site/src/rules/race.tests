@@ -135,6 +135,32 @@ test "so do a long life's names" (seed: u32, theme: Theme) {
   expect Race.of_names(timeline, theme).overtakings == tally_names(timeline, theme)
 }
 
+test "so do a long life's halves, which are the heaps of a followed name" (
+  seed: u32,
+  theme: Theme,
+) {
+  set_time_limit(120s)
+  timeline = long_life(seed)
+  for thread in names.listed(timeline, theme) {
+    race = Race.of_halves(timeline, thread)
+    so_far = race.heaps.map(it => Heap { ..it, weeks: it.weeks.filter(week => week < race.lived) })
+    expect so_far == heaps.follow(timeline, thread, timeline.lived)
+    expect race.overtakings == tally_slowly(
+      timeline,
+      theme,
+      so_far.size,
+      (heap, threads) => threads.has(thread) == (heap == 0),
+    )
+  }
+}
+
+test "the other weeks don't race until there's one of them" {
+  homes = [over_weeks(:home, "A", 0, last: 9)]
+  expect Race.of_halves(after_weeks(10, homes), 0).headline() is none
+  expect Race.of_halves(after_weeks(11, homes), 0).headline()
+    == Overtaking { week: 20, winner: 1, loser: 0 }
+}
+
 // Each bit says whether a name has that week, so they're often level, and often gain together.
 test "and so do two names over every five weeks that they could have" {
   set_time_limit(120s)

@@ -10,6 +10,9 @@ pub view Caption() {
       if scene.chosen is :heaps(theme) and not journal.life.spans.any(it => it.theme == theme) {
         <strong>"No {theme.noun}s yet."</strong>
         " Add one, and its weeks will get a heap of their own."
+      } else if scene.followed is not none and scene.race is some(halves) {
+        <strong>{heap_card.halves_headline(halves)}</strong>
+        " Press the name again for all the heaps."
       } else if scene.name_race is some(race) {
         <strong>{heap_card.headline(race)}</strong>
         " Point at a heap for its story."

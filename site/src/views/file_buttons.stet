@@ -43,7 +43,7 @@ pub view FileButtons() {
 }
 
 fn save_picture() {
-  picture = poster.draw(scene.chosen, journal.timeline, journal.chapters)
+  picture = poster.draw(scene.showing, journal.timeline, journal.chapters)
   Files.download(Files.from_bytes("life-in-weeks.svg", "image/svg+xml", picture))
 }
 

@@ -1,12 +1,13 @@
 // What's said of a heap while someone points at it.
 import locale
 import ../journal
+import ../rules/example
 import ../rules/race { Overtaking, Race }
 import ../rules/weeks
 import ../wording
 import ./race_chart { RaceChart }
 
-pub view HeapCard(race: Race, heap: Size) {
+pub view HeapCard(race: Race, heap: Size, rival_noun: Str) {
   live size = race.size_before(heap, race.lived)
   live story = race.story_of(heap)
 
@@ -34,7 +35,7 @@ pub view HeapCard(race: Race, heap: Size) {
     }
     if @story.untold > 0 { <p>"And {@story.untold} more."</p> }
     if not @story.told.any(it => it.winner == heap) {
-      <p>"It hasn’t overtaken another heap, and isn’t on course to."</p>
+      <p>"It hasn’t overtaken another {rival_noun}, and isn’t on course to."</p>
     }
     if @story.told.any(it => not race.has_happened(it)) {
       <p>"Dates to come assume that life goes on as entered."</p>
@@ -47,8 +48,32 @@ pub fn headline(race: Race) -> Text {
   overtaking = race.headline() else return "Every week is in just one heap."
   (winner, loser) = (name_of(race, overtaking.winner), name_of(race, overtaking.loser))
   verb = if race.has_happened(overtaking) { "overtook" } else { "is on course to overtake" }
+  "{winner} {verb} {loser} on {date_and_age(overtaking)}."
+}
+
+// The same while a name is followed. Its heap is the first.
+pub fn halves_headline(race: Race) -> Text {
+  name = name_of(race, 0)
+  whose = if journal.is_example { "{example.name}’s" } else { "your" }
+  overtaking = race.headline() else {
+    own = race.size_before(0, race.lived)
+    return "{name} has {own.with_commas()} of {whose} {wording.weeks(race.lived)}."
+  }
+
+  verb = verb_for_half(overtaking.winner == 0, race.has_happened(overtaking))
+  "{name} {verb} half of {whose} life on {date_and_age(overtaking)}."
+}
+
+table verb_for_half(is_win: Bool, has_happened: Bool) -> Str {
+  true  | true  => "passed"
+  true  | false => "will pass"
+  false | true  => "fell below"
+  false | false => "will fall below"
+}
+
+fn date_and_age(overtaking: Overtaking) -> Text {
   age = weeks.age_on(journal.life.birth, journal.timeline.first_day(overtaking.week))
-  "{winner} {verb} {loser} on {date_of(overtaking)}, at age {age}."
+  "{date_of(overtaking)}, at age {age}"
 }
 
 fn from_side_of(heap: Size, race: Race, overtaking: Overtaking) -> Text {

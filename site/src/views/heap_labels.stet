@@ -41,7 +41,14 @@ pub view HeapLabels(race: Race) {
         }}
         popup_class="hover-card"
       >
-        <HeapCard race={race} heap={heap}/>
+        if scene.followed is some(thread)
+            and not race.heaps[heap].is_the_rest
+            and scene.name_race is some(name_race)
+            and scene.listed.find(thread) is some(place) {
+          <HeapCard race={name_race} heap={place} rival_noun="name"/>
+        } else {
+          <HeapCard race={race} heap={heap} rival_noun="heap"/>
+        }
       </floating.Panel>
     }
   }

@@ -7,6 +7,7 @@ import ../scene
 import ./caption { Caption }
 import ./chapter_notes { ChapterNotes }
 import ./heap_labels { HeapLabels }
+import ./name_list { NameList }
 import ./spare_names { SpareNames }
 import ./tiles { Tiles }
 import ./week_card { WeekPicker }
@@ -20,6 +21,7 @@ pub view Stage() {
     })
   }
 
+  <NameList/>
   <Caption/>
   if scene.chosen is :chapters { <SpareNames/> }
   <div id="stage" aria-busy={scene.is_pouring}>
@@ -33,7 +35,7 @@ pub view Stage() {
       <Tiles/>
     </svg>
     if scene.race is some(race) {
-      <HeapLabels key={scene.chosen.label()} race={race}/>
+      <HeapLabels key={(scene.chosen.label(), scene.followed_key)} race={race}/>
     } else {
       <WeekPicker key={scene.chosen.label()}/>
       <ChapterNotes key={scene.chosen.label()} is_brief={scene.chosen is :calendar}/>

@@ -1,0 +1,123 @@
+import test_tabs { BrowserTab, css, open_tab }
+import ../reading {
+  choose, headline, heap_sizes, name_totals, open_life, press_name, pressed_names, story,
+}
+import ../rules/life { Life }
+import ../rules/samples { born_in_1967, eight_homes, seven_companions }
+
+with test_tabs
+
+fn open_heaps(life: Life) -> BrowserTab {
+  tab = open_life(life)
+  choose(tab, life.spans[0].theme.heading)
+  tab
+}
+
+test "the names are listed with their totals, and only above heaps" {
+  set_time_limit(120s)
+  tab = open_heaps(seven_companions())
+  expect name_totals(tab)
+    == ["Mum 2,534", "Dad 1,960", "David 1,783", "Amy 1,574", "Tom 1,418", "Rex 679", "Pete 261"]
+  expect pressed_names(tab) == []
+  for other in ["Homes", "Weeks", "Chapters"] {
+    choose(tab, other)
+    expect tab.count(css(".names")) == 0
+  }
+}
+
+test "a followed name has a heap, a headline, and a card of its race with the other names" {
+  set_time_limit(120s)
+  tab = open_heaps(seven_companions())
+  press_name(tab, "David")
+  expect pressed_names(tab) == ["David"]
+  expect tab.texts(css(".heap")) == ["David 1,783 weeks · 57%", "Other weeks 1,333 weeks · 43%"]
+  expect headline(tab) == "David passed half of your life on Jul 18, 2018, at age 51."
+  expect story(tab, "David") == [
+    "Overtook Pete Dec 31, 1997",
+    "Will overtake Dad Jul 24, 2030",
+    "Will overtake Mum Jul 24, 2041",
+  ]
+  expect tab.texts(css(".heap-card p")) == ["Dates to come assume that life goes on as entered."]
+  expect story(tab, "Other weeks") == ["Overtaken by David Jul 18, 2018"]
+}
+
+test "another name is followed at once, and the same one again brings back all the heaps" {
+  set_time_limit(120s)
+  tab = open_heaps(seven_companions())
+  all = heap_sizes(tab)
+  press_name(tab, "Mum")
+  expect heap_sizes(tab) == ["Mum 2,534", "Other weeks 582"]
+  expect headline(tab) == "Mum will fall below half of your life on Jul 30, 2064, at age 97."
+  expect story(tab, "Mum") == ["Will be overtaken by David Jul 24, 2041"]
+  expect tab.texts(css(".heap-card p"))[..2]
+    == ["And 2 more.", "It hasn’t overtaken another name, and isn’t on course to."]
+  press_name(tab, "Tom")
+  expect headline(tab) == "Tom will pass half of your life on Jul 14, 2032, at age 65."
+  press_name(tab, "Rex")
+  expect headline(tab) == "Rex has 679 of your 3,116 weeks." and pressed_names(tab) == ["Rex"]
+  press_name(tab, "Rex")
+  expect heap_sizes(tab) == all and all.size == 9 and pressed_names(tab) == []
+}
+
+test "a name's overlapping spans count once, and a name that's still to come isn't listed" {
+  tab = open_heaps(born_in_1967(:job, [
+    ("Bank", "1 Jan 1990", "31 Dec 1999"),
+    ("bank", "1 Jan 1995", "31 Dec 2004"),
+    ("Choir", "1 Jan 2000", ""),
+    ("Museum", "2030", ""),
+  ]))
+
+  expect name_totals(tab) == ["Choir 1,418", "Bank 784"]
+  expect headline(tab) == "Choir overtook Bank on Jan 7, 2015, at age 47."
+  press_name(tab, "Bank")
+  expect heap_sizes(tab) == ["Bank 784", "Other weeks 2,332"]
+}
+
+test "names that stay level for ten weeks have just one overtaking" {
+  tab = open_heaps(born_in_1967(:companion, [
+    ("Ann", "14 Jun 1967", "22 Aug 1967"),
+    ("Bob", "23 Aug 1967", ""),
+    ("Ann", "1 Nov 1967", "9 Jan 1968"),
+  ]))
+
+  expect headline(tab) == "Bob overtook Ann on Jan 10, 1968, at age 0."
+  press_name(tab, "Bob")
+  expect headline(tab) == "Bob passed half of your life on Nov 1, 1967, at age 0."
+  expect story(tab, "Bob") == ["Overtook Ann Jan 10, 1968"]
+}
+
+test "a name that has every week is one heap" {
+  tab = open_heaps(born_in_1967(:home, [("Hull", "1967", "")]))
+  expect headline(tab) == "Every week is in just one heap."
+  press_name(tab, "Hull")
+  expect tab.texts(css(".heap")) == ["Hull 3,116 weeks · 100%"]
+  expect headline(tab) == "Hull has 3,116 of your 3,116 weeks."
+}
+
+test "eight homes have eight colors, and one can pass half of the life and fall below it" {
+  set_time_limit(120s)
+  tab = open_heaps(eight_homes())
+  expect name_totals(tab)[..4] == ["Reading 679", "Derby 521", "Oxford 521", "Lewes 427"]
+  swatches = List.filled_by(8, i => ".names button:nth-child({i + 1}) .swatch")
+  expect Set.of(swatches.map(it => reading.attribute(tab, it, "style"))).size == 8
+  press_name(tab, "Lewes")
+  for rival in ["Derby", "Oxford"] {
+    expect story(tab, "Lewes").has("Will overtake {rival} Dec 20, 2028")
+  }
+
+  press_name(tab, "Derby")
+  expect headline(tab) == "Derby fell below half of your life on Jun 3, 1987, at age 19."
+  expect story(tab, "Other weeks")
+    == ["Overtaken by Derby Jul 21, 1982", "Overtook Derby Jun 3, 1987"]
+}
+
+// Tiago starts in week 1,544, so he's ahead of the other weeks in week 3,088.
+test "the example speaks of Nora's life" {
+  set_time_limit(120s)
+  tab = open_tab("/")
+  choose(tab, "Companions")
+  press_name(tab, "Tiago")
+  expect headline(tab) == "Tiago will pass half of Nora’s life on Jan 24, 2037, at age 59."
+  press_name(tab, "Callum")
+  expect headline(tab) == "Callum has 295 of Nora’s 2,572 weeks."
+}
