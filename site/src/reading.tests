@@ -121,3 +121,14 @@ pub fn story(tab: BrowserTab, heap: Str) -> List<Text> {
   tab.hover(css(".heap strong", text: heap))
   tab.texts(css(".heap-card li"))
 }
+
+// The tiles that stand over each heap's label.
+pub fn tiles_by_heap(tab: BrowserTab) -> List<List<Tile>> {
+  (drawn, stage) = (tiles(tab), tab.bounding_box(css("#stage")))
+  tab.bounding_boxes(css(".heap")).map(box => {
+    drawn.filter(tile => {
+      0.0 <= stage.x + F64(tile.x + 1) - box.x < box.width
+        and 0.0 <= stage.y + F64(tile.y + 1) - box.y < box.height
+    })
+  })
+}

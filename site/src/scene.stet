@@ -20,7 +20,12 @@ var lit_span: Text? = none
 // An edit can move a thread, or respell it, so the one that's followed is known by its name's key.
 pub var followed_key: Text? = none
 
-pub live listed: List<Size> = if @chosen is :heaps(theme) { names.listed(journal.timeline, theme) } else { [] }
+pub live listed: List<Size> = if @chosen is :heaps(theme) {
+  names.listed(journal.timeline, theme)
+} else {
+  []
+}
+
 pub live followed = @listed.first_where(thread => key_of(thread) == @followed_key)
 pub live showing = if @followed is some(thread) { Arrangement.following(thread) } else { @chosen }
 pub live layout = @showing.lay_out(journal.timeline, journal.chapters, @width)

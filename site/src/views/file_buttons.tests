@@ -1,5 +1,6 @@
 import test_tabs { BrowserTab, css, open_tab }
-import ../reading { add_span, begin, choose, open_backup }
+import ../reading { add_span, begin, choose, open_backup, open_life, press_name }
+import ../rules/samples { seven_companions }
 
 with test_tabs
 
@@ -159,6 +160,24 @@ test "a picture's key and labels have a long name whole" {
   expect grid.contains(`stroke="#f5cf5b"`)
   expect words_of(grid.cut_text(`fill="#f5cf5b"`).1 else "") == name
   expect words_of(poured).contains("{name} 101 weeks")
+}
+
+test "while a name is followed, the picture has its two heaps, and a key of just that name" {
+  set_time_limit(120s)
+  tab = open_life(seven_companions())
+  choose(tab, "Companions")
+  press_name(tab, "David")
+  tab.click("Save a picture")
+  picture = tab.downloads()[0].text()
+  expect words_of(picture)
+    .ends_with("2027 David 1,783 weeks Other weeks 1,333 weeks Companions David")
+  var painted = Map<Text, Int>()
+  for path in picture.split_text(`<path d="`).list()[1..] {
+    parts = path.split('"').list()
+    painted.get_or_insert(parts[2], 0) += parts[0].bytes.count(it => it == 'M')
+  }
+
+  expect painted.keys() == ["#d9d2c4", "#f6a9b4"] and painted.values() == [3116, 1783]
 }
 
 fn words_of(markup: Str) -> Text {

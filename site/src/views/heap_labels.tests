@@ -27,13 +27,7 @@ test "each heap has as many tiles as its label says, with a stripe for each of i
     (drawn, names, sizes) =
       (tiles(tab), tab.texts(css(".heap strong")), tab.texts(css(".heap small")))
     expect drawn.size == 2572 and Set.of(drawn.map(it => (it.x, it.y))).size == 2572
-    stage = tab.bounding_box(css("#stage"))
-    for i, box in tab.bounding_boxes(css(".heap")) {
-      inside = drawn.filter(tile => {
-        0.0 <= stage.x + F64(tile.x + 1) - box.x < box.width
-          and 0.0 <= stage.y + F64(tile.y + 1) - box.y < box.height
-      })
-
+    for i, inside in reading.tiles_by_heap(tab) {
       stripes = if names[i] == "Nothing recorded" { 0 } else { names[i].split('+').list().size }
       expect sizes[i].starts_with("{inside.size.with_commas()} week")
       expect inside.all(tile => tile.colors.size == stripes and tile.colors == inside[0].colors)

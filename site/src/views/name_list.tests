@@ -1,4 +1,4 @@
-import test_tabs { BrowserTab, css, open_tab }
+import test_tabs { BrowserTab, css, open_blank_tab, open_tab, wait }
 import ../reading {
   choose, headline, heap_sizes, name_totals, open_life, press_name, pressed_names, story,
 }
@@ -120,4 +120,35 @@ test "the example speaks of Nora's life" {
   expect headline(tab) == "Tiago will pass half of Nora’s life on Jan 24, 2037, at age 59."
   press_name(tab, "Callum")
   expect headline(tab) == "Callum has 295 of Nora’s 2,572 weeks."
+}
+
+test "the keyboard follows a name, and stays on it" {
+  set_time_limit(120s)
+  tab = open_tab("/")
+  choose(tab, "Homes")
+  tab.focus(css(".names button:first-child"))
+  for key in ["tab", "enter"] { tab.press(key) }
+  expect heap_sizes(tab) == ["London 620", "Other weeks 1,952"]
+  expect tab.is_focused(css(".names [aria-pressed=true]"))
+  tab.press("space")
+  expect heap_sizes(tab).size == 6
+}
+
+test "on a phone the names wrap, and a tap follows one and closes an open card" {
+  set_time_limit(120s)
+  tab = open_blank_tab()
+  tab.add_touch_screen()
+  tab.resize(320, 740)
+  tab.visit("/")
+  choose(tab, "Schools")
+  boxes = tab.bounding_boxes(css(".names button"))
+  expect boxes[3].y > boxes[0].y and boxes.all(it => it.x + it.width <= 320.0 and it.height >= 24.0)
+  tab.tap(css("#heap-1"))
+  expect tab.is_visible(css(".heap-card"))
+  tab.tap(css(".names .name", text: "Art school"))
+  wait(4s)
+  expect heap_sizes(tab) == ["Art school 194", "Other weeks 2,378"]
+  expect not tab.is_visible(css(".heap-card"))
+  tab.tap(css("#heap-0"))
+  expect tab.texts(css(".heap-card h3")) == ["Art school"]
 }
