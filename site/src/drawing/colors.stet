@@ -5,8 +5,8 @@ import ../rules/life { Theme }
 import ../rules/timeline { Timeline }
 
 const greens: [Literal; 10] = [
-  "#1f8a78", "#86c9a0", "#4c7d3a", "#b2cc62", "#17a7ad", "#9adbd6", "#146572", "#52ac46", "#6be6a4",
-  "#2ccbe3",
+  "#1f8a78", "#86c9a0", "#4c7d3a", "#b2cc62", "#17a7ad", "#9adbd6", "#52ac46", "#2ccbe3", "#146572",
+  "#6be6a4",
 ]
 
 const golds: [Literal; 10] = [
