@@ -48,3 +48,7 @@ main { grid-area: main }
   overflow-wrap: anywhere;
   pointer-events: none;
 }
+
+/* So it can't be scrolled. If there's too little room beside its heap, it slides over the heap. */
+#heap-card { max-height: calc(100dvh - 10px) !important }
+#heap-card[data-side="bottom"] { translate: 0 min(0px, var(--available-height) - 100%) }

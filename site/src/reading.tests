@@ -132,3 +132,8 @@ pub fn tiles_by_heap(tab: BrowserTab) -> List<List<Tile>> {
     })
   })
 }
+
+pub fn as_rgb(hex: Str) -> Text {
+  parts = [1, 3, 5].filter_map(at => hex[at..at + 2].parse_digits(16))
+  "rgb({parts[0]}, {parts[1]}, {parts[2]})"
+}

@@ -1,6 +1,6 @@
 // Each theme has a family of colors. They go from dark to light and back, so that a thread stands
 // out from the one before it, and they all show on both a light page and a dark one.
-import ../rules/heaps
+import ../rules/heaps { Heap }
 import ../rules/life { Theme }
 import ../rules/timeline { Timeline }
 
@@ -52,6 +52,24 @@ pub fn choose(timeline: Timeline) -> List<Paint> {
 fn clashes(color: Literal, tiles: [List<Literal>]) -> (Int, Int) {
   repeating = tiles.filter(tile => tile.has(color))
   (repeating.count(tile => tile.all(it => it == color)), repeating.size)
+}
+
+const unrecorded_line: Literal = "#a39a89"
+
+// A color for each heap's line on one chart. A heap of one name has that name's. A shared heap has
+// that of its newest name that's free, or else any of its theme's that is.
+pub fn of_lines(lines: [Heap], palette: [Paint]) -> List<Literal> {
+  var chosen =
+    lines.map(it => if it.threads is [only] { palette[only].color } else { unrecorded_line })
+  for i, line in lines {
+    if line.threads.size < 2 { continue }
+    own = line.threads.reversed().map(thread => palette[thread].color)
+    choices = own + family_of(palette[line.threads[0]].theme).map(it => it)
+    free = choices.first_where(it => not chosen.has(it)) else own[0]
+    chosen[i] = free
+  }
+
+  chosen
 }
 
 table family_of(theme: Theme) -> [Literal; 10] {

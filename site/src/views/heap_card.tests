@@ -1,6 +1,6 @@
 import test_tabs { BrowserTab, css, open_blank_tab, open_tab }
 import ../reading { add_span, attribute, begin, choose, open_life }
-import ../rules/samples { born_in_2000, over_weeks }
+import ../rules/samples { born_in_2000, over_weeks, seven_companions }
 
 with test_tabs
 
@@ -108,7 +108,45 @@ test "each line of the chart has its own heap's color, and reaches its size at t
     expect attribute(tab, "{lines[i]} :first-child", "points").ends_with(" 246.5,{y}")
   }
 
-  expect attribute(tab, ".race text:last-of-type", "x") == "246.5"
+  expect attribute(tab, ".race > text:last-of-type", "x") == "246.5"
+}
+
+// Lisbon ends with 900 tiles, and the others as they are today.
+test "the chart numbers its lines' ends from the top, and its key says whose each is" {
+  tab = open_heaps("Homes")
+  tab.hover(heap("Lisbon"))
+  expect tab.texts(css(".line-key div"))
+    == ["1 Lisbon", "2 Leeds", "3 London", "4 Whitby", "5 Glasgow", "6 Nothing recorded"]
+  expect tab.texts(css(".line-key .own")) == ["1 Lisbon"]
+  for i, (color, y) in [
+    ("#17a7ad", 0), ("#86c9a0", 13), ("#b2cc62", 26), ("#1f8a78", 46), ("#4c7d3a", 65),
+    ("#a39a89", 81),
+  ] {
+    tag = ".tag:nth-of-type({i + 7})"
+    expect tab.texts(css(tag)) == ["{i + 1}"] and attribute(tab, "{tag} text", "y") == "{y}"
+    expect attribute(tab, "{tag} path", "d") == "M282 {y}L293 {y}"
+    expect attribute(tab, "{tag} path", "stroke") == color
+    expect attribute(tab, ".line-key div:nth-child({i + 1}) .sample", "style")
+      .contains(reading.as_rgb(color))
+  }
+}
+
+test "on every striped heap's card, each line has a color and a number of its own, and all fits a phone" {
+  set_time_limit(120s)
+  tab = open_life(seven_companions())
+  tab.resize(360, 740)
+  choose(tab, "Companions")
+  for i in 0..9 {
+    tab.focus(css("#heap-{i}"))
+    count = tab.count(css(".runner"))
+    strokes =
+      List.filled_by(count, line => attribute(tab, ".runner:nth-of-type({line + 1})", "stroke"))
+    expect count > 1 and Set.of(strokes).size == count
+    expect Set.of(tab.texts(css(".line-key .name"))).size == count
+    expect tab.texts(css(".line-key .own .name")) == tab.texts(css(".heap-card h3"))
+    card = tab.bounding_box(css(".heap-card"))
+    expect card.y >= 0.0 and card.y + card.height <= 740.0
+  }
 }
 
 // Settled passed six short stays in the last ten weeks, and will pass the blank weeks in 2053.
@@ -158,6 +196,6 @@ test "a date is forecast if it's before the hundredth birthday, or within ten ye
 test "a chart stops where the forecasts do" {
   set_time_limit(120s)
   tab = open_farm_and_flat(1947, 1997)
-  expect attribute(tab, ".race text:last-of-type", "x") == "223.2"
+  expect attribute(tab, ".race > text:last-of-type", "x") == "223.2"
   expect attribute(tab, ".race .own .forecast", "points").ends_with(" 279.1,0.5 280.0,0.0")
 }

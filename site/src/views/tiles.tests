@@ -1,5 +1,5 @@
 import test_tabs { open_tab }
-import ../reading { attribute, begin, open_life }
+import ../reading { as_rgb, attribute, begin, open_life }
 import ../rules/samples { born_in_2000, over_weeks }
 
 with test_tabs
@@ -9,11 +9,6 @@ test "a week with nothing recorded is painted as a whole square" {
   expect reading.tiles(tab)[0].size == 10
   expect attribute(tab, ".blank", "stroke-width") == "10"
   expect attribute(tab, ".blank", "transform") == "translate(0 5)"
-}
-
-fn as_rgb(hex: Str) -> Text {
-  parts = [1, 3, 5].filter_map(at => hex[at..at + 2].parse_digits(16))
-  "rgb({parts[0]}, {parts[1]}, {parts[2]})"
 }
 
 test "each span's swatch is the color of a stripe on its weeks" {
