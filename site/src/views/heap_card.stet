@@ -10,17 +10,21 @@ import ./race_chart { RaceChart }
 pub view HeapCard(race: Race, heap: Size, rival_noun: Str) {
   live size = race.size_before(heap, race.lived)
   live story = race.story_of(heap)
+  live shared = race.heaps[heap].threads.filter(it => journal.timeline.weeks_with(it) > @size)
 
   <article class="heap-card">
     <header>
       <h3>{race.heaps[heap].label(journal.timeline, race.heaps)}</h3>
       <span>{wording.duration(@size)}</span>
     </header>
-    for thread in race.heaps[heap].threads {
-      (name, total) = (journal.timeline.threads[thread].name, journal.timeline.weeks_with(thread))
-      if total > @size {
-        <p>"{name} has {wording.weeks(total)} across all the heaps."</p>
-      }
+    if not @shared.is_empty() {
+      <div class="totals">
+        for thread in @shared {
+          (name, total) =
+            (journal.timeline.threads[thread].name, journal.timeline.weeks_with(thread))
+          <p>"{name} has {wording.weeks(total)} across all the heaps."</p>
+        }
+      </div>
     }
     if not @story.told.is_empty() {
       <RaceChart race={race} heap={heap} marks={@story.told}/>

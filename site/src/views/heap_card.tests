@@ -149,6 +149,21 @@ test "on every striped heap's card, each line has a color and a number of its ow
   }
 }
 
+test "the lines that give each name's total are the list's, with no gaps between them" {
+  set_time_limit(120s)
+  tab = open_life(seven_companions())
+  choose(tab, "Companions")
+  tab.hover(heap("David + Amy + Tom"))
+  expect tab.texts(css(".totals p")) == [
+    "David has 1,783 weeks across all the heaps.",
+    "Amy has 1,574 weeks across all the heaps.",
+    "Tom has 1,418 weeks across all the heaps.",
+  ]
+
+  lines = tab.bounding_boxes(css(".totals p"))
+  for i in 1..3 { expect lines[i].y - lines[i - 1].y <= 18.0 }
+}
+
 // Settled passed six short stays in the last ten weeks, and will pass the blank weeks in 2053.
 test "a card doesn't say that what it leaves out is further off than what it lists" {
   stays = List.filled_by(6, i => over_weeks(:home, "Stay {i}", 10 * i, last: 11 * i))
