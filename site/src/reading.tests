@@ -80,9 +80,7 @@ pub fn change_from(tab: BrowserTab, name: Str, from: Str) {
 }
 
 // Each heap's label, as far as its number of weeks.
-pub fn heap_sizes(tab: BrowserTab) -> List<Text> {
-  tab.texts(css(".heap")).map(before_last_week)
-}
+pub fn heap_sizes(tab: BrowserTab) -> List<Text> { tab.texts(css(".heap")).map(before_last_week) }
 
 fn before_last_week(text: Text) -> Text {
   parts = text.split_text(" week").list()

@@ -21,6 +21,10 @@ pub fn listed(timeline: Timeline, theme: Theme) -> List<Size> {
 
   var found = List<Size>()
   for position, thread in timeline.threads {
+    invariant every later in 0..found.size {
+      found[later] < position and every earlier in 0..later { found[earlier] != found[later] }
+    }
+
     if thread.theme == theme and timeline.weeks_with(position) > 0 { found.push(position) }
   }
 

@@ -184,10 +184,18 @@ fn overtakings_among(runners: [Heap]) -> List<Overtaking> {
 // were first to the last one that wasn't a dead heat. Drawing level isn't enough.
 fn passing_weeks(ours: [Size], theirs: [Size]) -> List<Size> {
   proved require heaps.is_ascending(ours) and heaps.is_ascending(theirs)
-  claim every week: Size { result.has(week) == overtakes(ours, theirs, week) }
+  claim every week: Size { result.has(week) == overtakes(ours, theirs, week) } by {
+    passing_is_overtaking(ours, theirs, week)
+  }
 
   var found = List<Size>(), was_behind = false
   for size in 0..min(ours.size, theirs.size + 1) {
+    invariant was_behind == any lost in 0..size { trails_since(ours, theirs, lost, size) }
+    invariant every week: Size {
+      found.has(week)
+        == any done in 1..size { ours[done] == week and passes_at(ours, theirs, done) }
+    }
+
     if size == theirs.size or ours[size] < theirs[size] {
       if was_behind { found.push(ours[size]) }
       was_behind = false

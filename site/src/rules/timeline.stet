@@ -175,7 +175,9 @@ pub fn Timeline.threads_in(self, week: Int, themes: [Theme]) -> List<Size> {
 
 // Whether a week is a thread's, going only by the days that its spans' dates mean.
 pub spec fn Timeline.runs_through(self, thread: Size, week: Int) -> Bool {
-  any stretch in @stretches { stretch.thread == thread and has_week(@life, stretch.span, week) }
+  any stretch in @stretches {
+    stretch.thread == thread and has_week(@life, stretch.span, week)
+  }
 }
 
 // Parts the first `count` weeks into those that a thread runs through, and the others.
@@ -184,12 +186,22 @@ pub fn Timeline.part_weeks(self, thread: Size, count: Size) -> (List<Size>, List
     result.0.has(week) == (week < count and @runs_through(thread, week))
   }
 
-  claim every week: Size { result.1.has(week) == (week < count and not result.0.has(week)) }
+  claim every week: Size {
+    result.1.has(week) == (week < count and not result.0.has(week))
+  }
+
   claim is_ascending(result.0) and is_ascending(result.1)
+  claim every week in 0..count {
+    result.0.count(it => it == week) + result.1.count(it => it == week) == 1
+  }
 
   own = @stretches.filter(it => it.thread == thread)
   var with_it = List<Size>(), without = List<Size>()
   for week in 0..count {
+    invariant every other in 0..count {
+      with_it.count(it => it == other) + without.count(it => it == other) == Int(other < week)
+    }
+
     if own.any(it => it.covers(week)) { with_it.push(week) } else { without.push(week) }
   }
 

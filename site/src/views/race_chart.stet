@@ -28,7 +28,8 @@ pub view RaceChart(race: Race, heap: Size, marks: List<Overtaking>) {
   live strokes = colors.of_lines(@runners.map(it => race.heaps[it]), scene.palette)
 
   // Positions in `runners`, in the order that their lines end, from the top down.
-  live ranking = List.filled_by(@runners.size, i => i).sorted_by(i => -race.size_before(@runners[i], @last_week))
+  live ranking =
+    List.filled_by(@runners.size, i => i).sorted_by(i => -race.size_before(@runners[i], @last_week))
   live ends = @ranking.map(i => @scale.row(race.size_before(@runners[i], @last_week)))
   live tags = line_tags.place(@ends, height)
   live bottom = max(height + 18, (@tags.last() else 0) + 6)

@@ -1,15 +1,20 @@
 // Why comparing two heaps' weeks, size by size, finds the same overtakings as counting their tiles.
 part of race
 
-spec fn share_no_week(ours: [Size], theirs: [Size]) -> Bool {
-  every week in ours { not theirs.has(week) }
+// They got to the size at `lost` first, and every later one before `size` was a dead heat.
+spec fn trails_since(ours: [Size], theirs: [Size], lost: Int, size: Int) -> Bool {
+  0 <= lost < size
+    and size <= ours.size
+    and size <= theirs.size
+    and theirs[lost] < ours[lost]
+    and every tied in lost + 1..size { ours[tied] == theirs[tied] }
 }
 
 spec fn passes_at(ours: [Size], theirs: [Size], size: Int) -> Bool {
   1 <= size < ours.size
     and size <= theirs.size
-    and theirs[size - 1] < ours[size - 1]
     and (size == theirs.size or ours[size] < theirs[size])
+    and any lost in 0..size { trails_since(ours, theirs, lost, size) }
 }
 
 proof fn counts_up_to(weeks: [Size], week: Int, size: Int) {
@@ -18,13 +23,32 @@ proof fn counts_up_to(weeks: [Size], week: Int, size: Int) {
   claim (tiles_before(weeks, week) <= size) == (size == weeks.size or weeks[size] >= week)
 }
 
-proof fn passing_overtakes(ours: [Size], theirs: [Size], size: Int) {
-  require heaps.is_ascending(ours) and heaps.is_ascending(theirs) and passes_at(ours, theirs, size)
+proof fn stays_level(ours: [Size], theirs: [Size], lost: Int, size: Int, week: Int) {
+  require heaps.is_ascending(ours) and heaps.is_ascending(theirs)
+  require trails_since(ours, theirs, lost, size) and passes_at(ours, theirs, size)
+  require ours[lost] < week <= ours[size]
+  claim lead(ours, theirs, week) == 0
+
+  tiles = tiles_before(ours, week)
+  counts_up_to(ours, week, lost + 1)
+  counts_up_to(ours, week, size)
+  counts_up_to(ours, week, tiles)
+  counts_up_to(theirs, week, tiles)
+}
+
+proof fn passing_overtakes(ours: [Size], theirs: [Size], lost: Int, size: Int) {
+  require heaps.is_ascending(ours) and heaps.is_ascending(theirs)
+  require trails_since(ours, theirs, lost, size) and passes_at(ours, theirs, size)
   claim overtakes(ours, theirs, ours[size])
 
-  (behind, week) = (ours[size - 1], ours[size])
-  counts_up_to(theirs, behind, size)
-  prove every since in behind + 1..=week { lead(ours, theirs, since) == 0 }
+  (behind, week) = (ours[lost], ours[size])
+  counts_up_to(ours, behind, lost)
+  counts_up_to(theirs, behind, lost + 1)
+  counts_up_to(ours, week + 1, size + 1)
+  counts_up_to(theirs, week + 1, size)
+  prove every since in behind + 1..=week { lead(ours, theirs, since) == 0 } by {
+    stays_level(ours, theirs, lost, size, since)
+  }
 }
 
 proof fn one_tile_a_week(weeks: [Size], week: Int) {
@@ -43,41 +67,55 @@ proof fn overtaking_takes_a_tile(ours: [Size], theirs: [Size], week: Size) {
   one_tile_a_week(ours, week)
 }
 
-// Two heaps never grow in the same week, so while they stay level, neither grows.
-proof fn level_heaps_stand_still(ours: [Size], theirs: [Size], from: Int, to: Int) {
-  require heaps.is_ascending(ours) and heaps.is_ascending(theirs) and from <= to
-  require share_no_week(ours, theirs)
-  require every since in from..=to { lead(ours, theirs, since) == 0 }
-  decreases to - from
-  claim tiles_before(ours, from) == tiles_before(ours, to)
+// If they're level both before and after one of our weeks, it's one of theirs too.
+proof fn is_dead_heat(ours: [Size], theirs: [Size], size: Int) {
+  require heaps.is_ascending(ours) and heaps.is_ascending(theirs) and 0 <= size < ours.size
+  require lead(ours, theirs, ours[size]) == 0 and lead(ours, theirs, ours[size] + 1) == 0
+  claim size < theirs.size and ours[size] == theirs[size]
 
-  if from < to { level_heaps_stand_still(ours, theirs, from + 1, to) }
+  counts_up_to(ours, ours[size], size)
+  one_tile_a_week(ours, ours[size])
+  one_tile_a_week(theirs, ours[size])
 }
 
 proof fn overtaking_passes(ours: [Size], theirs: [Size], behind: Int, week: Int) {
   require heaps.is_ascending(ours) and heaps.is_ascending(theirs) and behind < week
-  require share_no_week(ours, theirs)
   require lead(ours, theirs, behind) < 0 and lead(ours, theirs, week + 1) > 0
   require every since in behind + 1..=week { lead(ours, theirs, since) == 0 }
 
   spec size = tiles_before(ours, week)
   claim passes_at(ours, theirs, size) and ours[size] == week
 
-  level_heaps_stand_still(ours, theirs, behind + 1, week)
+  lost = tiles_before(ours, behind)
   one_tile_a_week(ours, behind)
-  counts_up_to(theirs, behind, size)
+  one_tile_a_week(theirs, behind)
+  one_tile_a_week(ours, week)
+  one_tile_a_week(theirs, week)
+  counts_up_to(theirs, behind, lost + 1)
+  counts_up_to(theirs, week + 1, size)
+  prove ours[lost] == behind and ours[size] == week
+  prove every tied in lost + 1..size { ours[tied] == theirs[tied] } by {
+    is_dead_heat(ours, theirs, tied)
+  }
+
+  prove trails_since(ours, theirs, lost, size)
 }
 
 proof fn passing_is_overtaking(ours: [Size], theirs: [Size], week: Int) {
   require heaps.is_ascending(ours) and heaps.is_ascending(theirs)
-  require ours == theirs or share_no_week(ours, theirs)
   claim overtakes(ours, theirs, week)
     == any size in 1..ours.size { ours[size] == week and passes_at(ours, theirs, size) }
 
   prove every size in 1..ours.size {
     if passes_at(ours, theirs, size) { overtakes(ours, theirs, ours[size]) }
   } by {
-    passing_overtakes(ours, theirs, size)
+    prove every lost in 0..size {
+      if trails_since(ours, theirs, lost, size) and passes_at(ours, theirs, size) {
+        overtakes(ours, theirs, ours[size])
+      }
+    } by {
+      passing_overtakes(ours, theirs, lost, size)
+    }
   }
 
   tiles = tiles_before(ours, week)
