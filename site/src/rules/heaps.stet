@@ -13,6 +13,10 @@ pub spec fn is_ascending(weeks: [Size]) -> Bool {
   }
 }
 
+pub spec fn weeks_across(all: [Heap], thread: Size) -> Int {
+  all.sum(heap => if heap.threads.has(thread) { heap.weeks.size } else { 0 })
+}
+
 // Sorts the first `count` weeks by their threads of these themes. The oldest heap comes first.
 pub fn sort_weeks(timeline: Timeline, themes: [Theme], count: Size) -> List<Heap> {
   // Each week is there exactly once, and nothing else is.
@@ -42,6 +46,12 @@ pub fn sort_weeks(timeline: Timeline, themes: [Theme], count: Size) -> List<Heap
     every earlier in 0..later { result[earlier].weeks[0] < result[later].weeks[0] }
   }
 
+  // The heaps that a thread is in add up to its weeks.
+  claim every thread: Size {
+    weeks_across(result, thread)
+      == range_list(0, count).count(week => timeline.threads_in(week, themes).has(thread))
+  }
+
   var heaps = List<Heap>()
   for week in 0..count {
     // Without these, the proof takes a long search, and doesn't always succeed.
@@ -56,6 +66,11 @@ pub fn sort_weeks(timeline: Timeline, themes: [Theme], count: Size) -> List<Heap
 
     invariant every later in 0..heaps.size {
       every earlier in 0..later { heaps[earlier].weeks[0] < heaps[later].weeks[0] }
+    }
+
+    invariant every thread: Size {
+      weeks_across(heaps, thread)
+        == range_list(0, week).count(done => timeline.threads_in(done, themes).has(thread))
     }
 
     threads = timeline.threads_in(week, themes)
@@ -89,6 +104,12 @@ pub fn follow(timeline: Timeline, thread: Size, count: Size) -> List<Heap> {
   claim result.size < 2
     or (result.size == 2 and not result[0].is_the_rest and result[1].is_the_rest)
   claim every heap in result { heap.weeks.size > 0 and is_ascending(heap.weeks) }
+
+  claim every heap in result {
+    if timeline.lived <= count and not heap.is_the_rest {
+      heap.weeks.count(it => it < timeline.lived) == timeline.weeks_with(thread)
+    }
+  }
 
   (own, rest) = timeline.part_weeks(thread, count)
   var heaps = List<Heap>()

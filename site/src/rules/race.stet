@@ -99,12 +99,21 @@ pub fn Race.of_names(timeline: Timeline, theme: Theme) -> Race {
   claim result.lived == timeline.lived
   claim every week: Int { (week < result.horizon) == is_in_sight(timeline, week) }
 
+  claim every it in result.overtakings { is_in_sight(timeline, it.week) } by {
+    overtaking_takes_a_tile(result.heaps[it.winner].weeks, result.heaps[it.loser].weeks, it.week)
+  }
+
   // The runners are the listed names, in order, and each has just its own weeks.
   claim result.heaps.size == listed.size
   claim every i, heap in result.heaps {
     heap.threads == [listed[i]] and every week: Size {
       heap.weeks.has(week) == (week < result.horizon and timeline.runs_through(listed[i], week))
     }
+  }
+
+  // Today, each has the total that the list gives.
+  claim every i, heap in result.heaps {
+    tiles_before(heap.weeks, timeline.lived) == timeline.weeks_with(listed[i])
   }
 
   horizon = horizon_of(timeline)
@@ -131,6 +140,17 @@ pub fn Race.of_halves(timeline: Timeline, thread: Size) -> Race {
       heap.weeks.has(week)
         == (week < result.horizon and timeline.runs_through(thread, week) != heap.is_the_rest)
     }
+  }
+
+  claim every it in result.overtakings { is_in_sight(timeline, it.week) } by {
+    overtaking_takes_a_tile(result.heaps[it.winner].weeks, result.heaps[it.loser].weeks, it.week)
+  }
+
+  // A listed name runs first, and today it has the total that the list gives.
+  claim if timeline.weeks_with(thread) > 0 {
+    result.heaps.first() is some(own)
+      and own.threads == [thread]
+      and tiles_before(own.weeks, timeline.lived) == timeline.weeks_with(thread)
   }
 
   (lived, horizon) = (timeline.lived, horizon_of(timeline))

@@ -191,6 +191,7 @@ pub fn Timeline.part_weeks(self, thread: Size, count: Size) -> (List<Size>, List
   }
 
   claim is_ascending(result.0) and is_ascending(result.1)
+  claim if @lived <= count { result.0.count(it => it < @lived) == @weeks_with(thread) }
   claim every week in 0..count {
     result.0.count(it => it == week) + result.1.count(it => it == week) == 1
   }
@@ -198,6 +199,9 @@ pub fn Timeline.part_weeks(self, thread: Size, count: Size) -> (List<Size>, List
   own = @stretches.filter(it => it.thread == thread)
   var with_it = List<Size>(), without = List<Size>()
   for week in 0..count {
+    invariant with_it.count(it => it < @lived)
+      == range_list(0, min(week, @lived)).count(done => @runs_through(thread, done))
+
     invariant every other in 0..count {
       with_it.count(it => it == other) + without.count(it => it == other) == Int(other < week)
     }
