@@ -30,8 +30,6 @@ proof fn stays_level(ours: [Size], theirs: [Size], lost: Int, size: Int, week: I
   claim lead(ours, theirs, week) == 0
 
   tiles = tiles_before(ours, week)
-  counts_up_to(ours, week, lost + 1)
-  counts_up_to(ours, week, size)
   counts_up_to(ours, week, tiles)
   counts_up_to(theirs, week, tiles)
 }
@@ -45,7 +43,6 @@ proof fn passing_overtakes(ours: [Size], theirs: [Size], lost: Int, size: Int) {
   counts_up_to(ours, behind, lost)
   counts_up_to(theirs, behind, lost + 1)
   counts_up_to(ours, week + 1, size + 1)
-  counts_up_to(theirs, week + 1, size)
   prove every since in behind + 1..=week { lead(ours, theirs, since) == 0 } by {
     stays_level(ours, theirs, lost, size, since)
   }
@@ -74,7 +71,6 @@ proof fn is_dead_heat(ours: [Size], theirs: [Size], size: Int) {
   claim size < theirs.size and ours[size] == theirs[size]
 
   counts_up_to(ours, ours[size], size)
-  one_tile_a_week(ours, ours[size])
   one_tile_a_week(theirs, ours[size])
 }
 
@@ -88,7 +84,6 @@ proof fn overtaking_passes(ours: [Size], theirs: [Size], behind: Int, week: Int)
 
   lost = tiles_before(ours, behind)
   one_tile_a_week(ours, behind)
-  one_tile_a_week(theirs, behind)
   one_tile_a_week(ours, week)
   one_tile_a_week(theirs, week)
   counts_up_to(theirs, behind, lost + 1)
@@ -97,8 +92,6 @@ proof fn overtaking_passes(ours: [Size], theirs: [Size], behind: Int, week: Int)
   prove every tied in lost + 1..size { ours[tied] == theirs[tied] } by {
     is_dead_heat(ours, theirs, tied)
   }
-
-  prove trails_since(ours, theirs, lost, size)
 }
 
 proof fn passing_is_overtaking(ours: [Size], theirs: [Size], week: Int) {
