@@ -114,6 +114,19 @@ test "it's the same name after an earlier one is added, a respelling or a new bi
   expect not name_totals(tab).any(it => it.starts_with("Pete"))
 }
 
+test "another tab can swap the whole life in the middle of a pour to a name, with a card open" {
+  set_time_limit(120s)
+  tab = open_following("David")
+  tab.click(css(".names .name", text: "Rex"))
+  wait(500ms)
+  tab.focus(css("#heap-0"))
+  expect tab.texts(css(".heap-card h3")) == ["Rex"]
+  tab.store(:local, "life", `{"life": {"birth": "2027-02-01"}}`)
+  expect tiles(tab).size == 5 and not tab.is_visible(css(".heap-card"))
+  wait(4s)
+  expect heap_sizes(tab) == ["Nothing recorded 5"] and headline(tab) == "No companions yet."
+}
+
 test "choosing another arrangement ends it, and so does a reload" {
   set_time_limit(120s)
   tab = open_following("Amy")
