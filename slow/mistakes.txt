@@ -166,8 +166,8 @@ views/heap_labels.stet: test views/heap_labels.tests
 + class.unrecorded={not race
 
 views/race_chart.stet: test views/heap_card.tests
-- stroke={color_of(race, runner)}
-+ stroke={color_of(race, heap)}
+- heap} stroke={@strokes[i]}
++ heap} stroke={@strokes[i / 2]}
 
 views/race_chart.stet: test views/heap_card.tests
 - growth(race, runner, 0,
@@ -340,3 +340,63 @@ drawing/color_key.stet: test drawing/poster.tests
 journal.stet: test views/file_buttons.tests
 - , "life.replaced"]
 + ]
+
+rules/race.stet: prove rules/race.stet
+- } else if theirs[size] < ours[size] {
++ } else {
+
+rules/race.stet: test rules/race.tests
+- } else if theirs[size] < ours[size] {
++ } else {
+
+rules/race.stet: prove rules/race.stet
+- (it.winner, it.loser))
++ (it.loser, it.winner))
+
+rules/race.stet: prove rules/race.stet
+- heaps.follow(timeline, thread, horizon)
++ heaps.follow(timeline, thread, lived)
+
+rules/names.stet: prove rules/names.stet
+- timeline.weeks_with(position) > 0
++ timeline.weeks_with(position) > 1
+
+rules/names.stet: test rules/names.tests
+- text_order.sort_key(timeline.threads[it].name)
++ timeline.threads[it].name
+
+rules/heaps.stet: prove rules/heaps.stet
+- if not rest.is_empty()
++ if rest.size > 1
+
+drawing/arrangement.stet: test drawing/poster.tests
+- thread == followed
++ thread >= followed
+
+scene.stet: test scene.tests
+- run while @followed_key is not none and @followed is none
++ run while @followed_key is not none and @listed.is_empty()
+
+scene.stet: test scene.tests
+- unicode.name_key(journal.timeline.threads[thread].name)
++ unicode.trim(journal.timeline.threads[thread].name)
+
+views/heap_labels.stet: test views/name_list.tests
+- heap={place}
++ heap={place / 2}
+
+views/name_list.stet: test scene.tests
+- <Swatch thread={thread}/>
++ <Swatch thread={thread / 2}/>
+
+views/heap_card.stet: test views/name_list.tests
+- overtaking.winner == 0
++ overtaking.loser == 0
+
+views/file_buttons.stet: test views/file_buttons.tests
+- scene.showing
++ scene.chosen
+
+views/race_chart.stet: test views/heap_card.tests
+- race.heaps[@runners[i]].label
++ race.heaps[@runners[rank]].label
