@@ -41,8 +41,9 @@ tested. So is all that the views and the saved picture draw, which the tests rea
 
 - Proved: each arrangement has one position for each week. At rest, no two of its tiles overlap, and
   none is off the edge, at any width from 240 pixels. Each week is sorted into exactly one heap, and
-  stands in that heap's area. The prologue and the chapters run from birth to today with no gap or
-  overlap. Each frame of a pour has one position for each week, though tiles may cross in the air.
+  stands in that heap's area. A followed name's heap has just its own weeks. The prologue and the
+  chapters run from birth to today with no gap or overlap. Each frame of a pour has one position for
+  each week, though tiles may cross in the air.
 - Only tested: that a tile is painted at each of those positions, that a pour ends with the tiles at
   rest, and that each label is by its own tiles and clear of the others. The tests include generated
   lives of 40 to 90 years.
@@ -68,6 +69,15 @@ tested. So is all that the views and the saved picture draw, which the tests rea
   below, and they count toward its own theme and name. A span always keeps its first week, and no
   day of it falls in a week that's blank for its theme.
 
+**A name's total is the same wherever it's shown, and is the sum of the heaps that it's in.**
+
+- Proved: the total is the number of weeks lived that the name's spans cover. The theme's heaps that
+  have the name add up to it, and so do its heap when it's followed and its line in the races. The
+  list has just the theme's names with a week lived, once each, with the largest first.
+- Only tested: that each button, label, card and headline shows the right name's total, and which
+  name is being followed. Ties are proved to go by Stet's sorting key, but that it's alphabetical is
+  only tested.
+
 **A rough date means a day within the year or month that was typed.**
 
 - Proved: a span ends within its saved Until's year or month, or on its exact day, and not before it
@@ -77,13 +87,15 @@ tested. So is all that the views and the saved picture draw, which the tests rea
 
 **The overtaking dates are true.**
 
-- Proved: an overtaking is found for a week exactly when that week's tile puts one of today's heaps
-  ahead of another that was last ahead of it, from birth to the forecasts' limit. The headline and
-  the cards choose only from those. A card has the latest week in which its heap overtook, and the
-  next, and counts what it leaves out. Turning a week into its first day, and a day into an age, are
-  proved too.
-- Only tested: which others they choose, that none is listed twice, whether each is past or to come,
-  and putting the names and dates into words.
+- Proved: an overtaking is found for a week exactly when that week puts one of today's heaps ahead
+  of another that was last ahead of it, from birth to the forecasts' limit. The same goes for the
+  listed names, and for a followed name's two heaps. The headline has the next, or else the latest,
+  with a tie settled as below. The cards choose only from those that are found. A card has the
+  latest week in which its heap or name overtook, and the next, and counts what it leaves out.
+  Turning a week into its first day, and a day into an age, are proved too.
+- Only tested: which race the page gives to the headline and to each card, which others the cards
+  choose, that none is listed twice, whether each is past or to come, and putting the names and
+  dates into words.
 
 **A chapter's name is on a chapter or in the list, until you replace, clear or forget it.**
 
@@ -125,7 +137,8 @@ The rest is only tested, including the stripes' colors and saving.
   from today, and a card's chart stops there too. Forecasts are among today's heaps, and assume that
   open spans carry on, and that future dates come true.
 - A theme lists its names that have a week lived, with the largest total first. A shared week counts
-  once for each of its names. Ties are alphabetical, ignoring case.
+  once for each of its names. Ties are alphabetical, ignoring case and accents, and "Flat 2" comes
+  before "Flat 10".
 - The listed names race by the heaps' rules and limit, but two may gain in the same week. A name
   overtakes when its total gets ahead of one that was last ahead, so drawing level isn't enough.
 - The headline tells of the names' next overtaking, or else the latest. If several share that week,
@@ -135,8 +148,11 @@ The rest is only tested, including the stripes' colors and saving.
   half of the life or falling below it. With no such time, it gives the name's weeks. The name's
   card tells of its race with the other names, and the card of "Other weeks" of these two heaps.
 - Following ends when you press the name again, choose another arrangement or reload, or when the
-  name leaves the list, even if it then comes back.
-- A card's chart numbers the end of each line, and has a key that says whose it is.
+  name leaves the list, even if it then comes back. Renaming its last span counts as leaving, but a
+  change of case doesn't.
+- A card's chart numbers the end of each line, and has a key that says whose it is. A striped heap's
+  line takes a color that no other line has, if there is one. A card that has too little room beside
+  its heap slides over it.
 - A card lists the last four times that its heap overtook and the next three, with the last two
   times that it was overtaken and the next one. It counts the rest.
 - A name begins in a week if it has a day in it and none in the week before, and ends likewise. So a
