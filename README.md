@@ -13,8 +13,8 @@ only been tried in Chromium.
 
 The brief doesn't settle these. Each says what the page does now.
 
-- **Should a name that has every week so far be forecast to fall below half?** Its "Other weeks" is
-  empty and left out, and forecasts are among today's heaps, so there's none until that has a week.
+- **May a very long chapter be cut where a span is only renewed?** It isn't, since nothing began or
+  ended there to give the second part a title or notes. With no other week to cut at, it stays whole.
 
 ## Using it
 
@@ -24,7 +24,8 @@ date can be as rough as `1998` or `Sep 1998`.
 - **Weeks** has a row for each year. Point at a tile, or use the arrow keys, to read that week.
   Point at a span in the list, or tab to it, to light its weeks.
 - **Chapters** pulls the grid apart where several things changed together. Ask for fewer or more,
-  and click one to name it. A name that loses its chapter is listed above them.
+  and click one to name it. A very long one is cut in two. A name that loses its chapter is listed
+  above them.
 - **Homes, Schools, Jobs and Companions** pour the tiles into heaps. Hover over a heap, tap it or
   tab to it, to see when it overtook others, or will. The theme's names are listed above. Press one
   to follow it, which pours the life into its weeks and the others, and press it again to go back.
@@ -147,6 +148,11 @@ The rest is only tested, including the stripes' colors and saving.
   none. The headline tells when one of the two next overtakes the other, or last did, as passing
   half of the life or falling below it. With no such time, it gives the name's weeks. The name's
   card tells of its race with the other names, and the card of "Other weeks" of these two heaps.
+- A name that has every week so far isn't forecast to fall below half, even if its span has an end
+  to come. Its "Other weeks" is empty, and doesn't race until it has a week.
+- In a window of 1,280 pixels or more, a followed name and "Other weeks" stand side by side for any
+  life of up to 100 years, with smaller tiles if need be. That goes by the room for the tiles, from
+  800 pixels, so it holds in some narrower windows too, and in a saved picture.
 - Following ends when you press the name again, choose another arrangement or reload, or when the
   name leaves the list, even if it then comes back. Renaming its last span counts as leaving, but a
   change of case doesn't.
@@ -161,6 +167,14 @@ The rest is only tested, including the stripes' colors and saving.
   counts as one, but each companion's beginning and ending is a change of its own. The strongest
   are taken first, and then the earliest, and a beginning weighs twice as much as an ending. A
   finished chapter lasts at least 130 weeks, or 365 with Fewer, or 40 with More.
+- With Natural and More, a finished chapter of more than 780 weeks is cut in two, and then each part
+  is treated the same way. Fewer cuts nothing, and the prologue and the chapter that you're in are
+  never cut. While a chapter is cut, the line above the chapters says so.
+- A cut needs no turning point, but it falls in a week when a name begins or ends, and leaves both
+  parts as long as a finished chapter has to be. Of those weeks it takes the one that makes the parts
+  most nearly equal, and the earlier of two that are as good. With none, the chapter stays whole.
+- The first part keeps the chapter's start, its notes and any name that you gave it. The second is a
+  proposed chapter like any other, and its notes give what began and ended in its first week.
 - The weeks before the first chapter are a prologue, and not a proposed chapter, since no span need
   start at birth. So it isn't held to the shortest chapter's length, and can be as short as a week.
   Like a chapter, it can hold a turning point that lost to a stronger one close by.
