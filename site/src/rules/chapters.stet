@@ -1,4 +1,4 @@
-// Cuts a life into chapters at its strongest turning points.
+// Divides a life into chapters at its strongest turning points, and cuts the very long ones in two.
 import json { Json }
 import time { Date }
 import ./life { Life }
@@ -15,8 +15,11 @@ pub table Grain | label: Str | shortest: Int {
 
 pub Grain is Json
 
+// A finished chapter of more weeks than this is cut in two, if it can be.
+const longest = 780
+
 // It holds the weeks from `start` up to, but not including, `stop`.
-pub data Chapter { start: Int, stop: Int, changes: List<Change> }
+pub data Chapter { start: Int, stop: Int, changes: List<Change>, starts_at_a_cut: Bool = false }
 
 pub spec fn run_end_to_end(chapters: [Chapter], lived: Size) -> Bool {
   chapters.size > 0
@@ -44,6 +47,35 @@ spec fn outranks(chapter: Chapter, point: TurningPoint) -> Bool {
 // The first of these is the prologue. It isn't proposed: it's what comes before the first chapter,
 // and it's there so that every week has a place.
 pub fn propose(timeline: Timeline, grain: Grain) -> List<Chapter> {
+  whole = at_turning_points(timeline, grain)
+  if grain == :broad { return whole }
+  cut_long_ones(whole, turning_points.changes_so_far(timeline), grain.shortest)
+}
+
+// The prologue is first and the chapter that's under way is last, so only those between are cut.
+fn cut_long_ones(whole: [Chapter], all: [Change], shortest: Int) -> List<Chapter> {
+  var chapters: List<Chapter> = whole, position = 1
+  while position < chapters.size - 1 {
+    (start, stop) = (chapters[position].start, chapters[position].stop)
+    if stop - start > longest and best_cut(start, stop, all, shortest) is some(week) {
+      changes = all.filter(it => it.week == week)
+      chapters[position].stop = week
+      chapters.insert(position + 1, Chapter { start: week, stop, changes, starts_at_a_cut: true })
+    } else {
+      position += 1
+    }
+  }
+
+  chapters
+}
+
+// Of the weeks with a change that leave both parts long enough, the one nearest to the middle.
+fn best_cut(start: Int, stop: Int, all: [Change], shortest: Int) -> Int? {
+  allowed = all.map(it => it.week).filter(week => start + shortest <= week <= stop - shortest)
+  allowed.min_by(week => ((2 * week - start - stop).abs(), week))
+}
+
+fn at_turning_points(timeline: Timeline, grain: Grain) -> List<Chapter> {
   claim every i in 1..result.size { a_span_starts_or_ends(timeline.life, result[i].start) }
   claim every i in 1..result.size { things_changed(result[i].changes) >= 2 }
 

@@ -1,3 +1,4 @@
+import random
 import ./life { Span, Theme }
 import ./samples { after_weeks, day, long_life, over_weeks, span }
 
@@ -96,6 +97,59 @@ test "a job that's renewed just as another begins adds no change" {
   ]) == [0]
 }
 
+// A chapter runs from week 100 to `stop`, and a companion comes in each of these weeks by itself.
+fn with_arrivals(arrivals: [Int], stop: Int = 1100) -> Timeline {
+  alone = arrivals.map(week => over_weeks(:companion, "Friend {week}", week))
+  after_weeks(stop + 50, turning(100) + alone + turning(stop))
+}
+
+fn cuts(timeline: Timeline, grain: Grain = :natural) -> List<Int> {
+  propose(timeline, grain).filter(it => it.starts_at_a_cut).map(it => it.start)
+}
+
+test "a chapter of more than 780 weeks is cut, except with Fewer" {
+  grain = each(Grain.all)
+  expect cuts(with_arrivals([490], stop: 880), grain: grain) == []
+  expect cuts(with_arrivals([490], stop: 881), grain: grain)
+    == if grain == :broad { [] } else { [490] }
+}
+
+test "the cut is the nearest to the middle, or the earlier of two" {
+  expect cuts(with_arrivals([400, 550, 650])) == [550]
+  expect cuts(with_arrivals([400, 550, 649])) == [649]
+  expect cuts(with_arrivals([550, 650], stop: 1101)) == [650]
+}
+
+test "a cut leaves no part shorter than a finished chapter has to be" {
+  (grain, shortest) = each((Grain.natural, 130), (Grain.fine, 40))
+  (enough, too_near) = each((100 + shortest, 99 + shortest), (1100 - shortest, 1101 - shortest))
+  expect cuts(with_arrivals([enough]), grain: grain) == [enough]
+  expect cuts(with_arrivals([too_near]), grain: grain) == []
+}
+
+test "each part is cut in its turn, if it's still too long" {
+  expect cuts(with_arrivals([500, 880, 1200], stop: 1661)) == [880, 1200]
+  expect cuts(with_arrivals([500, 881, 1200], stop: 1661)) == [500, 881]
+  expect cuts(with_arrivals([300, 500, 700, 2000], stop: 4000)) == [700, 2000]
+}
+
+test "the prologue and the chapter that's under way are never cut" {
+  alone = [500, 1500].map(week => over_weeks(:companion, "Friend {week}", week))
+  expect cuts(after_weeks(2000, alone)) == []
+  expect cuts(after_weeks(2000, alone + turning(1000))) == []
+}
+
+test "a renewal is nowhere to cut" {
+  renewed = [over_weeks(:home, "A", 0, last: 599), over_weeks(:home, "A", 600)]
+  expect cuts(after_weeks(1200, turning(100) + renewed + turning(1100))) == []
+}
+
+test "the second part has just the changes of its first week" {
+  move = [over_weeks(:home, "A", 0, last: 599), over_weeks(:home, "B", 600)]
+  timeline = after_weeks(1200, turning(100) + move + turning(1100))
+  expect propose(timeline, :natural)[2].changes.map(it => (it.week, it.kind)) == [(600, :began)]
+}
+
 // Compares each week with the ones on either side, going by the dates as they were entered.
 fn changes_slowly(timeline: Timeline) -> List<Change> {
   var found = List<Change>()
@@ -142,9 +196,45 @@ fn starts_slowly(timeline: Timeline, shortest: Int) -> List<Int> {
   [0] + taken.sorted()
 }
 
+// Tries each week of the chapter, from the first on.
+fn cuts_slowly(start: Int, stop: Int, changes: [Change], shortest: Int) -> List<Int> {
+  if stop - start <= 780 { return [] }
+  var best: Int? = none, best_difference = stop - start
+  for week in start..stop {
+    (first, second) = (week - start, stop - week)
+    if min(first, second) < shortest or not changes.any(it => it.week == week) { continue }
+    if (first - second).abs() < best_difference {
+      (best, best_difference) = (some(week), (first - second).abs())
+    }
+  }
+
+  cut = best else return []
+  cuts_slowly(start, cut, changes, shortest) + [cut] + cuts_slowly(cut, stop, changes, shortest)
+}
+
+fn expect_as_found_slowly(timeline: Timeline, grain: Grain) {
+  (shortest, changes) = ([365, 130, 40][Int(grain)], changes_slowly(timeline))
+  whole = starts_slowly(timeline, shortest)
+  var cut_at = List<Int>()
+  for i in 2..whole.size {
+    if grain != :broad {
+      cut_at.append(cuts_slowly(whole[i - 1], whole[i], changes, shortest))
+    }
+  }
+
+  expect propose(timeline, grain).map(it => it.start) == (whole + cut_at).sorted()
+  expect cuts(timeline, grain: grain) == cut_at
+}
+
 test "a long life's chapters agree with a week-by-week search" (seed: u32, grain: Grain) {
   set_time_limit(120s)
-  timeline = long_life(seed)
-  proposed = propose(timeline, grain)
-  expect proposed.map(it => it.start) == starts_slowly(timeline, [365, 130, 40][Int(grain)])
+  expect_as_found_slowly(long_life(seed), grain)
+}
+
+// Those lives seldom have a change by itself. Here they're on every 20th week, so ties are common.
+test "and so do those of a life with few turning points" (seed: u32, grain: Grain) {
+  set_time_limit(120s)
+  var rng = random.new(seed)
+  arrivals = List.filled_by(rng.below(20), _ => 20 * rng.below(200))
+  expect_as_found_slowly(with_arrivals(arrivals, stop: 800 + 20 * rng.below(160)), grain)
 }

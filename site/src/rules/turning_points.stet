@@ -95,7 +95,7 @@ pub fn things_changed(changes: [Change]) -> Int {
 }
 
 // Nothing changes where a thread just carries on into another of its spans.
-fn changes_so_far(timeline: Timeline) -> List<Change> {
+pub fn changes_so_far(timeline: Timeline) -> List<Change> {
   claim every change in result {
     0 < change.week < timeline.lived and a_span_starts_or_ends(timeline.life, change.week)
   }
