@@ -79,6 +79,12 @@ pub fn change_from(tab: BrowserTab, name: Str, from: Str) {
   tab.click("Save")
 }
 
+pub fn change_until(tab: BrowserTab, name: Str, until: Str) {
+  open_span(tab, name)
+  tab.type("Until", until)
+  tab.click("Save")
+}
+
 // Each heap's label, as far as its number of weeks.
 pub fn heap_sizes(tab: BrowserTab) -> List<Text> { tab.texts(css(".heap")).map(before_last_week) }
 

@@ -22,6 +22,7 @@ pub view Caption() {
           if found == 0 { "No chapters yet." } else { "{found.with_noun("chapter", "chapters")}." }
         </strong>
         " A chapter begins where several things changed within four months."
+        if journal.chapters.any(it => it.starts_at_a_cut) { " A very long one is cut in two." }
       } else if journal.life.spans.is_empty() {
         <strong>"These are your weeks, a year to a row."</strong>
         " Add a home, a school, a job or a companion to color them in."
