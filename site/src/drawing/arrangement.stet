@@ -9,6 +9,9 @@ import ./chapter_blocks
 import ./layout { Layout, Width }
 import ./shelves
 
+// The least room for any two heaps of 100 years. A window of 1,280 pixels leaves nearly 900.
+const room_to_compare = 800
+
 pub type Arrangement = calendar | chapters | heaps(Theme) | following(thread: Size)
 
 pub fn Arrangement.label(self) -> Text {
@@ -59,6 +62,9 @@ pub fn Arrangement.lay_out(self, timeline: Timeline, chapters: [Chapter], width:
   match self {
     :calendar => calendar.arrange(timeline, chapters, width)
     :chapters => chapter_blocks.arrange(timeline, chapters, width)
-    :heaps(_) | :following(_) => shelves.arrange(@heaps_in(timeline), timeline.lived, width)
+    :heaps(_) | :following(_) => {
+      side_by_side = self is :following(_) and width >= room_to_compare
+      shelves.arrange(@heaps_in(timeline), timeline.lived, width, side_by_side: side_by_side)
+    }
   }
 }

@@ -1,6 +1,7 @@
+import random
 import ../rules/example
 import ../rules/life { Life, Theme }
-import ../rules/samples { Days, Sketch, day, long_life, sketched, span }
+import ../rules/samples { Days, Sketch, after_weeks, day, long_life, over_weeks, sketched, span }
 
 type StageWidth = Int where 240 <= it <= 1400
 
@@ -95,4 +96,38 @@ test "a run of short chapters before a big birthday doesn't push their titles of
   }
 
   expect_every_label_shows(arranged(:calendar, Timeline(restless, day("2027-03-01")), 1000), 1000)
+}
+
+// A name has the first `own` weeks.
+fn two_heaps(own: Int, lived: Int) -> Timeline {
+  after_weeks(lived, [over_weeks(:home, "A", 0, last: own - 1)])
+}
+
+fn are_side_by_side(laid_out: Layout) -> Bool {
+  [left, right] = laid_out.groups else panic("there aren't two heaps")
+  left.label.y == right.label.y and left.tiles.x + left.tiles.width < right.tiles.x
+}
+
+// A hundred years is 5,218 weeks.
+test "a followed name stands beside the other weeks, in any life of up to 100 years" (seed: u32) {
+  set_time_limit(120s)
+  var rng = random.new(seed)
+  lived = 2 + rng.below(5217)
+  timeline = two_heaps(1 + rng.below(lived - 1), lived)
+  expect are_side_by_side(arranged(:following(0), timeline, 800 + rng.below(600)))
+}
+
+test "and so it does with the longest of those, and the least room" {
+  set_time_limit(120s)
+  (own, width) = (each(1, 600, 2557, 2609, 2661, 5217), each(800, 897))
+  expect are_side_by_side(arranged(:following(0), two_heaps(own, 5218), width))
+}
+
+test "the tiles shrink only as far as that takes, and not for a theme's heaps or a narrow stage" {
+  timeline = two_heaps(1333, 3116)
+  expect arranged(:following(0), timeline, 897).pitch == 5
+  expect arranged(:following(0), timeline, 918).pitch == 6
+  for laid_out in [arranged(:heaps(:home), timeline, 897), arranged(:following(0), timeline, 799)] {
+    expect laid_out.pitch == 6 and not are_side_by_side(laid_out)
+  }
 }

@@ -38,18 +38,22 @@ pub spec fn stands_in_heaps(laid_out: Layout, heaps: [Heap]) -> Bool {
   }
 }
 
-pub fn arrange(heaps: [Heap], lived: Size, width: Width) -> Layout {
+// With `side_by_side`, the tiles also shrink until the heaps are all on one shelf.
+pub fn arrange(heaps: [Heap], lived: Size, width: Width, side_by_side: Bool = false) -> Layout {
   proved require share_out(heaps, lived)
   claim result.spots.size == lived
   claim result.hides_no_tile() and result.fits(width) and stands_in_heaps(result, heaps)
 
   for pitch in reverse smallest_pitch + 1..=largest_pitch {
     tried = arrange_at(pitch, heaps, lived, width)
+    if side_by_side and not is_one_shelf(tried.groups) { continue }
     if tried.height <= wanted_height { return tried }
   }
 
   arrange_at(smallest_pitch, heaps, lived, width)
 }
+
+fn is_one_shelf(groups: [Group]) -> Bool { groups.all(it => it.label.y == groups[0].label.y) }
 
 fn arrange_at(pitch: Size, heaps: [Heap], lived: Size, width: Width) -> Layout {
   proved require share_out(heaps, lived) and smallest_pitch <= pitch <= largest_pitch

@@ -3,7 +3,7 @@ import ../reading {
   choose, headline, heap_sizes, name_totals, open_life, press_name, pressed_names, story,
 }
 import ../rules/life { Life }
-import ../rules/samples { born_in_1967, eight_homes, seven_companions }
+import ../rules/samples { born_in_1967, day, eight_homes, seven_companions, span }
 
 with test_tabs
 
@@ -39,6 +39,36 @@ test "a followed name has a heap, a headline, and a card of its race with the ot
   ]
   expect tab.texts(css(".heap-card p")) == ["Dates to come assume that life goes on as entered."]
   expect story(tab, "Other weeks") == ["Overtaken by David Jul 18, 2018"]
+}
+
+// The two labels are level, and the whole of each heap and label is in the window.
+fn expect_both_show(tab: BrowserTab, width: Int) {
+  [own, other] = tab.bounding_boxes(css(".heap")) else panic("there aren't two heaps")
+  expect own.x + own.width <= other.x and other.x + other.width <= F64(width)
+  expect own.y + own.height == other.y + other.height
+  expect [own, other].all(it => it.y >= 0.0 and it.y + it.height <= 720.0)
+  expect tab.bounding_box(css("h1")).y >= 0.0
+}
+
+test "in a window of 1,280 by 720, a followed name and the other weeks show side by side" {
+  set_time_limit(120s)
+  tab = open_heaps(born_in_1967(:companion, [("David", "1993", "")]))
+  tab.resize(1280, 720)
+  press_name(tab, "David")
+  expect heap_sizes(tab) == ["David 1,783", "Other weeks 1,333"]
+  expect reading.tiles_by_heap(tab).map(it => it.size) == [1783, 1333]
+  expect_both_show(tab, 1280)
+}
+
+test "so do the halves of a life of 100 years, in that window or a wider one" {
+  set_time_limit(120s)
+  var long = Life(day("1927-03-01"))
+  long.put(span(:companion, "David", "1977-03-01"))
+  (tab, width) = (open_heaps(long), each(1280, 1920))
+  tab.resize(width, 720)
+  press_name(tab, "David")
+  expect heap_sizes(tab) == ["David 2,609", "Other weeks 2,609"]
+  expect_both_show(tab, width)
 }
 
 test "another name is followed at once, and the same one again brings back all the heaps" {
