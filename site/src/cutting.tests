@@ -147,3 +147,14 @@ test "the example has nothing to cut" {
   choose(tab, "Chapters")
   expect caption(tab) == "6 chapters. {uncut}"
 }
+
+// In this window, the line only fits beside them until it tells of the cut.
+test "the buttons stay under the pointer when the line above the chapters grows" {
+  set_time_limit(120s)
+  tab = eighteen_years_in_hackney()
+  tab.resize(1150, 720)
+  with_cut = tab.bounding_box(css(".segmented"))
+  tab.click("Fewer")
+  without = tab.bounding_box(css(".segmented"))
+  expect without.x == with_cut.x and (without.y - with_cut.y).abs() < 5.0
+}

@@ -8,5 +8,5 @@
   padding-block: 0.5rem;
 }
 
-p { margin: 0; color: var(--muted-foreground); overflow-wrap: anywhere }
+p { flex: 1 1 30rem; margin: 0; color: var(--muted-foreground); overflow-wrap: anywhere }
 strong { color: var(--foreground); font-weight: 600 }
