@@ -6,7 +6,10 @@ import ./timeline { Timeline }
 import ./turning_points { Change, Kind, TurningPoint, a_span_starts_or_ends, things_changed }
 import ./weeks
 
-// How finely to cut. A finished chapter lasts at least this many weeks, but the prologue needn't.
+part proofs/chapters
+
+// How finely to divide. A finished chapter lasts at least this many weeks, but the prologue
+// needn't.
 pub table Grain | label: Str | shortest: Int {
   broad         | "Fewer"    | 365
   natural       | "Natural"  | 130
@@ -44,40 +47,50 @@ spec fn outranks(chapter: Chapter, point: TurningPoint) -> Bool {
   ours > theirs or (ours == theirs and chapter.start <= point.week)
 }
 
+spec fn is_too_long(chapter: Chapter, lived: Size) -> Bool {
+  chapter.start > 0 and chapter.stop < lived and chapter.stop - chapter.start > 780
+}
+
+spec fn can_cut_at(week: Int, start: Int, stop: Int, shortest: Int) -> Bool {
+  week - start >= shortest and stop - week >= shortest
+}
+
+spec fn needs_no_cut(chapter: Chapter, all: [Change], lived: Size, shortest: Int) -> Bool {
+  not is_too_long(chapter, lived) or every change in all {
+    not can_cut_at(change.week, chapter.start, chapter.stop, shortest)
+  }
+}
+
+// The chapter is among the parts, or else it was too long and its first part is.
+spec fn lives_on(chapter: Chapter, parts: [Chapter], lived: Size) -> Bool {
+  any part in parts {
+    part.start == chapter.start
+      and part.changes == chapter.changes
+      and not part.starts_at_a_cut
+      and (part.stop == chapter.stop or is_too_long(chapter, lived))
+  }
+}
+
+// Only a chapter that's too long has parts, and a later one has just the changes of its first week.
+spec fn is_part_of(part: Chapter, chapter: Chapter, all: [Change], lived: Size) -> Bool {
+  if not is_too_long(chapter, lived) { return part == chapter }
+  part.stop <= chapter.stop
+    and if part.starts_at_a_cut {
+      part.start > chapter.start
+        and part.changes.size > 0
+        and part.changes == all.filter(it => it.week == part.start)
+    } else {
+      part.start == chapter.start and part.changes == chapter.changes
+    }
+}
+
 // The first of these is the prologue. It isn't proposed: it's what comes before the first chapter,
 // and it's there so that every week has a place.
 pub fn propose(timeline: Timeline, grain: Grain) -> List<Chapter> {
-  whole = at_turning_points(timeline, grain)
-  if grain == :broad { return whole }
-  cut_long_ones(whole, turning_points.changes_so_far(timeline), grain.shortest)
-}
-
-// The prologue is first and the chapter that's under way is last, so only those between are cut.
-fn cut_long_ones(whole: [Chapter], all: [Change], shortest: Int) -> List<Chapter> {
-  var chapters: List<Chapter> = whole, position = 1
-  while position < chapters.size - 1 {
-    (start, stop) = (chapters[position].start, chapters[position].stop)
-    if stop - start > longest and best_cut(start, stop, all, shortest) is some(week) {
-      changes = all.filter(it => it.week == week)
-      chapters[position].stop = week
-      chapters.insert(position + 1, Chapter { start: week, stop, changes, starts_at_a_cut: true })
-    } else {
-      position += 1
-    }
-  }
-
-  chapters
-}
-
-// Of the weeks with a change that leave both parts long enough, the one nearest to the middle.
-fn best_cut(start: Int, stop: Int, all: [Change], shortest: Int) -> Int? {
-  allowed = all.map(it => it.week).filter(week => start + shortest <= week <= stop - shortest)
-  allowed.min_by(week => ((2 * week - start - stop).abs(), week))
-}
-
-fn at_turning_points(timeline: Timeline, grain: Grain) -> List<Chapter> {
   claim every i in 1..result.size { a_span_starts_or_ends(timeline.life, result[i].start) }
-  claim every i in 1..result.size { things_changed(result[i].changes) >= 2 }
+  claim every i in 1..result.size {
+    result[i].starts_at_a_cut or things_changed(result[i].changes) >= 2
+  }
 
   // They run from birth to today with no gap or overlap, and no proposed chapter is empty.
   claim run_end_to_end(result, timeline.lived)
@@ -93,6 +106,99 @@ fn at_turning_points(timeline: Timeline, grain: Grain) -> List<Chapter> {
   claim every i in 1..result.size - 1 { result[i].stop - result[i].start >= shortest }
 
   // A turning point is only passed over for one that's too close, and at least as strong.
+  claim every point in turning_points.find(timeline) {
+    any chapter in result { stands_for(chapter, point, shortest) }
+  }
+
+  // Cutting moves no chapter's start or notes, and leaves alone any that isn't too long.
+  spec uncut = at_turning_points(timeline, grain)
+  claim if grain == :broad { result == uncut }
+  claim every chapter in uncut { lives_on(chapter, result, timeline.lived) }
+
+  // There are no other chapters but the second parts, and what's left too long can't be cut.
+  spec all = turning_points.changes_so_far(timeline)
+  claim every part in result {
+    any it in uncut { is_part_of(part, it, all, timeline.lived) }
+  }
+
+  claim every chapter in result {
+    grain == :broad or needs_no_cut(chapter, all, timeline.lived, shortest)
+  }
+
+  whole = at_turning_points(timeline, grain)
+  if grain == :broad { return whole }
+  cut_long_ones(whole, timeline, grain.shortest)
+}
+
+// The prologue is first and the chapter that's under way is last, so only those between are cut.
+fn cut_long_ones(whole: [Chapter], timeline: Timeline, shortest: Int) -> List<Chapter> {
+  proved require shortest > 0 and are_sound(whole, timeline, shortest)
+  proved require every chapter in whole { not chapter.starts_at_a_cut }
+  spec known = turning_points.changes_so_far(timeline)
+  claim are_sound(result, timeline, shortest)
+  claim every chapter in whole { lives_on(chapter, result, timeline.lived) }
+  claim every part in result {
+    any it in whole { is_part_of(part, it, known, timeline.lived) }
+  }
+
+  claim every chapter in result { needs_no_cut(chapter, known, timeline.lived, shortest) }
+
+  all = turning_points.changes_so_far(timeline)
+  var chapters: List<Chapter> = whole, position = 1
+  while position < chapters.size - 1 {
+    invariant 1 <= position <= chapters.size and are_sound(chapters, timeline, shortest)
+    invariant every chapter in whole { lives_on(chapter, chapters, timeline.lived) }
+    invariant every part in chapters {
+      any it in whole { is_part_of(part, it, all, timeline.lived) }
+    }
+
+    invariant every i in 0..position { needs_no_cut(chapters[i], all, timeline.lived, shortest) }
+
+    (start, stop) = (chapters[position].start, chapters[position].stop)
+    if stop - start > longest and best_cut(start, stop, all, shortest) is some(week) {
+      spec before = chapters
+      changes = all.filter(it => it.week == week)
+      chapters[position].stop = week
+      chapters.insert(position + 1, Chapter { start: week, stop, changes, starts_at_a_cut: true })
+      prove is_cut_at(position, before, chapters)
+      prove every chapter in whole { lives_on(chapter, chapters, timeline.lived) } by {
+        still_lives_on(chapter, position, before, chapters, timeline.lived)
+      }
+    } else {
+      position += 1
+    }
+  }
+
+  chapters
+}
+
+// Of the weeks with a change that leave both parts long enough, the one nearest to the middle.
+fn best_cut(start: Int, stop: Int, all: [Change], shortest: Int) -> Int? {
+  claim if result is some(week) {
+    all.any(it => it.week == week) and can_cut_at(week, start, stop, shortest)
+  }
+
+  // No other cut makes the parts more nearly equal, and none that's as good is earlier.
+  claim every other in all {
+    if can_cut_at(other.week, start, stop, shortest) {
+      result is some(week) and is_as_good(week, other.week, start, stop)
+    }
+  }
+
+  allowed = all.map(it => it.week).filter(week => start + shortest <= week <= stop - shortest)
+  allowed.min_by(week => ((2 * week - start - stop).abs(), week))
+}
+
+spec fn is_as_good(week: Int, other: Int, start: Int, stop: Int) -> Bool {
+  (ours, theirs) = (max(week - start, stop - week), max(other - start, stop - other))
+  ours < theirs or (ours == theirs and week <= other)
+}
+
+fn at_turning_points(timeline: Timeline, grain: Grain) -> List<Chapter> {
+  spec shortest = grain.shortest
+  claim are_sound(result, timeline, shortest)
+  claim every i in 1..result.size { things_changed(result[i].changes) >= 2 }
+  claim every chapter in result { not chapter.starts_at_a_cut }
   claim every point in turning_points.find(timeline) {
     any chapter in result { stands_for(chapter, point, shortest) }
   }
