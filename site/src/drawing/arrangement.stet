@@ -59,6 +59,11 @@ pub fn Arrangement.lay_out(self, timeline: Timeline, chapters: [Chapter], width:
     shelves.stands_in_heaps(result, heaps.follow(timeline, thread, timeline.lived))
   }
 
+  // A followed name stands level with the other weeks in any life of up to 100 years.
+  claim if self is :following(_) and timeline.lived <= 5218 and width >= 800 {
+    shelves.are_level(result.groups)
+  }
+
   match self {
     :calendar => calendar.arrange(timeline, chapters, width)
     :chapters => chapter_blocks.arrange(timeline, chapters, width)

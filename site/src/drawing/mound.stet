@@ -16,8 +16,9 @@ pub type Mound {
 
 pub fn pile_up(tiles: Size, max_columns: Size) -> Mound {
   claim result.cells.size == tiles and result.columns <= max(max_columns, 1)
+  claim if 1 <= tiles <= 10_000 { 100 * result.columns * result.columns <= 361 * tiles + 1 }
 
-  outline = outline_of((F64(tiles).sqrt() * 1.9).to_int_clamped(1, max(max_columns, 1)))
+  outline = outline_of(columns_for(tiles, max_columns))
   var heights = List.filled(outline.size, Size(0)), cells = List<Cell>()
   for _ in 0..tiles {
     invariant every cell in cells {
@@ -30,6 +31,21 @@ pub fn pile_up(tiles: Size, max_columns: Size) -> Mound {
   }
 
   Mound { columns: outline.size, levels: heights.max() else 0, cells }
+}
+
+// A mound is at most 1.9 times as wide as a square of its tiles would be.
+fn columns_for(tiles: Size, max_columns: Size) -> Size {
+  claim if 1 <= tiles <= 10_000 { 100 * result * result <= 361 * tiles + 1 }
+
+  wanted = F64(tiles).sqrt() * 1.9
+  prove if 1 <= tiles <= 10_000 {
+    1.0 <= wanted <= 200.0 and wanted * wanted <= 3.61 * F64(tiles) + 0.001
+  }
+
+  columns = wanted.to_int_clamped(1, max(max_columns, 1))
+  prove if 1 <= tiles <= 10_000 { columns <= 200 and F64(columns) <= wanted }
+  prove if 1 <= tiles <= 10_000 { F64(columns) * F64(columns) <= 3.61 * F64(tiles) + 0.002 }
+  columns
 }
 
 // The relative heights of the columns. It's between a cone and a bell, and a little uneven, as

@@ -38,11 +38,27 @@ pub spec fn stands_in_heaps(laid_out: Layout, heaps: [Heap]) -> Bool {
   }
 }
 
+pub spec fn are_level(groups: [Group]) -> Bool {
+  every a in groups {
+    every b in groups { a.label.y == b.label.y }
+  }
+}
+
+// A hundred years is 5,218 weeks.
+spec fn are_two_of_a_century(heaps: [Heap]) -> Bool {
+  heaps.size == 2
+    and heaps.all(it => it.weeks.size > 0)
+    and heaps[0].weeks.size + heaps[1].weeks.size <= 5218
+}
+
 // With `side_by_side`, the tiles also shrink until the heaps are all on one shelf.
 pub fn arrange(heaps: [Heap], lived: Size, width: Width, side_by_side: Bool = false) -> Layout {
   proved require share_out(heaps, lived)
   claim result.spots.size == lived
   claim result.hides_no_tile() and result.fits(width) and stands_in_heaps(result, heaps)
+  claim if side_by_side and are_two_of_a_century(heaps) and width >= 800 {
+    are_level(result.groups)
+  }
 
   for pitch in reverse smallest_pitch + 1..=largest_pitch {
     tried = arrange_at(pitch, heaps, lived, width)
@@ -61,8 +77,13 @@ fn arrange_at(pitch: Size, heaps: [Heap], lived: Size, width: Width) -> Layout {
   claim stands_in_heaps(result, heaps)
   claim result.fits(width)
   claim result.hides_no_tile()
+  claim if pitch == 4 and are_two_of_a_century(heaps) and width >= 800 { are_level(result.groups) }
 
   mounds = heaps.map(heap => mound.pile_up(heap.weeks.size, (width - gap) / pitch))
+  proof if are_two_of_a_century(heaps) {
+    a_century_fits(mounds[0].columns, heaps[0].weeks.size, mounds[1].columns, heaps[1].weeks.size)
+  }
+
   groups = stand(mounds, pitch, width)
   var spots = List.filled(lived, Point { x: 0, y: 0 })
   for i, heap in heaps {
@@ -120,8 +141,14 @@ fn stand(mounds: [Mound], pitch: Size, width: Width) -> List<Group> {
     )
   }
 
+  claim if room_for_all(mounds, pitch) <= width { are_level(result) }
+
   var groups = List<Group>(), top = 0
   while groups.size < mounds.size {
+    invariant if room_for_all(mounds, pitch) <= width {
+      groups.size == 0 or (groups.size == mounds.size and are_level(groups))
+    }
+
     invariant groups.size <= mounds.size and are_in_reading_order(groups) and top >= 0
     invariant every i, group in groups {
       is_sized_for(group.tiles, mounds[i], pitch) and is_within(group.tiles, width, top)
@@ -145,6 +172,7 @@ fn stand(mounds: [Mound], pitch: Size, width: Width) -> List<Group> {
         group.tiles.y + group.tiles.height <= top or group.tiles.x + group.tiles.width <= left
       }
 
+      invariant every i in placed..groups.size { groups[i].label.y == ground }
       invariant if done > 0 and groups.last() is some(last) {
         last.label.y + last.label.height == ground + label_height
       }
@@ -166,6 +194,7 @@ fn how_many_fit(mounds: [Mound], pitch: Size, width: Width) -> Size {
   proved require every it in mounds { it.columns * pitch + gap <= width }
   claim min(mounds.size, 1) <= result <= mounds.size
     and room_for_all(mounds[..result], pitch) <= width
+  claim if room_for_all(mounds, pitch) <= width { result == mounds.size }
 
   var used = 0
   for i, next in mounds {

@@ -55,3 +55,11 @@ proof fn heaps_keep_weeks_apart(
   require every i, heap in heaps { is_filled(spots, heap.weeks, groups[i].tiles, pitch) }
   claim layout.are_apart(spots[a], spots[b], pitch)
 }
+
+// Two mounds are widest when they're equal, and then each has 97 columns.
+proof fn a_century_fits(columns: Size, tiles: Size, other_columns: Size, other_tiles: Size) {
+  require 100 * columns * columns <= 361 * tiles + 1
+  require 100 * other_columns * other_columns <= 361 * other_tiles + 1
+  require tiles + other_tiles <= 5218
+  claim columns + other_columns <= 194 and columns <= 137 and other_columns <= 137
+}
