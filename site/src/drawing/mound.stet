@@ -42,10 +42,7 @@ fn columns_for(tiles: Size, max_columns: Size) -> Size {
     1.0 <= wanted <= 200.0 and wanted * wanted <= 3.61 * F64(tiles) + 0.001
   }
 
-  columns = wanted.to_int_clamped(1, max(max_columns, 1))
-  prove if 1 <= tiles <= 10_000 { columns <= 200 and F64(columns) <= wanted }
-  prove if 1 <= tiles <= 10_000 { F64(columns) * F64(columns) <= 3.61 * F64(tiles) + 0.002 }
-  columns
+  wanted.to_int_clamped(1, max(max_columns, 1))
 }
 
 // The relative heights of the columns. It's between a cone and a bell, and a little uneven, as

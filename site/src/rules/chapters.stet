@@ -148,6 +148,8 @@ fn cut_long_ones(whole: [Chapter], timeline: Timeline, shortest: Int) -> List<Ch
   while position < chapters.size - 1 {
     invariant 1 <= position <= chapters.size and are_sound(chapters, timeline, shortest)
     invariant every chapter in whole { lives_on(chapter, chapters, timeline.lived) }
+
+    // Cutting a part again gives two parts of the same chapter.
     invariant every part in chapters {
       any it in whole { is_part_of(part, it, all, timeline.lived) }
     }
@@ -223,6 +225,8 @@ fn at_turning_points(timeline: Timeline, grain: Grain) -> List<Chapter> {
     if stop - point.week < grain.shortest and stop < timeline.lived { continue }
     chapters[position].stop = point.week
     chapters.insert(position + 1, Chapter { start: point.week, stop, changes: point.changes })
+
+    // The other chapters are all still there, and those after the new one are a place further on.
     prove every i, chapter in before {
       chapters[if i > position { i + 1 } else { i }].start == chapter.start
         and chapters[if i > position { i + 1 } else { i }].changes == chapter.changes
