@@ -55,9 +55,19 @@ tested. So is all that the views and the saved picture draw, which the tests rea
   finished chapter is shorter than the lengths below. A turning point starts a chapter, unless one
   starts too close by that's stronger, or as strong and earlier. A turning point has just the
   changes that the dates give for its 17 weeks, and no such weeks with enough changes are missed.
-  Any two are enough, unless they're just a move.
+  Any two are enough, unless they're just a move. The only other chapters start at cuts.
 - Only tested: which of those weeks the chapter starts in, and that no change is listed twice. The
   chapters are compared with a slow week-by-week search, on generated lives.
+
+**Cutting moves no chapter's start, and a chapter of 780 weeks or fewer is never cut.**
+
+- Proved: each chapter that a turning point starts keeps its first week and its notes. It's left
+  just as it is with Fewer, or if it has 780 weeks or fewer, and so are the prologue and the chapter
+  that you're in. A second part has just the changes of its first week, and at least one. With
+  Natural and More, a finished chapter is only left longer than 780 weeks if there's nowhere to cut
+  it. The search for a cut gives the most nearly equal parts, and the earlier of two.
+- Only tested: that each cut is made where that search says, that a part of 780 weeks or fewer isn't
+  cut again, the parts' titles, and the line that tells of a cut. The slow search covers cuts too.
 
 **Overlapping spans never make the life longer.**
 
@@ -108,6 +118,12 @@ tested. So is all that the views and the saved picture draw, which the tests rea
 - Only tested: that the page gives those rules the right chapters, and has each one's name catch up
   before every change. So is taking a listed name from a chapter that's left out, which is the one
   way that naming a chapter changes another.
+
+**In a wide window, a followed name stands beside the other weeks.**
+
+- Proved: their labels are level, in any life of up to 100 years, if the tiles have 800 pixels.
+- Only tested: that a window of 1,280 pixels leaves that much, and that both labels then show in a
+  height of 720. A list of names that takes many lines can still push them both down.
 
 The rest is only tested, including the stripes' colors and saving.
 
