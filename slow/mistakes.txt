@@ -400,3 +400,39 @@ views/file_buttons.stet: test views/file_buttons.tests
 views/race_chart.stet: test views/heap_card.tests
 - race.heaps[@runners[i]].label
 + race.heaps[@runners[rank]].label
+
+rules/chapters.stet: test rules/chapters.tests
+- longest = 780
++ longest = 779
+
+rules/chapters.stet: prove rules/chapters.stet
+- longest = 780
++ longest = 781
+
+rules/chapters.stet: prove rules/chapters.stet
+- .abs(), week))
++ .abs(), -week))
+
+rules/chapters.stet: test rules/chapters.tests
+- week <= stop - shortest
++ week < stop - shortest
+
+rules/chapters.stet: test rules/chapters.tests
+- while position < chapters.size - 1
++ while position < chapters.size
+
+rules/chapters.stet: test rules/chapters.tests
+- chapters[position].stop = week
++ chapters[position].stop = week - 1
+
+views/caption.stet: test cutting.tests
+- it.starts_at_a_cut
++ it.stop - it.start > 780
+
+drawing/arrangement.stet: prove drawing/arrangement.stet
+- room_to_compare = 800
++ room_to_compare = 900
+
+drawing/shelves.stet: test views/name_list.tests
+- side_by_side and not is_one_shelf(tried.groups)
++ side_by_side and pitch > 8 and not is_one_shelf(tried.groups)
