@@ -98,7 +98,8 @@ test "a second chapter keeps its name through two small corrections" {
     for name in ["Oxford", "College"] { change_from(tab, name, month) }
   }
 
-  expect tab.texts(css(".chapter strong")) == ["Early years", "Bristol and University", "Spires"]
+  expect tab.texts(css(".chapter strong"))
+    == ["Early years", "Bristol and University", "After University", "After Bristol", "Spires"]
   expect not tab.is_visible("Names without a chapter")
 }
 
