@@ -35,8 +35,9 @@ any arrangement as an SVG picture.
 
 ## The rules that it keeps
 
-A proof here covers every life, but only the calls that return. That the code doesn't panic is only
-tested. So is all that the views and the saved picture draw, which the tests read back.
+What's proved holds for every life that you could enter. But the proofs are of what the page works
+out, and not of what it shows. So for all of these rules, two things are only tested: that the page
+and the saved picture draw those answers, and that the code doesn't crash before it has them.
 
 **Every week lived appears exactly once in every arrangement, even if nothing is recorded in it.**
 
@@ -51,21 +52,21 @@ tested. So is all that the views and the saved picture draw, which the tests rea
 
 **A proposed chapter begins only in a week when an entered span starts or ends.**
 
-- Proved: just that, from the days that the dates mean, and that the week has been lived. No
-  finished chapter is shorter than the lengths below. A turning point starts a chapter, unless one
-  starts too close by that's stronger, or as strong and earlier. A turning point has just the
-  changes that the dates give for its 17 weeks, and no such weeks with enough changes are missed.
-  Any two are enough, unless they're just a move. The only other chapters start at cuts.
-- Only tested: which of those weeks the chapter starts in, and that no change is listed twice. The
-  chapters are compared with a slow week-by-week search, on generated lives.
+- Proved: the rule itself, and that the week has been lived. No finished chapter is shorter than the
+  lengths below. Every turning point is found, with just its own changes. That's any 17 weeks with
+  two or more changes, unless they're just a move. Each starts a chapter, unless one starts too
+  close by that's stronger, or as strong and earlier.
+- Only tested: that every chapter starts at a turning point or a cut, and that a turning point's
+  chapter has the right notes. So are which of the 17 weeks it starts in, and that no change is
+  listed twice. The chapters are compared with a slow week-by-week search, on generated lives.
 
 **Cutting moves no chapter's start, and a chapter of 780 weeks or fewer is never cut.**
 
-- Proved: each chapter that a turning point starts keeps its first week and its notes. It's left
-  just as it is with Fewer, or if it has 780 weeks or fewer, and so are the prologue and the chapter
-  that you're in. A second part has just the changes of its first week, and at least one. With
-  Natural and More, a finished chapter is only left longer than 780 weeks if there's nowhere to cut
-  it. The search for a cut gives the most nearly equal parts, and the earlier of two.
+- Proved: cutting changes no chapter's first week or notes. It leaves alone a chapter of 780 weeks
+  or fewer, the prologue and the chapter that you're in, and Fewer cuts nothing. A second part's
+  notes have just the changes of its first week, and at least one. With Natural and More, a finished
+  chapter only stays longer than 780 weeks if the rules below allow no cut. The search for a cut
+  gives the most nearly equal parts, and the earlier of two.
 - Only tested: that each cut is made where that search says, that a part of 780 weeks or fewer isn't
   cut again, the parts' titles, and the line that tells of a cut. The slow search covers cuts too.
 
@@ -76,7 +77,7 @@ tested. So is all that the views and the saved picture draw, which the tests rea
 
 **Every entered span has just its own weeks.**
 
-- Proved: the timeline has each span once. It covers just the weeks that its dates give, by the rule
+- Proved: each span is counted once. It covers just the weeks that its dates give, by the rule
   below, and they count toward its own theme and name. A span always keeps its first week, and no
   day of it falls in a week that's blank for its theme.
 
@@ -86,42 +87,45 @@ tested. So is all that the views and the saved picture draw, which the tests rea
   have the name add up to it, and so do its heap when it's followed and its line in the races. The
   list has just the theme's names with a week lived, once each, with the largest first.
 - Only tested: that each button, label, card and headline shows the right name's total, and which
-  name is being followed. Ties are proved to go by Stet's sorting key, but that it's alphabetical is
-  only tested.
+  name is being followed. So is that tied names are in alphabetical order.
 
 **A rough date means a day within the year or month that was typed.**
 
-- Proved: a span ends within its saved Until's year or month, or on its exact day, and not before it
+- Proved: a span ends within its Until's year or month, or on its exact day, and not before it
   starts. If later spans of the theme start in that time, it ends as the earliest starts, in any
   order of entry. The proofs of the weeks, heaps, chapters and overtakings all go by that day.
-- Only tested: reading what's typed, writing it back, and the form's hints and overlap warning.
+- Only tested: reading what's typed, including which day a rough From means. So are writing it back,
+  and the form's hints and overlap warning.
 
 **The overtaking dates are true.**
 
 - Proved: an overtaking is found for a week exactly when that week puts one of today's heaps ahead
   of another that was last ahead of it, from birth to the forecasts' limit. The same goes for the
   listed names, and for a followed name's two heaps. The headline has the next, or else the latest,
-  with a tie settled as below. The cards choose only from those that are found. A card has the
-  latest week in which its heap or name overtook, and the next, and counts what it leaves out.
-  Turning a week into its first day, and a day into an age, are proved too.
-- Only tested: which race the page gives to the headline and to each card, which others the cards
-  choose, that none is listed twice, whether each is past or to come, and putting the names and
-  dates into words.
+  with a tie settled as below. A card lists only true overtakings. They include the last time that
+  its heap or name overtook, and the next, and it counts what it leaves out. Turning a week into its
+  first day, and a day into an age, are proved too.
+- Only tested: that the headline and each card are about the right heaps or names, which other
+  overtakings a card lists, that none is listed twice, whether each is past or to come, and the
+  wording. A tall card can run off the window, and hide its dates to come (see REVIEWS.md).
 
 **A chapter's name is on a chapter or in the list, until you replace, clear or forget it.**
 
 - Proved: the list has just the saved names that none of the chapters has, once each. Naming a
-  chapter removes only the name that it had, and renames no other chapter. Forget removes just its
-  own name, and editing a span or the birth date removes none. The prologue keeps its name when the
-  birth date is corrected. Once a name has been given to a proposed chapter, or has caught up with
-  it, the chapter keeps it through a move of up to 120 days.
-- Only tested: that the page gives those rules the right chapters, and has each one's name catch up
-  before every change. So is taking a listed name from a chapter that's left out, which is the one
-  way that naming a chapter changes another.
+  chapter removes only the name that it had, and renames no chapter that starts more than 240 days
+  from it. Forget removes just its own name, and editing a span or the birth date removes none. The
+  prologue keeps its name when the birth date is corrected. A chapter that you've just named keeps
+  the name if it then moves by up to 120 days.
+- Only tested: that it keeps the name through later corrections, and that the page applies these
+  rules to the right chapters.
+- Naming a chapter can change one that Fewer, Natural or More is leaving out. If the two start
+  within 120 days, they share a name, so renaming one renames both. And giving a chapter a name from
+  the list takes it from the one that's left out, which is only tested.
 
 **In a wide window, a followed name stands beside the other weeks.**
 
-- Proved: their labels are level, in any life of up to 100 years, if the tiles have 800 pixels.
+- Proved: their labels are level, in any life of up to 100 years, if the space for the heaps is at
+  least 800 pixels wide.
 - Only tested: that a window of 1,280 pixels leaves that much, and that both labels then show in a
   height of 720. A list of names that takes many lines can still push them both down.
 
