@@ -56,3 +56,58 @@ These follow the rules as they're written, or are gaps that README.md names, but
 - **Should following a name scroll to its heaps?** With 40 companions at 1,280 by 720, the list of
   names pushes both labels below the window. With the 14 of bug 1, at 1,440 by 720, following Sarah
   just clips them.
+
+## 8 January 2027, a second review, of 9cd8108
+
+The code is as it was above, so those two bugs stand. I used the built page in Chromium, with the
+same today and birth date, and looked where that review didn't.
+
+**Tried, and found right.** On 90 generated lives, 1,248 heaps' and names' cards, 1,260 weeks' cards
+and 431 chapters' notes matched a model that I wrote apart from the code. I also tried retyping a
+birth date key by key, a double click on Forget, two Undos, Undo with a dialog open, Back after
+another tab's edit, a new week while naming a chapter, and a clock set before the birth. So too
+blocked storage, a backup with markup and emoji in its names and a byte order mark, six locales, dark
+mode, printing, 120 companions, and cards in 14 sizes of window. I found no wrong figure, and no
+panic. The only data lost was in the two tabs of the last question below.
+
+### Bugs, worst first
+
+Both are small, and both are in the key to the colors.
+
+**1. In a chapter's notes, Hebrew or Arabic names stand after each other's colors.**
+
+- Input: add the home חיפה from 1991 and the job בנק from 1991, and choose Chapters.
+- Right answer: after "Began:", each name follows its own color, as Latin names do. In the list of
+  spans and on the tiles, the home is green and the job is blue.
+- What it did: from the left, it draws green, the job, blue, and then the home. So the job seems to
+  be green and the home blue. Arabic names do the same, and so does the chapter's dialog.
+
+**2. In high-contrast mode, the key to the colors is blank.**
+
+- Input: turn on forced colors, as Windows' contrast themes do, and open the example. I used
+  Chromium's emulation, both light and dark.
+- Right answer: each span shows its tiles' color. README.md says that the list of spans is the key.
+- What it did: the tiles keep their colors, but every swatch takes the background's color, and can't
+  be seen. That's so in the list of spans, on the names' buttons and in the chapters' notes.
+
+The first review's bug 1 needs no large family on a phone that's held sideways. In the example, at
+740 by 360, London's card in Homes loses its warning about dates to come.
+
+### For the owner to decide
+
+These follow the rules as they're written, or are gaps that README.md names, but could hurt a user.
+
+- **Should leaving school and starting work in the same bare year make a chapter?** Add the school
+  Grammar 1978–1985 and the job Bank from 1985. It says "No chapters yet.", since the job starts on
+  1 January and the school runs to 31 December. With the Until as 1984, there's a chapter.
+- **May More give fewer chapters than Natural?** Add Hackney and Bank 1985–2016, and Oxford and
+  College from 2016. Add the companions David from 1987, Rex 1987–1993, Tom from Jul 2000, Amy from
+  Jul 2001 and Cat from 2008. Natural says "5 chapters.", and More says "4 chapters."
+- **Should one brief companion make a chapter alone?** To the Hackney spans, add Luca from Jul 1995
+  until Aug 1995. That beginning and ending are two changes, so the 705 weeks from 1995 to 2009
+  become a chapter called "Luca". That's like the ticket's complaint about "Hackney".
+- **Should a title say one name twice?** The home Oxford from 1985 and the school Oxford 1985–1988
+  give the chapter "Oxford and Oxford".
+- **Should Save warn that another tab has changed the span?** Open Hackney's form in one tab. In
+  another, change its From to "Sep 1991" and save. In the first, change just the name, and save. The
+  From is 1991 again, and nothing says so.
