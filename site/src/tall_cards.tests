@@ -1,0 +1,115 @@
+// Whether a card can be read to its last line, in a real browser's layout.
+import test_tabs { BoundingBox, BrowserTab, css, open_tab, wait }
+import ./reading { choose, open_life }
+import ./rules/samples { born_in_1967, ten_companions }
+
+with test_tabs
+
+type Way = mouse | keyboard | finger
+
+const warning = "Dates to come assume that life goes on as entered."
+const lines = ".hover-card :is(h3, p, li, .line-key div)"
+
+// The part of the window in which the card's text shows.
+fn opening(tab: BrowserTab, width: Int, height: Int) -> BoundingBox {
+  card = tab.bounding_box(css(".hover-card"))
+  footer = css(".hover-card footer")
+  end = if tab.is_visible(footer) { tab.bounding_box(footer).y } else { card.y + card.height }
+  (x, y) = (max(card.x, 0.0), max(card.y, 0.0))
+  (right, bottom) = (min(card.x + card.width, F64(width)), min(end, F64(height)))
+  BoundingBox { x, y, width: right - x, height: bottom - y }
+}
+
+fn is_within(box: BoundingBox, outer: BoundingBox) -> Bool {
+  outer.x <= box.x <= outer.x + outer.width - box.width
+    and outer.y <= box.y <= outer.y + outer.height - box.height
+}
+
+fn open_card(tab: BrowserTab, heap: Str, way: Way) {
+  match way {
+    :mouse => tab.hover(css(heap))
+    :keyboard => tab.focus(css(heap))
+    :finger => tab.tap(css(heap))
+  }
+
+  wait(1s)
+}
+
+fn go_down(tab: BrowserTab, way: Way) {
+  card = css(".hover-card")
+  match way {
+    :mouse => tab.scroll_by(card, 0.0, 120.0)
+    :keyboard => for _ in 0..3 { tab.press("down") }
+    :finger => {
+      tab.finger_down(card, 60.0, 170.0)
+      tab.finger_move(card, 60.0, 50.0)
+      tab.finger_up()
+    }
+  }
+
+  wait(1s)
+}
+
+// The open card's lines that never come wholly into sight, however often `step` is taken.
+fn unreadable(tab: BrowserTab, width: Int, height: Int, step: fn()) -> List<Text> {
+  texts = tab.texts(css(lines))
+  var unread = List.filled_by(texts.size, i => i), before = List<BoundingBox>()
+  while tab.texts(css(lines)) == texts {
+    (boxes, in_sight) = (tab.bounding_boxes(css(lines)), opening(tab, width, height))
+    unread.retain(i => not is_within(boxes[i], in_sight))
+    if unread.is_empty() or boxes == before { break }
+    before = boxes
+    step()
+  }
+
+  unread.map(i => texts[i])
+}
+
+fn open_family(typed: [(Text, Text, Text)], width: Int, height: Int) -> BrowserTab {
+  tab = open_life(born_in_1967(:companion, typed))
+  tab.resize(width, height)
+  choose(tab, "Companions")
+  tab
+}
+
+fn last_heap(tab: BrowserTab) -> Text { "#heap-{tab.count(css(".heap")) - 1}" }
+
+test "with ten companions, the last heap's card can be read to its warning" {
+  set_time_limit(120s)
+  (way, width, height) = each((Way.keyboard, 1280, 720), (:mouse, 1280, 720), (:finger, 390, 660))
+  tab = open_family(ten_companions, width, height)
+  expect reading.heap_sizes(tab).last()?.ends_with(" 166") == true
+  open_card(tab, last_heap(tab), way)
+  expect tab.count(css(".heap-card li")) == 7
+  expect tab.texts(css(".to-come time")) == ["Dec 20, 2028", "Dec 25, 2030", "Dec 25, 2030"]
+  expect tab.texts(css(".heap-card > p")) == ["And 3 more.", warning]
+  expect unreadable(tab, width, height, () => go_down(tab, way)) == []
+}
+
+const four_more: List<(Text, Text, Text)> = [
+  ("Grandma Rose", "1967", "1988"),
+  ("Rex", "1975", "1987"),
+  ("Jonathan", "1985", "1990"),
+  ("Charlotte", "2010", ""),
+]
+
+test "with fourteen companions, it can be read even in the smallest window" {
+  set_time_limit(120s)
+  (way, (width, height)) = (each(Way.keyboard, :mouse, :finger), each((1280, 720), (320, 360)))
+  tab = open_family(ten_companions + four_more, width, height)
+  open_card(tab, last_heap(tab), way)
+  expect tab.texts(css(".to-come time")) == ["Dec 20, 2028", "Dec 27, 2028", "Dec 27, 2028"]
+  expect tab.texts(css(".heap-card > p")) == ["And 9 more.", warning]
+  expect unreadable(tab, width, height, () => go_down(tab, way)) == []
+}
+
+test "London's card can be read on a phone that's held sideways" {
+  set_time_limit(120s)
+  (tab, way) = (open_tab("/"), each(Way.keyboard, :mouse, :finger))
+  tab.resize(740, 360)
+  choose(tab, "Homes")
+  open_card(tab, "#heap-4", way)
+  expect tab.texts(css(lines)).reversed()[..2]
+    == [warning, "Will be overtaken by Lisbon Jul 8, 2028"]
+  expect unreadable(tab, 740, 360, () => go_down(tab, way)) == []
+}
