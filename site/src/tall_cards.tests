@@ -1,4 +1,5 @@
 // Whether a card can be read to its last line, in a real browser's layout.
+import random
 import test_tabs { BoundingBox, BrowserTab, css, open_tab, wait }
 import ./reading { choose, open_life }
 import ./rules/samples { born_in_1967, ten_companions }
@@ -112,4 +113,57 @@ test "London's card can be read on a phone that's held sideways" {
   expect tab.texts(css(lines)).reversed()[..2]
     == [warning, "Will be overtaken by Lisbon Jul 8, 2028"]
   expect unreadable(tab, 740, 360, () => go_down(tab, way)) == []
+}
+
+// Up to 20 companions, most of whom are still there, in a window that's at least 320 by 360.
+fn open_any_family(edit rng: random.Rng) -> (BrowserTab, Int, Int) {
+  var typed = List<(Text, Text, Text)>()
+  for i in 0..8 + rng.below(13) {
+    from = 1967 + rng.below(59)
+    until = if rng.chance(0.8) { "" } else { "{from + rng.below(30)}" }
+    typed.push(("Name {i}", "{from}", until))
+  }
+
+  (width, height) = (320 + rng.below(32) * rng.below(32), 360 + rng.below(16) * rng.below(16))
+  (open_family(typed, width, height), width, height)
+}
+
+test "any heap's card or name's can be read to its last line, in any window" {
+  set_time_limit(120s)
+  way = each(Way.keyboard, :mouse, :finger)
+  var rng = random.new(each(0..4) * 3 + Int(way))
+  (tab, width, height) = open_any_family(edit rng)
+  if rng.chance(0.3) { reading.press_name(tab, "Name 0") }
+  open_card(tab, "#heap-{rng.below(tab.count(css(".heap")))}", way)
+  expect unreadable(tab, width, height, () => go_down(tab, way)) == []
+}
+
+test "this week's card can be read to its last line, in any window" {
+  set_time_limit(120s)
+  way = each(Way.keyboard, :mouse, :finger)
+  var rng = random.new(each(0..4) * 3 + Int(way))
+  (tab, width, height) = open_any_family(edit rng)
+  choose(tab, if rng.chance(0.5) { "Weeks" } else { "Chapters" })
+  (picker, tile) = (css(".picker"), reading.tiles(tab)[3115])
+  (x, y) = (F64(tile.x + 1), F64(tile.y + 1))
+
+  // This scrolls the page to the tile.
+  for key in ["left", "escape"] { tab.press_in(picker, key) }
+  match way {
+    :mouse => tab.point_at(picker, x, y)
+    :keyboard => tab.press_in(picker, "left")
+    :finger => {
+      tab.finger_down(picker, x, y)
+      tab.finger_up()
+    }
+  }
+
+  wait(1s)
+  unread = unreadable(tab, width, height, () => match way {
+    :mouse => tab.scroll_by(picker, 0.0, 120.0)
+    :keyboard => tab.press("pagedown")
+    :finger => go_down(tab, way)
+  })
+
+  expect unread == []
 }
