@@ -107,7 +107,12 @@ and the saved picture draw those answers, and that the code doesn't crash before
   first day, and a day into an age, are proved too.
 - Only tested: that the headline and each card are about the right heaps or names, which other
   overtakings a card lists, that none is listed twice, whether each is past or to come, and the
-  wording. A tall card can run off the window, and hide its dates to come (see REVIEWS.md).
+  wording.
+
+**Every date that a card lists can be read, in any window from 320 pixels wide and 360 high.**
+
+- Only tested: that each line of a heap's, a name's or a week's card comes into sight by mouse, by
+  keyboard and by finger. The tests include generated families of up to 20, in generated windows.
 
 **A chapter's name is on a chapter or in the list, until you replace, clear or forget it.**
 
@@ -178,7 +183,12 @@ The rest is only tested, including the stripes' colors and saving.
   change of case doesn't.
 - A card's chart numbers the end of each line, and has a key that says whose it is. A striped heap's
   line takes a color that no other line has, if there is one. A card that has too little room beside
-  its heap slides over it.
+  its heap or its tile slides over it.
+- A card that's taller than the window scrolls, and says so while there's more below. The wheel
+  scrolls it from its heap or its tile, and only moves the page after a pause at the card's end.
+  Page Up, Page Down, Home and End scroll it too, and on a heap so do Up and Down.
+- The pointer passes through a card that fits. A tall one can be pointed at and dragged, and has a
+  Close button. A week's card moves with the pointer, so that takes a click or a tap on its tile.
 - A card lists the last four times that its heap overtook and the next three, with the last two
   times that it was overtaken and the next one. It counts the rest.
 - A name begins in a week if it has a day in it and none in the week before, and ends likewise. So a

@@ -38,8 +38,11 @@ main { grid-area: main }
 
 /* The pointer passes through a card, to whatever the card covers. */
 .hover-card {
+  display: flex;
+  flex-direction: column;
   max-width: none;
-  padding: 0.75rem 0.9rem;
+  max-height: calc(100dvh - 10px) !important;
+  padding: 0;
   border: 1px solid var(--border);
   border-radius: 0.6rem;
   background: var(--popover);
@@ -49,6 +52,5 @@ main { grid-area: main }
   pointer-events: none;
 }
 
-/* So it can't be scrolled. If there's too little room beside its heap, it slides over the heap. */
-#heap-card { max-height: calc(100dvh - 10px) !important }
-#heap-card[data-side="bottom"] { translate: 0 min(0px, var(--available-height) - 100%) }
+/* If there's too little room beside its heap or its tile, it slides over that. */
+.hover-card[data-side="bottom"] { translate: 0 min(0px, var(--available-height) - 100%) }

@@ -167,3 +167,61 @@ test "this week's card can be read to its last line, in any window" {
 
   expect unread == []
 }
+
+test "a tall card says that there's more until its end shows, and has a button to close it" {
+  set_time_limit(120s)
+  tab = open_family(ten_companions, 320, 360)
+  open_card(tab, last_heap(tab), :finger)
+  last_line = css(".heap-card p", text: warning)
+  while not is_within(tab.bounding_box(last_line), opening(tab, 320, 360)) {
+    tab.tap("More below")
+    wait(1s)
+  }
+
+  expect not tab.is_visible("More below")
+  tab.tap("Close")
+  expect not tab.is_visible(css(".hover-card"))
+}
+
+test "the wheel scrolls a tall card from its heap, and only moves the page after a pause" {
+  set_time_limit(120s)
+  tab = open_family(ten_companions, 1280, 440)
+  open_card(tab, "#heap-2", :mouse)
+  heap = css("#heap-2")
+  top = tab.bounding_box(heap).y
+  expect tab.is_visible("More below")
+  for _ in 0..5 { tab.scroll_by(heap, 0.0, 100.0) }
+  wait(1s)
+  expect not tab.is_visible("More below") and tab.bounding_box(heap).y == top
+  tab.scroll_by(heap, 0.0, 20.0)
+  wait(1s)
+  expect tab.bounding_box(heap).y == top - 20.0
+}
+
+test "the keys go to either end of a tall card, and Tab goes on to the next heap" {
+  set_time_limit(120s)
+  tab = open_family(ten_companions, 1280, 400)
+  open_card(tab, "#heap-8", :keyboard)
+  title = css(".heap-card h3")
+  top = tab.bounding_box(title).y
+  for (down, up) in [("end", "home"), ("pagedown", "pageup"), ("down", "up")] {
+    tab.press(down)
+    expect tab.bounding_box(title).y < top
+    tab.press(up)
+    expect tab.bounding_box(title).y == top
+  }
+
+  tab.click("More below")
+  tab.press("tab")
+  expect tab.is_focused(css("#heap-9")) and tab.texts(title) == tab.texts(css("#heap-9 strong"))
+}
+
+test "a card that fits has no buttons, and the pointer passes through it" {
+  tab = open_tab("/")
+  choose(tab, "Homes")
+  open_card(tab, "#heap-0", :mouse)
+  expect tab.bounding_box(css(".hover-card")).overlaps(tab.bounding_box(css("#heap-1 strong")))
+  expect tab.count(css(".hover-card button")) == 0
+  tab.hover(css("#heap-1 strong"))
+  expect tab.texts(css(".heap-card h3")) == ["Leeds"]
+}

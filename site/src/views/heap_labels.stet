@@ -5,6 +5,7 @@ import ../rules/race { Race }
 import ../scene
 import ../wording
 import ./heap_card { HeapCard }
+import ./hover_card { HoverCard }
 
 pub view HeapLabels(race: Race) {
   var open: Size? = none
@@ -13,44 +14,49 @@ pub view HeapLabels(race: Race) {
   task close_on_press_elsewhere {
     run while @open is not none
 
-    await Window.wait_for_press_outside(".heap")
+    await Window.wait_for_press_outside(".heap, .hover-card")
     @open = none
   }
 
   for heap in 0..race.heaps.size {
     group = scene.layout.groups.get(heap) else continue
-    <HeapLabel
-      race={race}
-      heap={heap}
-      group={group}
-      aria-describedby={if @open == heap { "heap-card" } else { none }}
+    <div
       on.pointerenter={if not event.touch { @open = heap }}
-      on.pointerleave={if not event.touch { @open = none }}
-      on.click={@open = heap}
-      on.focus={@open = heap}
-      on.blur={if @open == heap { @open = none }}
-      on.keydown.escape={@open = none}
-    />
-    if @open == heap {
-      <floating.Panel
-        id="heap-card"
-        anchor={:element("#heap-{heap}")}
-        placement={floating.Placement {
-          side: if scene.width < 700 { :bottom } else { :right },
-          align: :center,
-        }}
-        popup_class="hover-card"
-      >
-        if scene.followed is some(thread)
-            and not race.heaps[heap].is_the_rest
-            and scene.name_race is some(name_race)
-            and scene.listed.find(thread) is some(place) {
-          <HeapCard race={name_race} heap={place} rival_noun="name"/>
-        } else {
-          <HeapCard race={race} heap={heap} rival_noun="heap"/>
-        }
-      </floating.Panel>
-    }
+      on.pointerleave={if not event.touch and @open == heap { @open = none }}
+      on.wheel={hover_card.scroll_by_wheel(event)}
+      on.keydown={hover_card.scroll_by_key(event)}
+    >
+      <HeapLabel
+        race={race}
+        heap={heap}
+        group={group}
+        aria-describedby={if @open == heap { "heap-card" } else { none }}
+        on.click={@open = heap}
+        on.focus={@open = heap}
+        on.blur={if @open == heap { @open = none }}
+        on.keydown.escape={@open = none}
+      />
+      if @open == heap {
+        <HoverCard
+          id="heap-card"
+          anchor={:element("#heap-{heap}")}
+          placement={floating.Placement {
+            side: if scene.width < 700 { :bottom } else { :right },
+            align: :center,
+          }}
+          on.close={@open = none}
+        >
+          if scene.followed is some(thread)
+              and not race.heaps[heap].is_the_rest
+              and scene.name_race is some(name_race)
+              and scene.listed.find(thread) is some(place) {
+            <HeapCard race={name_race} heap={place} rival_noun="name"/>
+          } else {
+            <HeapCard race={race} heap={heap} rival_noun="heap"/>
+          }
+        </HoverCard>
+      }
+    </div>
   }
 }
 

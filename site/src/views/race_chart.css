@@ -22,4 +22,3 @@ circle { fill: var(--popover); stroke: var(--foreground); stroke-width: 1.5 }
 .line-key .own { font-weight: 600 }
 .sample { flex: none; width: 1.1em; border-top: 2px solid; translate: 0 -0.25em }
 .own .sample { border-top-width: 4px }
-.name { display: -webkit-box; overflow: hidden; -webkit-box-orient: vertical; -webkit-line-clamp: 2 }
