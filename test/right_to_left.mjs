@@ -1,0 +1,77 @@
+#!/usr/bin/env node
+// Measures where Chromium draws each letter, on the page and in saved pictures.
+import { bornIn1967, report, withTab } from "./chromium.mjs";
+
+// This runs in the page. Along any line, each piece has to be to the right of the one before it,
+// where a piece is a color, a Hebrew or Arabic name, or any other letter. Such a name runs leftward.
+function findMixUps() {
+  const name = /^[א-תء-ي]+( [א-תء-ي]+)*/;
+  const pieces = [];
+  const walker = document.createTreeWalker(document.documentElement);
+  for (let node; node = walker.nextNode();) {
+    let line = node.parentElement;
+    while (line.parentElement && line.tagName !== "text" && getComputedStyle(line).display === "inline") {
+      line = line.parentElement;
+    }
+
+    if (node.matches?.(".swatch")) {
+      pieces.push({ line, text: "■", boxes: [node.getBoundingClientRect()] });
+    }
+
+    for (let at = 0; node.nodeType === Node.TEXT_NODE && at < node.length;) {
+      const text = node.data.slice(at).match(name)?.[0] ?? node.data[at];
+      const boxes = [...text].flatMap((letter, i) => {
+        const range = new Range();
+        range.setStart(node, at + i);
+        range.setEnd(node, at + i + 1);
+        return /[\s\p{Cf}]/u.test(letter) ? [] : [range.getBoundingClientRect()];
+      }).filter((box) => box.width > 0);
+      if (boxes.length > 0) pieces.push({ line, text, boxes });
+      at += text.length;
+    }
+  }
+
+  const areLevel = (a, b) => a.top < b.top + b.height / 2 && b.top + b.height / 2 < a.bottom;
+  const faults = pieces.some((it) => name.test(it.text)) ? [] : ["no name shows"];
+  pieces.forEach(({ line, text, boxes }, i) => {
+    const before = pieces[i - 1]?.line === line ? pieces[i - 1].boxes : [];
+    if (before.some((a) => boxes.some((b) => areLevel(a, b) && b.left < a.left - 1))) {
+      faults.push(`"${text}" is left of "${pieces[i - 1].text}" in "${line.textContent}"`);
+    }
+
+    if (boxes.some((box, n) => n > 0 && areLevel(boxes[n - 1], box) && box.left > boxes[n - 1].left + 1)) {
+      faults.push(`"${text}" runs from left to right`);
+    }
+  });
+
+  return faults;
+}
+
+await withTab(async (tab) => {
+  const check = async (place) => report(place, await tab.run(findMixUps));
+
+  for (const [home, job] of [["חיפה", "בנק"], ["بيروت", "مصرف"]]) {
+    await tab.open(bornIn1967([["home", home, 1991], ["job", job, 1991]]));
+    await tab.click("[role=tab]", "Chapters");
+    await check("Chapters");
+    await tab.click(".chapter", "Began:");
+    await tab.waitFor("dialog .swatch");
+    await check("a chapter's dialog");
+  }
+
+  for (const arrangement of ["Weeks", "Chapters"]) {
+    await tab.open(bornIn1967([
+      ["home", "Hackney", 1991, 2009],
+      ["home", "Oxford", 2009],
+      ["job", "Bank", 1991, 2009],
+      ["job", "College", 2009],
+      ["companion", "David", 1993],
+      ["companion", "דוד", 2000],
+    ]));
+    await tab.click("[role=tab]", arrangement);
+    await tab.openPicture();
+    const hasLabel = await tab.run(() => /דוד\P{L}*470 weeks/u.test(document.rootElement.textContent));
+    report(`a picture of ${arrangement}`, hasLabel ? [] : ["דוד doesn't have 470 weeks"]);
+    await check(`a picture of ${arrangement}`);
+  }
+});
