@@ -89,6 +89,22 @@ class Tab {
     await this.settle();
   }
 
+  // Opens each heap's card in turn, or else today's, and says which one is showing.
+  async *showEachCard() {
+    const heaps = await this.run(() => [...document.querySelectorAll(".heap")].map((it) => it.id));
+    for (const id of heaps) {
+      await this.focus(`#${id}`);
+      await this.waitFor(".heap-card");
+      yield `the card of ${id}`;
+    }
+
+    if (heaps.length > 0) return;
+    await this.focus(".picker");
+    await this.press("ArrowLeft");
+    await this.waitFor(".week-card");
+    yield "today's card";
+  }
+
   // Saves a picture, and opens it in place of the page.
   async openPicture() {
     const svg = await this.run(() => new Promise((resolve) => {

@@ -47,6 +47,27 @@ function findMixUps() {
   return faults;
 }
 
+// The longest wraps in a picture. The last is as it's often pasted, after a mark that turns the rest
+// of the line around.
+const rightToLeft = [
+  "דוד", "שרה", "תל אביב", "بيروت", "نور", "בית הספר היסודי הממלכתי על שם חיים נחמן ביאליק בחיפה",
+  "\u202bמרכז הלימודים העירוני הישן",
+];
+const leftToRight = ["Ann", "2 Cats", "42", "(Rex)"];
+
+// Each theme has names of both kinds, which often overlap and start together.
+function anyLife(seed) {
+  const below = (limit) => (seed = (seed + 1) * 48271 % 2147483647) % limit;
+  const spans = ["home", "school", "job", "companion"].flatMap((theme) => {
+    return [rightToLeft, leftToRight, rightToLeft, rightToLeft].map((names) => {
+      const from = 1975 + 8 * below(6);
+      return [theme, names[below(names.length)], from, below(2) && from + 8 * below(3)];
+    });
+  });
+
+  return bornIn1967(spans);
+}
+
 await withTab(async (tab) => {
   const check = async (place) => report(place, await tab.run(findMixUps));
 
@@ -73,5 +94,21 @@ await withTab(async (tab) => {
     const hasLabel = await tab.run(() => /דוד\P{L}*470 weeks/u.test(document.rootElement.textContent));
     report(`a picture of ${arrangement}`, hasLabel ? [] : ["דוד doesn't have 470 weeks"]);
     await check(`a picture of ${arrangement}`);
+  }
+
+  for (let seed = 0; seed < 3; seed++) {
+    const life = anyLife(seed);
+    for (const arrangement of ["Weeks", "Chapters", ["Homes", "Jobs", "Companions"][seed]]) {
+      const place = `life ${seed} in ${arrangement}`;
+      await tab.open(life);
+      await tab.click("[role=tab]", arrangement);
+      for await (const shown of tab.showEachCard()) await check(`${place}, ${shown}`);
+      await tab.openPicture();
+      await check(`a picture of ${place}`);
+    }
+
+    await tab.open(life);
+    await tab.click("button.span");
+    await check(`life ${seed}, a span's form`);
   }
 });
