@@ -6,7 +6,7 @@ only been tried in Chromium.
 
     stet run --watch                  # serves the page, and needs Node 22.15 or later
     stet prove --thorough             # proves the claims
-    stet test --thorough --scripts    # runs the tests, and needs Chromium
+    stet test --thorough --scripts    # runs the tests, and needs Chromium and Node
     slow/plant_mistakes.py            # checks that those catch slow/mistakes.txt, in half an hour
 
 ## Open questions
@@ -113,6 +113,11 @@ and the saved picture draw those answers, and that the code doesn't crash before
 
 - Only tested: that each line of a heap's, a name's or a week's card comes into sight by mouse, by
   keyboard and by finger. The tests include generated families of up to 20, in generated windows.
+
+**A color beside a name is that name's color, and can be seen.**
+
+- Only tested: that a Hebrew or Arabic name follows its own color and leaves the rest of its line in
+  order, on the page and in pictures, while its own letters run from right to left.
 
 **A chapter's name is on a chapter or in the list, until you replace, clear or forget it.**
 
@@ -230,7 +235,8 @@ The rest is only tested, including the stripes' colors and saving.
 
 In site/src, rules/ works out weeks, heaps and chapters, and drawing/ works out where they go.
 Neither has any vars or views. journal.stet holds what's saved, scene.stet holds what's showing, and
-views/ draws them. The longer proofs' lemmas are in rules/proofs/ and drawing/proofs/.
+views/ draws them. The longer proofs' lemmas are in rules/proofs/ and drawing/proofs/. The
+scripts in test/ drive the built page in Chromium, for what a page test can't set or see.
 
 It uses Stet's look, tabs, dialogs, toasts, floating panels, file button and icons. It leaves these:
 

@@ -8,6 +8,7 @@ const wide = "%@MWmwæœжмфшщыюψω"
 
 // In hundredths of the font's size.
 fn letter_width(letter: Str) -> Int {
+  if unicode.trim_where(letter, unicode.is_default_ignorable).is_empty() { return 0 }
   if narrow.contains(letter) { return 40 }
   if wide.contains(letter) { return 105 }
   var width = 0
@@ -74,6 +75,7 @@ pub fn set(lines: [Text], x: Int, y: Int, ending: Html = "") -> List<Html> {
 }
 
 expect wrap("Leeds", 10, 100) == ["Leeds"]
+expect wrap("דוד\u{200e}", 10, 39) == ["דוד\u{200e}"]
 expect wrap("Old Stow-on-the-Wold", 10, 40) == ["Old ", "Stow-", "on-the-", "Wold"]
 expect wrap("Estu\u{301}dio", 10, 1) == ["E", "s", "t", "u\u{301}", "d", "i", "o"]
 

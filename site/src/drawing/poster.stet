@@ -1,6 +1,7 @@
 // An arrangement as an SVG file that stands by itself, to print or to send to someone.
 import markup
 import ../rules/chapters { Chapter }
+import ../rules/direction
 import ../rules/heaps
 import ../rules/life { Theme }
 import ../rules/rough_date
@@ -125,7 +126,7 @@ fn label_below(area: Area, label: Label) -> Html {
 // The count follows the name, even into the picture's margin, or else has a line of its own.
 fn fit_beside(area: Area, name: Str, count: Text) -> Label {
   room = area.width - 12
-  var lines = lettering.wrap("{name} ", name_size, room)
+  var lines = lettering.wrap("{direction.closed(name)} ", name_size, room)
   last_width = lettering.width_of(lines[lines.size - 1], name_size)
   if last_width + lettering.width_of(count, count_size) >= room + margin { lines.push("") }
   Label { lines, count, height: lines.size * line_height + 2 }

@@ -1,5 +1,6 @@
 // Sorts weeks into heaps. A week with two jobs can't go in both jobs' heaps, and to choose one
 // would hide the other, so it goes in a heap for that pair.
+import ./direction
 import ./life { Theme }
 import ./timeline { Timeline }
 
@@ -124,7 +125,7 @@ pub fn follow(timeline: Timeline, thread: Size, count: Size) -> List<Heap> {
 // If a job has weeks in a shared heap too, its own heap says "only". Otherwise "Overtook the
 // bakery" would seem to be about all of the bakery's weeks.
 pub fn Heap.label(self, timeline: Timeline, all: [Heap]) -> Text {
-  names = @threads.map(thread => timeline.threads[thread].name).join(" + ")
+  names = @threads.map(thread => direction.closed(timeline.threads[thread].name)).join(" + ")
   match @threads {
     [] if @is_the_rest => "Other weeks"
     [] => "Nothing recorded"

@@ -1,6 +1,7 @@
 // What's said of a heap while someone points at it.
 import locale
 import ../journal
+import ../rules/direction
 import ../rules/example
 import ../rules/race { Overtaking, Race }
 import ../rules/weeks
@@ -22,7 +23,7 @@ pub view HeapCard(race: Race, heap: Size, rival_noun: Str) {
         for thread in @shared {
           (name, total) =
             (journal.timeline.threads[thread].name, journal.timeline.weeks_with(thread))
-          <p>"{name} has {wording.weeks(total)} across all the heaps."</p>
+          <p>"{direction.closed(name)} has {wording.weeks(total)} across all the heaps."</p>
         }
       </div>
     }

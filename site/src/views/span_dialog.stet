@@ -1,6 +1,7 @@
 import locale
 import widgets/dialog
 import ../journal
+import ../rules/direction
 import ../rules/draft { Draft, Mistake }
 import ../rules/life { Theme }
 import ../rules/rough_date
@@ -95,7 +96,7 @@ view DateField(label: Str, edit typed: Text, hint: Str) {
 
 // An overlap is allowed, but it's often an old home that was never given an end.
 view Overlaps(draft: Draft) {
-  live names = draft.overlapped_names(journal.life)
+  live names = draft.overlapped_names(journal.life).map(it => direction.closed(it))
 
   if not @names.is_empty() {
     <p class="overlaps">
