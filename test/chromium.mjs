@@ -58,6 +58,11 @@ class Tab {
     }));
   }
 
+  resize(width, height) {
+    const metrics = { width, height, deviceScaleFactor: 1, mobile: false };
+    return this.send("Emulation.setDeviceMetricsOverride", metrics);
+  }
+
   // Tiles don't pour here, since the browser asks for less motion.
   setMedia(features) {
     const all = Object.entries({ "prefers-reduced-motion": "reduce", ...features });
@@ -141,9 +146,7 @@ export async function withTab(steps) {
     await tab.send("Page.addScriptToEvaluateOnNewDocument", {
       source: `Date.now = () => Date.parse("2027-03-01T12:00") + Math.round(performance.now())`,
     });
-    await tab.send("Emulation.setDeviceMetricsOverride", {
-      width: 1280, height: 800, deviceScaleFactor: 1, mobile: false,
-    });
+    await tab.resize(1280, 800);
     await tab.setMedia({});
     await steps(tab);
   } finally {
