@@ -117,7 +117,8 @@ and the saved picture draw those answers, and that the code doesn't crash before
 **A color beside a name is that name's color, and can be seen.**
 
 - Only tested: that a Hebrew or Arabic name follows its own color and leaves the rest of its line in
-  order, on the page and in pictures, while its own letters run from right to left.
+  order, on the page and in pictures, while its own letters run from right to left. So is that
+  with forced colors on, light or dark, each name's color is still that of its tiles or its line.
 
 **A chapter's name is on a chapter or in the list, until you replace, clear or forget it.**
 

@@ -20,5 +20,13 @@ circle { fill: var(--popover); stroke: var(--foreground); stroke-width: 1.5 }
 .line-key div { display: flex; gap: 0.3em; align-items: baseline }
 .line-key b { flex: none; font-weight: 600 }
 .line-key .own { font-weight: 600 }
-.sample { flex: none; width: 1.1em; border-top: 2px solid; translate: 0 -0.25em }
+
+.sample {
+  flex: none;
+  width: 1.1em;
+  border-top: 2px solid;
+  translate: 0 -0.25em;
+  forced-color-adjust: none;
+}
+
 .own .sample { border-top-width: 4px }
