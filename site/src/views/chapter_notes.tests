@@ -69,3 +69,31 @@ test "a death and a birth make a chapter, where a move makes none" {
   expect tab.texts(css("dialog p"))
     == ["23 years from March 20, 2004, at age 36.", "Began: Amy Ended: Dad"]
 }
+
+test "a title doesn't say one name twice, though the notes list both" {
+  set_time_limit(120s)
+  (school, title) =
+    each(("Oxford", "Oxford"), ("oxford", "Oxford"), ("Balliol", "Oxford and Balliol"))
+  tab = begin("1967-06-14")
+  add_span(tab, "home", "Oxford", "1985", "")
+  add_span(tab, "school", school, "1985", "1988")
+  choose(tab, "Chapters")
+  expect tab.texts(css(".chapter"))[1..]
+    == ["Chapter 1 · 1985–now · 2,201 weeks {title} Began: Oxford {school}"]
+}
+
+test "a prologue of under 104 weeks is the beginning, and one within a year gives it once" {
+  set_time_limit(120s)
+  (from, title, dates, rest) = each(
+    ("Jun 1980", "The beginning", "1980 · 3 weeks", "1980–now · 2,441 weeks"),
+    ("2 May 1982", "The beginning", "1980–1982 · 103 weeks", "1982–now · 2,341 weeks"),
+    ("3 May 1982", "Early years", "1980–1982 · 104 weeks", "1982–now · 2,340 weeks"),
+  )
+
+  tab = begin("1980-05-05")
+  add_span(tab, "home", "Leeds", from, "")
+  add_span(tab, "companion", "Gran", from, "")
+  choose(tab, "Chapters")
+  expect tab.texts(css(".chapter strong")) == [title, "Leeds and Gran"]
+  expect tab.texts(css(".chapter .dates")) == ["Prologue · {dates}", "Chapter 1 · {rest}"]
+}
