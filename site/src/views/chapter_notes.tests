@@ -1,5 +1,7 @@
 import test_tabs { css, open_tab, wait }
-import ../reading { add_span, begin, choose, tiles }
+import ../reading { add_span, begin, choose, open_life, tiles }
+import ../rules/samples { born_in_2000, day, over_weeks }
+import ../rules/weeks
 
 with test_tabs
 
@@ -96,4 +98,22 @@ test "a prologue of under 104 weeks is the beginning, and one within a year give
   choose(tab, "Chapters")
   expect tab.texts(css(".chapter strong")) == [title, "Leeds and Gran"]
   expect tab.texts(css(".chapter .dates")) == ["Prologue · {dates}", "Chapter 1 · {rest}"]
+}
+
+// Two companions arrive every 40 weeks, so with More, some chapters fall within a year.
+test "each heading has the years that its chapter runs between, and none of them twice" {
+  set_time_limit(120s)
+  first = each(3, 30, 1100)
+  starts = List.filled_by(8, i => first + 40 * i)
+  spans = starts.flat_map(week => ["A", "B"].map(it => over_weeks(:companion, "{it}{week}", week)))
+  tab = open_life(born_in_2000(spans))
+  choose(tab, "Chapters")
+  tab.click("More")
+  wait(4s)
+  years = ([0] + starts).map(week => "{weeks.first_day(day("2000-01-01"), week).year}") + ["now"]
+  headings = tab.texts(css(".chapter .dates"))
+  expect headings.size == 9
+  for i, heading in headings {
+    expect heading.split_text(" · ").list()[1] == Set.of(years[i..i + 2]).keys().join("–")
+  }
 }
