@@ -214,6 +214,11 @@ The rest is only tested, including the stripes' colors and saving.
 - The weeks before the first chapter are a prologue, and not a proposed chapter, since no span need
   start at birth. So it isn't held to the shortest chapter's length, and can be as short as a week.
   Like a chapter, it can hold a turning point that lost to a stronger one close by.
+- A chapter's suggested title has the one or two new names that fill most of it, or else says what
+  ended. If the two are the same, ignoring case, it has just the first, and the notes list both.
+- The prologue is "The story so far" until a chapter follows it. Then it's "The beginning" if it has
+  fewer than 104 weeks, and otherwise "Early years". A heading whose two years are the same gives
+  the year once.
 - A chapter keeps the name that you gave it if each correction moves it by up to 120 days. While
   Fewer, Natural or More leaves it out, that's 120 days in all. A chapter that turns up near two
   names has the one that was last in use. The prologue's name is its own, however short it is.

@@ -10,6 +10,10 @@ pub fn duration(count: Int) -> Text {
   "{years.to_fixed(1).replace(".0", "")} years"
 }
 
+pub fn year_range(first: Int, last: Int) -> Text {
+  if first == last { "{first}" } else { "{first}–{last}" }
+}
+
 pub fn countdown(days: Int) -> Text {
   match days {
     0 => "today"

@@ -6,6 +6,7 @@ import ./life { BirthDate, Life, Title }
 import ./timeline { Timeline }
 
 const max_letters_in_two_names = 19
+const min_weeks_in_early_years = 104
 
 // A title stays with its chapter if a correction moves the chapter by up to this many days.
 // Proposed chapters are more than twice as far apart, so no title is near two of them.
@@ -206,7 +207,8 @@ pub fn correct_birth(edit life: Life, birth: BirthDate) {
 // A chapter is named for the one or two new things that fill most of it, or else for what ended.
 pub fn suggested(chapter: Chapter, timeline: Timeline) -> Text {
   if chapter.start == 0 {
-    return if chapter.stop == timeline.lived { "The story so far" } else { "Early years" }
+    if chapter.stop == timeline.lived { return "The story so far" }
+    return if chapter.stop < min_weeks_in_early_years { "The beginning" } else { "Early years" }
   }
 
   var began = chapter.threads_that(:began)
@@ -218,5 +220,8 @@ pub fn suggested(chapter: Chapter, timeline: Timeline) -> Text {
   began.truncate(2)
   letters = began.sum(thread => timeline.threads[thread].name.char_count())
   if letters > max_letters_in_two_names { began.truncate(1) }
-  began.sorted().map(thread => timeline.threads[thread].name).join(" and ")
+  match began.sorted().map(thread => timeline.threads[thread].name) {
+    [first, second] if unicode.name_key(first) == unicode.name_key(second) => first
+    names => names.join(" and ")
+  }
 }

@@ -31,7 +31,7 @@ test "a prologue of a few weeks has its own length and its own name" {
   tab = begin("2020-01-01")
   add_span(tab, "home", "York", "29 Jan 2020", "")
   add_span(tab, "companion", "Sam", "29 Jan 2020", "")
-  tab.click(css(".chapter strong", text: "Early years"))
+  tab.click(css(".chapter strong", text: "The beginning"))
   expect tab.texts(css("dialog p"))
     == ["4 weeks from January 1, 2020, at age 0.", "Before the first chapter."]
   tab.type("What do you call it?", "Hospital")
@@ -77,11 +77,11 @@ test "a chapter keeps its name through a run of corrections of up to 120 days, e
   set_time_limit(120s)
   tab = open_named_chapter()
   var day = samples.day("2025-01-01")
-  side = each(-1, 1)
+  (side, prologue) = each((-1, "The beginning"), (1, "Early years"))
   for days in [120, 120, 1, -60, 120] {
     day = weeks.days_after(day, side * days)
     move_chapter(tab, "{day}")
-    expect tab.texts(css(".chapter strong")) == ["Early years", "Us"]
+    expect tab.texts(css(".chapter strong")) == [prologue, "Us"]
   }
 }
 

@@ -49,8 +49,12 @@ view Title(chapter: Chapter) {
 
 fn summary(number: Size, chapter: Chapter) -> Text {
   place = if number == 0 { "Prologue" } else { "Chapter {number}" }
-  until = journal.chapters.get(number + 1).map(next => "{first_year(next)}") else "now"
-  "{place} · {first_year(chapter)}–{until} · {wording.weeks(chapter.stop - chapter.start)}"
+  years = match journal.chapters.get(number + 1) {
+    some(next) => wording.year_range(first_year(chapter), first_year(next))
+    none => "{first_year(chapter)}–now"
+  }
+
+  "{place} · {years} · {wording.weeks(chapter.stop - chapter.start)}"
 }
 
 fn first_year(chapter: Chapter) -> Int { chapter.first_day(journal.timeline).year }

@@ -6,6 +6,7 @@ import ../rules/draft { Draft }
 import ../rules/life { Span, Theme }
 import ../rules/timeline { Stretch }
 import ../scene
+import ../wording
 import ./span_dialog { SpanDialog }
 import ./swatch { Swatch }
 
@@ -99,8 +100,7 @@ view Summary(stretch: Stretch) {
 
 fn years_of(span: Span) -> Text {
   match span.end {
-    some(end) if end.year == span.start.year => "{end.year}"
-    some(end) => "{span.start.year}–{end.year}"
+    some(end) => wording.year_range(span.start.year, end.year)
     none if span.start > journal.today => "from {span.start.year}"
     none => "{span.start.year}–now"
   }
