@@ -208,3 +208,36 @@ test "exact days are never adjusted, whether they were saved earlier or are type
   open_span(tab, "Derby")
   expect ["From", "Until"].map(field => tab.value(field)) == ["1 Jan 1975", "31 Dec 1985"]
 }
+
+test "a date with a sign in it saves nothing, and the form says how to write it" {
+  set_time_limit(120s)
+  tab = begin("1967-06-14")
+  tab.click("Add a home")
+  for from in ["+199", "Sep +199", "+9/1998", "+3 Sep 1998"] {
+    fill_in(tab, "Hull", from, "")
+    tab.click("Save")
+    expect tab.texts(css(".mistake")) == ["Write the start like 1998, Sep 1998 or 14 Sep 1998."]
+  }
+
+  fill_in(tab, "Hull", "1990", "+199")
+  tab.click("Save")
+  expect tab.texts(css(".mistake"))
+    == ["Write the end like 2004, Jun 2004 or 30 Jun 2004, or leave it empty."]
+  tab.click("Cancel")
+  expect tab.count(css(".span")) == 0
+  for from in ["1998", "9/1998", "1998-09-03", "Sep 3rd, 1998"] {
+    add_span(tab, "home", "Hull", from, "")
+  }
+
+  expect tab.texts(css(".span")) == List.filled(4, "Hull 1998–now")
+}
+
+test "a life that was saved with a From of +199 still opens, and the span can be corrected" {
+  tab = open_tab("/")
+  slip =
+    `{"id": "1", "theme": "home", "name": "Hull", "start": "0199-01-01", "start_precision": "year"}`
+  tab.store(:local, "life", `{"life": {"birth": "1967-06-14", "spans": [` + slip + "]}}")
+  expect tab.texts(css(".span")) == ["Hull 199–now"]
+  change_from(tab, "Hull", "1998")
+  expect tab.texts(css(".span")) == ["Hull 1998–now"]
+}
