@@ -33,3 +33,39 @@ test "what's written roughly reads back as rough, around the same day" (
   expect period.precision == precision and period.first <= date <= period.last
   expect are_written_alike(period.first, period.last, precision)
 }
+
+// Each way to write a day, its month or its year, as its words and what stands between them.
+fn spellings(date: Date) -> List<(List<Text>, Text)> {
+  (year, month, number) = (date.year.zero_pad(4), "{date.month}", "{date.day}")
+  name = "{time.month_names[date.month - 1]}"
+  [
+    ([year], " "),
+    ([name, year], " "),
+    ([month, year], "/"),
+    ([year, month], "-"),
+    ([year, month, number], "-"),
+    ([year, month, number], " "),
+    ([number, name, year], " "),
+    ([number, name, year], "-"),
+    ([name, "{number}th", year], ", "),
+  ]
+}
+
+test "a number with anything else before it, or in place of its first digit, is refused" (
+  date: Date,
+  other: Char,
+) {
+  for (words, between) in spellings(date) {
+    expect read(words.join(between))?.first.year == date.year
+    for i, word in words {
+      for slip in ['+', '-', '_', '#', '٣', other] {
+        is_separator =
+          slip.is_space() or slip is ',' | '.' | '/' or (slip == '-' and i > 0 and between == "-")
+        if slip.is_digit() or is_separator or not word[0].is_digit() { continue }
+        for slipped in ["{slip}{word}", "{slip}{word[min(word.size - 1, 1)..]}"] {
+          expect read((words[..i] + [slipped] + words[i + 1..]).join(between)) is none
+        }
+      }
+    }
+  }
+}
