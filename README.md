@@ -158,6 +158,9 @@ The rest is only tested, including the stripes' colors and saving.
   to end when another starts in March 2004, even if you held both until Christmas, and so is a
   companion. It hides a gap too. To say otherwise, type the exact day, which is never adjusted. A
   life that was saved before the page kept dates rough has only exact days.
+- A year is four digits, and a month's or a day's number is just digits, though a day may end as
+  `3rd` does. So a number with a sign, such as `+199` or `-1998`, is refused. A span that was saved
+  from `+199` keeps its year, which the form shows as `0199`, until you correct it.
 - `2004-05` is May 2004, and not a school year. The form shows that before it's saved.
 - A week with two jobs can't be in both jobs' heaps, so it goes in a striped heap for the pair. A
   heap's card also gives each name's total across the heaps.

@@ -7,9 +7,10 @@ pub data Period { first: Date, last: Date, precision: Precision = :day }
 // Reads "1998", "Sep 1998", "9/1998", "14 September 1998", "Sep 14th, 1998" or "1998-09-14". It
 // refuses "3/4/1998", which is March to some people and April to others.
 pub fn read(text: Str) -> Period? {
-  spaced =
-    text.lower_ascii().replace(",", " ").replace("-", " ").replace("/", " ").replace(".", " ")
-  match spaced.words().list() {
+  spaced = text.lower_ascii().replace(",", " ").replace("/", " ")
+  if spaced.words().list().any(has_minus_sign) { return none }
+  parted = spaced.replace("-", " ").replace(".", " ")
+  match parted.words().list() {
     [year] => whole_year(try read_year(year))
     [year, month] if read_year(year) is not none => whole_month(year, month)
     [month, year] => whole_month(year, month)
@@ -38,6 +39,9 @@ pub fn are_written_alike(a: Date, b: Date, precision: Precision) -> Bool {
   }
 }
 
+// Anywhere else, a hyphen only separates two parts.
+fn has_minus_sign(word: Str) -> Bool { word.size > 1 and word[0] == '-' and word[1].is_digit() }
+
 fn whole_year(year: Int) -> Period? {
   Period { first: try Date.of(year, 1, 1), last: try Date.of(year, 12, 31), precision: :year }
 }
@@ -53,11 +57,11 @@ fn one_day(year: Str, month: Str, day: Str) -> Period? {
 }
 
 fn read_year(word: Str) -> Int? {
-  if word.size == 4 { word.to_int() } else { none }
+  if word.size == 4 { word.parse_digits(10) } else { none }
 }
 
 fn read_month(word: Str) -> Int? {
-  if month_named(word) is some(month) { month } else { word.to_int() }
+  if month_named(word) is some(month) { month } else { word.parse_digits(10) }
 }
 
 fn month_named(word: Str) -> Int? {
@@ -67,8 +71,8 @@ fn month_named(word: Str) -> Int? {
 
 fn read_day(word: Str) -> Int? {
   for ending in ["st", "nd", "rd", "th"] {
-    if word.strip_suffix(ending) is some(number) { return number.to_int() }
+    if word.strip_suffix(ending) is some(number) { return number.parse_digits(10) }
   }
 
-  word.to_int()
+  word.parse_digits(10)
 }

@@ -13,7 +13,7 @@ test "what looks like a school year is a month" {
 }
 
 test "a day can be written in several ways" {
-  text = each("1998-09-04", "4 Sept. 1998", "September 4th, 1998")
+  text = each("1998-09-04", "4 Sept. 1998", "September 4th, 1998", "4 - Sep - 1998")
   expect read(text) == Period { first: day("1998-09-04"), last: day("1998-09-04") }
 }
 
