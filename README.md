@@ -9,13 +9,6 @@ only been tried in Chromium.
     stet test --thorough --scripts    # runs the tests, and needs Chromium and Node
     slow/plant_mistakes.py            # checks that those catch slow/mistakes.txt, in half an hour
 
-## Open questions
-
-The brief doesn't settle these. Each says what the page does now.
-
-- **May a very long chapter be cut where a span is only renewed?** It isn't, since nothing began or
-  ended there to give the second part a title or notes. With no other week to cut at, it stays whole.
-
 ## Using it
 
 The page opens on an invented life. Enter your birth date to begin your own, and then add spans. A
@@ -187,6 +180,8 @@ The rest is only tested, including the stripes' colors and saving.
 - In a window of 1,280 pixels or more, a followed name and "Other weeks" stand side by side for any
   life of up to 100 years, with smaller tiles if need be. That goes by the room for the tiles, from
   800 pixels, so it holds in some narrower windows too, and in a saved picture.
+- Following a name doesn't scroll the page, so a long list of names can leave its heaps below the
+  window.
 - Following ends when you press the name again, choose another arrangement or reload, or when the
   name leaves the list, even if it then comes back. Renaming its last span counts as leaving, but a
   change of case doesn't.
@@ -206,14 +201,23 @@ The rest is only tested, including the stripes' colors and saving.
   counts as one, but each companion's beginning and ending is a change of its own. The strongest
   are taken first, and then the earliest, and a beginning weighs twice as much as an ending. A
   finished chapter lasts at least 130 weeks, or 365 with Fewer, or 40 with More.
+- A companion who comes and goes within 17 weeks is a turning point alone, and can start a long
+  chapter and give it its title.
+- A rough Until only gives way to a span of its own theme. So a school until `1985` and a job from
+  `1985` change nearly a year apart, and make no turning point.
 - With Natural and More, a finished chapter of more than 780 weeks is cut in two, and then each part
   is treated the same way. Fewer cuts nothing, and the prologue and the chapter that you're in are
   never cut. While a chapter is cut, the line above the chapters says so.
 - A cut needs no turning point, but it falls in a week when a name begins or ends, and leaves both
   parts as long as a finished chapter has to be. Of those weeks it takes the one that makes the parts
   most nearly equal, and the earlier of two that are as good. With none, the chapter stays whole.
+- A chapter isn't cut where a span is only renewed, since nothing began or ended there to give the
+  second part a title or notes.
 - The first part keeps the chapter's start, its notes and any name that you gave it. The second is a
   proposed chapter like any other, and its notes give what began and ended in its first week.
+- More can give fewer chapters than Natural, when Natural cuts more.
+- A small correction can move a cut by years, if another week then gives more equal parts. A name
+  that you gave the second part then goes to "Names without a chapter".
 - The weeks before the first chapter are a prologue, and not a proposed chapter, since no span need
   start at birth. So it isn't held to the shortest chapter's length, and can be as short as a week.
   Like a chapter, it can hold a turning point that lost to a stronger one close by.
@@ -237,8 +241,8 @@ The rest is only tested, including the stripes' colors and saving.
 - While the browser holds a saved life that can't be read, the page offers its text to download.
   Beginning again or opening a backup sets it aside, in place of any earlier one, and Start over
   erases it.
-- If two tabs edit one span, the later Save wins on every field. A naming dialog may close if
-  another tab moves its chapter.
+- If two tabs edit one span, the later Save wins on every field, with no warning. A naming dialog
+  may close if another tab moves its chapter.
 
 ## The code
 
