@@ -436,3 +436,31 @@ drawing/arrangement.stet: prove drawing/arrangement.stet
 drawing/shelves.stet: test views/name_list.tests
 - side_by_side and not is_one_shelf(tried.groups)
 + side_by_side and pitch > 8 and not is_one_shelf(tried.groups)
+
+views/hover_card.stet: test tall_cards.tests
+- class.solid={@is_tall and is_steady}
++ class.solid={is_steady}
+
+views/hover_card.stet: test tall_cards.tests
+- wheel_pause = 600.0
++ wheel_pause = 0.0
+
+views/week_card.stet: test tall_cards.tests
+- @is_pressed = true
++ @is_pressed = false
+
+rules/direction.stet: test rules/direction.stet
+- 0x590..=0x8ff
++ 0x590..=0x5ff
+
+rules/titles.stet: test rules/titles.tests
+- chapter.stop < min_weeks
++ chapter.stop <= min_weeks
+
+rules/titles.stet: test rules/titles.tests
+- unicode.name_key(second) => first
++ unicode.name_key(second) => second
+
+rules/rough_date.stet: test rules/rough_date.tests
+- number.parse_digits(10)
++ number.to_int()
