@@ -36,7 +36,7 @@ main { grid-area: main }
 [aria-busy="true"] .fades-in { animation: fade-in 0.9s 1.2s backwards }
 @keyframes fade-in { from { opacity: 0 } }
 
-/* The pointer passes through a card, to whatever the card covers. */
+/* The pointer passes through a card, to whatever the card covers, unless the card scrolls. */
 .hover-card {
   display: flex;
   flex-direction: column;

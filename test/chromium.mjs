@@ -122,7 +122,8 @@ class Tab {
   }
 
   async press(key) {
-    for (const type of ["keyDown", "keyUp"]) await this.send("Input.dispatchKeyEvent", { type, key });
+    await this.send("Input.dispatchKeyEvent", { type: "keyDown", key });
+    await this.send("Input.dispatchKeyEvent", { type: "keyUp", key });
     await this.settle();
   }
 }
@@ -131,7 +132,8 @@ class Tab {
 export async function withTab(steps) {
   const server = serve(process.env.SITE);
   const profile = await mkdtemp(join(tmpdir(), "life-in-weeks-"));
-  const flags = ["--headless", "--no-sandbox", "--remote-debugging-pipe", `--user-data-dir=${profile}`];
+  const flags =
+    ["--headless", "--no-sandbox", "--remote-debugging-pipe", `--user-data-dir=${profile}`];
   const browser = spawn(process.env.CHROME_PATH ?? process.env.CHROME ?? "chromium", flags, {
     stdio: ["ignore", "ignore", "ignore", "pipe", "pipe"],
     timeout: 180_000,
@@ -171,7 +173,7 @@ export function bornIn1967(spans) {
   };
 }
 
-// Prints what's wrong at a place, if anything is, and has the script fail once it has tried the rest.
+// Prints any faults, and has the script fail once it has tried the rest.
 export function report(place, faults) {
   for (const fault of new Set(faults)) console.error(`${place}: ${fault}`);
   if (faults.length > 0) process.exitCode = 1;

@@ -2,9 +2,10 @@
 // Looks at the pixels that Chromium paints in high-contrast mode.
 import { report, withTab } from "./chromium.mjs";
 
-// This runs in the page, and gives the color in the middle of each match, in a picture of the window.
+// This runs in the page, and gives the color in the middle of each match, in a screenshot.
 async function readPixels(png, selector) {
-  const picture = await createImageBitmap(new Blob([Uint8Array.from(atob(png), (it) => it.charCodeAt())]));
+  const bytes = Uint8Array.from(atob(png), (it) => it.charCodeAt());
+  const picture = await createImageBitmap(new Blob([bytes]));
   const canvas = new OffscreenCanvas(picture.width, picture.height).getContext("2d");
   canvas.drawImage(picture, 0, 0);
   return [...document.querySelectorAll(selector)].map((element) => {
@@ -31,7 +32,7 @@ await withTab(async (tab) => {
     report(place, painted === "rgb(31, 138, 120)" ? [] : [`Whitby has ${painted}`]);
   }
 
-  // Whatever the page gives a color is painted in it, and so are the tiles or lines that it stands for.
+  // Whatever the page gives a color is painted in it, and the tiles and lines keep theirs.
   async function expectEveryColor(place, within) {
     const marks = await look(`${within} [style*=color]`);
     report(place, marks.filter((it) => it.painted !== it.given).map((it) => {
@@ -66,7 +67,10 @@ await withTab(async (tab) => {
       const place = `${scheme}, ${arrangement}`;
       await tab.click("[role=tab]", arrangement);
       await expectEveryColor(place, "body");
-      for await (const shown of tab.showEachCard()) await expectEveryColor(`${place}, ${shown}`, ".hover-card");
+      for await (const shown of tab.showEachCard()) {
+        await expectEveryColor(`${place}, ${shown}`, ".hover-card");
+      }
+
       await tab.focus(".masthead");
     }
 

@@ -3,17 +3,16 @@
 import { bornIn1967, report, withTab } from "./chromium.mjs";
 
 // This runs in the page. Along any line, each piece has to be to the right of the one before it,
-// where a piece is a color, a Hebrew or Arabic name, or any other letter. Such a name runs leftward.
+// where a piece is a color, a Hebrew or Arabic name, or any other letter. Such a name has to
+// run from right to left.
 function findMixUps() {
   const name = /^[א-תء-ي]+( [א-תء-ي]+)*/;
+  const isInline = (it) => !it.matches("text, :root") && getComputedStyle(it).display === "inline";
   const pieces = [];
   const walker = document.createTreeWalker(document.documentElement);
   for (let node; node = walker.nextNode();) {
     let line = node.parentElement;
-    while (line.parentElement && line.tagName !== "text" && getComputedStyle(line).display === "inline") {
-      line = line.parentElement;
-    }
-
+    while (isInline(line)) line = line.parentElement;
     if (node.matches?.(".swatch")) {
       pieces.push({ line, text: "■", boxes: [node.getBoundingClientRect()] });
     }
@@ -39,7 +38,7 @@ function findMixUps() {
       faults.push(`"${text}" is left of "${pieces[i - 1].text}" in "${line.textContent}"`);
     }
 
-    if (boxes.some((box, n) => n > 0 && areLevel(boxes[n - 1], box) && box.left > boxes[n - 1].left + 1)) {
+    if (boxes.slice(1).some((box, n) => areLevel(boxes[n], box) && box.left > boxes[n].left + 1)) {
       faults.push(`"${text}" runs from left to right`);
     }
   });
@@ -47,8 +46,8 @@ function findMixUps() {
   return faults;
 }
 
-// The longest wraps in a picture. The last is as it's often pasted, after a mark that turns the rest
-// of the line around.
+// The longest wraps in a picture. The last is as it's often pasted, after a mark that turns the
+// rest of the line around.
 const rightToLeft = [
   "דוד", "שרה", "תל אביב", "بيروت", "نور", "בית הספר היסודי הממלכתי על שם חיים נחמן ביאליק בחיפה",
   "\u202bמרכז הלימודים העירוני הישן",
@@ -91,7 +90,8 @@ await withTab(async (tab) => {
     ]));
     await tab.click("[role=tab]", arrangement);
     await tab.openPicture();
-    const hasLabel = await tab.run(() => /דוד\P{L}*470 weeks/u.test(document.rootElement.textContent));
+    const text = await tab.run(() => document.rootElement.textContent);
+    const hasLabel = /דוד\P{L}*470 weeks/u.test(text);
     report(`a picture of ${arrangement}`, hasLabel ? [] : ["דוד doesn't have 470 weeks"]);
     await check(`a picture of ${arrangement}`);
   }
