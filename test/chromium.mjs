@@ -14,7 +14,7 @@ function serve(folder) {
     const body = await readFile(join(folder, path)).catch(() => null);
     response.writeHead(body ? 200 : 404, { "content-type": types[extname(path)] ?? "text/plain" });
     response.end(body);
-  }).listen(0, "127.0.0.1");
+  }).listen(0, "127.0.0.1").unref();
 }
 
 // Gives a function that sends one command of the DevTools protocol, and waits for its answer.
