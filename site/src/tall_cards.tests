@@ -138,12 +138,7 @@ test "any heap's card or name's can be read to its last line, in any window" {
   expect unreadable(tab, width, height, () => go_down(tab, way)) == []
 }
 
-test "this week's card can be read to its last line, in any window" {
-  set_time_limit(120s)
-  way = each(Way.keyboard, :mouse, :finger)
-  var rng = random.new(each(0..4) * 3 + Int(way))
-  (tab, width, height) = open_any_family(edit rng)
-  choose(tab, if rng.chance(0.5) { "Weeks" } else { "Chapters" })
+fn unreadable_of_this_week(tab: BrowserTab, width: Int, height: Int, way: Way) -> List<Text> {
   (picker, tile) = (css(".picker"), reading.tiles(tab)[3115])
   (x, y) = (F64(tile.x + 1), F64(tile.y + 1))
 
@@ -159,13 +154,28 @@ test "this week's card can be read to its last line, in any window" {
   }
 
   wait(1s)
-  unread = unreadable(tab, width, height, () => match way {
+  unreadable(tab, width, height, () => match way {
     :mouse => tab.scroll_by(picker, 0.0, 120.0)
     :keyboard => tab.press("pagedown")
     :finger => go_down(tab, way)
   })
+}
 
-  expect unread == []
+test "this week's card can be read to its last line, in any window" {
+  set_time_limit(120s)
+  way = each(Way.keyboard, :mouse, :finger)
+  var rng = random.new(each(0..4) * 3 + Int(way))
+  (tab, width, height) = open_any_family(edit rng)
+  choose(tab, if rng.chance(0.5) { "Weeks" } else { "Chapters" })
+  expect unreadable_of_this_week(tab, width, height, way) == []
+}
+
+test "a week of twenty companions can be read in the smallest window" {
+  set_time_limit(120s)
+  tab = open_family(List.filled_by(20, i => ("Name {i}", "2000", "")), 320, 360)
+  choose(tab, "Weeks")
+  expect unreadable_of_this_week(tab, 320, 360, each(Way.keyboard, :mouse, :finger)) == []
+  expect tab.count(css(".week-card li")) == 20 and tab.is_visible(css(".hover-card footer"))
 }
 
 test "a tall card says that there's more until its end shows, and has a button to close it" {
@@ -220,8 +230,8 @@ test "a card that fits has no buttons, and the pointer passes through it" {
   tab = open_tab("/")
   choose(tab, "Homes")
   open_card(tab, "#heap-0", :mouse)
-  expect tab.bounding_box(css(".hover-card")).overlaps(tab.bounding_box(css("#heap-1 strong")))
   expect tab.count(css(".hover-card button")) == 0
-  tab.hover(css("#heap-1 strong"))
+  (card, next) = (tab.bounding_box(css(".hover-card")), tab.bounding_box(css("#heap-1")))
+  tab.point_at(css("#heap-1"), card.x + 50.0 - next.x, card.y + card.height / 2.0 - next.y)
   expect tab.texts(css(".heap-card h3")) == ["Leeds"]
 }
