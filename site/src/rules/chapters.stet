@@ -1,7 +1,6 @@
 // Divides a life into chapters at its strongest turning points, and cuts the very long ones in two.
 import json { Json }
 import time { Date }
-import ./life { Life }
 import ./timeline { Timeline }
 import ./turning_points { Change, Kind, TurningPoint, a_span_starts_or_ends, things_changed }
 import ./weeks

@@ -1,5 +1,5 @@
 import random
-import ./life { Span, Theme }
+import ./life { Life, Span, Theme }
 import ./samples { after_weeks, day, long_life, over_weeks, span }
 
 fn starts(spans: [Span], grain: Grain = :natural) -> List<Int> {
