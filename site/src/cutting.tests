@@ -1,6 +1,6 @@
 // A very long chapter, as the page shows it.
 import test_tabs { BrowserTab, css, open_tab, wait }
-import ./drawing/typesetting
+import ./drawing/pictures
 import ./reading {
   add_span, begin, change_from, change_until, choose, names_without_a_chapter, open_span, rename,
 }
@@ -52,14 +52,13 @@ test "Natural and More cut it, and it shows in Weeks and in a saved picture" {
 
   tab.click("Save a picture")
   picture = tab.downloads()[0].text()
-  expect typesetting.writings(picture).map(it => it.text).filter(it => it.ends_with(" weeks")) == [
+  expect pictures.writings(picture).map(it => it.text).filter(it => it.ends_with(" weeks")) == [
     "Early years 1,228 weeks",
     "Hackney and Bank 470 weeks",
     "Tom 470 weeks",
     "Oxford and College 948 weeks",
   ]
-  blanks = picture.split_text("<path d=").list().filter(it => it.contains("#d9d2c4"))
-  expect blanks.sum(path => path.cut_text(" stroke=").0.bytes.count(it => it == 'M')) == 3116
+  expect pictures.tiles_of_color(picture, pictures.blank_color).size == 3116
 
   choose(tab, "Weeks")
   expect notes(tab)

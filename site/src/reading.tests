@@ -1,6 +1,7 @@
 // Helpers that use the page, and read its drawing back.
 import json
 import test_tabs { BrowserTab, css, open_tab, role, wait }
+import ./drawing/pictures
 import ./rules/life { Life }
 
 pub data Tile { x: Int, y: Int, size: Int, colors: List<Text>, is_dimmed: Bool }
@@ -19,10 +20,8 @@ pub fn tiles(tab: BrowserTab) -> List<Tile> {
       colors.push(attribute(tab, stripe, "stroke"))
     }
 
-    for line in lines.split('M') {
-      [x, y, size] =
-        line.replace("h", " ").words().list().filter_map(it => it.to_int()) else continue
-      found.push(Tile { x, y, size, colors, is_dimmed })
+    for square in pictures.squares(lines) {
+      found.push(Tile { x: square.x, y: square.y, size: square.size, colors, is_dimmed })
     }
   }
 

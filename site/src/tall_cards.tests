@@ -1,6 +1,7 @@
 // Whether a card can be read to its last line, in a real browser's layout.
 import random
 import test_tabs { BoundingBox, BrowserTab, css, open_tab, wait }
+import ./drawing/pictures { is_within }
 import ./reading { choose, open_life }
 import ./rules/samples { born_in_1967, ten_companions }
 
@@ -19,11 +20,6 @@ fn opening(tab: BrowserTab, width: Int, height: Int) -> BoundingBox {
   (x, y) = (max(card.x, 0.0), max(card.y, 0.0))
   (right, bottom) = (min(card.x + card.width, F64(width)), min(end, F64(height)))
   BoundingBox { x, y, width: right - x, height: bottom - y }
-}
-
-fn is_within(box: BoundingBox, outer: BoundingBox) -> Bool {
-  outer.x <= box.x <= outer.x + outer.width - box.width
-    and outer.y <= box.y <= outer.y + outer.height - box.height
 }
 
 fn open_card(tab: BrowserTab, heap: Str, way: Way) {

@@ -1,4 +1,5 @@
 import test_tabs { BrowserTab, css, open_tab }
+import ../drawing/pictures { all_text, strokes }
 import ../reading { add_span, begin, choose, open_backup, open_life, press_name }
 import ../rules/samples { seven_companions }
 
@@ -145,8 +146,7 @@ test "the picture is of the arrangement that's showing, with every tile and its 
     expect picture.contains(part)
   }
 
-  paths = picture.split_text(`<path d="`).list()[1..]
-  expect paths.sum(path => path.cut('"').0.bytes.count(it => it == 'M')) == 374 + 61
+  expect strokes(picture).sum(it => it.tiles().size) == 374 + 61
 }
 
 test "a picture's key and labels have a long name whole" {
@@ -157,9 +157,9 @@ test "a picture's key and labels have a long name whole" {
   choose(tab, "Schools")
   tab.click("Save a picture")
   [grid, poured] = tab.downloads().map(it => it.text()) else panic("a picture is missing")
-  expect grid.contains(`stroke="#f5cf5b"`)
-  expect words_of(grid.cut_text(`fill="#f5cf5b"`).1 else "") == name
-  expect words_of(poured).contains("{name} 101 weeks")
+  expect strokes(grid).any(it => it.color == "#f5cf5b")
+  expect pictures.writings(grid).last() is some(key) and key.after == "#f5cf5b" and key.text == name
+  expect all_text(poured).contains("{name} 101 weeks")
 }
 
 test "while a name is followed, the picture has its two heaps, and a key of just that name" {
@@ -169,19 +169,14 @@ test "while a name is followed, the picture has its two heaps, and a key of just
   press_name(tab, "David")
   tab.click("Save a picture")
   picture = tab.downloads()[0].text()
-  expect words_of(picture)
+  expect all_text(picture)
     .ends_with("2027 David 1,783 weeks Other weeks 1,333 weeks Companions David")
   var painted = Map<Text, Int>()
-  for path in picture.split_text(`<path d="`).list()[1..] {
-    parts = path.split('"').list()
-    painted.get_or_insert(parts[2], 0) += parts[0].bytes.count(it => it == 'M')
+  for stroke in strokes(picture) {
+    painted.get_or_insert(stroke.color, 0) += stroke.tiles().size
   }
 
   expect painted.keys() == ["#d9d2c4", "#f6a9b4"] and painted.values() == [3116, 1783]
-}
-
-fn words_of(markup: Str) -> Text {
-  markup.split('<').list().map(it => it.cut('>').1 else "").join("").words().list().join(" ")
 }
 
 test "thinking better of starting over erases nothing" {
