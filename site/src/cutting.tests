@@ -1,8 +1,9 @@
 // A very long chapter, as the page shows it.
-import test_tabs { BrowserTab, css, open_tab, wait }
+import test_tabs { BrowserTab, css, wait }
 import ./drawing/pictures
 import ./reading {
-  add_span, begin, change_from, change_until, choose, names_without_a_chapter, open_span, rename,
+  add_span, begin, change_from, change_until, choose, names_without_a_chapter, open_on, remove_span,
+  rename,
 }
 
 with test_tabs
@@ -25,11 +26,6 @@ fn eighteen_years_in_hackney() -> BrowserTab {
 fn move_to_oxford(tab: BrowserTab, date: Str) {
   for name in ["Hackney", "Bank"] { change_until(tab, name, date) }
   for name in ["Oxford", "College"] { change_from(tab, name, date) }
-}
-
-fn remove_tom(tab: BrowserTab) {
-  open_span(tab, "Tom")
-  tab.click("Remove")
 }
 
 fn caption(tab: BrowserTab) -> Text { tab.texts(css(".caption p"))[0] }
@@ -105,7 +101,7 @@ test "a chapter of 780 weeks is whole, and one of 781 is cut" {
 test "it can be cut where something only ended" {
   set_time_limit(120s)
   tab = eighteen_years_in_hackney()
-  remove_tom(tab)
+  remove_span(tab, "Tom")
   add_span(tab, "companion", "Gran", "1967", "1999")
   expect notes(tab)[2] == "Chapter 2 · 1999–2009 · 470 weeks After Gran Ended: Gran"
 }
@@ -113,7 +109,7 @@ test "it can be cut where something only ended" {
 test "it can be cut at a move, but not at a change that's too near its start" {
   set_time_limit(120s)
   tab = eighteen_years_in_hackney()
-  remove_tom(tab)
+  remove_span(tab, "Tom")
   expect caption(tab) == "2 chapters. {uncut}"
   change_until(tab, "Hackney", "2000")
   add_span(tab, "home", "Reading", "2000", "2009")
@@ -142,8 +138,7 @@ test "parts that are still too long are cut again" {
 
 // Its lengths, of which the longest is 620 weeks, are read back in views/chapter_notes.tests.
 test "the example has nothing to cut" {
-  tab = open_tab("/")
-  choose(tab, "Chapters")
+  tab = open_on("Chapters")
   expect caption(tab) == "6 chapters. {uncut}"
 }
 

@@ -53,6 +53,26 @@ pub fn open_life(saved: Life) -> BrowserTab {
   tab
 }
 
+// Opens the example or a saved life, and goes to one of its arrangements.
+pub fn open_on(
+  arrangement: Str,
+  life: Life? = none,
+  window: (Int, Int)? = none,
+  following: Str? = none,
+) -> BrowserTab {
+  tab = if life is some(saved) { open_life(saved) } else { open_tab("/") }
+  if window is some((width, height)) { tab.resize(width, height) }
+  choose(tab, arrangement)
+  if following is some(name) { press_name(tab, name) }
+  tab
+}
+
+pub fn change_birth(tab: BrowserTab, birth: Str) {
+  tab.click("Change birth date")
+  tab.type("Your birth date", birth)
+  tab.click("Save")
+}
+
 pub fn open_backup(tab: BrowserTab, contents: Str) {
   tab.add_file("backup.json", "application/json", contents.bytes)
   tab.type(css("input[type=file]"), "backup.json")
@@ -82,6 +102,11 @@ pub fn change_until(tab: BrowserTab, name: Str, until: Str) {
   open_span(tab, name)
   tab.type("Until", until)
   tab.click("Save")
+}
+
+pub fn remove_span(tab: BrowserTab, name: Str) {
+  open_span(tab, name)
+  tab.click("Remove")
 }
 
 // Each heap's label, as far as its number of weeks.
@@ -119,9 +144,11 @@ pub fn press_name(tab: BrowserTab, name: Str) {
   wait(4s)
 }
 
+pub fn heap(label: Str) -> Text { css(".heap strong", text: label) }
+
 // The overtakings on a heap's card.
-pub fn story(tab: BrowserTab, heap: Str) -> List<Text> {
-  tab.hover(css(".heap strong", text: heap))
+pub fn story(tab: BrowserTab, label: Str) -> List<Text> {
+  tab.hover(heap(label))
   tab.texts(css(".heap-card li"))
 }
 

@@ -1,7 +1,7 @@
 import test_tabs { BrowserTab, css, open_tab, role, wait }
 import ./reading {
-  add_span, change_from, choose, headline, heap_sizes, name_totals, open_life, open_span,
-  press_name, pressed_names, tiles,
+  add_span, change_birth, change_from, choose, headline, heap_sizes, name_totals, open_on,
+  pressed_names, remove_span, tiles,
 }
 import ./rules/samples { seven_companions }
 
@@ -33,21 +33,13 @@ test "someone who asks for less motion gets the heaps at once" {
   expect at_once != grid and tiles(tab) == at_once
 }
 
-fn open_following(name: Str) -> BrowserTab {
-  tab = open_life(seven_companions())
-  choose(tab, "Companions")
-  press_name(tab, name)
-  tab
-}
-
 fn shows_all_the_heaps(tab: BrowserTab) -> Bool {
   pressed_names(tab) == [] and heap_sizes(tab)[0].starts_with("Mum + Dad")
 }
 
 test "pressing a name pours every tile, to its heaps, to another's and back" {
   set_time_limit(120s)
-  tab = open_life(seven_companions())
-  choose(tab, "Companions")
+  tab = open_on("Companions", life: seven_companions())
   all = tiles(tab)
   for name in ["David", "Rex", "Rex"] {
     before = tiles(tab)
@@ -63,7 +55,7 @@ test "pressing a name pours every tile, to its heaps, to another's and back" {
 
 test "a followed name's heap is all in its color, and a span is lit in both heaps" {
   set_time_limit(120s)
-  tab = open_following("David")
+  tab = open_on("Companions", life: seven_companions(), following: "David")
   tab.hover(css(".span .name", text: "Dad"))
   drawn = tiles(tab)
   expect drawn.size == 3116 and Set.of(drawn.map(it => (it.x, it.y))).size == 3116
@@ -77,13 +69,12 @@ test "a followed name's heap is all in its color, and a span is lit in both heap
 
 test "following keeps up with edits in this tab or another, and ends for good if the name goes" {
   set_time_limit(120s)
-  tab = open_following("David")
+  tab = open_on("Companions", life: seven_companions(), following: "David")
   editor = if each(true, false) { tab } else { open_tab("/") }
   change_from(editor, "David", "1997")
   expect heap_sizes(tab) == ["David 1,574", "Other weeks 1,542"]
   expect name_totals(tab)[2..4] == ["Amy 1,574", "David 1,574"] and pressed_names(tab) == ["David"]
-  open_span(editor, "David")
-  editor.click("Remove")
+  remove_span(editor, "David")
   expect shows_all_the_heaps(tab)
   editor.click("Undo")
   expect shows_all_the_heaps(tab) and name_totals(tab).has("David 1,574")
@@ -91,7 +82,8 @@ test "following keeps up with edits in this tab or another, and ends for good if
 
 test "it ends even if this tab is hidden while the name goes and comes back" {
   set_time_limit(120s)
-  (tab, editor) = (open_following("David"), open_tab("/"))
+  (tab, editor) =
+    (open_on("Companions", life: seven_companions(), following: "David"), open_tab("/"))
   tab.hide()
   for from in ["2030", "1993"] { change_from(editor, "David", from) }
   tab.show()
@@ -101,14 +93,12 @@ test "it ends even if this tab is hidden while the name goes and comes back" {
 // Week 0 now begins on January 1, 1992, and his first is week 52 of 1,835.
 test "it's the same name after an earlier one is added, a respelling or a new birth date" {
   set_time_limit(120s)
-  tab = open_following("David")
+  tab = open_on("Companions", life: seven_companions(), following: "David")
   add_span(tab, "home", "David", "1967", "")
   expect heap_sizes(tab) == ["David 1,783", "Other weeks 1,333"]
   add_span(tab, "companion", "DAVID", "1 Jan 1970", "1 Jan 1970")
   expect heap_sizes(tab) == ["DAVID 1,784", "Other weeks 1,332"]
-  tab.click("Change birth date")
-  tab.type("Your birth date", "1992-01-01")
-  tab.press("enter")
+  change_birth(tab, "1992-01-01")
   expect heap_sizes(tab) == ["DAVID 1,783", "Other weeks 52"]
   expect headline(tab) == "DAVID passed half of your life on Dec 29, 1993, at age 1."
   expect not name_totals(tab).any(it => it.starts_with("Pete"))
@@ -116,7 +106,7 @@ test "it's the same name after an earlier one is added, a respelling or a new bi
 
 test "another tab can swap the whole life in the middle of a pour to a name, with a card open" {
   set_time_limit(120s)
-  tab = open_following("David")
+  tab = open_on("Companions", life: seven_companions(), following: "David")
   tab.click(css(".names .name", text: "Rex"))
   wait(500ms)
   tab.focus(css("#heap-0"))
@@ -129,7 +119,7 @@ test "another tab can swap the whole life in the middle of a pour to a name, wit
 
 test "choosing another arrangement ends it, and so does a reload" {
   set_time_limit(120s)
-  tab = open_following("Amy")
+  tab = open_on("Companions", life: seven_companions(), following: "Amy")
   add_span(tab, "job", "Amy", "2000", "")
   choose(tab, "Companions")
   expect pressed_names(tab) == ["Amy"]

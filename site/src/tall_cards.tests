@@ -1,9 +1,10 @@
 // Whether a card can be read to its last line, in a real browser's layout.
 import random
-import test_tabs { BoundingBox, BrowserTab, css, open_tab, wait }
+import test_tabs { BoundingBox, BrowserTab, css, wait }
 import ./drawing/pictures { is_within }
-import ./reading { choose, open_life }
-import ./rules/samples { born_in_1967, ten_companions }
+import ./reading { choose, open_on }
+import ./rules/life { Life }
+import ./rules/samples { born_in_1967 }
 
 with test_tabs
 
@@ -62,26 +63,20 @@ fn unreadable(tab: BrowserTab, width: Int, height: Int, step: fn()) -> List<Text
   unread.map(i => texts[i])
 }
 
-fn open_family(typed: [(Text, Text, Text)], width: Int, height: Int) -> BrowserTab {
-  tab = open_life(born_in_1967(:companion, typed))
-  tab.resize(width, height)
-  choose(tab, "Companions")
-  tab
-}
-
 fn last_heap(tab: BrowserTab) -> Text { "#heap-{tab.count(css(".heap")) - 1}" }
 
-test "with ten companions, the last heap's card can be read to its warning" {
-  set_time_limit(120s)
-  (way, width, height) = each((Way.keyboard, 1280, 720), (:mouse, 1280, 720), (:finger, 390, 660))
-  tab = open_family(ten_companions, width, height)
-  expect reading.heap_sizes(tab).last()?.ends_with(" 166") == true
-  open_card(tab, last_heap(tab), way)
-  expect tab.count(css(".heap-card li")) == 7
-  expect tab.texts(css(".to-come time")) == ["Dec 20, 2028", "Dec 25, 2030", "Dec 25, 2030"]
-  expect tab.texts(css(".heap-card > p")) == ["And 3 more.", warning]
-  expect unreadable(tab, width, height, () => go_down(tab, way)) == []
-}
+const first_ten: List<(Text, Text, Text)> = [
+  ("Mum", "1967", "2016"),
+  ("Dad", "1967", "2004"),
+  ("Sarah", "1970", ""),
+  ("Priya", "1986", ""),
+  ("David", "1993", ""),
+  ("Tom", "2000", ""),
+  ("Amy", "2002", ""),
+  ("Biscuit", "2005", "2018"),
+  ("Mittens", "2015", ""),
+  ("Oliver", "2024", ""),
+]
 
 const four_more: List<(Text, Text, Text)> = [
   ("Grandma Rose", "1967", "1988"),
@@ -90,10 +85,29 @@ const four_more: List<(Text, Text, Text)> = [
   ("Charlotte", "2010", ""),
 ]
 
+fn ten_companions() -> Life { born_in_1967(:companion, first_ten) }
+fn fourteen_companions() -> Life { born_in_1967(:companion, first_ten + four_more) }
+
+fn twenty_companions() -> Life {
+  born_in_1967(:companion, List.filled_by(20, i => ("Name {i}", "2000", "")))
+}
+
+test "with ten companions, the last heap's card can be read to its warning" {
+  set_time_limit(120s)
+  (way, width, height) = each((Way.keyboard, 1280, 720), (:mouse, 1280, 720), (:finger, 390, 660))
+  tab = open_on("Companions", life: ten_companions(), window: (width, height))
+  expect reading.heap_sizes(tab).last()?.ends_with(" 166") == true
+  open_card(tab, last_heap(tab), way)
+  expect tab.count(css(".heap-card li")) == 7
+  expect tab.texts(css(".to-come time")) == ["Dec 20, 2028", "Dec 25, 2030", "Dec 25, 2030"]
+  expect tab.texts(css(".heap-card > p")) == ["And 3 more.", warning]
+  expect unreadable(tab, width, height, () => go_down(tab, way)) == []
+}
+
 test "with fourteen companions, it can be read even in the smallest window" {
   set_time_limit(120s)
   (way, (width, height)) = (each(Way.keyboard, :mouse, :finger), each((1280, 720), (320, 360)))
-  tab = open_family(ten_companions + four_more, width, height)
+  tab = open_on("Companions", life: fourteen_companions(), window: (width, height))
   open_card(tab, last_heap(tab), way)
   expect tab.texts(css(".to-come time")) == ["Dec 20, 2028", "Dec 27, 2028", "Dec 27, 2028"]
   expect tab.texts(css(".heap-card > p")) == ["And 9 more.", warning]
@@ -102,9 +116,7 @@ test "with fourteen companions, it can be read even in the smallest window" {
 
 test "London's card can be read on a phone that's held sideways" {
   set_time_limit(120s)
-  (tab, way) = (open_tab("/"), each(Way.keyboard, :mouse, :finger))
-  tab.resize(740, 360)
-  choose(tab, "Homes")
+  (tab, way) = (open_on("Homes", window: (740, 360)), each(Way.keyboard, :mouse, :finger))
   open_card(tab, "#heap-4", way)
   expect tab.texts(css(lines)).reversed()[..2]
     == [warning, "Will be overtaken by Lisbon Jul 8, 2028"]
@@ -121,7 +133,8 @@ fn open_any_family(edit rng: random.Rng) -> (BrowserTab, Int, Int) {
   }
 
   (width, height) = (320 + rng.below(32) * rng.below(32), 360 + rng.below(16) * rng.below(16))
-  (open_family(typed, width, height), width, height)
+  family = born_in_1967(:companion, typed)
+  (open_on("Companions", life: family, window: (width, height)), width, height)
 }
 
 test "any heap's card or name's can be read to its last line, in any window" {
@@ -168,15 +181,14 @@ test "this week's card can be read to its last line, in any window" {
 
 test "a week of twenty companions can be read in the smallest window" {
   set_time_limit(120s)
-  tab = open_family(List.filled_by(20, i => ("Name {i}", "2000", "")), 320, 360)
-  choose(tab, "Weeks")
+  tab = open_on("Weeks", life: twenty_companions(), window: (320, 360))
   expect unreadable_of_this_week(tab, 320, 360, each(Way.keyboard, :mouse, :finger)) == []
   expect tab.count(css(".week-card li")) == 20 and tab.is_visible(css(".hover-card footer"))
 }
 
 test "a tall card says that there's more until its end shows, and has a button to close it" {
   set_time_limit(120s)
-  tab = open_family(ten_companions, 320, 360)
+  tab = open_on("Companions", life: ten_companions(), window: (320, 360))
   open_card(tab, last_heap(tab), :finger)
   last_line = css(".heap-card p", text: warning)
   while not is_within(tab.bounding_box(last_line), opening(tab, 320, 360)) {
@@ -191,7 +203,7 @@ test "a tall card says that there's more until its end shows, and has a button t
 
 test "the wheel scrolls a tall card from its heap, and only moves the page after a pause" {
   set_time_limit(120s)
-  tab = open_family(ten_companions, 1280, 440)
+  tab = open_on("Companions", life: ten_companions(), window: (1280, 440))
   open_card(tab, "#heap-2", :mouse)
   heap = css("#heap-2")
   top = tab.bounding_box(heap).y
@@ -206,7 +218,7 @@ test "the wheel scrolls a tall card from its heap, and only moves the page after
 
 test "the keys go to either end of a tall card, and Tab goes on to the next heap" {
   set_time_limit(120s)
-  tab = open_family(ten_companions, 1280, 400)
+  tab = open_on("Companions", life: ten_companions(), window: (1280, 400))
   open_card(tab, "#heap-8", :keyboard)
   title = css(".heap-card h3")
   top = tab.bounding_box(title).y
@@ -223,8 +235,7 @@ test "the keys go to either end of a tall card, and Tab goes on to the next heap
 }
 
 test "a card that fits has no buttons, and the pointer passes through it" {
-  tab = open_tab("/")
-  choose(tab, "Homes")
+  tab = open_on("Homes")
   open_card(tab, "#heap-0", :mouse)
   expect tab.count(css(".hover-card button")) == 0
   (card, next) = (tab.bounding_box(css(".hover-card")), tab.bounding_box(css("#heap-1")))

@@ -93,19 +93,6 @@ pub fn seven_companions() -> Life {
   ])
 }
 
-pub const ten_companions: List<(Text, Text, Text)> = [
-  ("Mum", "1967", "2016"),
-  ("Dad", "1967", "2004"),
-  ("Sarah", "1970", ""),
-  ("Priya", "1986", ""),
-  ("David", "1993", ""),
-  ("Tom", "2000", ""),
-  ("Amy", "2002", ""),
-  ("Biscuit", "2005", "2018"),
-  ("Mittens", "2015", ""),
-  ("Oliver", "2024", ""),
-]
-
 pub fn eight_homes() -> Life {
   born_in_1967(:home, [
     ("Hull", "1967", "1975"),

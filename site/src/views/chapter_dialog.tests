@@ -1,6 +1,7 @@
 import test_tabs { BrowserTab, css, open_tab, wait }
 import ../reading {
-  add_span, begin, change_from, choose, names_without_a_chapter, open_life, open_span, rename,
+  add_span, begin, change_birth, change_from, choose, names_without_a_chapter, open_life, open_span,
+  rename,
 }
 import ../rules/life { Life, Theme }
 import ../rules/samples
@@ -48,9 +49,7 @@ test "the prologue keeps its name when the year of birth is corrected" {
   add_span(tab, "home", "York", "5 May 2021", "")
   add_span(tab, "companion", "Sam", "5 May 2021", "")
   rename(tab, "The story so far", "Small")
-  tab.click("Change birth date")
-  tab.type("Your birth date", "2020-05-05")
-  tab.click("Save")
+  change_birth(tab, "2020-05-05")
   expect tab.texts(css(".chapter")) == ["Small 2020", "York and Sam 2021"]
 }
 
@@ -193,9 +192,7 @@ test "however a chapter goes, its name is listed once, and goes back when the ch
         }
         :left_out => tab.click(if is_lost { "Fewer" } else { "More" })
         :born_later => {
-          tab.click("Change birth date")
-          tab.type("Your birth date", if is_lost { "2025-03-01" } else { "2023-01-01" })
-          tab.click("Save")
+          change_birth(tab, if is_lost { "2025-03-01" } else { "2023-01-01" })
         }
       }
 

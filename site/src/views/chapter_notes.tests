@@ -1,5 +1,5 @@
-import test_tabs { css, open_tab, wait }
-import ../reading { add_span, begin, choose, open_life, tiles }
+import test_tabs { css, wait }
+import ../reading { add_span, begin, choose, open_on, tiles }
 import ../rules/samples { born_in_2000, day, over_weeks }
 import ../rules/weeks
 
@@ -7,8 +7,7 @@ with test_tabs
 
 // Nora's chapters start in weeks 405, 612, 983, 1220, 1840 and 2022.
 test "the chapters are dated, and say what changed" {
-  tab = open_tab("/")
-  choose(tab, "Chapters")
+  tab = open_on("Chapters")
   expect tab.texts(css(".caption strong")) == ["6 chapters."]
   expect tab.texts(css(".chapter .dates")) == [
     "Prologue · 1977–1985 · 405 weeks",
@@ -31,8 +30,7 @@ test "the chapters are dated, and say what changed" {
 }
 
 test "asking for fewer chapters keeps every tile, and is remembered" {
-  tab = open_tab("/")
-  choose(tab, "Chapters")
+  tab = open_on("Chapters")
   tab.click("Fewer")
   expect tab.texts(css(".segmented [aria-pressed=true]")) == ["Fewer"]
   wait(4s)
@@ -106,8 +104,7 @@ test "each heading has the years that its chapter runs between, and none of them
   first = each(3, 30, 1100)
   starts = List.filled_by(8, i => first + 40 * i)
   spans = starts.flat_map(week => ["A", "B"].map(it => over_weeks(:companion, "{it}{week}", week)))
-  tab = open_life(born_in_2000(spans))
-  choose(tab, "Chapters")
+  tab = open_on("Chapters", life: born_in_2000(spans))
   tab.click("More")
   wait(4s)
   years = ([0] + starts).map(week => "{weeks.first_day(day("2000-01-01"), week).year}") + ["now"]

@@ -1,6 +1,6 @@
 import test_tabs { BrowserTab, css, open_tab }
 import ../drawing/pictures { all_text, strokes }
-import ../reading { add_span, begin, choose, open_backup, open_life, press_name }
+import ../reading { add_span, begin, choose, open_backup, open_on }
 import ../rules/samples { seven_companions }
 
 with test_tabs
@@ -164,9 +164,7 @@ test "a picture's key and labels have a long name whole" {
 
 test "while a name is followed, the picture has its two heaps, and a key of just that name" {
   set_time_limit(120s)
-  tab = open_life(seven_companions())
-  choose(tab, "Companions")
-  press_name(tab, "David")
+  tab = open_on("Companions", life: seven_companions(), following: "David")
   tab.click("Save a picture")
   picture = tab.downloads()[0].text()
   expect all_text(picture)

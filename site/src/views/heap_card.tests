@@ -1,21 +1,13 @@
-import test_tabs { BrowserTab, css, open_blank_tab, open_tab }
-import ../reading { add_span, attribute, begin, choose, open_life }
+import test_tabs { BrowserTab, css, open_blank_tab }
+import ../reading { add_span, attribute, begin, choose, heap, open_on }
 import ../rules/samples { born_in_2000, over_weeks, seven_companions }
 
 with test_tabs
 
-fn heap(name: Str) -> Text { css(".heap strong", text: name) }
-
-fn open_heaps(theme: Str) -> BrowserTab {
-  tab = open_tab("/")
-  choose(tab, theme)
-  tab
-}
-
 // Lisbon starts on August 20, 2016, and the heaps that it passes have 35, 202, 405, 620 and 760
 // weeks.
 test "hovering over a heap shows when it overtook the others, and when it will" {
-  tab = open_heaps("Homes")
+  tab = open_on("Homes")
   expect tab.has_text(
     css(".caption"),
     "Lisbon is on course to overtake London on Jul 8, 2028, at age 50.",
@@ -40,7 +32,7 @@ test "hovering over a heap shows when it overtook the others, and when it will" 
 }
 
 test "a heap that never overtook says so, and says what overtook it" {
-  tab = open_heaps("Homes")
+  tab = open_on("Homes")
   tab.hover(heap("Whitby"))
   expect tab.texts(css(".heap-card li"))
     == ["Overtaken by London Jan 10, 2009", "Overtaken by Lisbon May 25, 2024"]
@@ -49,7 +41,7 @@ test "a heap that never overtook says so, and says what overtook it" {
 }
 
 test "the keyboard opens a card, which counts the weeks that are shared with other heaps" {
-  tab = open_heaps("Companions")
+  tab = open_on("Companions")
   tab.focus(css("#heap-3"))
   expect tab.is_visible("Tiago has 1,028 weeks across all the heaps.")
   if each(true, false) { tab.press("escape") } else { tab.focus("Save a picture") }
@@ -69,7 +61,7 @@ test "a tap opens a card, and a tap elsewhere closes it" {
 
 // Art school starts in week 984, and West Cliff has 150 weeks.
 test "what has happened and what's to come are told apart" {
-  tab = open_heaps("Schools")
+  tab = open_on("Schools")
   expect tab.is_visible("Art school overtook West Cliff Infants on Aug 14, 1999, at age 21.")
   choose(tab, "Homes")
   tab.hover(heap("London"))
@@ -78,7 +70,7 @@ test "what has happened and what's to come are told apart" {
 }
 
 test "an open card goes if another tab takes its heap away" {
-  tab = open_heaps("Homes")
+  tab = open_on("Homes")
   tab.hover(heap("Lisbon"))
   tab.store(:local, "life", `{"life": {"birth": "2027-02-01"}}`)
   expect tab.texts(css(".heap")) == ["Nothing recorded 5 weeks · 100%"]
@@ -99,7 +91,7 @@ test "the headline gives the age on the day itself, even in a birthday's week" {
 
 // The chart is 84 high for 900 tiles. Today the heaps have 35, 202, 405, 620, 760 and 550.
 test "each line of the chart has its own heap's color, and reaches its size at today's mark" {
-  tab = open_heaps("Homes")
+  tab = open_on("Homes")
   tab.hover(heap("Lisbon"))
   lines = List.filled_by(tab.count(css(".runner")), i => ".runner:nth-of-type({i + 1})")
   expect lines.map(it => attribute(tab, it, "stroke"))
@@ -113,7 +105,7 @@ test "each line of the chart has its own heap's color, and reaches its size at t
 
 // Lisbon ends with 900 tiles, and the others as they are today.
 test "the chart numbers its lines' ends from the top, and its key says whose each is" {
-  tab = open_heaps("Homes")
+  tab = open_on("Homes")
   tab.hover(heap("Lisbon"))
   expect tab.texts(css(".line-key div"))
     == ["1 Lisbon", "2 Leeds", "3 London", "4 Whitby", "5 Glasgow", "6 Nothing recorded"]
@@ -133,9 +125,7 @@ test "the chart numbers its lines' ends from the top, and its key says whose eac
 
 test "on every striped heap's card, each line has a color and a number of its own, and all fits a phone" {
   set_time_limit(120s)
-  tab = open_life(seven_companions())
-  tab.resize(360, 740)
-  choose(tab, "Companions")
+  tab = open_on("Companions", life: seven_companions(), window: (360, 740))
   for i in 0..9 {
     tab.focus(css("#heap-{i}"))
     count = tab.count(css(".runner"))
@@ -151,8 +141,7 @@ test "on every striped heap's card, each line has a color and a number of its ow
 
 test "the lines that give each name's total are the list's, with no gaps between them" {
   set_time_limit(120s)
-  tab = open_life(seven_companions())
-  choose(tab, "Companions")
+  tab = open_on("Companions", life: seven_companions())
   tab.hover(heap("David + Amy + Tom"))
   expect tab.texts(css(".totals p")) == [
     "David has 1,783 weeks across all the heaps.",
@@ -167,8 +156,7 @@ test "the lines that give each name's total are the list's, with no gaps between
 // Settled passed six short stays in the last ten weeks, and will pass the blank weeks in 2053.
 test "a card doesn't say that what it leaves out is further off than what it lists" {
   stays = List.filled_by(6, i => over_weeks(:home, "Stay {i}", 10 * i, last: 11 * i))
-  tab = open_life(born_in_2000(stays + [over_weeks(:home, "Settled", 1408)]))
-  choose(tab, "Homes")
+  tab = open_on("Homes", life: born_in_2000(stays + [over_weeks(:home, "Settled", 1408)]))
   tab.hover(heap("Settled"))
   expect tab.texts(css(".heap-card time")).map(it => it[it.size - 4..].to_int() else 0)
     == [2027, 2027, 2027, 2027, 2053]

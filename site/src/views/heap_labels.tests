@@ -1,13 +1,12 @@
 import test_tabs { css, open_tab }
-import ../reading { choose, tiles }
+import ../reading { choose, open_on, tiles }
 import ../rules/life { Theme }
 
 with test_tabs
 
 // Nora moves in weeks 405, 983, 1220, 1840 and 2022, and has no home after week 1184 until 1220.
 test "the heaps are labeled with their weeks, and a home that's returned to is one heap" {
-  tab = open_tab("/")
-  choose(tab, "Homes")
+  tab = open_on("Homes")
   expect tab.texts(css(".heap")) == [
     "Whitby 405 weeks · 16%",
     "Leeds 760 weeks · 30%",

@@ -1,5 +1,5 @@
 import test_tabs { css, open_blank_tab, open_tab, role, wait }
-import ../reading { add_span, begin, tiles }
+import ../reading { add_span, begin, change_birth, tiles }
 
 with test_tabs
 
@@ -41,9 +41,7 @@ test "thinking better of a new birth date keeps the old one" {
 test "correcting the birth date keeps the spans" {
   tab = begin("2020-03-20")
   add_span(tab, "home", "Leeds", "2021", "")
-  tab.click("Change birth date")
-  tab.type("Your birth date", "2020-03-02")
-  tab.click("Save")
+  change_birth(tab, "2020-03-02")
   expect tab.has_text(css(".born"), "March 2, 2020")
   expect tab.texts(css(".span")) == ["Leeds 2021–now"]
 }

@@ -1,21 +1,15 @@
-import test_tabs { BrowserTab, css, open_blank_tab, open_tab, wait }
+import test_tabs { BrowserTab, css, open_blank_tab, wait }
 import ../reading {
-  choose, headline, heap_sizes, name_totals, open_life, press_name, pressed_names, story,
+  choose, headline, heap_sizes, name_totals, open_on, press_name, pressed_names, story,
 }
 import ../rules/life { Life }
 import ../rules/samples { born_in_1967, day, eight_homes, seven_companions, span }
 
 with test_tabs
 
-fn open_heaps(life: Life) -> BrowserTab {
-  tab = open_life(life)
-  choose(tab, life.spans[0].theme.heading)
-  tab
-}
-
 test "the names are listed with their totals, and only above heaps" {
   set_time_limit(120s)
-  tab = open_heaps(seven_companions())
+  tab = open_on("Companions", life: seven_companions())
   expect name_totals(tab)
     == ["Mum 2,534", "Dad 1,960", "David 1,783", "Amy 1,574", "Tom 1,418", "Rex 679", "Pete 261"]
   expect pressed_names(tab) == []
@@ -27,8 +21,7 @@ test "the names are listed with their totals, and only above heaps" {
 
 test "a followed name has a heap, a headline, and a card of its race with the other names" {
   set_time_limit(120s)
-  tab = open_heaps(seven_companions())
-  press_name(tab, "David")
+  tab = open_on("Companions", life: seven_companions(), following: "David")
   expect pressed_names(tab) == ["David"]
   expect tab.texts(css(".heap")) == ["David 1,783 weeks · 57%", "Other weeks 1,333 weeks · 43%"]
   expect headline(tab) == "David passed half of your life on Jul 18, 2018, at age 51."
@@ -52,7 +45,7 @@ fn expect_both_show(tab: BrowserTab, width: Int) {
 
 test "in a window of 1,280 by 720, a followed name and the other weeks show side by side" {
   set_time_limit(120s)
-  tab = open_heaps(born_in_1967(:companion, [("David", "1993", "")]))
+  tab = open_on("Companions", life: born_in_1967(:companion, [("David", "1993", "")]))
   tab.resize(1280, 720)
   press_name(tab, "David")
   expect heap_sizes(tab) == ["David 1,783", "Other weeks 1,333"]
@@ -64,7 +57,7 @@ test "so do the halves of a life of 100 years, in that window or a wider one" {
   set_time_limit(120s)
   var long = Life(day("1927-03-01"))
   long.put(span(:companion, "David", "1977-03-01"))
-  (tab, width) = (open_heaps(long), each(1280, 1920))
+  (tab, width) = (open_on("Companions", life: long), each(1280, 1920))
   tab.resize(width, 720)
   press_name(tab, "David")
   expect heap_sizes(tab) == ["David 2,609", "Other weeks 2,609"]
@@ -73,7 +66,7 @@ test "so do the halves of a life of 100 years, in that window or a wider one" {
 
 test "another name is followed at once, and the same one again brings back all the heaps" {
   set_time_limit(120s)
-  tab = open_heaps(seven_companions())
+  tab = open_on("Companions", life: seven_companions())
   all = heap_sizes(tab)
   press_name(tab, "Mum")
   expect heap_sizes(tab) == ["Mum 2,534", "Other weeks 582"]
@@ -90,7 +83,7 @@ test "another name is followed at once, and the same one again brings back all t
 }
 
 test "a name's overlapping spans count once, and a name that's still to come isn't listed" {
-  tab = open_heaps(born_in_1967(:job, [
+  tab = open_on("Jobs", life: born_in_1967(:job, [
     ("Bank", "1 Jan 1990", "31 Dec 1999"),
     ("bank", "1 Jan 1995", "31 Dec 2004"),
     ("Choir", "1 Jan 2000", ""),
@@ -104,7 +97,7 @@ test "a name's overlapping spans count once, and a name that's still to come isn
 }
 
 test "names that stay level for ten weeks have just one overtaking" {
-  tab = open_heaps(born_in_1967(:companion, [
+  tab = open_on("Companions", life: born_in_1967(:companion, [
     ("Ann", "14 Jun 1967", "22 Aug 1967"),
     ("Bob", "23 Aug 1967", ""),
     ("Ann", "1 Nov 1967", "9 Jan 1968"),
@@ -117,7 +110,7 @@ test "names that stay level for ten weeks have just one overtaking" {
 }
 
 test "a name that has every week is one heap" {
-  tab = open_heaps(born_in_1967(:home, [("Hull", "1967", "")]))
+  tab = open_on("Homes", life: born_in_1967(:home, [("Hull", "1967", "")]))
   expect headline(tab) == "Every week is in just one heap."
   press_name(tab, "Hull")
   expect tab.texts(css(".heap")) == ["Hull 3,116 weeks · 100%"]
@@ -126,7 +119,7 @@ test "a name that has every week is one heap" {
 
 test "eight homes have eight colors, and one can pass half of the life and fall below it" {
   set_time_limit(120s)
-  tab = open_heaps(eight_homes())
+  tab = open_on("Homes", life: eight_homes())
   expect name_totals(tab)[..4] == ["Reading 679", "Derby 521", "Oxford 521", "Lewes 427"]
   swatches = List.filled_by(8, i => ".names button:nth-child({i + 1}) .swatch")
   expect Set.of(swatches.map(it => reading.attribute(tab, it, "style"))).size == 8
@@ -144,8 +137,7 @@ test "eight homes have eight colors, and one can pass half of the life and fall 
 // Tiago starts in week 1,544, so he's ahead of the other weeks in week 3,088.
 test "the example speaks of Nora's life" {
   set_time_limit(120s)
-  tab = open_tab("/")
-  choose(tab, "Companions")
+  tab = open_on("Companions")
   press_name(tab, "Tiago")
   expect headline(tab) == "Tiago will pass half of Nora’s life on Jan 24, 2037, at age 59."
   press_name(tab, "Callum")
@@ -154,8 +146,7 @@ test "the example speaks of Nora's life" {
 
 test "the keyboard follows a name, and stays on it" {
   set_time_limit(120s)
-  tab = open_tab("/")
-  choose(tab, "Homes")
+  tab = open_on("Homes")
   tab.focus(css(".names button:first-child"))
   for key in ["tab", "enter"] { tab.press(key) }
   expect heap_sizes(tab) == ["London 620", "Other weeks 1,952"]

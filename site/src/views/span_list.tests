@@ -1,6 +1,7 @@
-import test_tabs { BrowserTab, css, open_tab, role }
+import test_tabs { BrowserTab, css, open_tab }
 import ../reading {
-  add_span, begin, change_from, choose, fill_in, heap_sizes, open_backup, open_span, tiles,
+  add_span, begin, change_from, choose, fill_in, heap_sizes, open_backup, open_span, remove_span,
+  tiles,
 }
 
 with test_tabs
@@ -173,8 +174,7 @@ test "a rough end follows the next span as that's edited or removed" {
   open_span(tab, "Hull")
   expect tab.texts(css("#hint-Until")) == ["September 1, 1975"]
   tab.click("Cancel")
-  open_span(tab, "Derby")
-  tab.click("Remove")
+  remove_span(tab, "Derby")
   expect heap_sizes(tab) == ["Hull 447", "Nothing recorded 468", "Bristol 2,201"]
   open_span(tab, "Hull")
   expect tab.texts(css("#hint-Until")) == ["December 31, 1975"]

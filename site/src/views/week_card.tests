@@ -1,12 +1,11 @@
 import test_tabs { BrowserTab, css, open_tab, role, wait }
-import ../reading { begin, choose, tiles }
+import ../reading { begin, open_on, tiles }
 
 with test_tabs
 
 test "pointing at a tile gives its dates, and what was going on" {
   set_time_limit(120s)
-  tab = open_tab("/")
-  choose(tab, each("Weeks", "Chapters"))
+  tab = open_on(each("Weeks", "Chapters"))
   tile = tiles(tab)[2022]
   tab.point_at(css(".picker"), F64(tile.x + 3), F64(tile.y + 3))
   expect tab.texts(css(".week-card"))
@@ -65,9 +64,7 @@ fn is_in_sight(tab: BrowserTab, selector: Str, window_height: F64) -> Bool {
 
 test "the first arrow brings today's tile into sight" {
   set_time_limit(120s)
-  tab = open_tab("/")
-  tab.resize(1280, 700)
-  choose(tab, "Chapters")
+  tab = open_on("Chapters", window: (1280, 700))
   tab.focus(css(".picker"))
   tab.press("left")
   expect is_in_sight(tab, "#picked-week", 700.0)
@@ -75,9 +72,7 @@ test "the first arrow brings today's tile into sight" {
 
 test "the picked tile and its card stay in sight, from today to birth and back" {
   set_time_limit(120s)
-  tab = open_tab("/")
-  tab.resize(1280, 400)
-  choose(tab, each("Weeks", "Chapters"))
+  tab = open_on(each("Weeks", "Chapters"), window: (1280, 400))
   tab.focus(css(".picker"))
   for key in List.filled(51, "up") + List.filled(50, "down") {
     tab.press(key)
