@@ -141,7 +141,7 @@ views/heap_card.stet: test views/heap_card.tests
 - class.to-come={not race
 + class.to-come={race
 
-views/heap_card.stet: test views/heap_card.tests
+views/heap_card.stet: test views/caption.tests
 - weeks.age_on(journal.life.birth, journal.timeline.first_day(overtaking.week))
 + weeks.age_on(journal.life.birth, journal.timeline.first_day(overtaking.week + 1))
 
@@ -165,15 +165,15 @@ views/heap_labels.stet: test views/heap_labels.tests
 - class.unrecorded={race
 + class.unrecorded={not race
 
-views/race_chart.stet: test views/heap_card.tests
+views/race_chart.stet: test views/race_chart.tests
 - heap} stroke={@strokes[i]}
 + heap} stroke={@strokes[i / 2]}
 
-views/race_chart.stet: test views/heap_card.tests
+views/race_chart.stet: test views/race_chart.tests
 - growth(race, runner, 0,
 + growth(race, heap, 0,
 
-views/race_chart.stet: test views/heap_card.tests
+views/race_chart.stet: test views/race_chart.tests
 - <text x={@scale.x(race.lived)}
 + <text x={@scale.x(@last_week)}
 
@@ -201,7 +201,7 @@ views/caption.stet: test views/chapter_notes.tests
 - journal.grain == grain
 + journal.grain != grain
 
-views/caption.stet: test views/heap_card.tests
+views/caption.stet: test views/caption.tests
 - not journal.life.spans.any(it => it.theme == theme)
 + journal.life.spans.is_empty()
 
@@ -217,7 +217,7 @@ views/chapter_notes.stet: test views/week_card.tests
 - style.left="{area.x}px"
 + style.left="{area.x / 2}px"
 
-views/span_dialog.stet: test views/span_list.tests
+views/span_dialog.stet: test views/span_dialog.tests
 - if save() { on.another() }
 + _ = save(); on.another()
 
@@ -309,7 +309,7 @@ rules/chapters.stet: test rules/draft.tests
 - filter_map(it => it.end)
 + filter_map(it => it.span.end)
 
-views/span_dialog.stet: test views/span_list.tests
+views/span_dialog.stet: test views/span_dialog.tests
 - @draft.end_in(journal.life)
 + (rough_date.read(@draft.until)?.last)
 
@@ -397,7 +397,7 @@ views/file_buttons.stet: test views/file_buttons.tests
 - scene.showing
 + scene.chosen
 
-views/race_chart.stet: test views/heap_card.tests
+views/race_chart.stet: test views/race_chart.tests
 - race.heaps[@runners[i]].label
 + race.heaps[@runners[rank]].label
 
@@ -425,7 +425,7 @@ rules/chapters.stet: test rules/chapters.tests
 - chapters[position].stop = week
 + chapters[position].stop = week - 1
 
-views/caption.stet: test cutting.tests
+views/caption.stet: test views/chapter_notes.tests
 - it.starts_at_a_cut
 + it.stop - it.start > 780
 
@@ -437,15 +437,15 @@ drawing/shelves.stet: test views/name_list.tests
 - side_by_side and not is_one_shelf(tried.groups)
 + side_by_side and pitch > 8 and not is_one_shelf(tried.groups)
 
-views/hover_card.stet: test tall_cards.tests
+views/hover_card.stet: test views/hover_card.tests
 - class.solid={@is_tall and is_steady}
 + class.solid={is_steady}
 
-views/hover_card.stet: test tall_cards.tests
+views/hover_card.stet: test views/hover_card.tests
 - wheel_pause = 600.0
 + wheel_pause = 0.0
 
-views/week_card.stet: test tall_cards.tests
+views/week_card.stet: test views/hover_card.tests
 - @is_pressed = true
 + @is_pressed = false
 

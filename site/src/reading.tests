@@ -47,6 +47,25 @@ pub fn begin(birth: Str) -> BrowserTab {
   tab
 }
 
+// Someone born in 1967 had a home and a job from 1991 to 2009, and has had another of each since.
+pub fn begin_in_hackney() -> BrowserTab {
+  tab = begin("1967-06-14")
+  add_span(tab, "home", "Hackney", "1991", "2009")
+  add_span(tab, "home", "Oxford", "2009", "")
+  add_span(tab, "job", "Bank", "1991", "2009")
+  add_span(tab, "job", "College", "2009", "")
+  tab
+}
+
+// Shows that life's chapters, with two companions who came during the eighteen years in Hackney.
+pub fn begin_long_chapter() -> BrowserTab {
+  tab = begin_in_hackney()
+  add_span(tab, "companion", "David", "1993", "")
+  add_span(tab, "companion", "Tom", "2000", "")
+  choose(tab, "Chapters")
+  tab
+}
+
 pub fn open_life(saved: Life) -> BrowserTab {
   tab = open_tab("/")
   tab.store(:local, "life", "\{\"life\": {json.encode(saved)}}")
@@ -117,6 +136,8 @@ fn before_last_week(text: Text) -> Text {
   parts[..parts.size - 1].join(" week")
 }
 
+pub fn chapter_titles(tab: BrowserTab) -> List<Text> { tab.texts(css(".chapter strong")) }
+
 pub fn rename(tab: BrowserTab, title: Str, typed: Str) {
   tab.click(css(".chapter strong", text: title))
   tab.type("What do you call it?", typed)
@@ -126,6 +147,12 @@ pub fn rename(tab: BrowserTab, title: Str, typed: Str) {
 pub fn names_without_a_chapter(tab: BrowserTab) -> List<Text> {
   tab.texts(css(".spare-names .name"))
 }
+
+// What the caption says of the chapters, after their number.
+pub const without_a_cut = "A chapter begins where several things changed within four months."
+pub const with_a_cut = "{without_a_cut} A very long one is cut in two."
+
+pub fn caption(tab: BrowserTab) -> Text { tab.texts(css(".caption p"))[0] }
 
 pub fn headline(tab: BrowserTab) -> Text { tab.texts(css(".caption strong")).join(" ") }
 

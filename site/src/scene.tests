@@ -1,8 +1,5 @@
 import test_tabs { BrowserTab, css, open_tab, role, wait }
-import ./reading {
-  add_span, change_birth, change_from, choose, headline, heap_sizes, name_totals, open_on,
-  pressed_names, remove_span, tiles,
-}
+import ./reading { add_span, change_birth, change_from, choose, headline, heap_sizes, name_totals, open_on, pressed_names, remove_span, tiles }
 import ./rules/samples { seven_companions }
 
 with test_tabs

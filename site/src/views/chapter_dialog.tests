@@ -1,7 +1,7 @@
 import test_tabs { BrowserTab, css, open_tab, wait }
 import ../reading {
-  add_span, begin, change_birth, change_from, choose, names_without_a_chapter, open_life, open_span,
-  rename,
+  add_span, begin, begin_long_chapter, caption, change_birth, change_from, chapter_titles, choose,
+  names_without_a_chapter, open_life, open_span, rename, without_a_cut,
 }
 import ../rules/life { Life, Theme }
 import ../rules/samples
@@ -25,7 +25,7 @@ test "a second change makes a chapter, which can be named and unnamed" {
   expect tab.value("What do you call it?") == "Us"
   tab.type("What do you call it?", "")
   tab.click("Save")
-  expect tab.texts(css(".chapter strong")) == ["Early years", "York and Sam"]
+  expect chapter_titles(tab) == ["Early years", "York and Sam"]
 }
 
 test "a prologue of a few weeks has its own length and its own name" {
@@ -41,7 +41,7 @@ test "a prologue of a few weeks has its own length and its own name" {
   tab.type("What do you call it?", "Home")
   tab.click("Save")
   tab.reload()
-  expect tab.texts(css(".chapter strong")) == ["Hospital", "Home"]
+  expect chapter_titles(tab) == ["Hospital", "Home"]
 }
 
 test "the prologue keeps its name when the year of birth is corrected" {
@@ -69,7 +69,7 @@ fn move_chapter(tab: BrowserTab, from: Str) {
 test "a chapter keeps its name through a second small correction" {
   tab = open_named_chapter()
   for month in ["Apr 2025", "Jun 2025"] { move_chapter(tab, month) }
-  expect tab.texts(css(".chapter strong")) == ["Early years", "Us"]
+  expect chapter_titles(tab) == ["Early years", "Us"]
 }
 
 test "a chapter keeps its name through a run of corrections of up to 120 days, either way" {
@@ -80,7 +80,7 @@ test "a chapter keeps its name through a run of corrections of up to 120 days, e
   for days in [120, 120, 1, -60, 120] {
     day = weeks.days_after(day, side * days)
     move_chapter(tab, "{day}")
-    expect tab.texts(css(".chapter strong")) == [prologue, "Us"]
+    expect chapter_titles(tab) == [prologue, "Us"]
   }
 }
 
@@ -97,7 +97,7 @@ test "a second chapter keeps its name through two small corrections" {
     for name in ["Oxford", "College"] { change_from(tab, name, month) }
   }
 
-  expect tab.texts(css(".chapter strong"))
+  expect chapter_titles(tab)
     == ["Early years", "Bristol and University", "After University", "After Bristol", "Spires"]
   expect not tab.is_visible("Names without a chapter")
 }
@@ -121,7 +121,7 @@ test "so does every chapter, from the first to the last" {
     }
   }
 
-  expect tab.texts(css(".chapter strong"))[1..] == years
+  expect chapter_titles(tab)[1..] == years
 }
 
 test "a small correction doesn't swap a chapter's name for a newer one that it comes near" {
@@ -131,7 +131,7 @@ test "a small correction doesn't swap a chapter's name for a newer one that it c
   rename(tab, "York and Sam", "Summer")
   for month in ["Jan 2025", "Apr 2025"] {
     move_chapter(tab, month)
-    expect tab.texts(css(".chapter strong")) == ["Early years", "Us"]
+    expect chapter_titles(tab) == ["Early years", "Us"]
   }
 }
 
@@ -155,7 +155,7 @@ test "a name that loses its chapter is listed, until it's given again or forgott
   rename(tab, "Bristol and University", "Freedom")
   change_from(tab, "Bristol", "Sep 1985")
   change_from(tab, "University", "Oct 1985")
-  expect tab.texts(css(".chapter strong"))[1] == "Bristol and University"
+  expect chapter_titles(tab)[1] == "Bristol and University"
   expect names_without_a_chapter(tab) == ["Freedom"] and tab.is_visible("Names without a chapter")
   if each(true, false) {
     rename(tab, "Bristol and University", "Freedom")
@@ -164,7 +164,7 @@ test "a name that loses its chapter is listed, until it's given again or forgott
   } else {
     tab.click("Forget Freedom")
     for name in ["Bristol", "University"] { change_from(tab, name, "1985") }
-    expect tab.texts(css(".chapter strong"))[1] == "Bristol and University"
+    expect chapter_titles(tab)[1] == "Bristol and University"
   }
 
   expect not tab.is_visible("Names without a chapter")
@@ -197,7 +197,7 @@ test "however a chapter goes, its name is listed once, and goes back when the ch
       }
 
       expect names_without_a_chapter(tab).join(" ") == if is_lost { "Us" } else { "" }
-      expect tab.texts(css(".chapter strong")).has("Us") != is_lost
+      expect chapter_titles(tab).has("Us") != is_lost
     }
   }
 }
@@ -214,7 +214,7 @@ test "renaming a chapter leaves its namesake alone, even while that isn't showin
   rename(tab, "Us", "Two")
   expect names_without_a_chapter(tab) == ["Us"]
   tab.click("More")
-  expect tab.texts(css(".chapter strong")) == ["Early years", "Two", "Us"]
+  expect chapter_titles(tab) == ["Early years", "Two", "Us"]
 }
 
 test "a name that's taken from a chapter that isn't showing, and then replaced, isn't listed" {
@@ -239,7 +239,27 @@ test "a name that's forgotten in one tab stays forgotten when another saves a na
   first.click("Forget Us")
   second.click("Save")
   for tab in [first, second] {
-    expect tab.texts(css(".chapter strong")) + names_without_a_chapter(tab)
-      == ["Early years", "Later"]
+    expect chapter_titles(tab) + names_without_a_chapter(tab) == ["Early years", "Later"]
   }
+}
+
+test "Fewer leaves it whole, its first part keeps its name, and its second can be named" {
+  set_time_limit(120s)
+  tab = begin_long_chapter()
+  tab.click("Fewer")
+  expect caption(tab) == "2 chapters. {without_a_cut}"
+  expect tab.texts(css(".chapter .dates"))[1..]
+    == ["Chapter 1 · 1991–2009 · 940 weeks", "Chapter 2 · 2009–now · 948 weeks"]
+  rename(tab, "Hackney and Bank", "London")
+  tab.click("Natural")
+  expect chapter_titles(tab) == ["Early years", "London", "Tom", "Oxford and College"]
+  rename(tab, "Tom", "Three of us")
+  tab.reload()
+  choose(tab, "Chapters")
+  expect chapter_titles(tab) == ["Early years", "London", "Three of us", "Oxford and College"]
+  tab.click("Fewer")
+  expect names_without_a_chapter(tab) == ["Three of us"]
+  tab.click("Natural")
+  expect chapter_titles(tab) == ["Early years", "London", "Three of us", "Oxford and College"]
+  expect names_without_a_chapter(tab) == []
 }

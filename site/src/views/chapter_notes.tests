@@ -1,5 +1,9 @@
-import test_tabs { css, wait }
-import ../reading { add_span, begin, choose, open_on, tiles }
+import test_tabs { BrowserTab, css, wait }
+import ../drawing/pictures
+import ../reading {
+  add_span, begin, begin_long_chapter, caption, change_from, change_until, chapter_titles, choose,
+  open_on, remove_span, tiles, with_a_cut, without_a_cut,
+}
 import ../rules/samples { born_in_2000, day, over_weeks }
 import ../rules/weeks
 
@@ -94,7 +98,7 @@ test "a prologue of under 104 weeks is the beginning, and one within a year give
   add_span(tab, "home", "Leeds", from, "")
   add_span(tab, "companion", "Gran", from, "")
   choose(tab, "Chapters")
-  expect tab.texts(css(".chapter strong")) == [title, "Leeds and Gran"]
+  expect chapter_titles(tab) == [title, "Leeds and Gran"]
   expect tab.texts(css(".chapter .dates")) == ["Prologue · {dates}", "Chapter 1 · {rest}"]
 }
 
@@ -113,4 +117,94 @@ test "each heading has the years that its chapter runs between, and none of them
   for i, heading in headings {
     expect heading.split_text(" · ").list()[1] == Set.of(years[i..i + 2]).keys().join("–")
   }
+}
+
+test "Natural and More cut it, and it shows in Weeks and in a saved picture" {
+  set_time_limit(120s)
+  tab = begin_long_chapter()
+  tab.click(each("Natural", "More"))
+  wait(4s)
+  expect caption(tab) == "3 chapters. {with_a_cut}"
+  expect tab.texts(css(".chapter")) == [
+    "Prologue · 1967–1991 · 1,228 weeks Early years Before the first chapter.",
+    "Chapter 1 · 1991–2000 · 470 weeks Hackney and Bank Began: Hackney Bank",
+    "Chapter 2 · 2000–2009 · 470 weeks Tom Began: Tom",
+    "Chapter 3 · 2009–now · 948 weeks Oxford and College Began: Oxford College Ended: Hackney Bank",
+  ]
+  expect reading.tiles(tab).size == 3116
+
+  tab.click("Save a picture")
+  picture = tab.downloads()[0].text()
+  expect pictures.writings(picture).map(it => it.text).filter(it => it.ends_with(" weeks")) == [
+    "Early years 1,228 weeks",
+    "Hackney and Bank 470 weeks",
+    "Tom 470 weeks",
+    "Oxford and College 948 weeks",
+  ]
+  expect pictures.tiles_of_color(picture, pictures.blank_color).size == 3116
+
+  choose(tab, "Weeks")
+  expect tab.texts(css(".chapter"))
+    == ["Early years 1967", "Hackney and Bank 1991", "Tom 2000", "Oxford and College 2009"]
+}
+
+fn move_to_oxford(tab: BrowserTab, date: Str) {
+  for name in ["Hackney", "Bank"] { change_until(tab, name, date) }
+  for name in ["Oxford", "College"] { change_from(tab, name, date) }
+}
+
+test "a chapter of 780 weeks is whole, and one of 781 is cut" {
+  set_time_limit(120s)
+  tab = begin_long_chapter()
+  move_to_oxford(tab, "7 Dec 2005")
+  change_from(tab, "Tom", "17 Jun 1998")
+  expect caption(tab) == "2 chapters. {without_a_cut}"
+  expect tab.texts(css(".chapter .dates"))[1] == "Chapter 1 · 1991–2005 · 780 weeks"
+  move_to_oxford(tab, "14 Dec 2005")
+  expect chapter_titles(tab)[2] == "Tom"
+    and tab.texts(css(".chapter .dates"))[1..] == [
+      "Chapter 1 · 1991–1998 · 390 weeks",
+      "Chapter 2 · 1998–2005 · 391 weeks",
+      "Chapter 3 · 2005–now · 1,107 weeks",
+    ]
+}
+
+test "it can be cut where something only ended" {
+  set_time_limit(120s)
+  tab = begin_long_chapter()
+  remove_span(tab, "Tom")
+  add_span(tab, "companion", "Gran", "1967", "1999")
+  expect tab.texts(css(".chapter"))[2] == "Chapter 2 · 1999–2009 · 470 weeks After Gran Ended: Gran"
+}
+
+test "it can be cut at a move, but not at a change that's too near its start" {
+  set_time_limit(120s)
+  tab = begin_long_chapter()
+  remove_span(tab, "Tom")
+  expect caption(tab) == "2 chapters. {without_a_cut}"
+  change_until(tab, "Hackney", "2000")
+  add_span(tab, "home", "Reading", "2000", "2009")
+  expect tab.texts(css(".chapter"))[2]
+    == "Chapter 2 · 2000–2009 · 470 weeks Reading Began: Reading Ended: Hackney"
+}
+
+test "parts that are still too long are cut again" {
+  set_time_limit(120s)
+  tab = begin_long_chapter()
+  for name in ["Hackney", "Bank"] { change_from(tab, name, "1985") }
+  move_to_oxford(tab, "2019")
+  change_from(tab, "David", "23 Jun 1993")
+  change_from(tab, "Tom", "23 Jun 2010")
+  add_span(tab, "companion", "Amy", "26 Dec 2001", "")
+  expect caption(tab) == "5 chapters. {with_a_cut}"
+  expect chapter_titles(tab)[1..]
+    == ["Hackney and Bank", "David", "Amy", "Tom", "Oxford and College"]
+  expect tab.texts(css(".chapter .dates")) == [
+    "Prologue · 1967–1985 · 915 weeks",
+    "Chapter 1 · 1985–1993 · 443 weeks",
+    "Chapter 2 · 1993–2001 · 444 weeks",
+    "Chapter 3 · 2001–2010 · 443 weeks",
+    "Chapter 4 · 2010–2019 · 444 weeks",
+    "Chapter 5 · 2019–now · 427 weeks",
+  ]
 }

@@ -1,7 +1,5 @@
 import test_tabs { BrowserTab, css, open_blank_tab, wait }
-import ../reading {
-  choose, headline, heap_sizes, name_totals, open_on, press_name, pressed_names, story,
-}
+import ../reading { choose, headline, heap_sizes, name_totals, open_on, press_name, pressed_names, story }
 import ../rules/life { Life }
 import ../rules/samples { born_in_1967, day, eight_homes, seven_companions, span }
 

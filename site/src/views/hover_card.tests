@@ -1,10 +1,10 @@
 // Whether a card can be read to its last line, in a real browser's layout.
 import random
 import test_tabs { BoundingBox, BrowserTab, css, wait }
-import ./drawing/pictures { is_within }
-import ./reading { choose, open_on }
-import ./rules/life { Life }
-import ./rules/samples { born_in_1967 }
+import ../drawing/pictures { is_within }
+import ../reading { choose, open_on }
+import ../rules/life { Life }
+import ../rules/samples { born_in_1967 }
 
 with test_tabs
 
