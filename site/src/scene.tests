@@ -1,5 +1,8 @@
 import test_tabs { BrowserTab, css, open_tab, role, wait }
-import ./reading { add_span, change_birth, change_from, choose, headline, heap_sizes, name_totals, open_on, pressed_names, remove_span, tiles }
+import ./reading {
+  add_span, change_birth, change_from, choose, headline, heap_sizes, name_totals, open_on,
+  pressed_names, remove_span, tiles,
+}
 import ./rules/samples { seven_companions }
 
 with test_tabs
@@ -77,7 +80,7 @@ test "following keeps up with edits in this tab or another, and ends for good if
   expect shows_all_the_heaps(tab) and name_totals(tab).has("David 1,574")
 }
 
-test "it ends even if this tab is hidden while the name goes and comes back" {
+test "following ends even if this tab is hidden while the name goes and comes back" {
   set_time_limit(120s)
   (tab, editor) =
     (open_on("Companions", life: seven_companions(), following: "David"), open_tab("/"))
@@ -88,7 +91,7 @@ test "it ends even if this tab is hidden while the name goes and comes back" {
 }
 
 // Week 0 now begins on January 1, 1992, and his first is week 52 of 1,835.
-test "it's the same name after an earlier one is added, a respelling or a new birth date" {
+test "the same name is followed after an earlier one is added, a respelling or a new birth date" {
   set_time_limit(120s)
   tab = open_on("Companions", life: seven_companions(), following: "David")
   add_span(tab, "home", "David", "1967", "")
@@ -114,7 +117,7 @@ test "another tab can swap the whole life in the middle of a pour to a name, wit
   expect heap_sizes(tab) == ["Nothing recorded 5"] and headline(tab) == "No companions yet."
 }
 
-test "choosing another arrangement ends it, and so does a reload" {
+test "following ends with another arrangement, or with a reload" {
   set_time_limit(120s)
   tab = open_on("Companions", life: seven_companions(), following: "Amy")
   add_span(tab, "job", "Amy", "2000", "")

@@ -35,7 +35,7 @@ test "no tile is hidden or off the edge" (
   expect_every_tile_shows(arranged(chosen, sketched(sketches, days_old), width), width)
 }
 
-test "nor is one in the example, in the longest life, or in one that hasn't begun" {
+test "no tile is hidden in the example, in the longest life, or in one that hasn't begun" {
   lived = each(example.life(), Life(day("1900-01-01")), Life(day("2030-01-01")))
   chosen = each(Arrangement.calendar, :chapters, :heaps(:job), :following(0))
   width = each(240, 1100)
@@ -117,13 +117,13 @@ test "a followed name stands beside the other weeks, in any life of up to 100 ye
   expect are_side_by_side(arranged(:following(0), timeline, 800 + rng.below(600)))
 }
 
-test "and so it does with the longest of those, and the least room" {
+test "a followed name stands beside the other weeks at just 100 years, with the least room" {
   set_time_limit(120s)
   (own, width) = (each(1, 600, 2557, 2609, 2661, 5217), each(800, 897))
   expect are_side_by_side(arranged(:following(0), two_heaps(own, 5218), width))
 }
 
-test "the tiles shrink only as far as that takes, and not for a theme's heaps or a narrow stage" {
+test "tiles shrink just enough to stand two heaps level, and not for a theme or a narrow stage" {
   timeline = two_heaps(1333, 3116)
   expect arranged(:following(0), timeline, 897).pitch == 5
   expect arranged(:following(0), timeline, 918).pitch == 6

@@ -127,7 +127,7 @@ test "a cut leaves no part shorter than a finished chapter has to be" {
   expect cuts(with_arrivals([too_near]), grain: grain) == []
 }
 
-test "each part is cut in its turn, if it's still too long" {
+test "each part of a cut chapter is cut in its turn, if it's still too long" {
   expect cuts(with_arrivals([500, 880, 1200], stop: 1661)) == [880, 1200]
   expect cuts(with_arrivals([500, 881, 1200], stop: 1661)) == [500, 881]
   expect cuts(with_arrivals([300, 500, 700, 2000], stop: 4000)) == [700, 2000]
@@ -144,7 +144,7 @@ test "a renewal is nowhere to cut" {
   expect cuts(after_weeks(1200, turning(100) + renewed + turning(1100))) == []
 }
 
-test "the second part has just the changes of its first week" {
+test "a cut chapter's second part has just the changes of its first week" {
   move = [over_weeks(:home, "A", 0, last: 599), over_weeks(:home, "B", 600)]
   timeline = after_weeks(1200, turning(100) + move + turning(1100))
   expect propose(timeline, :natural)[2].changes.map(it => (it.week, it.kind)) == [(600, :began)]
@@ -231,8 +231,11 @@ test "a long life's chapters agree with a week-by-week search" (seed: u32, grain
   expect_as_found_slowly(long_life(seed), grain)
 }
 
-// Those lives seldom have a change by itself. Here they're on every 20th week, so ties are common.
-test "and so do those of a life with few turning points" (seed: u32, grain: Grain) {
+// A long life seldom has a change by itself. Here they're on every 20th week, so ties are common.
+test "the chapters of a life with few turning points agree with a week-by-week search" (
+  seed: u32,
+  grain: Grain,
+) {
   set_time_limit(120s)
   var rng = random.new(seed)
   arrivals = List.filled_by(rng.below(20), _ => 20 * rng.below(200))

@@ -110,14 +110,17 @@ fn tally_names(timeline: Timeline, theme: Theme) -> List<Overtaking> {
   tally_slowly(timeline, theme, listed.size, (name, threads) => threads.has(listed[name]))
 }
 
-test "it agrees with a week-by-week tally" (sketches: List<Sketch>, days_old: Days) {
+test "a short life's heaps and names overtake as a week-by-week tally says" (
+  sketches: List<Sketch>,
+  days_old: Days,
+) {
   timeline = sketched(sketches.map(it => Sketch { ..it, theme: :job }), days_old)
   expect Race(timeline, :job).overtakings == tally_heaps(timeline, :job)
   expect Race.of_names(timeline, :job).overtakings == tally_names(timeline, :job)
 }
 
 // The page takes a heap's label from the race, and its tiles from today's heap in that position.
-test "a long life's runners are today's heaps, and it agrees with the tally too" (
+test "a long life's runners are today's heaps, and overtake as a week-by-week tally says" (
   seed: u32,
   theme: Theme,
 ) {
@@ -129,13 +132,13 @@ test "a long life's runners are today's heaps, and it agrees with the tally too"
   expect race.overtakings == tally_heaps(timeline, theme)
 }
 
-test "so do a long life's names" (seed: u32, theme: Theme) {
+test "a long life's names overtake as a week-by-week tally says" (seed: u32, theme: Theme) {
   set_time_limit(120s)
   timeline = long_life(seed)
   expect Race.of_names(timeline, theme).overtakings == tally_names(timeline, theme)
 }
 
-test "so do a long life's halves, which are the heaps of a followed name" (
+test "a followed name's runners are its two heaps, and overtake as a week-by-week tally says" (
   seed: u32,
   theme: Theme,
 ) {
@@ -162,7 +165,7 @@ test "the other weeks don't race until there's one of them" {
 }
 
 // Each bit says whether a name has that week, so they're often level, and often gain together.
-test "and so do two names over every five weeks that they could have" {
+test "two names overtake as a week-by-week tally says, whichever of five weeks each has" {
   set_time_limit(120s)
   for bits in 0..1024 {
     var spans = List<Span>()

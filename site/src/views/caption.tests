@@ -37,7 +37,7 @@ test "the headline gives the age on the day itself, even in a birthday's week" {
 }
 
 // Its lengths, of which the longest is 620 weeks, are read back in chapter_notes.tests.
-test "the example has nothing to cut" {
+test "the example has no chapter to cut" {
   tab = open_on("Chapters")
   expect caption(tab) == "6 chapters. {without_a_cut}"
 }

@@ -102,7 +102,7 @@ test "a second chapter keeps its name through two small corrections" {
   expect not tab.is_visible("Names without a chapter")
 }
 
-test "so does every chapter, from the first to the last" {
+test "every chapter, from the first to the last, keeps its name through two small corrections" {
   set_time_limit(120s)
   var named = Life(samples.day("2010-01-01"))
   years: List<Text> = ["2011", "2014", "2017", "2020", "2023", "2026"]
@@ -243,7 +243,7 @@ test "a name that's forgotten in one tab stays forgotten when another saves a na
   }
 }
 
-test "Fewer leaves it whole, its first part keeps its name, and its second can be named" {
+test "Fewer leaves a long chapter whole, its first part keeps its name, and its second takes one" {
   set_time_limit(120s)
   tab = begin_long_chapter()
   tab.click("Fewer")

@@ -119,7 +119,7 @@ test "each heading has the years that its chapter runs between, and none of them
   }
 }
 
-test "Natural and More cut it, and it shows in Weeks and in a saved picture" {
+test "Natural and More cut a long chapter, and its parts show in Weeks and in a saved picture" {
   set_time_limit(120s)
   tab = begin_long_chapter()
   tab.click(each("Natural", "More"))
@@ -169,7 +169,7 @@ test "a chapter of 780 weeks is whole, and one of 781 is cut" {
     ]
 }
 
-test "it can be cut where something only ended" {
+test "a long chapter can be cut where something only ended" {
   set_time_limit(120s)
   tab = begin_long_chapter()
   remove_span(tab, "Tom")
@@ -177,7 +177,7 @@ test "it can be cut where something only ended" {
   expect tab.texts(css(".chapter"))[2] == "Chapter 2 · 1999–2009 · 470 weeks After Gran Ended: Gran"
 }
 
-test "it can be cut at a move, but not at a change that's too near its start" {
+test "a long chapter can be cut at a move, but not at a change that's too near its start" {
   set_time_limit(120s)
   tab = begin_long_chapter()
   remove_span(tab, "Tom")
@@ -188,7 +188,7 @@ test "it can be cut at a move, but not at a change that's too near its start" {
     == "Chapter 2 · 2000–2009 · 470 weeks Reading Began: Reading Ended: Hackney"
 }
 
-test "parts that are still too long are cut again" {
+test "a chapter's parts are cut again if they're still too long" {
   set_time_limit(120s)
   tab = begin_long_chapter()
   for name in ["Hackney", "Bank"] { change_from(tab, name, "1985") }

@@ -104,7 +104,7 @@ test "with ten companions, the last heap's card can be read to its warning" {
   expect unreadable(tab, width, height, () => go_down(tab, way)) == []
 }
 
-test "with fourteen companions, it can be read even in the smallest window" {
+test "with fourteen companions, the last heap's card can be read even in the smallest window" {
   set_time_limit(120s)
   (way, (width, height)) = (each(Way.keyboard, :mouse, :finger), each((1280, 720), (320, 360)))
   tab = open_on("Companions", life: fourteen_companions(), window: (width, height))

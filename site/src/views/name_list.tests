@@ -1,5 +1,7 @@
 import test_tabs { BrowserTab, css, open_blank_tab, wait }
-import ../reading { choose, headline, heap_sizes, name_totals, open_on, press_name, pressed_names, story }
+import ../reading {
+  choose, headline, heap_sizes, name_totals, open_on, press_name, pressed_names, story,
+}
 import ../rules/life { Life }
 import ../rules/samples { born_in_1967, day, eight_homes, seven_companions, span }
 
@@ -51,7 +53,7 @@ test "in a window of 1,280 by 720, a followed name and the other weeks show side
   expect_both_show(tab, 1280)
 }
 
-test "so do the halves of a life of 100 years, in that window or a wider one" {
+test "the halves of a life of 100 years show side by side, in a window of 1,280 or 1,920" {
   set_time_limit(120s)
   var long = Life(day("1927-03-01"))
   long.put(span(:companion, "David", "1977-03-01"))
