@@ -111,6 +111,12 @@ pub fn add_span(tab: BrowserTab, noun: Str, name: Str, from: Str, until: Str) {
 
 pub fn open_span(tab: BrowserTab, name: Str) { tab.click(css(".span .name", text: name)) }
 
+pub fn change_name(tab: BrowserTab, name: Str, new_name: Str) {
+  open_span(tab, name)
+  tab.type("Name", new_name)
+  tab.click("Save")
+}
+
 pub fn change_from(tab: BrowserTab, name: Str, from: Str) {
   open_span(tab, name)
   tab.type("From", from)
@@ -137,6 +143,11 @@ fn before_last_week(text: Text) -> Text {
 }
 
 pub fn chapter_titles(tab: BrowserTab) -> List<Text> { tab.texts(css(".chapter strong")) }
+
+// Each chapter's number of weeks, as its heading gives it.
+pub fn chapter_lengths(tab: BrowserTab) -> List<Text> {
+  tab.texts(css(".chapter .dates")).map(it => "{before_last_week(it).split_text(" · ").list()[2]}")
+}
 
 pub fn rename(tab: BrowserTab, title: Str, typed: Str) {
   tab.click(css(".chapter strong", text: title))

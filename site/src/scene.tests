@@ -1,9 +1,9 @@
 import test_tabs { BrowserTab, css, open_tab, role, wait }
 import ./reading {
-  add_span, change_birth, change_from, choose, headline, heap_sizes, name_totals, open_on,
-  pressed_names, remove_span, tiles,
+  add_span, change_birth, change_from, change_name, choose, headline, heap_sizes, name_totals,
+  open_on, pressed_names, remove_span, tiles,
 }
-import ./rules/samples { seven_companions }
+import ./rules/samples { born_in_1967, seven_companions }
 
 with test_tabs
 
@@ -127,4 +127,15 @@ test "following ends with another arrangement, or with a reload" {
   expect pressed_names(tab) == []
   choose(tab, "Companions")
   expect shows_all_the_heaps(tab)
+}
+
+test "following outlasts a change of case, and ends when the name's last span is renamed" {
+  set_time_limit(120s)
+  family = born_in_1967(:companion, [("David", "1993", ""), ("Tom", "2000", "")])
+  tab = open_on("Companions", life: family, following: "David")
+  change_name(tab, "David", "DAVID")
+  expect pressed_names(tab) == ["DAVID"] and heap_sizes(tab) == ["DAVID 1,783", "Other weeks 1,333"]
+  change_name(tab, "DAVID", "Dave")
+  expect pressed_names(tab) == []
+  expect heap_sizes(tab) == ["Nothing recorded 1,333", "Dave only 365", "Dave + Tom 1,418"]
 }

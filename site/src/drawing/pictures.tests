@@ -61,8 +61,13 @@ pub fn is_within(box: BoundingBox, outer: BoundingBox) -> Bool {
     and outer.y <= box.y <= outer.y + outer.height - box.height
 }
 
-// A <text> element, with a box for each line of it. `after` is the fill of the element before it.
-pub data Writing { text: Text = "", boxes: List<BoundingBox> = [], after: Text? }
+// A <text> element, with a box for each piece of it. `after` is the fill of the element before it.
+pub data Writing {
+  text: Text = "",
+  lines: List<Text> = [],
+  boxes: List<BoundingBox> = [],
+  after: Text?,
+}
 
 data Style { x: F64 = 0.0, y: F64 = 0.0, size: F64 = 16.0, anchor: Text = "start" }
 
@@ -89,7 +94,7 @@ fn width_at_100(letter: Char) -> Int {
 
 pub fn writings(picture: Str) -> List<Writing> {
   var found = List<Writing>(), styles: List<Style> = [Style {}]
-  var x = 0.0, y = 0.0, fill: Text? = none
+  var x = 0.0, y = 0.0, fill: Text? = none, starts_a_line = false
   for part in picture.split('<').list()[1..] {
     (tag, content) = part.cut('>')
     if tag.starts_with("/") {
@@ -101,6 +106,7 @@ pub fn writings(picture: Str) -> List<Writing> {
         (x, y) = (0.0, 0.0)
       }
 
+      if value_of(tag, "y") is not none { starts_a_line = true }
       (x, y) = (number_of(tag, "x") else x, number_of(tag, "y") else y)
     }
 
@@ -112,6 +118,9 @@ pub fn writings(picture: Str) -> List<Writing> {
     left = style.x + x - width * share_before(style.anchor)
     edit writing = found[found.size - 1]
     writing.text.add(text)
+    if starts_a_line { writing.lines.push("") }
+    writing.lines[writing.lines.size - 1].add(text)
+    starts_a_line = false
     writing.boxes.push(BoundingBox {
       x: left,
       y: style.y + y - 0.85 * style.size,

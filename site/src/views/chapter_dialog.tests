@@ -1,7 +1,8 @@
 import test_tabs { BrowserTab, css, open_tab, wait }
 import ../reading {
-  add_span, begin, begin_long_chapter, caption, change_birth, change_from, chapter_titles, choose,
-  names_without_a_chapter, open_life, open_span, rename, without_a_cut,
+  add_span, begin, begin_in_hackney, begin_long_chapter, caption, change_birth, change_from,
+  chapter_lengths, chapter_titles, choose, names_without_a_chapter, open_life, open_span, rename,
+  without_a_cut,
 }
 import ../rules/life { Life, Theme }
 import ../rules/samples
@@ -262,4 +263,20 @@ test "Fewer leaves a long chapter whole, its first part keeps its name, and its 
   tab.click("Natural")
   expect chapter_titles(tab) == ["Early years", "London", "Three of us", "Oxford and College"]
   expect names_without_a_chapter(tab) == []
+}
+
+test "chapters that start within 120 days, with More and with Natural, share a name" {
+  set_time_limit(120s)
+  tab = begin_in_hackney()
+  add_span(tab, "companion", "David", "1 May 1993", "")
+  add_span(tab, "companion", "Tom", "1 Aug 1993", "")
+  choose(tab, "Chapters")
+  tab.click("More")
+  expect (chapter_titles(tab)[2], chapter_lengths(tab)[2]) == ("David and Tom", "818")
+  rename(tab, "David and Tom", "Married")
+  tab.click("Natural")
+  expect (chapter_titles(tab)[2], chapter_lengths(tab)[2]) == ("Married", "805")
+  rename(tab, "Married", "Baby")
+  tab.click("More")
+  expect chapter_titles(tab)[2] == "Baby" and names_without_a_chapter(tab) == []
 }

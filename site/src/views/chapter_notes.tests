@@ -1,8 +1,8 @@
 import test_tabs { BrowserTab, css, wait }
 import ../drawing/pictures
 import ../reading {
-  add_span, begin, begin_long_chapter, caption, change_from, change_until, chapter_titles, choose,
-  open_on, remove_span, tiles, with_a_cut, without_a_cut,
+  add_span, begin, begin_long_chapter, caption, change_from, change_name, change_until,
+  chapter_lengths, chapter_titles, choose, open_on, remove_span, tiles, with_a_cut, without_a_cut,
 }
 import ../rules/samples { born_in_2000, day, over_weeks }
 import ../rules/weeks
@@ -207,4 +207,39 @@ test "a chapter's parts are cut again if they're still too long" {
     "Chapter 4 · 2010–2019 · 444 weeks",
     "Chapter 5 · 2019–now · 427 weeks",
   ]
+}
+
+test "a title has two names of up to 19 letters in all, or else the one that fills more of it" {
+  set_time_limit(120s)
+  tab = begin("1967-06-14")
+  add_span(tab, "home", "Birmingham", "1991", "")
+  add_span(tab, "job", "Woolworth", "1991", "")
+  expect chapter_titles(tab)[1] == "Birmingham and Woolworth"
+  change_name(tab, "Woolworth", "Woolworths")
+  expect chapter_titles(tab)[1] == "Birmingham"
+  change_until(tab, "Birmingham", "2000")
+  expect chapter_titles(tab)[1] == "Woolworths"
+}
+
+test "More can give fewer chapters than Natural, when Natural cuts more" {
+  set_time_limit(120s)
+  tab = begin("1967-06-14")
+  for (noun, name, from, until) in [
+    ("home", "Hackney", "1985", "2016"),
+    ("job", "Bank", "1985", "2016"),
+    ("home", "Oxford", "2016", ""),
+    ("job", "College", "2016", ""),
+    ("companion", "David", "1987", ""),
+    ("companion", "Rex", "1987", "1993"),
+    ("companion", "Tom", "Jul 2000", ""),
+    ("companion", "Amy", "Jul 2001", ""),
+    ("companion", "Cat", "2008", ""),
+  ] {
+    add_span(tab, noun, name, from, until)
+  }
+
+  choose(tab, "Chapters")
+  expect chapter_lengths(tab) == ["915", "470", "339", "391", "418", "583"]
+  tab.click("More")
+  expect chapter_lengths(tab) == ["915", "105", "756", "757", "583"]
 }

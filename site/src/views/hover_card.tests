@@ -147,7 +147,7 @@ test "any heap's card or name's can be read to its last line, in any window" {
   expect unreadable(tab, width, height, () => go_down(tab, way)) == []
 }
 
-fn unreadable_of_this_week(tab: BrowserTab, width: Int, height: Int, way: Way) -> List<Text> {
+fn open_this_weeks_card(tab: BrowserTab, way: Way) {
   (picker, tile) = (css(".picker"), reading.tiles(tab)[3115])
   (x, y) = (F64(tile.x + 1), F64(tile.y + 1))
 
@@ -163,8 +163,12 @@ fn unreadable_of_this_week(tab: BrowserTab, width: Int, height: Int, way: Way) -
   }
 
   wait(1s)
+}
+
+fn unreadable_of_this_week(tab: BrowserTab, width: Int, height: Int, way: Way) -> List<Text> {
+  open_this_weeks_card(tab, way)
   unreadable(tab, width, height, () => match way {
-    :mouse => tab.scroll_by(picker, 0.0, 120.0)
+    :mouse => tab.scroll_by(css(".picker"), 0.0, 120.0)
     :keyboard => tab.press("pagedown")
     :finger => go_down(tab, way)
   })
@@ -184,6 +188,18 @@ test "a week of twenty companions can be read in the smallest window" {
   tab = open_on("Weeks", life: twenty_companions(), window: (320, 360))
   expect unreadable_of_this_week(tab, 320, 360, each(Way.keyboard, :mouse, :finger)) == []
   expect tab.count(css(".week-card li")) == 20 and tab.is_visible(css(".hover-card footer"))
+}
+
+test "a week's tall card only has Close once its tile has been tapped" {
+  set_time_limit(120s)
+  tab = open_on("Weeks", life: twenty_companions(), window: (320, 360))
+  buttons = css(".hover-card footer button")
+  open_this_weeks_card(tab, :keyboard)
+  expect tab.texts(buttons) == ["Scroll, or Page Down"]
+  open_this_weeks_card(tab, :finger)
+  expect tab.texts(buttons) == ["More below", "Close"]
+  tab.tap("Close")
+  expect not tab.is_visible(css(".hover-card"))
 }
 
 test "a tall card says that there's more until its end shows, and has a button to close it" {

@@ -1,6 +1,7 @@
 import test_tabs { BrowserTab, css, open_blank_tab, wait }
 import ../reading {
-  choose, headline, heap_sizes, name_totals, open_on, press_name, pressed_names, story,
+  add_span, begin, choose, headline, heap_sizes, name_totals, open_on, press_name, pressed_names,
+  story,
 }
 import ../rules/life { Life }
 import ../rules/samples { born_in_1967, day, eight_homes, seven_companions, span }
@@ -172,4 +173,27 @@ test "on a phone the names wrap, and a tap follows one and closes an open card" 
   expect not tab.is_visible(css(".heap-card"))
   tab.tap(css("#heap-0"))
   expect tab.texts(css(".heap-card h3")) == ["Art school"]
+}
+
+test "a lone name's card speaks of other names, and the other weeks' card of other heaps" {
+  set_time_limit(120s)
+  tab = open_on("Jobs", life: born_in_1967(:job, [("Bank", "1991", "2009")]))
+  expect heap_sizes(tab) == ["Nothing recorded 2,123", "Bank 993"]
+  press_name(tab, "Bank")
+  expect heap_sizes(tab) == ["Bank 993", "Other weeks 2,123"]
+  expect headline(tab) == "Bank has 993 of your 3,116 weeks."
+  for (label, rival) in [("Bank", "name"), ("Other weeks", "heap")] {
+    expect story(tab, label) == []
+    expect tab.texts(css(".heap-card p"))
+      == ["It hasn’t overtaken another {rival}, and isn’t on course to."]
+  }
+}
+
+test "tied names are listed by their numbers, but their shared heap has them as they were entered" {
+  set_time_limit(120s)
+  tab = begin("1967-06-14")
+  for name in ["Flat 10", "Flat 2"] { add_span(tab, "home", name, "2000", "") }
+  choose(tab, "Homes")
+  expect name_totals(tab) == ["Flat 2 1,418", "Flat 10 1,418"]
+  expect heap_sizes(tab) == ["Nothing recorded 1,698", "Flat 10 + Flat 2 1,418"]
 }
