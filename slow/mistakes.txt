@@ -354,8 +354,8 @@ rules/race.stet: prove rules/race.stet
 + (it.loser, it.winner))
 
 rules/race.stet: prove rules/race.stet
-- heaps.follow(timeline, thread, horizon)
-+ heaps.follow(timeline, thread, lived)
+- heaps.halves(timeline, thread, horizon)
++ heaps.halves(timeline, thread, lived)
 
 rules/names.stet: prove rules/names.stet
 - timeline.weeks_with(position) > 0

@@ -38,7 +38,7 @@ pub fn Arrangement.heaps_in(self, timeline: Timeline) -> List<Heap> {
   match self {
     :calendar | :chapters => []
     :heaps(theme) => heaps.sort_weeks(timeline, [theme], timeline.lived)
-    :following(thread) => heaps.follow(timeline, thread, timeline.lived)
+    :following(thread) => heaps.halves(timeline, thread, timeline.lived)
   }
 }
 
@@ -56,7 +56,7 @@ pub fn Arrangement.lay_out(self, timeline: Timeline, chapters: [Chapter], width:
   }
 
   claim if self is :following(thread) {
-    shelves.stands_in_heaps(result, heaps.follow(timeline, thread, timeline.lived))
+    shelves.stands_in_heaps(result, heaps.halves(timeline, thread, timeline.lived))
   }
 
   // A followed name stands level with the other weeks in any life of up to 100 years.

@@ -35,8 +35,8 @@ pub fn choose(timeline: Timeline) -> List<Paint> {
     family = family_of(thread.theme)
     turn = paints.count(it => it.theme == thread.theme)
     in_turn = List.filled_by(family.size, i => family[(turn + i) % family.size])
-    tiles = batches.filter(it => it.threads.has(position)).map(batch => {
-      earlier = batch.threads.filter(it => it < position and paints[it].theme == thread.theme)
+    tiles = batches.filter(it => it.threads().has(position)).map(batch => {
+      earlier = batch.threads().filter(it => it < position and paints[it].theme == thread.theme)
       earlier.map(it => paints[it].color)
     })
 
@@ -60,11 +60,12 @@ const unrecorded_line: Literal = "#a39a89"
 // that of its newest name that's free, or else any of its theme's that is.
 pub fn of_lines(lines: [Heap], palette: [Paint]) -> List<Literal> {
   var chosen =
-    lines.map(it => if it.threads is [only] { palette[only].color } else { unrecorded_line })
+    lines.map(it => if it.threads() is [only] { palette[only].color } else { unrecorded_line })
   for i, line in lines {
-    if line.threads.size < 2 { continue }
-    own = line.threads.reversed().map(thread => palette[thread].color)
-    choices = own + family_of(palette[line.threads[0]].theme).map(it => it)
+    threads = line.threads()
+    if threads.size < 2 { continue }
+    own = threads.reversed().map(thread => palette[thread].color)
+    choices = own + family_of(palette[threads[0]].theme).map(it => it)
     free = choices.first_where(it => not chosen.has(it)) else own[0]
     chosen[i] = free
   }

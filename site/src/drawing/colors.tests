@@ -22,6 +22,6 @@ test "the first six names keep the colors that they had when there were only six
 test "heaps that share names have lines of different colors, and a lone name keeps its own" {
   palette = greens.map(color => Paint { theme: :home, color })
   threads: List<List<Size>> = [[0, 1], [], [0, 1, 2], [1], [1, 2]]
-  expect of_lines(threads.map(it => Heap { threads: it, weeks: [] }), palette)
+  expect of_lines(threads.map(it => Heap { contents: :exactly(it), weeks: [] }), palette)
     == [greens[0], unrecorded_line, greens[2], greens[1], greens[3]]
 }

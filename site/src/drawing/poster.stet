@@ -98,7 +98,7 @@ fn tiles(timeline: Timeline, palette: [Paint], pose: Pose) -> List<Html> {
   var paths = List<Html>()
   for batch in heaps.sort_weeks(timeline, Theme.all, timeline.lived) {
     lines = stripes.lines(batch.weeks.map(week => pose.spots[week]), size)
-    for stripe in [blank] + stripes.of(batch.threads, palette, size, pose.strengths) {
+    for stripe in [blank] + stripes.of(batch.threads(), palette, size, pose.strengths) {
       paths.push("""
         <path d="{lines}" stroke="{stripe.color}" stroke-width="{stripe.thickness}"
           transform="translate(0 {stripe.middle})"/>

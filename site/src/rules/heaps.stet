@@ -4,9 +4,25 @@ import ./direction
 import ./life { Theme }
 import ./timeline { Timeline }
 
-// All the weeks that have just these threads. With no threads, it's those with nothing recorded.
-// While a name is followed, its heap has all of its weeks, and a heap with no threads has the rest.
-pub data Heap { threads: List<Size>, weeks: List<Size>, is_the_rest: Bool = false }
+// Which weeks a heap is for.
+pub type Contents =
+  // Those that have these threads and no others. With no threads, nothing is recorded in them.
+  | exactly(threads: List<Size>)
+  // All of one name's, whether or not it shares them.
+  | all_of(thread: Size)
+  // Those that the name doesn't have.
+  | all_but(thread: Size)
+
+pub data Heap { contents: Contents, weeks: List<Size> }
+
+// The threads that give a heap its label and its colors.
+pub fn Heap.threads(self) -> List<Size> {
+  match @contents {
+    :exactly(threads) => threads
+    :all_of(thread) => [thread]
+    :all_but(_) => []
+  }
+}
 
 pub spec fn is_ascending(weeks: [Size]) -> Bool {
   every later in 0..weeks.size {
@@ -15,7 +31,7 @@ pub spec fn is_ascending(weeks: [Size]) -> Bool {
 }
 
 pub spec fn weeks_across(all: [Heap], thread: Size) -> Int {
-  all.sum(heap => if heap.threads.has(thread) { heap.weeks.size } else { 0 })
+  all.sum(heap => if heap.threads().has(thread) { heap.weeks.size } else { 0 })
 }
 
 // Sorts the first `count` weeks by their threads of these themes. The oldest heap comes first.
@@ -27,18 +43,18 @@ pub fn sort_weeks(timeline: Timeline, themes: [Theme], count: Size) -> List<Heap
   // Each week is in the right heap, and no two heaps are for the same threads.
   claim every heap in result {
     every week in heap.weeks {
-      week < count and timeline.threads_in(week, themes) == heap.threads
+      week < count and heap.contents == :exactly(timeline.threads_in(week, themes))
     }
   }
 
   claim every later in 0..result.size {
-    every earlier in 0..later { result[earlier].threads != result[later].threads }
+    every earlier in 0..later { result[earlier].contents != result[later].contents }
   }
 
   // A heap has all of its weeks, in order, and the heaps are in order of their first weeks.
   claim every heap in result {
     every week in 0..count {
-      if timeline.threads_in(week, themes) == heap.threads { heap.weeks.has(week) }
+      if heap.contents == :exactly(timeline.threads_in(week, themes)) { heap.weeks.has(week) }
     }
   }
 
@@ -74,18 +90,19 @@ pub fn sort_weeks(timeline: Timeline, themes: [Theme], count: Size) -> List<Heap
         == range_list(0, week).count(done => timeline.threads_in(done, themes).has(thread))
     }
 
-    threads = timeline.threads_in(week, themes)
-    match heaps.find_last_where(heap => heap.threads == threads) {
+    contents = Contents.exactly(timeline.threads_in(week, themes))
+    match heaps.find_last_where(heap => heap.contents == contents) {
       some(position) => heaps[position].weeks.push(week)
-      none => heaps.push(Heap { threads, weeks: [week] })
+      none => heaps.push(Heap { contents, weeks: [week] })
     }
   }
 
   heaps
 }
 
-// Sorts the first `count` weeks into one thread's and the rest, and leaves out an empty heap.
-pub fn follow(timeline: Timeline, thread: Size, count: Size) -> List<Heap> {
+// A followed name's two heaps: its own of the first `count` weeks, and the rest. An empty one is
+// left out.
+pub fn halves(timeline: Timeline, thread: Size, count: Size) -> List<Heap> {
   // Each week is there exactly once, and nothing else is.
   claim every week in 0..count { result.sum(heap => heap.weeks.count(it => it == week)) == 1 }
   claim result.sum(heap => heap.weeks.size) == count
@@ -94,42 +111,39 @@ pub fn follow(timeline: Timeline, thread: Size, count: Size) -> List<Heap> {
   claim every heap in result {
     every week: Size {
       heap.weeks.has(week)
-        == (week < count and timeline.runs_through(thread, week) != heap.is_the_rest)
+        == (week < count and timeline.runs_through(thread, week) == (heap.contents is :all_of(_)))
     }
   }
 
   claim every heap in result {
-    if heap.is_the_rest { heap.threads == [] } else { heap.threads == [thread] }
+    heap.contents == :all_of(thread) or heap.contents == :all_but(thread)
   }
 
   claim result.size < 2
-    or (result.size == 2 and not result[0].is_the_rest and result[1].is_the_rest)
+    or (result.size == 2 and result[0].contents is :all_of(_) and result[1].contents is :all_but(_))
   claim every heap in result { heap.weeks.size > 0 and is_ascending(heap.weeks) }
 
   claim every heap in result {
-    if timeline.lived <= count and not heap.is_the_rest {
+    if timeline.lived <= count and heap.contents is :all_of(_) {
       heap.weeks.count(it => it < timeline.lived) == timeline.weeks_with(thread)
     }
   }
 
   (own, rest) = timeline.part_weeks(thread, count)
   var heaps = List<Heap>()
-  if not own.is_empty() { heaps.push(Heap { threads: [thread], weeks: own }) }
-  if not rest.is_empty() {
-    heaps.push(Heap { threads: [], weeks: rest, is_the_rest: true })
-  }
-
+  if not own.is_empty() { heaps.push(Heap { contents: :all_of(thread), weeks: own }) }
+  if not rest.is_empty() { heaps.push(Heap { contents: :all_but(thread), weeks: rest }) }
   heaps
 }
 
 // If a job has weeks in a shared heap too, its own heap says "only". Otherwise "Overtook the
 // bakery" would seem to be about all of the bakery's weeks.
 pub fn Heap.label(self, timeline: Timeline, all: [Heap]) -> Text {
-  names = @threads.map(thread => direction.closed(timeline.threads[thread].name)).join(" + ")
-  match @threads {
-    [] if @is_the_rest => "Other weeks"
-    [] => "Nothing recorded"
-    [thread] if all.count(heap => heap.threads.has(thread)) > 1 => "{names} only"
-    else => names
+  names = @threads().map(thread => direction.closed(timeline.threads[thread].name)).join(" + ")
+  match @contents {
+    :exactly([]) => "Nothing recorded"
+    :exactly([thread]) if all.count(heap => heap.threads().has(thread)) > 1 => "{names} only"
+    :exactly(_) | :all_of(_) => names
+    :all_but(_) => "Other weeks"
   }
 }

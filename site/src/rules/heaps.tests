@@ -29,7 +29,7 @@ test "a followed name has its shared weeks too and comes first, and an empty hea
   jobs = [over_weeks(:job, "Bakery", 0), over_weeks(:job, "Band", 1, last: 2)]
   timeline = after_weeks(4, jobs)
   [bakery, band] = [Size(0), 1].map(thread => {
-    both = follow(timeline, thread, timeline.lived)
+    both = halves(timeline, thread, timeline.lived)
     both.map(heap => (heap.label(timeline, both), heap.weeks))
   }) else panic("a name is missing")
 

@@ -30,9 +30,10 @@ test "a name's total is the sum of the heaps that it's in" (seed: u32, theme: Th
   set_time_limit(120s)
   timeline = long_life(seed)
   all = heaps.sort_weeks(timeline, [theme], timeline.lived)
-  expect listed(timeline, theme).sorted() == Set.of(all.flat_map(it => it.threads)).keys().sorted()
+  expect listed(timeline, theme).sorted()
+    == Set.of(all.flat_map(it => it.threads())).keys().sorted()
   for thread in listed(timeline, theme) {
     expect timeline.weeks_with(thread)
-      == all.filter(it => it.threads.has(thread)).sum(it => it.weeks.size)
+      == all.filter(it => it.threads().has(thread)).sum(it => it.weeks.size)
   }
 }

@@ -84,7 +84,7 @@ pub fn Race.new(timeline: Timeline, theme: Theme) -> Race {
   claim every heap in result.heaps {
     every week: Size {
       heap.weeks.has(week)
-        == (week < result.horizon and timeline.threads_in(week, [theme]) == heap.threads)
+        == (week < result.horizon and heap.contents == :exactly(timeline.threads_in(week, [theme])))
     }
   }
 
@@ -106,7 +106,7 @@ pub fn Race.of_names(timeline: Timeline, theme: Theme) -> Race {
   // The runners are the listed names, in order, and each has just its own weeks.
   claim result.heaps.size == listed.size
   claim every i, heap in result.heaps {
-    heap.threads == [listed[i]] and every week: Size {
+    heap.contents == :all_of(listed[i]) and every week: Size {
       heap.weeks.has(week) == (week < result.horizon and timeline.runs_through(listed[i], week))
     }
   }
@@ -118,7 +118,7 @@ pub fn Race.of_names(timeline: Timeline, theme: Theme) -> Race {
 
   horizon = horizon_of(timeline)
   runners = names.listed(timeline, theme).map(thread => {
-    Heap { threads: [thread], weeks: timeline.part_weeks(thread, horizon).0 }
+    Heap { contents: :all_of(thread), weeks: timeline.part_weeks(thread, horizon).0 }
   })
 
   Race { lived: timeline.lived, horizon, heaps: runners, overtakings: overtakings_among(runners) }
@@ -138,7 +138,8 @@ pub fn Race.of_halves(timeline: Timeline, thread: Size) -> Race {
   claim every heap in result.heaps {
     every week: Size {
       heap.weeks.has(week)
-        == (week < result.horizon and timeline.runs_through(thread, week) != heap.is_the_rest)
+        == (week < result.horizon
+          and timeline.runs_through(thread, week) == (heap.contents is :all_of(_)))
     }
   }
 
@@ -149,12 +150,12 @@ pub fn Race.of_halves(timeline: Timeline, thread: Size) -> Race {
   // A listed name runs first, and today it has the total that the list gives.
   claim if timeline.weeks_with(thread) > 0 {
     result.heaps.first() is some(own)
-      and own.threads == [thread]
+      and own.contents == :all_of(thread)
       and tiles_before(own.weeks, timeline.lived) == timeline.weeks_with(thread)
   }
 
   (lived, horizon) = (timeline.lived, horizon_of(timeline))
-  runners = heaps.follow(timeline, thread, horizon).filter(it => it.weeks[0] < lived)
+  runners = heaps.halves(timeline, thread, horizon).filter(it => it.weeks[0] < lived)
   Race { lived, horizon, heaps: runners, overtakings: overtakings_among(runners) }
 }
 

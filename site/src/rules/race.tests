@@ -102,7 +102,12 @@ fn tally_slowly(
 
 fn tally_heaps(timeline: Timeline, theme: Theme) -> List<Overtaking> {
   today = heaps.sort_weeks(timeline, [theme], timeline.lived)
-  tally_slowly(timeline, theme, today.size, (heap, threads) => today[heap].threads == threads)
+  tally_slowly(
+    timeline,
+    theme,
+    today.size,
+    (heap, threads) => today[heap].contents == :exactly(threads),
+  )
 }
 
 fn tally_names(timeline: Timeline, theme: Theme) -> List<Overtaking> {
@@ -147,7 +152,7 @@ test "a followed name's runners are its two heaps, and overtake as a week-by-wee
   for thread in names.listed(timeline, theme) {
     race = Race.of_halves(timeline, thread)
     so_far = race.heaps.map(it => Heap { ..it, weeks: it.weeks.filter(week => week < race.lived) })
-    expect so_far == heaps.follow(timeline, thread, timeline.lived)
+    expect so_far == heaps.halves(timeline, thread, timeline.lived)
     expect race.overtakings == tally_slowly(
       timeline,
       theme,

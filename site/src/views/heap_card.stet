@@ -11,7 +11,7 @@ import ./race_chart { RaceChart }
 pub view HeapCard(race: Race, heap: Size, rival_noun: Str) {
   live size = race.size_before(heap, race.lived)
   live story = race.story_of(heap)
-  live shared = race.heaps[heap].threads.filter(it => journal.timeline.weeks_with(it) > @size)
+  live shared = race.heaps[heap].threads().filter(it => journal.timeline.weeks_with(it) > @size)
 
   <article class="heap-card">
     <header>
@@ -96,7 +96,7 @@ table verb_for(is_win: Bool, has_happened: Bool) -> Str {
 
 fn name_of(race: Race, heap: Size) -> Text {
   label = race.heaps[heap].label(journal.timeline, race.heaps)
-  if race.heaps[heap].threads.is_empty() { "“{label}”" } else { label }
+  if race.heaps[heap].threads().is_empty() { "“{label}”" } else { label }
 }
 
 fn date_of(overtaking: Overtaking) -> Text {

@@ -47,7 +47,7 @@ pub view HeapLabels(race: Race) {
           on.close={@open = none}
         >
           if scene.followed is some(thread)
-              and not race.heaps[heap].is_the_rest
+              and race.heaps[heap].contents is :all_of(_)
               and scene.name_race is some(name_race)
               and scene.listed.find(thread) is some(place) {
             <HeapCard race={name_race} heap={place} rival_noun="name"/>
@@ -67,7 +67,7 @@ view HeapLabel(race: Race, heap: Size, group: Group, ...button) {
   <button
     id="heap-{heap}"
     class="heap plain fades-in"
-    class.unrecorded={race.heaps[heap].threads.is_empty()}
+    class.unrecorded={race.heaps[heap].threads().is_empty()}
     style.left="{group.label.x}px"
     style.top="{group.tiles.y}px"
     style.width="{group.label.width}px"

@@ -15,17 +15,18 @@ pub view Tiles() {
 
 // The weeks that have the same threads, and so look the same.
 view Batch(batch: Heap) {
+  live threads = batch.threads()
   live size = scene.pose.tile_size
   live lines = stripes.lines(batch.weeks.map(week => scene.pose.spots[week]), @size)
 
-  <g class="batch" class.dimmed={scene.lit_thread is some(lit) and not batch.threads.has(lit)}>
+  <g class="batch" class.dimmed={scene.lit_thread is some(lit) and not @threads.has(lit)}>
     <path
       class="blank"
       d={@lines}
       stroke-width={@size}
       transform="translate(0 {F64(@size) / 2.0})"
     />
-    for i, stripe in stripes.of(batch.threads, scene.palette, @size, scene.pose.strengths) key i {
+    for i, stripe in stripes.of(@threads, scene.palette, @size, scene.pose.strengths) key i {
       <path
         class="stripe"
         d={@lines}
