@@ -133,7 +133,7 @@ views/stage.stet: test views/stage.tests
 - to_int_clamped(layout.narrowest, 4000)
 + to_int_clamped(340, 4000)
 
-views/heap_card.stet: test views/heap_card.tests
+views/caption.stet: test views/caption.tests
 - if race.has_happened(overtaking) { "overtook" }
 + if race.has_happened(overtaking) { "will overtake" }
 
@@ -141,7 +141,7 @@ views/heap_card.stet: test views/heap_card.tests
 - class.to-come={not race
 + class.to-come={race
 
-views/heap_card.stet: test views/caption.tests
+views/caption.stet: test views/caption.tests
 - weeks.age_on(journal.life.birth, journal.timeline.first_day(overtaking.week))
 + weeks.age_on(journal.life.birth, journal.timeline.first_day(overtaking.week + 1))
 
@@ -381,7 +381,7 @@ scene.stet: test scene.tests
 - unicode.name_key(journal.timeline.threads[thread].name)
 + unicode.trim(journal.timeline.threads[thread].name)
 
-views/heap_labels.stet: test views/name_list.tests
+views/heap_card.stet: test views/name_list.tests
 - heap={place}
 + heap={place / 2}
 
@@ -389,7 +389,7 @@ views/name_list.stet: test scene.tests
 - <Swatch thread={thread}/>
 + <Swatch thread={thread / 2}/>
 
-views/heap_card.stet: test views/name_list.tests
+views/caption.stet: test views/name_list.tests
 - overtaking.winner == 0
 + overtaking.loser == 0
 
@@ -398,8 +398,8 @@ views/file_buttons.stet: test views/file_buttons.tests
 + scene.chosen
 
 views/race_chart.stet: test views/race_chart.tests
-- race.heaps[@runners[i]].label
-+ race.heaps[@runners[rank]].label
+- label_of(race, @runners[i])
++ label_of(race, @runners[rank])
 
 rules/chapters.stet: test rules/chapters.tests
 - longest = 780

@@ -34,15 +34,18 @@ pub live palette = colors.choose(journal.timeline)
 // The race between the heaps that are showing.
 pub live race: Race? = match @showing {
   :calendar | :chapters => none
-  :heaps(theme) => Race(journal.timeline, theme)
-  :following(thread) => Race.of_halves(journal.timeline, thread)
+  :heaps(theme) => Race(journal.timeline, :heaps(theme))
+  :following(thread) => Race(journal.timeline, :halves(thread))
 }
 
 pub live name_race: Race? = if @chosen is :heaps(theme) {
-  Race.of_names(journal.timeline, theme)
+  Race(journal.timeline, :names(theme))
 } else {
   none
 }
+
+// The headline tells of the names, or of the two heaps while a name is followed.
+pub live headline_race = if @followed is none { @name_race } else { @race }
 
 pub live is_pouring = @poured_from is not none
 live resting = pour.at_rest(@layout, @showing.shown_threads(journal.timeline))

@@ -124,7 +124,7 @@ test "rough dates, entered in any order, give the life that their exact days do"
     expect rough.threads_in(week, Theme.all) == exact.threads_in(week, Theme.all)
   }
 
-  expect Race(rough, :home).overtakings == Race(exact, :home).overtakings
+  expect Race(rough, :heaps(:home)).overtakings == Race(exact, :heaps(:home)).overtakings
   proposed = chapters.propose(rough, :fine)
   expect proposed == chapters.propose(exact, :fine)
   expect proposed.all(it => it.first_day(rough) == it.first_day(exact))

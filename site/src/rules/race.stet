@@ -1,7 +1,7 @@
 // When one heap or name overtakes another. To look ahead, spans with no end are taken to carry on,
 // and dates in the future to come true.
 import time
-import ./heaps { Heap }
+import ./heaps { Contents, Heap }
 import ./life { Theme }
 import ./names
 import ./timeline { Timeline }
@@ -16,9 +16,19 @@ const years_ahead = 10
 // `winner` and `loser` are positions in the race's heaps.
 pub data Overtaking { week: Size, winner: Size, loser: Size }
 
-// Today's heaps, or a heap for each name, with their weeks to come as well. Names may share weeks.
-// `horizon` is the first week that's too far off to forecast.
+// Who runs in a race.
+pub type Contest =
+  // The theme's heaps, as they are today.
+  | heaps(Theme)
+  // The theme's listed names. Each has all of its weeks, so two may gain in the same week.
+  | names(Theme)
+  // A name and the other weeks, so whichever is ahead has more than half of the life.
+  | halves(thread: Size)
+
+// Each runner is a heap, with its weeks to come as well. `horizon` is the first week that's too far
+// off to forecast.
 pub type Race {
+  pub readonly contest: Contest,
   pub readonly lived: Size,
   pub readonly horizon: Size,
   pub readonly heaps: List<Heap>,
@@ -65,8 +75,8 @@ pub spec fn is_in_sight(timeline: Timeline, week: Int) -> Bool {
     or day < dates.birthday_number(timeline.today, 10)
 }
 
-pub fn Race.new(timeline: Timeline, theme: Theme) -> Race {
-  claim result.lived == timeline.lived
+pub fn Race.new(timeline: Timeline, contest: Contest) -> Race {
+  claim result.contest == contest and result.lived == timeline.lived
   claim every week: Int { (week < result.horizon) == is_in_sight(timeline, week) }
 
   // Nobody is promised a date that they can't hope to see.
@@ -74,89 +84,68 @@ pub fn Race.new(timeline: Timeline, theme: Theme) -> Race {
     overtaking_takes_a_tile(result.heaps[it.winner].weeks, result.heaps[it.loser].weeks, it.week)
   }
 
-  // The runners are today's heaps, and each has just its own weeks, as far as the horizon.
-  claim every heap in result.heaps { heap.weeks[0] < timeline.lived }
-
-  claim every week in 0..timeline.lived {
-    any heap in result.heaps { heap.weeks.has(week) }
-  }
-
-  claim every heap in result.heaps {
-    every week: Size {
-      heap.weeks.has(week)
-        == (week < result.horizon and heap.contents == :exactly(timeline.threads_in(week, [theme])))
-    }
-  }
+  claim if contest is :heaps(theme) { result.is_of_heaps(timeline, theme) }
+  claim if contest is :names(theme) { result.is_of_names(timeline, theme) }
+  claim if contest is :halves(thread) { result.is_of_halves(timeline, thread) }
 
   (lived, horizon) = (timeline.lived, horizon_of(timeline))
-  runners = heaps.sort_weeks(timeline, [theme], horizon).filter(it => it.weeks[0] < lived)
-  Race { lived, horizon, heaps: runners, overtakings: overtakings_among(runners) }
+  runners = match contest {
+    :heaps(theme) => heaps.sort_weeks(timeline, [theme], horizon).filter(it => it.weeks[0] < lived)
+    :names(theme) => names.listed(timeline, theme).map(thread => {
+      Heap { contents: :all_of(thread), weeks: timeline.part_weeks(thread, horizon).0 }
+    })
+    :halves(thread) => heaps.halves(timeline, thread, horizon).filter(it => it.weeks[0] < lived)
+  }
+
+  Race { contest, lived, horizon, heaps: runners, overtakings: overtakings_among(runners) }
 }
 
-// Each listed name runs with all of its weeks, so two may gain in the same week.
-pub fn Race.of_names(timeline: Timeline, theme: Theme) -> Race {
-  spec listed = names.listed(timeline, theme)
-  claim result.lived == timeline.lived
-  claim every week: Int { (week < result.horizon) == is_in_sight(timeline, week) }
-
-  claim every it in result.overtakings { is_in_sight(timeline, it.week) } by {
-    overtaking_takes_a_tile(result.heaps[it.winner].weeks, result.heaps[it.loser].weeks, it.week)
+// Each runner has a week that's been lived, and each such week has a runner.
+spec fn Race.has_todays_heaps(self) -> Bool {
+  (every heap in @heaps { heap.weeks[0] < @lived }) and every week in 0..@lived {
+    any heap in @heaps { heap.weeks.has(week) }
   }
-
-  // The runners are the listed names, in order, and each has just its own weeks.
-  claim result.heaps.size == listed.size
-  claim every i, heap in result.heaps {
-    heap.contents == :all_of(listed[i]) and every week: Size {
-      heap.weeks.has(week) == (week < result.horizon and timeline.runs_through(listed[i], week))
-    }
-  }
-
-  // Today, each has the total that the list gives.
-  claim every i, heap in result.heaps {
-    tiles_before(heap.weeks, timeline.lived) == timeline.weeks_with(listed[i])
-  }
-
-  horizon = horizon_of(timeline)
-  runners = names.listed(timeline, theme).map(thread => {
-    Heap { contents: :all_of(thread), weeks: timeline.part_weeks(thread, horizon).0 }
-  })
-
-  Race { lived: timeline.lived, horizon, heaps: runners, overtakings: overtakings_among(runners) }
 }
 
-// A name against the other weeks, so whichever is ahead has more than half of the life.
-pub fn Race.of_halves(timeline: Timeline, thread: Size) -> Race {
-  claim result.lived == timeline.lived
-  claim every week: Int { (week < result.horizon) == is_in_sight(timeline, week) }
-
-  // The runners are today's heaps, and each has just its own weeks, as far as the horizon.
-  claim every heap in result.heaps { heap.weeks[0] < timeline.lived }
-  claim every week in 0..timeline.lived {
-    any heap in result.heaps { heap.weeks.has(week) }
-  }
-
-  claim every heap in result.heaps {
+// The runners are today's heaps, and each has just its own weeks, as far as the horizon.
+spec fn Race.is_of_heaps(self, timeline: Timeline, theme: Theme) -> Bool {
+  @has_todays_heaps() and every heap in @heaps {
     every week: Size {
       heap.weeks.has(week)
-        == (week < result.horizon
-          and timeline.runs_through(thread, week) == (heap.contents is :all_of(_)))
+        == (week < @horizon and heap.contents == :exactly(timeline.threads_in(week, [theme])))
     }
   }
+}
 
-  claim every it in result.overtakings { is_in_sight(timeline, it.week) } by {
-    overtaking_takes_a_tile(result.heaps[it.winner].weeks, result.heaps[it.loser].weeks, it.week)
+// The runners are the listed names, in order. Each has just its own weeks, as far as the horizon,
+// and today it has the total that the list gives.
+spec fn Race.is_of_names(self, timeline: Timeline, theme: Theme) -> Bool {
+  listed = names.listed(timeline, theme)
+  @heaps.size == listed.size and every i, heap in @heaps {
+    heap.contents == :all_of(listed[i])
+      and tiles_before(heap.weeks, @lived) == timeline.weeks_with(listed[i])
+      and every week: Size {
+        heap.weeks.has(week) == (week < @horizon and timeline.runs_through(listed[i], week))
+      }
   }
+}
 
-  // A listed name runs first, and today it has the total that the list gives.
-  claim if timeline.weeks_with(thread) > 0 {
-    result.heaps.first() is some(own)
-      and own.contents == :all_of(thread)
-      and tiles_before(own.weeks, timeline.lived) == timeline.weeks_with(thread)
-  }
-
-  (lived, horizon) = (timeline.lived, horizon_of(timeline))
-  runners = heaps.halves(timeline, thread, horizon).filter(it => it.weeks[0] < lived)
-  Race { lived, horizon, heaps: runners, overtakings: overtakings_among(runners) }
+// The runners are today's halves, and each has just its own weeks, as far as the horizon. A listed
+// name runs first, and today it has the total that the list gives.
+spec fn Race.is_of_halves(self, timeline: Timeline, thread: Size) -> Bool {
+  total = timeline.weeks_with(thread)
+  @has_todays_heaps()
+    and (every heap in @heaps {
+      every week: Size {
+        heap.weeks.has(week)
+          == (week < @horizon
+            and timeline.runs_through(thread, week) == (heap.contents is :all_of(_)))
+      }
+    })
+    and (total == 0
+      or (@heaps.first() is some(own)
+        and own.contents == :all_of(thread)
+        and tiles_before(own.weeks, @lived) == total))
 }
 
 fn horizon_of(timeline: Timeline) -> Size {
@@ -229,6 +218,10 @@ fn passing_weeks(ours: [Size], theirs: [Size]) -> List<Size> {
 }
 
 pub fn Race.has_happened(self, overtaking: Overtaking) -> Bool { overtaking.week < @lived }
+
+pub fn Race.place_of(self, contents: Contents) -> Size? {
+  @heaps.find_where(heap => heap.contents == contents)
+}
 
 // How many tiles a heap has before a week begins.
 pub fn Race.size_before(self, heap: Size, week: Int) -> Size {

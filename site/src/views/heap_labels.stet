@@ -1,11 +1,11 @@
 import widgets/floating
 import ../drawing/layout { Group }
-import ../journal
 import ../rules/race { Race }
 import ../scene
 import ../wording
 import ./heap_card { HeapCard }
 import ./hover_card { HoverCard }
+import ./race_wording { label_of }
 
 pub view HeapLabels(race: Race) {
   var open: Size? = none
@@ -46,14 +46,7 @@ pub view HeapLabels(race: Race) {
           }}
           on.close={@open = none}
         >
-          if scene.followed is some(thread)
-              and race.heaps[heap].contents is :all_of(_)
-              and scene.name_race is some(name_race)
-              and scene.listed.find(thread) is some(place) {
-            <HeapCard race={name_race} heap={place} rival_noun="name"/>
-          } else {
-            <HeapCard race={race} heap={heap} rival_noun="heap"/>
-          }
+          <HeapCard race={race} heap={heap}/>
         </HoverCard>
       }
     </div>
@@ -74,7 +67,7 @@ view HeapLabel(race: Race, heap: Size, group: Group, ...button) {
     style.padding-top="{group.tiles.height}px"
     ...
   >
-    <strong>{race.heaps[heap].label(journal.timeline, race.heaps)}</strong>
+    <strong>{label_of(race, heap)}</strong>
     <small>"{wording.weeks(@size)} · {wording.share(@size, race.lived)}"</small>
   </button>
 }

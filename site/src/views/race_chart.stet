@@ -2,9 +2,9 @@
 // alone are too alike to tell whose line is whose, so each ends in a number that the key explains.
 import ../drawing/colors
 import ../drawing/line_tags
-import ../journal
 import ../rules/race { Overtaking, Race }
 import ../scene
+import ./race_wording { label_of }
 
 const width = 280
 const height = 84
@@ -60,7 +60,7 @@ pub view RaceChart(race: Race, heap: Size, marks: List<Overtaking>) {
         <span class="sample" style.border-color={@strokes[i]}></span>
         <b>"{rank + 1}"</b>
         " "
-        <span class="name">{race.heaps[@runners[i]].label(journal.timeline, race.heaps)}</span>
+        <span class="name">{label_of(race, @runners[i])}</span>
       </div>
     }
   </div>
