@@ -395,7 +395,7 @@ views/caption.stet: test views/name_list.tests
 
 views/file_buttons.stet: test views/file_buttons.tests
 - scene.showing
-+ scene.chosen
++ scene.chosen.arrangement()
 
 views/race_chart.stet: test views/race_chart.tests
 - label_of(race, @runners[i])

@@ -1,16 +1,11 @@
 import widgets/dialog
 import widgets/tabs
 import widgets/toasts
-import ./drawing/arrangement { Arrangement }
 import ./journal
-import ./rules/life { Theme }
 import ./scene
 import ./views/masthead { Masthead }
 import ./views/span_list { SpanList }
 import ./views/stage { Stage }
-
-const arrangements =
-  [Arrangement.calendar, :chapters] + Theme.all.map(theme => Arrangement.heaps(theme))
 
 view Page() {
   <div class="page">
@@ -19,7 +14,7 @@ view Page() {
       <tabs.Tabs
         id="arrangements"
         aria-label="Arrange the weeks"
-        items={arrangements}
+        items={scene.choices}
         selected={scene.chosen}
         on.select={scene.rearrange(value)}
       >

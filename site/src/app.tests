@@ -1,7 +1,7 @@
 // The tests' clock starts on March 1, 2027, when Nora is 17,999 days old and in her 2,572nd week.
 import test_tabs { BrowserTab, css, open_tab, wait }
 import ./reading { add_span, attribute, begin, choose, open_life, tiles }
-import ./rules/life { Life }
+import ./rules/life { Life, Theme }
 import ./rules/samples { day, span }
 
 with test_tabs

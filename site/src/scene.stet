@@ -6,13 +6,35 @@ import ./drawing/layout as placing { Width }
 import ./drawing/pour { Pose }
 import ./journal
 import ./rules/chapters { Grain }
+import ./rules/life { Theme }
 import ./rules/names
 import ./rules/race { Race }
 
 const pour_milliseconds = 2200.0
 
+// What the tabs offer. Following a name is an arrangement too, but has no tab of its own.
+pub type Choice = calendar | chapters | heaps(Theme)
+
+pub const choices = [Choice.calendar, :chapters] + Theme.all.map(theme => Choice.heaps(theme))
+
+pub fn Choice.label(self) -> Text {
+  match self {
+    :calendar => "Weeks"
+    :chapters => "Chapters"
+    :heaps(theme) => theme.heading
+  }
+}
+
+pub fn Choice.arrangement(self) -> Arrangement {
+  match self {
+    :calendar => :calendar
+    :chapters => :chapters
+    :heaps(theme) => :heaps(theme)
+  }
+}
+
 pub var width: Width = 900
-pub var chosen = Arrangement.calendar
+pub var chosen = Choice.calendar
 var poured_from: Pose? = none
 var progress = 0.0
 var lit_span: Text? = none
@@ -27,7 +49,13 @@ pub live listed: List<Size> = if @chosen is :heaps(theme) {
 }
 
 pub live followed = @listed.first_where(thread => key_of(thread) == @followed_key)
-pub live showing = if @followed is some(thread) { Arrangement.following(thread) } else { @chosen }
+
+pub live showing = if @followed is some(thread) {
+  Arrangement.following(thread)
+} else {
+  @chosen.arrangement()
+}
+
 pub live layout = @showing.lay_out(journal.timeline, journal.chapters, @width)
 pub live palette = colors.choose(journal.timeline)
 
@@ -60,7 +88,7 @@ pub live lit_thread = journal.timeline.stretches.first_where(it => it.span.id ==
 
 pub fn light(span_id: Text?) { @lit_span = span_id }
 
-pub fn rearrange(next: Arrangement) {
+pub fn rearrange(next: Choice) {
   if next == @chosen { return }
   start_pouring()
   @chosen = next

@@ -14,15 +14,6 @@ const room_to_compare = 800
 
 pub type Arrangement = calendar | chapters | heaps(Theme) | following(thread: Size)
 
-pub fn Arrangement.label(self) -> Text {
-  match self {
-    :calendar => "Weeks"
-    :chapters => "Chapters"
-    :heaps(theme) => theme.heading
-    :following(_) => "One name"
-  }
-}
-
 // For each of the timeline's threads, whether its stripes show.
 pub fn Arrangement.shown_threads(self, timeline: Timeline) -> List<Bool> {
   List.filled_by(timeline.threads.size, thread => match self {

@@ -31,14 +31,14 @@ pub view Stage() {
       role="img"
       aria-label="{journal.timeline.lived.with_noun("tile", "tiles")}, one for each week lived"
     >
-      <Guides key={scene.chosen.label()}/>
+      <Guides key={scene.chosen}/>
       <Tiles/>
     </svg>
     if scene.race is some(race) {
-      <HeapLabels key={(scene.chosen.label(), scene.followed_key)} race={race}/>
+      <HeapLabels key={(scene.chosen, scene.followed_key)} race={race}/>
     } else {
-      <WeekPicker key={scene.chosen.label()}/>
-      <ChapterNotes key={scene.chosen.label()} is_brief={scene.chosen is :calendar}/>
+      <WeekPicker key={scene.chosen}/>
+      <ChapterNotes key={scene.chosen} is_brief={scene.chosen is :calendar}/>
     }
   </div>
 }
