@@ -92,14 +92,14 @@ fn change_life(change: pure fn(edit Life)) {
   days = first_days(@chapters)
   @saved.change(it => {
     if edit it.life is some(own) {
-      for day in days { titles.follow(edit own, day) }
+      for day in days { titles.catch_up(edit own, day) }
       change(edit own)
     }
   })
 }
 
 // The page may be left open overnight.
-task follow_the_date {
+task watch_the_date {
   loop {
     await sleep(1m)
     now = read_today()

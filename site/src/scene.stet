@@ -109,7 +109,7 @@ task let_go_of_unlisted_name {
   @followed_key = none
 }
 
-pub fn recut(grain: Grain) {
+pub fn choose_grain(grain: Grain) {
   if grain == journal.grain { return }
   start_pouring()
   journal.set_grain(grain)

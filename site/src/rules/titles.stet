@@ -126,7 +126,7 @@ pub fn give(edit life: Life, day: Date, typed: Str, days: [Date]) {
   }
 }
 
-// Removes a chapter's name from all the days that it has followed, but not from other chapters.
+// Removes a chapter's name from all the days that it has been on, but not from other chapters.
 fn take_away(edit life: Life, day: Date, days: [Date]) {
   claim life.birth == old life.birth and life.spans == old life.spans
   claim every other: Date {
@@ -165,7 +165,7 @@ fn keep_clear(edit life: Life, day: Date) {
 
 // Notes where a chapter with a title has got to, so that its next move is measured from there. The
 // earlier day is kept too, since a chapter may only be passing through while spans are corrected.
-pub fn follow(edit life: Life, day: Date) {
+pub fn catch_up(edit life: Life, day: Date) {
   claim life.birth == old life.birth and life.spans == old life.spans
   claim every title in old life.titles { life.titles.has(title) }
   claim every name: Text { has_name(life, name) == has_name(old life, name) }

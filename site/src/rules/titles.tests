@@ -64,7 +64,7 @@ test "a title outlasts a small correction to its chapter's date" {
   expect life.titles.is_empty()
 }
 
-test "a title follows its chapter for 120 days either way, and no further" {
+test "a title stays with its chapter for 120 days either way, and no further" {
   var life = born_in_2000([])
   (named, side) = (day("2010-01-01"), each(-1, 1))
   give(edit life, named, "Flour", [])
@@ -103,7 +103,7 @@ test "a name that's replaced or cleared isn't left on the days that its chapter 
   var life = born_in_2000([])
   days = ["2010-01-01", "2010-04-01", "2010-07-01", "2010-10-01"].map(it => day(it))
   give(edit life, days[0], "Flour", [days[0]])
-  for moved in days { follow(edit life, moved) }
+  for moved in days { catch_up(edit life, moved) }
   give(edit life, days[3], each("Bread", ""), [days[3]])
   expect spare(life, [days[3]]).is_empty() and given(life, days[0]) is none
 }
@@ -126,7 +126,7 @@ test "each name stays until it's replaced or forgotten, and on its chapter throu
   var rng = random.new(seed), life = born_in_2000([]), names = Set<Text>()
   var days = List.filled_by(4, i => weeks.days_after(life.birth, 600 * i))
   for step in 0..150 {
-    for first in days { follow(edit life, first) }
+    for first in days { catch_up(edit life, first) }
     (chapter, before) = (rng.below(4), days.map(it => given(life, it)))
     var expected = copy before
     match rng.below(6) {

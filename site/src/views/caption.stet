@@ -46,7 +46,11 @@ view AboutChapters() {
 view GrainButtons() {
   <div class="segmented" role="group" aria-label="How many chapters">
     for grain in Grain.all {
-      <button class="small" aria-pressed={journal.grain == grain} on.click={scene.recut(grain)}>
+      <button
+        class="small"
+        aria-pressed={journal.grain == grain}
+        on.click={scene.choose_grain(grain)}
+      >
         {grain.label}
       </button>
     }

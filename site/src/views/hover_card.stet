@@ -70,11 +70,11 @@ pub view HoverCard(
   var reach: Reach? = none
   live is_tall = @reach?.is_tall() else false
 
-  task follow_frame {
+  task watch_frame {
     await page.watch_rect("#card-frame", _ => { @reach = measure() })
   }
 
-  task follow_text {
+  task watch_text {
     await page.watch_rect("#card-text", _ => { @reach = measure() })
   }
 

@@ -13,7 +13,7 @@ import ./tiles { Tiles }
 import ./week_card { WeekPicker }
 
 pub view Stage() {
-  task follow_width {
+  task watch_width {
     await page.watch_rect("#stage", found => {
       if found is some(box) {
         scene.resize(box.width.to_int_clamped(layout.narrowest, 4000))
