@@ -294,8 +294,8 @@ rules/life.stet: prove rules/life.stet
 + none => { @spans.push(span); @titles.clear() }
 
 rules/titles.stet: prove rules/titles.stet
-- it.text != name or namesakes
-+ not is_near(it, day) or namesakes
+- it.text != title or sharers
++ not is_near(it, day) or sharers
 
 journal.stet: test views/chapter_dialog.tests
 - for day in days

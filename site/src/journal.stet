@@ -37,7 +37,7 @@ pub live life = @saved.value.life else example.life()
 pub live timeline = Timeline(@life, @today)
 pub live grain = @saved_grain.value
 pub live chapters = propose(@timeline, @grain)
-pub live spare_names = titles.spare(@life, first_days(@chapters))
+pub live spare_titles = titles.spare(@life, first_days(@chapters))
 
 pub fn set_grain(next: Grain) { @saved_grain.set(next) }
 
@@ -72,18 +72,18 @@ pub action remove_span(id: Text) {
   if await toasts.show_with_button("Removed {span.name}.", "Undo") { put_span(span) }
 }
 
-// A chapter that this grain leaves out keeps its name, unless that's taken from the spare ones.
+// A chapter that this grain leaves out keeps its title, unless that's taken from the spare ones.
 pub fn give_title(day: Date, typed: Str) {
-  name = unicode.trim(typed)
+  title = unicode.trim(typed)
   days = Grain.all.flat_map(it => first_days(propose(@timeline, it)))
-  is_taken = @spare_names.has(name) and days.any(it => titles.given(@life, it) == name)
+  is_taken = @spare_titles.has(title) and days.any(it => titles.given(@life, it) == title)
   change_life(own => {
-    if is_taken { titles.forget(edit own, name) }
-    titles.give(edit own, day, name, days)
+    if is_taken { titles.forget(edit own, title) }
+    titles.give(edit own, day, title, days)
   })
 }
 
-pub fn forget_title(name: Text) { change_life(own => titles.forget(edit own, name)) }
+pub fn forget_title(title: Text) { change_life(own => titles.forget(edit own, title)) }
 
 fn first_days(of: [Chapter]) -> List<Date> { of.map(chapter => chapter.first_day(@timeline)) }
 

@@ -149,15 +149,13 @@ pub fn chapter_lengths(tab: BrowserTab) -> List<Text> {
   tab.texts(css(".chapter .dates")).map(it => "{before_last_week(it).split_text(" · ").list()[2]}")
 }
 
-pub fn rename(tab: BrowserTab, title: Str, typed: Str) {
+pub fn retitle(tab: BrowserTab, title: Str, typed: Str) {
   tab.click(css(".chapter strong", text: title))
   tab.type("What do you call it?", typed)
   tab.click("Save")
 }
 
-pub fn names_without_a_chapter(tab: BrowserTab) -> List<Text> {
-  tab.texts(css(".spare-names .name"))
-}
+pub fn spare_titles(tab: BrowserTab) -> List<Text> { tab.texts(css(".spare-titles .title")) }
 
 // What the caption says of the chapters, after their number.
 pub const without_a_cut = "A chapter begins where several things changed within four months."

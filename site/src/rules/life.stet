@@ -25,9 +25,9 @@ pub data Span {
   end_precision: Precision = :day,
 } where @start.day_number() <= (@end else @start).day_number()
 
-// The person's own name for the chapter that starts on about this day. The first chapter may start
+// A title as it's saved, for the chapter that starts on about this day. The first chapter may start
 // just after the prologue does, so the day alone can't tell the two apart. If a chapter's newer
-// name is cleared, this one mustn't show through, so `cleared_on` has that chapter's first day.
+// title is cleared, this one mustn't show through, so `cleared_on` has that chapter's first day.
 pub data Title { day: Date, text: Text, is_after_prologue: Bool = false, cleared_on: Date? = none }
 
 pub type Life {

@@ -1,4 +1,4 @@
-// What a chapter is called: the name that the person gave it, or else a suggestion.
+// What a chapter is called: the title that the person gave it, or else a suggestion.
 import time { Date }
 import unicode
 import ./chapters { Chapter }
@@ -14,20 +14,20 @@ const slack = 120
 
 spec fn days_apart(a: Date, b: Date) -> Int { (a.day_number() - b.day_number()).abs() }
 
-spec fn has_name(life: Life, name: Text) -> Bool {
-  any title in life.titles { title.text == name }
+spec fn has_title(life: Life, title: Text) -> Bool {
+  any saved in life.titles { saved.text == title }
 }
 
-fn is_near(title: Title, day: Date) -> Bool { time.days_between(title.day, day).abs() <= slack }
+fn is_near(saved: Title, day: Date) -> Bool { time.days_between(saved.day, day).abs() <= slack }
 
 // Older titles were all saved without `is_after_prologue`, so it only counts near the birth.
-fn names_prologue(title: Title, birth: Date) -> Bool {
-  is_near(title, birth) and not title.is_after_prologue
+fn is_for_prologue(saved: Title, birth: Date) -> Bool {
+  is_near(saved, birth) and not saved.is_after_prologue
 }
 
-fn is_for(title: Title, birth: Date, day: Date) -> Bool {
-  if title.cleared_on == day { return false }
-  if names_prologue(title, birth) { day == birth } else { day != birth and is_near(title, day) }
+fn is_for(saved: Title, birth: Date, day: Date) -> Bool {
+  if saved.cleared_on == day { return false }
+  if is_for_prologue(saved, birth) { day == birth } else { day != birth and is_near(saved, day) }
 }
 
 fn are_two_chapters(birth: Date, day: Date, other: Date) -> Bool {
@@ -43,10 +43,11 @@ pub fn given(life: Life, day: Date) -> Text? {
   life.titles.last_where(it => is_for(it, life.birth, day))?.text
 }
 
-// The names that none of the chapters that start on these days has.
+// The titles that none of the chapters that start on these days has.
 pub fn spare(life: Life, days: [Date]) -> List<Text> {
-  claim every name: Text {
-    result.has(name) == (has_name(life, name) and every day in days { given(life, day) != name })
+  claim every title: Text {
+    result.has(title)
+      == (has_title(life, title) and every day in days { given(life, day) != title })
   }
 
   claim every later in 0..result.size {
@@ -54,30 +55,30 @@ pub fn spare(life: Life, days: [Date]) -> List<Text> {
   }
 
   showing = days.map(day => given(life, day))
-  Set.of(life.titles.map(it => it.text).filter(name => not showing.has(name))).keys()
+  Set.of(life.titles.map(it => it.text).filter(title => not showing.has(title))).keys()
 }
 
-pub fn forget(edit life: Life, name: Text) {
+pub fn forget(edit life: Life, title: Text) {
   claim life.birth == old life.birth and life.spans == old life.spans
   claim every other: Text {
-    has_name(life, other) == (has_name(old life, other) and other != name)
+    has_title(life, other) == (has_title(old life, other) and other != title)
   }
 
   claim every day: Date {
-    given(old life, day) == name or given(life, day) == given(old life, day)
+    given(old life, day) == title or given(life, day) == given(old life, day)
   }
 
-  life.titles.retain(it => it.text != name)
+  life.titles.retain(it => it.text != title)
 }
 
-spec fn has_namesake(life: Life, day: Date, days: [Date]) -> Bool {
+spec fn is_shared(life: Life, day: Date, days: [Date]) -> Bool {
   any other in days {
     are_two_chapters(life.birth, day, other) and given(life, other) == given(life, day)
   }
 }
 
-// Names the chapter that starts on `day`, where `days` has every chapter's. A blank title goes back
-// to the suggestion.
+// Gives a title to the chapter that starts on `day`, where `days` has every chapter's. A blank one
+// goes back to the suggestion.
 pub fn give(edit life: Life, day: Date, typed: Str, days: [Date]) {
   claim life.birth == old life.birth and life.spans == old life.spans
 
@@ -98,7 +99,7 @@ pub fn give(edit life: Life, day: Date, typed: Str, days: [Date]) {
     given(life, day) == unicode.trim(typed)
   }
 
-  // The prologue and a chapter never rename each other, and nor do two chapters.
+  // The prologue and a chapter never change each other's titles, and nor do two chapters.
   claim every other: Date {
     if ((day == life.birth) != (other == life.birth) or days_apart(day, other) > 240)
         and (days.has(other) or given(old life, other) != given(old life, day)) {
@@ -106,27 +107,27 @@ pub fn give(edit life: Life, day: Date, typed: Str, days: [Date]) {
     }
   }
 
-  // No name is lost, except the one that's replaced. That only stays if another chapter has it.
-  claim every name: Text {
-    has_name(life, name)
-      == (name == given(life, day)
-        or if name == given(old life, day) {
-          has_namesake(old life, day, days)
+  // No title is lost, except the one that's replaced. That only stays if another chapter has it.
+  claim every title: Text {
+    has_title(life, title)
+      == (title == given(life, day)
+        or if title == given(old life, day) {
+          is_shared(old life, day, days)
         } else {
-          has_name(old life, name)
+          has_title(old life, title)
         })
   }
 
-  text = unicode.trim(typed)
-  if text.is_empty() or given(life, day) != text { take_away(edit life, day, days) }
-  if text.is_empty() {
+  title = unicode.trim(typed)
+  if title.is_empty() or given(life, day) != title { take_away(edit life, day, days) }
+  if title.is_empty() {
     keep_clear(edit life, day)
   } else {
-    life.titles.push(Title { day, text, is_after_prologue: day != life.birth })
+    life.titles.push(Title { day, text: title, is_after_prologue: day != life.birth })
   }
 }
 
-// Removes a chapter's name from all the days that it has been on, but not from other chapters.
+// Removes a chapter's title from all the days that it has been on, but not from other chapters.
 fn take_away(edit life: Life, day: Date, days: [Date]) {
   claim life.birth == old life.birth and life.spans == old life.spans
   claim every other: Date {
@@ -136,30 +137,30 @@ fn take_away(edit life: Life, day: Date, days: [Date]) {
     }
   }
 
-  claim every text: Text {
-    has_name(life, text)
-      == if text == given(old life, day) {
-        has_namesake(old life, day, days)
+  claim every title: Text {
+    has_title(life, title)
+      == if title == given(old life, day) {
+        is_shared(old life, day, days)
       } else {
-        has_name(old life, text)
+        has_title(old life, title)
       }
   }
 
-  (birth, name) = (life.birth, given(life, day))
-  namesakes =
-    days.filter(other => are_two_chapters(birth, day, other) and given(life, other) == name)
-  life.titles.retain(it => it.text != name or namesakes.any(other => is_for(it, birth, other)))
+  (birth, title) = (life.birth, given(life, day))
+  sharers =
+    days.filter(other => are_two_chapters(birth, day, other) and given(life, other) == title)
+  life.titles.retain(it => it.text != title or sharers.any(other => is_for(it, birth, other)))
 }
 
 fn keep_clear(edit life: Life, day: Date) {
   claim life.birth == old life.birth and life.spans == old life.spans and given(life, day) is none
-  claim every text: Text { has_name(life, text) == has_name(old life, text) }
+  claim every title: Text { has_title(life, title) == has_title(old life, title) }
   claim every other: Date {
     if are_two_chapters(life.birth, day, other) { given(life, other) == given(old life, other) }
   }
 
-  life.titles = life.titles.map(title => {
-    if is_for(title, life.birth, day) { Title { ..title, cleared_on: day } } else { title }
+  life.titles = life.titles.map(saved => {
+    if is_for(saved, life.birth, day) { Title { ..saved, cleared_on: day } } else { saved }
   })
 }
 
@@ -167,8 +168,8 @@ fn keep_clear(edit life: Life, day: Date) {
 // earlier day is kept too, since a chapter may only be passing through while spans are corrected.
 pub fn catch_up(edit life: Life, day: Date) {
   claim life.birth == old life.birth and life.spans == old life.spans
-  claim every title in old life.titles { life.titles.has(title) }
-  claim every name: Text { has_name(life, name) == has_name(old life, name) }
+  claim every saved in old life.titles { life.titles.has(saved) }
+  claim every title: Text { has_title(life, title) == has_title(old life, title) }
   claim given(life, day) == given(old life, day)
   claim every moved: Date {
     if day != life.birth and moved != life.birth and days_apart(day, moved) <= 120 {
@@ -176,8 +177,8 @@ pub fn catch_up(edit life: Life, day: Date) {
     }
   }
 
-  text = given(life, day) else return
-  newest = Title { day, text, is_after_prologue: day != life.birth }
+  title = given(life, day) else return
+  newest = Title { day, text: title, is_after_prologue: day != life.birth }
   life.titles.retain(it => it != newest)
   life.titles.push(newest)
 }
@@ -192,19 +193,19 @@ pub fn correct_birth(edit life: Life, birth: BirthDate) {
     day == birth or day == old life.birth or given(life, day) == given(old life, day)
   }
 
-  life.titles = life.titles.map(title => {
-    if names_prologue(title, life.birth) {
-      cleared_on: Date? = if title.cleared_on == life.birth { birth } else { none }
-      Title { ..title, day: birth, cleared_on }
+  life.titles = life.titles.map(saved => {
+    if is_for_prologue(saved, life.birth) {
+      cleared_on: Date? = if saved.cleared_on == life.birth { birth } else { none }
+      Title { ..saved, day: birth, cleared_on }
     } else {
-      Title { ..title, is_after_prologue: true }
+      Title { ..saved, is_after_prologue: true }
     }
   })
 
   life.birth = birth
 }
 
-// A chapter is named for the one or two new things that fill most of it, or else for what ended.
+// It has the one or two new names that fill most of the chapter, or else says what ended.
 pub fn suggested(chapter: Chapter, timeline: Timeline) -> Text {
   if chapter.start == 0 {
     if chapter.stop == timeline.lived { return "The story so far" }

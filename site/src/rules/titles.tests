@@ -4,7 +4,7 @@ import ./life { Span }
 import ./samples { Sketch, after_weeks, born_in_2000, day, over_weeks }
 import ./weeks
 
-test "a chapter is named for what lasted, or else for what ended" {
+test "a suggested title tells of what lasted, or else of what ended" {
   timeline = after_weeks(1000, [
     over_weeks(:home, "A hostel", 300, last: 330),
     over_weeks(:job, "The bakery", 301, last: 700),
@@ -66,10 +66,10 @@ test "a title outlasts a small correction to its chapter's date" {
 
 test "a title stays with its chapter for 120 days either way, and no further" {
   var life = born_in_2000([])
-  (named, side) = (day("2010-01-01"), each(-1, 1))
-  give(edit life, named, "Flour", [])
-  expect given(life, weeks.days_after(named, side * 120)) == "Flour"
-  expect given(life, weeks.days_after(named, side * 121)) is none
+  (first, side) = (day("2010-01-01"), each(-1, 1))
+  give(edit life, first, "Flour", [])
+  expect given(life, weeks.days_after(first, side * 120)) == "Flour"
+  expect given(life, weeks.days_after(first, side * 121)) is none
 }
 
 test "a short prologue and the chapter after it keep their own titles" {
@@ -80,7 +80,7 @@ test "a short prologue and the chapter after it keep their own titles" {
   give(edit life, birth, "Hospital", [])
   expect given(life, birth) == "Hospital" and given(life, chapter) == "Home at last"
 
-  // Now the birth is on the very day that the chapter was named for.
+  // Now the birth is on the very day that the chapter was given its title for.
   life.birth = chapter
   expect given(life, life.birth) == "Hospital" and given(life, day("2000-03-01")) == "Home at last"
 }
@@ -99,7 +99,7 @@ test "a title that was left behind doesn't displace a newer one" {
   expect given(life, day("2010-03-15")) == "Flour"
 }
 
-test "a name that's replaced or cleared isn't left on the days that its chapter has passed" {
+test "a title that's replaced or cleared isn't left on the days that its chapter has passed" {
   var life = born_in_2000([])
   days = ["2010-01-01", "2010-04-01", "2010-07-01", "2010-10-01"].map(it => day(it))
   give(edit life, days[0], "Flour", [days[0]])
@@ -108,7 +108,7 @@ test "a name that's replaced or cleared isn't left on the days that its chapter 
   expect spare(life, [days[3]]).is_empty() and given(life, days[0]) is none
 }
 
-test "a name that's hidden by a newer one stays spare when that's replaced or cleared" {
+test "a title that's hidden by a newer one stays spare when that's replaced or cleared" {
   var life = born_in_2000([])
   between = day("2010-03-15")
   give(edit life, day("2010-01-01"), "Left behind", [])
@@ -118,12 +118,12 @@ test "a name that's hidden by a newer one stays spare when that's replaced or cl
   expect given(life, day("2009-11-01")) == "Left behind"
 }
 
-// The prologue and three chapters are named, cleared and moved about, and spare names forgotten.
-test "each name stays until it's replaced or forgotten, and on its chapter through small moves" (
+// The prologue and three chapters are retitled and moved about, and spare titles are forgotten.
+test "each title stays until it's replaced or forgotten, and on its chapter through small moves" (
   seed: u32,
 ) {
   set_time_limit(120s)
-  var rng = random.new(seed), life = born_in_2000([]), names = Set<Text>()
+  var rng = random.new(seed), life = born_in_2000([]), kept = Set<Text>()
   var days = List.filled_by(4, i => weeks.days_after(life.birth, 600 * i))
   for step in 0..150 {
     for first in days { catch_up(edit life, first) }
@@ -131,15 +131,15 @@ test "each name stays until it's replaced or forgotten, and on its chapter throu
     var expected = copy before
     match rng.below(6) {
       0 | 1 => {
-        name = if rng.chance(0.3) { "" } else { "Name {rng.below(step + 1)}" }
-        give(edit life, days[chapter], name, days)
-        expected[chapter] = if name.is_empty() { none } else { name }
-        names.retain(it => it != before[chapter] or expected.has(it))
-        if not name.is_empty() { names.add(name) }
+        title = if rng.chance(0.3) { "" } else { "Title {rng.below(step + 1)}" }
+        give(edit life, days[chapter], title, days)
+        expected[chapter] = if title.is_empty() { none } else { title }
+        kept.retain(it => it != before[chapter] or expected.has(it))
+        if not title.is_empty() { kept.add(title) }
       }
-      2 => if spare(life, days).get(chapter) is some(name) {
-        forget(edit life, name)
-        names.swap_remove(name)
+      2 => if spare(life, days).get(chapter) is some(title) {
+        forget(edit life, title)
+        kept.swap_remove(title)
       }
       else => {
         // With so few distances, a chapter often comes back to the very day that it left.
@@ -154,6 +154,6 @@ test "each name stays until it's replaced or forgotten, and on its chapter throu
     }
 
     expect days.map(it => given(life, it)) == expected
-    expect spare(life, days).sorted() == names.keys().filter(it => not expected.has(it)).sorted()
+    expect spare(life, days).sorted() == kept.keys().filter(it => not expected.has(it)).sorted()
   }
 }

@@ -1,7 +1,7 @@
 import test_tabs { BrowserTab, css, open_tab, wait }
 import ../reading {
   add_span, begin, begin_in_hackney, begin_long_chapter, caption, change_birth, change_from,
-  chapter_lengths, chapter_titles, choose, names_without_a_chapter, open_life, open_span, rename,
+  chapter_lengths, chapter_titles, choose, open_life, open_span, retitle, spare_titles,
   without_a_cut,
 }
 import ../rules/life { Life, Theme }
@@ -9,7 +9,7 @@ import ../rules/samples
 
 with test_tabs
 
-test "a second change makes a chapter, which can be named and unnamed" {
+test "a second change makes a chapter, which can be given a title and cleared of it" {
   tab = begin("1990-01-01")
   choose(tab, "Chapters")
   add_span(tab, "home", "York", "30 Dec 2010", "")
@@ -29,7 +29,7 @@ test "a second change makes a chapter, which can be named and unnamed" {
   expect chapter_titles(tab) == ["Early years", "York and Sam"]
 }
 
-test "a prologue of a few weeks has its own length and its own name" {
+test "a prologue of a few weeks has its own length and its own title" {
   tab = begin("2020-01-01")
   add_span(tab, "home", "York", "29 Jan 2020", "")
   add_span(tab, "companion", "Sam", "29 Jan 2020", "")
@@ -45,21 +45,21 @@ test "a prologue of a few weeks has its own length and its own name" {
   expect chapter_titles(tab) == ["Hospital", "Home"]
 }
 
-test "the prologue keeps its name when the year of birth is corrected" {
+test "the prologue keeps its title when the year of birth is corrected" {
   tab = begin("2021-05-05")
   add_span(tab, "home", "York", "5 May 2021", "")
   add_span(tab, "companion", "Sam", "5 May 2021", "")
-  rename(tab, "The story so far", "Small")
+  retitle(tab, "The story so far", "Small")
   change_birth(tab, "2020-05-05")
   expect tab.texts(css(".chapter")) == ["Small 2020", "York and Sam 2021"]
 }
 
 // Someone moved to York with Sam on January 1, 2025, and has called that chapter "Us".
-fn open_named_chapter() -> BrowserTab {
+fn open_titled_chapter() -> BrowserTab {
   tab = begin("2023-01-01")
   add_span(tab, "home", "York", "2025", "")
   add_span(tab, "companion", "Sam", "2025", "")
-  rename(tab, "York and Sam", "Us")
+  retitle(tab, "York and Sam", "Us")
   tab
 }
 
@@ -67,15 +67,15 @@ fn move_chapter(tab: BrowserTab, from: Str) {
   for name in ["York", "Sam"] { change_from(tab, name, from) }
 }
 
-test "a chapter keeps its name through a second small correction" {
-  tab = open_named_chapter()
+test "a chapter keeps its title through a second small correction" {
+  tab = open_titled_chapter()
   for month in ["Apr 2025", "Jun 2025"] { move_chapter(tab, month) }
   expect chapter_titles(tab) == ["Early years", "Us"]
 }
 
-test "a chapter keeps its name through a run of corrections of up to 120 days, either way" {
+test "a chapter keeps its title through a run of corrections of up to 120 days, either way" {
   set_time_limit(120s)
-  tab = open_named_chapter()
+  tab = open_titled_chapter()
   var day = samples.day("2025-01-01")
   (side, prologue) = each((-1, "The beginning"), (1, "Early years"))
   for days in [120, 120, 1, -60, 120] {
@@ -85,7 +85,7 @@ test "a chapter keeps its name through a run of corrections of up to 120 days, e
   }
 }
 
-test "a second chapter keeps its name through two small corrections" {
+test "a second chapter keeps its title through two small corrections" {
   set_time_limit(120s)
   tab = begin("1967-06-14")
   add_span(tab, "home", "Bristol", "1985", "2000")
@@ -93,7 +93,7 @@ test "a second chapter keeps its name through two small corrections" {
   add_span(tab, "home", "Oxford", "Jan 2009", "")
   add_span(tab, "job", "College", "Jan 2009", "")
   choose(tab, "Chapters")
-  rename(tab, "Oxford and College", "Spires")
+  retitle(tab, "Oxford and College", "Spires")
   for month in ["Apr 2009", "Jun 2009"] {
     for name in ["Oxford", "College"] { change_from(tab, name, month) }
   }
@@ -103,19 +103,19 @@ test "a second chapter keeps its name through two small corrections" {
   expect not tab.is_visible("Names without a chapter")
 }
 
-test "every chapter, from the first to the last, keeps its name through two small corrections" {
+test "every chapter, from the first to the last, keeps its title through two small corrections" {
   set_time_limit(120s)
-  var named = Life(samples.day("2010-01-01"))
+  var titled = Life(samples.day("2010-01-01"))
   years: List<Text> = ["2011", "2014", "2017", "2020", "2023", "2026"]
   for year in years {
     for theme in [Theme.home, :job] {
-      named.put(samples.span(theme, "{theme.noun} {year}", "{year}-01-01"))
+      titled.put(samples.span(theme, "{theme.noun} {year}", "{year}-01-01"))
     }
 
-    titles.give(edit named, samples.day("{year}-01-01"), year, [])
+    titles.give(edit titled, samples.day("{year}-01-01"), year, [])
   }
 
-  tab = open_life(named)
+  tab = open_life(titled)
   for month in ["Apr", "Jun"] {
     for year in years {
       for noun in ["home", "job"] { change_from(tab, "{noun} {year}", "{month} {year}") }
@@ -125,18 +125,18 @@ test "every chapter, from the first to the last, keeps its name through two smal
   expect chapter_titles(tab)[1..] == years
 }
 
-test "a small correction doesn't swap a chapter's name for a newer one that it comes near" {
+test "a small correction doesn't swap a chapter's title for a newer one that it comes near" {
   set_time_limit(120s)
-  tab = open_named_chapter()
+  tab = open_titled_chapter()
   move_chapter(tab, "Jul 2025")
-  rename(tab, "York and Sam", "Summer")
+  retitle(tab, "York and Sam", "Summer")
   for month in ["Jan 2025", "Apr 2025"] {
     move_chapter(tab, month)
     expect chapter_titles(tab) == ["Early years", "Us"]
   }
 }
 
-test "turning a phone upright keeps the name that's being typed" {
+test "turning a phone upright keeps the title that's being typed" {
   tab = begin("2023-01-01")
   tab.resize(844, 390)
   tab.click(css(".chapter"))
@@ -147,21 +147,21 @@ test "turning a phone upright keeps the name that's being typed" {
   expect tab.value("What do you call it?") == "Small"
 }
 
-test "a name that loses its chapter is listed, until it's given again or forgotten" {
+test "a title that loses its chapter is listed, until it's given again or forgotten" {
   set_time_limit(120s)
   tab = begin("1967-06-14")
   add_span(tab, "home", "Bristol", "1985", "")
   add_span(tab, "school", "University", "1985", "1988")
   choose(tab, "Chapters")
-  rename(tab, "Bristol and University", "Freedom")
+  retitle(tab, "Bristol and University", "Freedom")
   change_from(tab, "Bristol", "Sep 1985")
   change_from(tab, "University", "Oct 1985")
   expect chapter_titles(tab)[1] == "Bristol and University"
-  expect names_without_a_chapter(tab) == ["Freedom"] and tab.is_visible("Names without a chapter")
+  expect spare_titles(tab) == ["Freedom"] and tab.is_visible("Names without a chapter")
   if each(true, false) {
-    rename(tab, "Bristol and University", "Freedom")
+    retitle(tab, "Bristol and University", "Freedom")
     expect not tab.is_visible("Names without a chapter")
-    rename(tab, "Freedom", "Away")
+    retitle(tab, "Freedom", "Away")
   } else {
     tab.click("Forget Freedom")
     for name in ["Bristol", "University"] { change_from(tab, name, "1985") }
@@ -173,9 +173,9 @@ test "a name that loses its chapter is listed, until it's given again or forgott
 
 type Loss = moved | span_removed | outranked | left_out | born_later
 
-test "however a chapter goes, its name is listed once, and goes back when the chapter returns" {
+test "however a chapter goes, its title is listed once, and goes back when the chapter returns" {
   set_time_limit(120s)
-  tab = open_named_chapter()
+  tab = open_titled_chapter()
   choose(tab, "Chapters")
   tab.click("More")
   move_chapter(tab, "Feb 2025")
@@ -197,41 +197,41 @@ test "however a chapter goes, its name is listed once, and goes back when the ch
         }
       }
 
-      expect names_without_a_chapter(tab).join(" ") == if is_lost { "Us" } else { "" }
+      expect spare_titles(tab).join(" ") == if is_lost { "Us" } else { "" }
       expect chapter_titles(tab).has("Us") != is_lost
     }
   }
 }
 
-test "renaming a chapter leaves its namesake alone, even while that isn't showing" {
+test "retitling a chapter leaves another with its title alone, even while that isn't showing" {
   set_time_limit(120s)
-  tab = open_named_chapter()
+  tab = open_titled_chapter()
   for name in ["Ann", "Bo"] { add_span(tab, "companion", name, "2026", "") }
   choose(tab, "Chapters")
   tab.click("More")
-  rename(tab, "Ann and Bo", "Us")
+  retitle(tab, "Ann and Bo", "Us")
   tab.click("Fewer")
-  expect names_without_a_chapter(tab).is_empty()
-  rename(tab, "Us", "Two")
-  expect names_without_a_chapter(tab) == ["Us"]
+  expect spare_titles(tab).is_empty()
+  retitle(tab, "Us", "Two")
+  expect spare_titles(tab) == ["Us"]
   tab.click("More")
   expect chapter_titles(tab) == ["Early years", "Two", "Us"]
 }
 
-test "a name that's taken from a chapter that isn't showing, and then replaced, isn't listed" {
+test "a title that's taken from a chapter that isn't showing, and then replaced, isn't listed" {
   set_time_limit(120s)
-  tab = open_named_chapter()
+  tab = open_titled_chapter()
   for name in ["Ann", "Bo", "Cy"] { add_span(tab, "companion", name, "2026", "") }
   choose(tab, "Chapters")
-  expect names_without_a_chapter(tab) == ["Us"]
-  rename(tab, "Ann and Bo", " Us")
-  rename(tab, "Us", "Five")
-  expect names_without_a_chapter(tab).is_empty()
+  expect spare_titles(tab) == ["Us"]
+  retitle(tab, "Ann and Bo", " Us")
+  retitle(tab, "Us", "Five")
+  expect spare_titles(tab).is_empty()
 }
 
-test "a name that's forgotten in one tab stays forgotten when another saves a name" {
+test "a title that's forgotten in one tab stays forgotten when another saves a title" {
   set_time_limit(120s)
-  first = open_named_chapter()
+  first = open_titled_chapter()
   move_chapter(first, "2026")
   second = open_tab("/")
   for tab in [first, second] { choose(tab, "Chapters") }
@@ -240,32 +240,32 @@ test "a name that's forgotten in one tab stays forgotten when another saves a na
   first.click("Forget Us")
   second.click("Save")
   for tab in [first, second] {
-    expect chapter_titles(tab) + names_without_a_chapter(tab) == ["Early years", "Later"]
+    expect chapter_titles(tab) + spare_titles(tab) == ["Early years", "Later"]
   }
 }
 
-test "Fewer leaves a long chapter whole, its first part keeps its name, and its second takes one" {
+test "Fewer leaves a long chapter whole, its first part keeps its title, and its second takes one" {
   set_time_limit(120s)
   tab = begin_long_chapter()
   tab.click("Fewer")
   expect caption(tab) == "2 chapters. {without_a_cut}"
   expect tab.texts(css(".chapter .dates"))[1..]
     == ["Chapter 1 · 1991–2009 · 940 weeks", "Chapter 2 · 2009–now · 948 weeks"]
-  rename(tab, "Hackney and Bank", "London")
+  retitle(tab, "Hackney and Bank", "London")
   tab.click("Natural")
   expect chapter_titles(tab) == ["Early years", "London", "Tom", "Oxford and College"]
-  rename(tab, "Tom", "Three of us")
+  retitle(tab, "Tom", "Three of us")
   tab.reload()
   choose(tab, "Chapters")
   expect chapter_titles(tab) == ["Early years", "London", "Three of us", "Oxford and College"]
   tab.click("Fewer")
-  expect names_without_a_chapter(tab) == ["Three of us"]
+  expect spare_titles(tab) == ["Three of us"]
   tab.click("Natural")
   expect chapter_titles(tab) == ["Early years", "London", "Three of us", "Oxford and College"]
-  expect names_without_a_chapter(tab) == []
+  expect spare_titles(tab) == []
 }
 
-test "chapters that start within 120 days, with More and with Natural, share a name" {
+test "chapters that start within 120 days, with More and with Natural, share a title" {
   set_time_limit(120s)
   tab = begin_in_hackney()
   add_span(tab, "companion", "David", "1 May 1993", "")
@@ -273,10 +273,10 @@ test "chapters that start within 120 days, with More and with Natural, share a n
   choose(tab, "Chapters")
   tab.click("More")
   expect (chapter_titles(tab)[2], chapter_lengths(tab)[2]) == ("David and Tom", "818")
-  rename(tab, "David and Tom", "Married")
+  retitle(tab, "David and Tom", "Married")
   tab.click("Natural")
   expect (chapter_titles(tab)[2], chapter_lengths(tab)[2]) == ("Married", "805")
-  rename(tab, "Married", "Baby")
+  retitle(tab, "Married", "Baby")
   tab.click("More")
-  expect chapter_titles(tab)[2] == "Baby" and names_without_a_chapter(tab) == []
+  expect chapter_titles(tab)[2] == "Baby" and spare_titles(tab) == []
 }

@@ -12,10 +12,12 @@ pub view ChapterNotes(is_brief: Bool) {
   for number, chapter in journal.chapters key chapter.start {
     <Note chapter={chapter} place={scene.layout.groups.get(number)?.label}>
       if is_brief {
-        <span class="brief"><Title chapter={chapter}/><small>"{first_year(chapter)}"</small></span>
+        <span class="brief">
+          <ChapterTitle chapter={chapter}/><small>"{first_year(chapter)}"</small>
+        </span>
       } else {
         <small class="dates">{summary(number, chapter)}</small>
-        <Title chapter={chapter}/>
+        <ChapterTitle chapter={chapter}/>
         <span class="reasons"><Reasons chapter={chapter}/></span>
       }
     </Note>
@@ -43,7 +45,7 @@ view Note(chapter: Chapter, place: Area?, children: view()) {
   }
 }
 
-view Title(chapter: Chapter) {
+view ChapterTitle(chapter: Chapter) {
   <strong>{titles.of(chapter, journal.timeline)}</strong>
 }
 

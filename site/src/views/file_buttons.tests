@@ -1,6 +1,6 @@
 import test_tabs { BrowserTab, css, open_tab }
 import ../drawing/pictures { all_text, strokes }
-import ../reading { add_span, begin, begin_long_chapter, choose, open_backup, open_on, rename }
+import ../reading { add_span, begin, begin_long_chapter, choose, open_backup, open_on, retitle }
 import ../rules/samples { seven_companions }
 
 with test_tabs
@@ -162,10 +162,10 @@ test "a picture's key and labels have a long name whole" {
   expect all_text(poured).contains("{name} 101 weeks")
 }
 
-test "a chapter's long name wraps in a picture, and its count follows the last line" {
+test "a chapter's long title wraps in a picture, and its count follows the last line" {
   set_time_limit(120s)
   tab = begin_long_chapter()
-  rename(tab, "Tom", "The years when there were three of us, and a very small flat")
+  retitle(tab, "Tom", "The years when there were three of us, and a very small flat")
   tab.click("Save a picture")
   written = pictures.writings(tab.downloads()[0].text())
   expect written.first_where(it => it.text.starts_with("The years"))?.lines

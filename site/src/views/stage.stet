@@ -8,7 +8,7 @@ import ./caption { Caption }
 import ./chapter_notes { ChapterNotes }
 import ./heap_labels { HeapLabels }
 import ./name_list { NameList }
-import ./spare_names { SpareNames }
+import ./spare_titles { SpareTitles }
 import ./tiles { Tiles }
 import ./week_card { WeekPicker }
 
@@ -23,7 +23,7 @@ pub view Stage() {
 
   <NameList/>
   <Caption/>
-  if scene.chosen is :chapters { <SpareNames/> }
+  if scene.chosen is :chapters { <SpareTitles/> }
   <div id="stage" aria-busy={scene.is_pouring}>
     <svg
       width={scene.width}
