@@ -317,9 +317,9 @@ rules/turning_points.stet: prove rules/turning_points.stet
 - if theme == :companion {
 + if theme != :home {
 
-journal.stet: test views/chapter_dialog.tests
-- propose(@timeline, it)
-+ propose(@timeline, if it == @grain { it } else { @grain })
+rules/titles.stet: test views/chapter_dialog.tests
+- propose(timeline, it)
++ propose(timeline, if it == grain { it } else { grain })
 
 rules/race.stet: prove rules/race.stet
 - .ceil_div(7)
@@ -453,11 +453,11 @@ rules/direction.stet: test rules/direction.stet
 - 0x590..=0x8ff
 + 0x590..=0x5ff
 
-rules/titles.stet: test rules/titles.tests
+rules/suggestions.stet: test rules/suggestions.tests
 - chapter.stop < min_weeks
 + chapter.stop <= min_weeks
 
-rules/titles.stet: test rules/titles.tests
+rules/suggestions.stet: test rules/suggestions.tests
 - unicode.name_key(second) => first
 + unicode.name_key(second) => second
 

@@ -3,9 +3,8 @@ import json { Json }
 import locale
 import storage
 import time { Date }
-import unicode
 import widgets/toasts
-import ./rules/chapters { Chapter, Grain, propose }
+import ./rules/chapters { Grain, first_days, propose }
 import ./rules/example
 import ./rules/life { BirthDate, Life, Span }
 import ./rules/timeline { Timeline }
@@ -37,7 +36,7 @@ pub live life = @saved.value.life else example.life()
 pub live timeline = Timeline(@life, @today)
 pub live grain = @saved_grain.value
 pub live chapters = propose(@timeline, @grain)
-pub live spare_titles = titles.spare(@life, first_days(@chapters))
+pub live spare_titles = titles.spare(@life, first_days(@chapters, @timeline))
 
 pub fn set_grain(next: Grain) { @saved_grain.set(next) }
 
@@ -72,24 +71,16 @@ pub action remove_span(id: Text) {
   if await toasts.show_with_button("Removed {span.name}.", "Undo") { put_span(span) }
 }
 
-// A chapter that this grain leaves out keeps its title, unless that's taken from the spare ones.
 pub fn give_title(day: Date, typed: Str) {
-  title = unicode.trim(typed)
-  days = Grain.all.flat_map(it => first_days(propose(@timeline, it)))
-  is_taken = @spare_titles.has(title) and days.any(it => titles.given(@life, it) == title)
-  change_life(own => {
-    if is_taken { titles.forget(edit own, title) }
-    titles.give(edit own, day, title, days)
-  })
+  (seen, showing) = (@timeline, @grain)
+  change_life(own => titles.retitle(edit own, day, typed, seen, showing))
 }
 
 pub fn forget_title(title: Text) { change_life(own => titles.forget(edit own, title)) }
 
-fn first_days(of: [Chapter]) -> List<Date> { of.map(chapter => chapter.first_day(@timeline)) }
-
 // A change may move the chapters, so their titles first catch up with them.
 fn change_life(change: pure fn(edit Life)) {
-  days = first_days(@chapters)
+  days = first_days(@chapters, @timeline)
   @saved.change(it => {
     if edit it.life is some(own) {
       for day in days { titles.catch_up(edit own, day) }

@@ -260,6 +260,10 @@ pub fn Chapter.first_day(self, timeline: Timeline) -> Date {
   days.first_where(day => weeks.week_of(birth, day) == @start) else panic("no span opens it")
 }
 
+pub fn first_days(all: [Chapter], timeline: Timeline) -> List<Date> {
+  all.map(chapter => chapter.first_day(timeline))
+}
+
 // The threads that began, or that ended, as the chapter opened.
 pub fn Chapter.threads_that(self, kind: Kind) -> List<Size> {
   var threads = List<Size>()

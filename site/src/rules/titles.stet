@@ -1,15 +1,15 @@
-// What a chapter is called: the title that the person gave it, or else a suggestion.
+// The titles that the person has given to chapters. Chapters are worked out afresh after every
+// edit, so a title is saved with a day, and belongs to the chapter that starts near it.
 import time { Date }
 import unicode
-import ./chapters { Chapter }
+import ./chapters { Chapter, Grain }
 import ./life { BirthDate, Life, Title }
+import ./suggestions
 import ./timeline { Timeline }
 
-const max_letters_in_two_names = 19
-const min_weeks_in_early_years = 104
-
 // A title stays with its chapter if a correction moves the chapter by up to this many days.
-// Proposed chapters are more than twice as far apart, so no title is near two of them.
+// One grain's proposed chapters are more than twice as far apart, so no title is near two of them.
+// But two chapters of different grains may be close, and then they share a title.
 const slack = 120
 
 spec fn days_apart(a: Date, b: Date) -> Int { (a.day_number() - b.day_number()).abs() }
@@ -35,7 +35,7 @@ fn are_two_chapters(birth: Date, day: Date, other: Date) -> Bool {
 }
 
 pub fn of(chapter: Chapter, timeline: Timeline) -> Text {
-  given(timeline.life, chapter.first_day(timeline)) else suggested(chapter, timeline)
+  given(timeline.life, chapter.first_day(timeline)) else suggestions.title_for(chapter, timeline)
 }
 
 // A chapter that has moved may be near a title that it once left behind, so the newest one wins.
@@ -69,6 +69,20 @@ pub fn forget(edit life: Life, title: Text) {
   }
 
   life.titles.retain(it => it.text != title)
+}
+
+// Gives a title to one of the chapters that `grain` shows. One that this grain leaves out keeps its
+// own, unless that's the very title, taken from the spare ones. What's spare goes by `timeline`,
+// which has the life as the person saw it, before any title caught up with its chapter.
+pub fn retitle(edit life: Life, day: Date, typed: Str, timeline: Timeline, grain: Grain) {
+  (seen, title) = (timeline.life, unicode.trim(typed))
+  by_grain = Grain.all.map(it => chapters.first_days(chapters.propose(timeline, it), timeline))
+  (showing, all) = (by_grain[Int(grain)], by_grain.flat_map(it => it))
+  if spare(seen, showing).has(title) and all.any(it => given(seen, it) == title) {
+    forget(edit life, title)
+  }
+
+  give(edit life, day, title, all)
 }
 
 spec fn is_shared(life: Life, day: Date, days: [Date]) -> Bool {
@@ -203,26 +217,4 @@ pub fn correct_birth(edit life: Life, birth: BirthDate) {
   })
 
   life.birth = birth
-}
-
-// It has the one or two new names that fill most of the chapter, or else says what ended.
-pub fn suggested(chapter: Chapter, timeline: Timeline) -> Text {
-  if chapter.start == 0 {
-    if chapter.stop == timeline.lived { return "The story so far" }
-    return if chapter.stop < min_weeks_in_early_years { "The beginning" } else { "Early years" }
-  }
-
-  var began = chapter.threads_that(:began)
-  if began.is_empty() {
-    return "After {timeline.threads[chapter.threads_that(:ended)[0]].name}"
-  }
-
-  began.sort_by(thread => -timeline.weeks_between(thread, chapter.start, chapter.stop))
-  began.truncate(2)
-  letters = began.sum(thread => timeline.threads[thread].name.char_count())
-  if letters > max_letters_in_two_names { began.truncate(1) }
-  match began.sorted().map(thread => timeline.threads[thread].name) {
-    [first, second] if unicode.name_key(first) == unicode.name_key(second) => first
-    names => names.join(" and ")
-  }
 }

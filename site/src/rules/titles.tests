@@ -1,60 +1,7 @@
 import json
 import random
-import ./life { Span }
-import ./samples { Sketch, after_weeks, born_in_2000, day, over_weeks }
+import ./samples { born_in_2000, day, over_weeks }
 import ./weeks
-
-test "a suggested title tells of what lasted, or else of what ended" {
-  timeline = after_weeks(1000, [
-    over_weeks(:home, "A hostel", 300, last: 330),
-    over_weeks(:job, "The bakery", 301, last: 700),
-    over_weeks(:companion, "Sam", 302, last: 705),
-  ])
-
-  titles = chapters.propose(timeline, :natural).map(it => of(it, timeline))
-  expect titles == ["Early years", "The bakery and Sam", "After The bakery"]
-}
-
-test "a suggested title names one or two different things that began, in the notes' order" (
-  sketches: List<Sketch>,
-  grain: chapters.Grain,
-) {
-  // Each theme spells the few names in its own way, and all the spans start on one of three days.
-  var life = born_in_2000([])
-  for i, sketch in sketches {
-    name = ["{sketch.name.name}é", "{unicode.upper(sketch.name.name)}É"][Int(sketch.theme) % 2]
-    first = 200 * (sketch.start % 3 + 1)
-    last = sketch.length.map(it => first + it / 7)
-    life.put(Span { ..over_weeks(sketch.theme, name, first, last: last), id: "{i}" })
-  }
-
-  timeline = Timeline(life, day("2020-01-01"))
-  for chapter in chapters.propose(timeline, grain) {
-    began = chapter.threads_that(:began).map(it => timeline.threads[it].name)
-    if began.is_empty() { continue }
-    named = suggested(chapter, timeline).split_text(" and ").list().map(it => "{it}")
-    expect named.size <= 2 and named.all(it => began.has(it))
-    expect Set.of(named.map(it => unicode.lower(it))).size == named.size
-    if began.size == 2 {
-      expect named
-        == if unicode.lower(began[0]) == unicode.lower(began[1]) { [began[0]] } else { began }
-    }
-  }
-}
-
-test "a prologue's title only speaks of years if it has two, and of a story so far if it's all" {
-  for length in 1..=210 {
-    spans = [over_weeks(:home, "Leeds", length), over_weeks(:companion, "Gran", length)]
-    for lived in [length, length + 1, 300] {
-      timeline = after_weeks(lived, spans)
-      title = suggested(chapters.propose(timeline, :natural)[0], timeline)
-      expect (title == "The story so far") == (lived == length)
-      if lived > length {
-        expect title == if length < 104 { "The beginning" } else { "Early years" }
-      }
-    }
-  }
-}
 
 test "a title outlasts a small correction to its chapter's date" {
   var life = born_in_2000([])
@@ -116,6 +63,18 @@ test "a title that's hidden by a newer one stays spare when that's replaced or c
   give(edit life, between, each("Bread", ""), [between])
   expect spare(life, [between]) == ["Left behind"]
   expect given(life, day("2009-11-01")) == "Left behind"
+}
+
+// More has chapters in weeks 300 and 350, and Natural leaves out the second.
+test "a spare title is taken from a chapter that's left out, but one that shows is only copied" {
+  spans = [300, 350].flat_map(week => ["A", "B"].map(it => over_weeks(:job, "{it}{week}", week)))
+  var life = born_in_2000(spans)
+  (first, second) = (weeks.first_day(life.birth, 300), weeks.first_day(life.birth, 350))
+  give(edit life, second, "Flour", [])
+  grain = each(Grain.natural, :fine)
+  retitle(edit life, first, " Flour", Timeline(life, day("2020-01-01")), grain)
+  expect given(life, first) == "Flour"
+  expect given(life, second) == if grain == :fine { some("Flour") } else { none }
 }
 
 // The prologue and three chapters are retitled and moved about, and spare titles are forgotten.

@@ -2,6 +2,7 @@ import locale
 import widgets/dialog
 import ../journal
 import ../rules/chapters { Chapter }
+import ../rules/suggestions
 import ../rules/titles
 import ../rules/weeks
 import ../wording
@@ -32,7 +33,7 @@ pub view ChapterDialog(chapter: Chapter, on.close) {
           "What do you call it?"
           <input
             maxlength="60"
-            placeholder={titles.suggested(chapter, journal.timeline)}
+            placeholder={suggestions.title_for(chapter, journal.timeline)}
             value={edit @typed}
           />
         </label>
