@@ -35,22 +35,3 @@ main { grid-area: main }
 /* Labels wait for the tiles that were in their way to leave. */
 [aria-busy="true"] .fades-in { animation: fade-in 0.9s 1.2s backwards }
 @keyframes fade-in { from { opacity: 0 } }
-
-/* The pointer passes through a card, to whatever the card covers, unless the card scrolls. */
-.hover-card {
-  display: flex;
-  flex-direction: column;
-  max-width: none;
-  max-height: calc(100dvh - 10px) !important;
-  padding: 0;
-  border: 1px solid var(--border);
-  border-radius: 0.6rem;
-  background: var(--popover);
-  box-shadow: 0 0.5rem 1.75rem #0003;
-  font-size: 0.8125rem;
-  overflow-wrap: anywhere;
-  pointer-events: none;
-}
-
-/* If there's too little room beside its heap or its tile, it slides over that. */
-.hover-card[data-side="bottom"] { translate: 0 min(0px, var(--available-height) - 100%) }

@@ -158,8 +158,8 @@ views/heap_card.stet: test views/heap_card.tests
 + not @story.told.all(it => it.winner == heap)
 
 views/heap_labels.stet: test views/heap_card.tests
-- on.blur={if @open == heap
-+ on.blur={if @open != heap
+- on.blur={leave(heap)}
++ on.blur={if @card.subject != heap { @card.close() }}
 
 views/heap_labels.stet: test views/heap_labels.tests
 - class.unrecorded={race
@@ -438,16 +438,16 @@ drawing/shelves.stet: test views/name_list.tests
 + side_by_side and pitch > 8 and not is_one_shelf(tried.groups)
 
 views/hover_card.stet: test views/hover_card.tests
-- class.solid={@is_tall and is_steady}
-+ class.solid={is_steady}
+- class.tall={@is_tall}
++ class.tall={true}
 
 views/hover_card.stet: test views/hover_card.tests
 - wheel_pause = 600.0
 + wheel_pause = 0.0
 
 views/week_card.stet: test views/hover_card.tests
-- @is_pressed = true
-+ @is_pressed = false
+- @card.make_steady()
++ @card.open(@card.subject, is_steady: false)
 
 rules/direction.stet: test rules/direction.stet
 - 0x590..=0x8ff

@@ -4,53 +4,48 @@ import ../rules/race { Race }
 import ../scene
 import ../wording
 import ./heap_card { HeapCard }
-import ./hover_card { HoverCard }
+import ./hover_card { CardControls, HoverCard }
 import ./race_wording { label_of }
 
 pub view HeapLabels(race: Race) {
-  var open: Size? = none
+  live card = hover_card.card_state()
 
-  // A finger never leaves a heap, as a mouse does.
-  task close_on_press_elsewhere {
-    run while @open is not none
-
-    await Window.wait_for_press_outside(".heap, .hover-card")
-    @open = none
+  fn leave(heap: Size) {
+    if @card.subject == heap { @card.close() }
   }
 
-  for heap in 0..race.heaps.size {
-    group = scene.layout.groups.get(heap) else continue
-    <div
-      on.pointerenter={if not event.touch { @open = heap }}
-      on.pointerleave={if not event.touch and @open == heap { @open = none }}
-      on.wheel={hover_card.scroll_by_wheel(event)}
-      on.keydown={hover_card.scroll_by_key(event)}
-    >
-      <HeapLabel
-        race={race}
-        heap={heap}
-        group={group}
-        aria-describedby={if @open == heap { "heap-card" } else { none }}
-        on.click={@open = heap}
-        on.focus={@open = heap}
-        on.blur={if @open == heap { @open = none }}
-        on.keydown.escape={@open = none}
-      />
-      if @open == heap {
-        <HoverCard
-          id="heap-card"
-          anchor={:element("#heap-{heap}")}
-          placement={floating.Placement {
-            side: if scene.width < 700 { :bottom } else { :right },
-            align: :center,
-          }}
-          on.close={@open = none}
-        >
-          <HeapCard race={race} heap={heap}/>
-        </HoverCard>
-      }
-    </div>
-  }
+  <CardControls card={@card}>
+    for heap in 0..race.heaps.size {
+      group = scene.layout.groups.get(heap) else continue
+      <div
+        on.pointerenter={if not event.touch { @card.open(heap) }}
+        on.pointerleave={if not event.touch { leave(heap) }}
+      >
+        <HeapLabel
+          race={race}
+          heap={heap}
+          group={group}
+          aria-describedby={if @card.subject == heap { "heap-card" } else { none }}
+          on.click={@card.open(heap)}
+          on.focus={@card.open(heap)}
+          on.blur={leave(heap)}
+        />
+        if @card.subject == heap {
+          <HoverCard
+            card={@card}
+            id="heap-card"
+            anchor={:element("#heap-{heap}")}
+            placement={floating.Placement {
+              side: if scene.width < 700 { :bottom } else { :right },
+              align: :center,
+            }}
+          >
+            <HeapCard race={race} heap={heap}/>
+          </HoverCard>
+        }
+      </div>
+    }
+  </CardControls>
 }
 
 // It covers the heap as well as the label, so that pointing at either will do.

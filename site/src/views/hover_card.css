@@ -1,8 +1,31 @@
+/* These are for the floating panel, whose element another file draws. */
+:global(.hover-card) {
+  display: flex;
+  flex-direction: column;
+  max-width: none;
+  padding: 0;
+  border: 1px solid var(--border);
+  border-radius: 0.6rem;
+  background: var(--popover);
+  box-shadow: 0 0.5rem 1.75rem #0003;
+  font-size: 0.8125rem;
+  overflow-wrap: anywhere;
+
+  /* This has to beat the panel's inline style, which only allows the room beside its anchor. */
+  max-height: calc(100dvh - 10px) !important;
+}
+
+/* If there's too little room beside its heap or its tile, it slides over that. */
+:global(.hover-card[data-side="bottom"]) { translate: 0 min(0px, var(--available-height) - 100%) }
+
 .sheet { display: flex; flex-direction: column; min-height: 0 }
-.solid { pointer-events: auto }
+
+/* The pointer passes through a card, to whatever that covers, unless it's both tall and steady. */
+:global(.hover-card) { pointer-events: none }
+.tall.steady { pointer-events: auto }
 
 /* This spans the gap between a card and its heap, so that the pointer can cross it. */
-.solid::before { content: ""; position: absolute; inset: -6px; z-index: -1 }
+.tall.steady::before { content: ""; position: absolute; inset: -6px; z-index: -1 }
 
 #card-frame { overflow: hidden auto; border-radius: 0.6rem }
 #card-text { padding: 0.75rem 0.9rem }

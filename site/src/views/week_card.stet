@@ -5,40 +5,26 @@ import ../journal
 import ../rules/life { Theme }
 import ../rules/weeks
 import ../scene
-import ./hover_card { HoverCard }
+import ./hover_card { CardControls, HoverCard }
 import ./swatch { Swatch }
 
 // This lies over the tiles, and works out which one the pointer or the arrow keys have reached.
 pub view WeekPicker() {
-  var picked: Size? = none
-
-  // A click or a tap holds the card still, so that a tall one can be dragged.
-  var is_pressed = false
+  live card = hover_card.card_state()
 
   fn pick_at(x: F64, y: F64) {
-    @picked = if scene.is_pouring { none } else { scene.layout.week_at(x, y) }
-    @is_pressed = false
+    @card.open(if scene.is_pouring { none } else { scene.layout.week_at(x, y) }, is_steady: false)
   }
 
   fn step(by: Int) {
     last = max(journal.timeline.lived - 1, 0)
-    @picked = if @picked is some(week) { (week + by).clamp(0, last) } else { last }
-    @is_pressed = false
+    next = if @card.subject is some(week) { (week + by).clamp(0, last) } else { last }
+    @card.open(next, is_steady: false)
     Window.scroll_into_view("picked-week")
   }
 
-  task close_on_press_elsewhere {
-    run while @picked is not none
-
-    await Window.wait_for_press_outside(".picker, .hover-card")
-    @picked = none
-  }
-
-  <div
-    on.pointerleave={if not event.touch { @picked = none }}
-    on.wheel={hover_card.scroll_by_wheel(event)}
-  >
-    // allow(a11y): The keys scroll a card without its being held.
+  <CardControls card={@card} has_own_arrows on.pointerleave={if not event.touch { @card.close() }}>
+    // allow(a11y): The keys scroll a card without its being steady.
     <div
       class="picker"
       tabindex="0"
@@ -46,16 +32,14 @@ pub view WeekPicker() {
       aria-label="Weeks. Use the arrow keys to go through them."
       on.pointermove={if not event.touch { pick_at(event.x, event.y) }}
       on.pointerup={pick_at(event.x, event.y)}
-      on.click={@is_pressed = true}
-      on.blur={@picked = none}
-      on.keydown={if not event.key.starts_with("Arrow") { hover_card.scroll_by_key(event) }}
-      on.keydown.escape={@picked = none}
+      on.click={@card.make_steady()}
+      on.blur={@card.close()}
       on.keydown.left.prevent={step(-1)}
       on.keydown.right.prevent={step(1)}
       on.keydown.up.prevent={step(-52)}
       on.keydown.down.prevent={step(52)}
     ></div>
-    if @picked is some(week) and scene.layout.spots.get(week) is some(spot) {
+    if @card.subject is some(week) and scene.layout.spots.get(week) is some(spot) {
       <div
         id="picked-week"
         style.left="{spot.x}px"
@@ -64,16 +48,15 @@ pub view WeekPicker() {
       ></div>
       <HoverCard
         key={week}
+        card={@card}
         id="week-card"
         anchor={:element("#picked-week")}
         placement={floating.Placement { align: :center, gap: 14 }}
-        is_steady={@is_pressed}
-        on.close={@picked = none}
       >
         <WeekCard week={week}/>
       </HoverCard>
     }
-  </div>
+  </CardControls>
 }
 
 view WeekCard(week: Size) {
