@@ -249,13 +249,13 @@ drawing/poster.stet: test drawing/poster.tests
 - pose.spots[week]
 + pose.spots[week / 2]
 
-drawing/poster.stet: test drawing/poster.tests
-- it.stop - it.start
-+ it.stop
+drawing/labels_beside.stet: test drawing/poster.tests
+- chapter.stop - chapter.start
++ chapter.stop
 
-drawing/poster.stet: test drawing/poster.tests
-- (group.label, labels[i])
-+ (laid_out.groups[i / 2].label, labels[i])
+drawing/labels_below.stet: test drawing/poster.tests
+- labels.push(label(area,
++ labels.push(label(laid_out.groups[i / 2].label,
 
 drawing/poster.stet: test drawing/poster.tests
 - heading_height + height + margin
@@ -325,9 +325,9 @@ rules/race.stet: prove rules/race.stet
 - .ceil_div(7)
 + .floor_div(7) + 1
 
-drawing/poster.stet: test drawing/poster.tests
-- labels[i].height - area.height
-+ (labels[i].height - area.height) / 2
+drawing/labels_below.stet: test drawing/poster.tests
+- height - area.height
++ (height - area.height) / 2
 
 drawing/lettering.stet: test drawing/poster.tests
 - return 105

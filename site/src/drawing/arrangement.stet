@@ -23,8 +23,6 @@ pub fn Arrangement.shown_threads(self, timeline: Timeline) -> List<Bool> {
   })
 }
 
-pub fn Arrangement.has_heaps(self) -> Bool { self is :heaps(_) | :following(_) }
-
 pub fn Arrangement.heaps_in(self, timeline: Timeline) -> List<Heap> {
   match self {
     :calendar | :chapters => []

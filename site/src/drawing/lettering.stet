@@ -61,6 +61,11 @@ fn first_line(text: Str, size: Int, room: Int) -> Str {
 
 pub const line_height = 18
 
+// A heap's label or a chapter's title, and the count of weeks that goes with it.
+pub const label_size = 15
+pub const count_size = 12
+pub const muted: Literal = "#6b6357"
+
 // What goes in a <text> element that starts at x and y. The last line finishes with `ending`.
 pub fn set(lines: [Text], x: Int, y: Int, ending: Html = "") -> List<Html> {
   var parts = List<Html>()

@@ -2,6 +2,7 @@ import random
 import ../rules/example
 import ../rules/life { Life, Span }
 import ../rules/samples { after_weeks, day, long_life, over_weeks }
+import ../rules/titles
 import ./pictures { blank_color, is_within, strokes, tile_boxes, whole_numbers, writings }
 
 // What stands between each `before` and the next `after`.
