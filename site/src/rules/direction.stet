@@ -1,5 +1,10 @@
 // Hebrew and Arabic run from right to left, and take along any number, sign or such name that comes
-// next on the line.
+// next on the line. So a new line that has any of those after a name or a title has to keep it in:
+// - If the line is text, as a sentence or a picture's label is, use `Thread.label` or `Heap.label`
+//   for a name, and `closed` for whatever else the person typed.
+// - If it's markup, with each name after its color, draw views/colored_name. That needs no marks,
+//   since its style sheet has the browser keep the name in.
+// A name that ends its line, or has a box of its own as in a flex row, needs neither.
 
 const embeddings = "\u{202a}\u{202b}\u{202d}\u{202e}"
 const isolates = "\u{2066}\u{2067}\u{2068}"

@@ -1,6 +1,5 @@
 // Sorts weeks into heaps. A week with two jobs can't go in both jobs' heaps, and to choose one
 // would hide the other, so it goes in a heap for that pair.
-import ./direction
 import ./life { Theme }
 import ./timeline { Timeline }
 
@@ -139,7 +138,7 @@ pub fn halves(timeline: Timeline, thread: Size, count: Size) -> List<Heap> {
 // If a job has weeks in a shared heap too, its own heap says "only". Otherwise "Overtook the
 // bakery" would seem to be about all of the bakery's weeks.
 pub fn Heap.label(self, timeline: Timeline, all: [Heap]) -> Text {
-  names = @threads().map(thread => direction.closed(timeline.threads[thread].name)).join(" + ")
+  names = @threads().map(thread => timeline.threads[thread].label()).join(" + ")
   match @contents {
     :exactly([]) => "Nothing recorded"
     :exactly([thread]) if all.count(heap => heap.threads().has(thread)) > 1 => "{names} only"

@@ -1,6 +1,7 @@
 // A life's dates, turned into weeks.
 import time { Date }
 import unicode
+import ./direction
 import ./heaps { is_ascending }
 import ./life { Life, Span, Theme }
 import ./weeks
@@ -8,6 +9,9 @@ import ./weeks
 // One home, school, job or companion. Spans with the same theme and name share a thread, so going
 // back to a place adds to the time spent there.
 pub data Thread { theme: Theme, name: Text }
+
+// Its name, to go in a line that has more after it.
+pub fn Thread.label(self) -> Text { direction.closed(@name) }
 
 // The weeks that a span covers, with both ends included. `thread` is a position in `threads`, and
 // `end` is the day that the span's end is taken to mean.

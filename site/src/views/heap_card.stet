@@ -1,6 +1,5 @@
 // What's said of a heap while someone points at it.
 import ../journal
-import ../rules/direction
 import ../rules/race { Contest, Overtaking, Race }
 import ../scene
 import ../wording
@@ -30,8 +29,8 @@ view Story(race: Race, heap: Size) {
       <div class="totals">
         for thread in @shared {
           (name, total) =
-            (journal.timeline.threads[thread].name, journal.timeline.weeks_with(thread))
-          <p>"{direction.closed(name)} has {wording.weeks(total)} across all the heaps."</p>
+            (journal.timeline.threads[thread].label(), journal.timeline.weeks_with(thread))
+          <p>"{name} has {wording.weeks(total)} across all the heaps."</p>
         }
       </div>
     }

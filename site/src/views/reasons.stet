@@ -1,6 +1,5 @@
-import ../journal
 import ../rules/chapters { Chapter }
-import ./swatch { Swatch }
+import ./colored_name { ColoredName }
 
 // What changed as a chapter opened.
 pub view Reasons(chapter: Chapter) {
@@ -15,7 +14,7 @@ view Names(heading: Str, threads: List<Size>) {
     "{heading}:"
     for thread in threads {
       " "
-      <span class="name"><Swatch thread={thread}/>{journal.timeline.threads[thread].name}</span>
+      <ColoredName thread={thread}/>
     }
   </span>
 }
