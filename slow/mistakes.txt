@@ -355,7 +355,7 @@ rules/race.stet: prove rules/race.stet
 
 rules/race.stet: prove rules/race.stet
 - heaps.halves(timeline, thread, horizon)
-+ heaps.halves(timeline, thread, lived)
++ heaps.halves(timeline, thread, timeline.lived)
 
 rules/names.stet: prove rules/names.stet
 - timeline.weeks_with(position) > 0

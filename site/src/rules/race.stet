@@ -84,68 +84,91 @@ pub fn Race.new(timeline: Timeline, contest: Contest) -> Race {
     overtaking_takes_a_tile(result.heaps[it.winner].weeks, result.heaps[it.loser].weeks, it.week)
   }
 
-  claim if contest is :heaps(theme) { result.is_of_heaps(timeline, theme) }
-  claim if contest is :names(theme) { result.is_of_names(timeline, theme) }
-  claim if contest is :halves(thread) { result.is_of_halves(timeline, thread) }
+  claim if contest is :heaps(theme) { are_heaps_of(result.heaps, timeline, theme, result.horizon) }
+  claim if contest is :names(theme) { are_names_of(result.heaps, timeline, theme, result.horizon) }
+  claim if contest is :halves(thread) {
+    are_halves_of(result.heaps, timeline, thread, result.horizon)
+  }
 
   (lived, horizon) = (timeline.lived, horizon_of(timeline))
   runners = match contest {
-    :heaps(theme) => heaps.sort_weeks(timeline, [theme], horizon).filter(it => it.weeks[0] < lived)
-    :names(theme) => names.listed(timeline, theme).map(thread => {
-      Heap { contents: :all_of(thread), weeks: timeline.part_weeks(thread, horizon).0 }
-    })
-    :halves(thread) => heaps.halves(timeline, thread, horizon).filter(it => it.weeks[0] < lived)
+    :heaps(theme) => heaps_of(timeline, theme, horizon)
+    :names(theme) => names_of(timeline, theme, horizon)
+    :halves(thread) => halves_of(timeline, thread, horizon)
   }
 
   Race { contest, lived, horizon, heaps: runners, overtakings: overtakings_among(runners) }
 }
 
 // Each runner has a week that's been lived, and each such week has a runner.
-spec fn Race.has_todays_heaps(self) -> Bool {
-  (every heap in @heaps { heap.weeks[0] < @lived }) and every week in 0..@lived {
-    any heap in @heaps { heap.weeks.has(week) }
+spec fn are_todays(runners: [Heap], lived: Size) -> Bool {
+  (every heap in runners { heap.weeks[0] < lived }) and every week in 0..lived {
+    any heap in runners { heap.weeks.has(week) }
   }
 }
 
 // The runners are today's heaps, and each has just its own weeks, as far as the horizon.
-spec fn Race.is_of_heaps(self, timeline: Timeline, theme: Theme) -> Bool {
-  @has_todays_heaps() and every heap in @heaps {
+spec fn are_heaps_of(runners: [Heap], timeline: Timeline, theme: Theme, horizon: Size) -> Bool {
+  are_todays(runners, timeline.lived) and every heap in runners {
     every week: Size {
       heap.weeks.has(week)
-        == (week < @horizon and heap.contents == :exactly(timeline.threads_in(week, [theme])))
+        == (week < horizon and heap.contents == :exactly(timeline.threads_in(week, [theme])))
     }
   }
 }
 
+fn heaps_of(timeline: Timeline, theme: Theme, horizon: Size) -> List<Heap> {
+  proved require timeline.lived <= horizon
+  claim are_heaps_of(result, timeline, theme, horizon)
+
+  heaps.sort_weeks(timeline, [theme], horizon).filter(it => it.weeks[0] < timeline.lived)
+}
+
 // The runners are the listed names, in order. Each has just its own weeks, as far as the horizon,
 // and today it has the total that the list gives.
-spec fn Race.is_of_names(self, timeline: Timeline, theme: Theme) -> Bool {
+spec fn are_names_of(runners: [Heap], timeline: Timeline, theme: Theme, horizon: Size) -> Bool {
   listed = names.listed(timeline, theme)
-  @heaps.size == listed.size and every i, heap in @heaps {
+  runners.size == listed.size and every i, heap in runners {
     heap.contents == :all_of(listed[i])
-      and tiles_before(heap.weeks, @lived) == timeline.weeks_with(listed[i])
+      and tiles_before(heap.weeks, timeline.lived) == timeline.weeks_with(listed[i])
       and every week: Size {
-        heap.weeks.has(week) == (week < @horizon and timeline.runs_through(listed[i], week))
+        heap.weeks.has(week) == (week < horizon and timeline.runs_through(listed[i], week))
       }
   }
 }
 
+fn names_of(timeline: Timeline, theme: Theme, horizon: Size) -> List<Heap> {
+  proved require timeline.lived <= horizon
+  claim are_names_of(result, timeline, theme, horizon)
+
+  names.listed(timeline, theme).map(thread => {
+    Heap { contents: :all_of(thread), weeks: timeline.part_weeks(thread, horizon).0 }
+  })
+}
+
 // The runners are today's halves, and each has just its own weeks, as far as the horizon. A listed
 // name runs first, and today it has the total that the list gives.
-spec fn Race.is_of_halves(self, timeline: Timeline, thread: Size) -> Bool {
+spec fn are_halves_of(runners: [Heap], timeline: Timeline, thread: Size, horizon: Size) -> Bool {
   total = timeline.weeks_with(thread)
-  @has_todays_heaps()
-    and (every heap in @heaps {
+  are_todays(runners, timeline.lived)
+    and (every heap in runners {
       every week: Size {
         heap.weeks.has(week)
-          == (week < @horizon
+          == (week < horizon
             and timeline.runs_through(thread, week) == (heap.contents is :all_of(_)))
       }
     })
     and (total == 0
-      or (@heaps.first() is some(own)
+      or (runners.first() is some(own)
         and own.contents == :all_of(thread)
-        and tiles_before(own.weeks, @lived) == total))
+        and tiles_before(own.weeks, timeline.lived) == total))
+}
+
+fn halves_of(timeline: Timeline, thread: Size, horizon: Size) -> List<Heap> {
+  proved require timeline.lived <= horizon
+  claim are_halves_of(result, timeline, thread, horizon)
+
+  heaps.halves(timeline, thread, horizon).filter(it => it.weeks[0] < timeline.lived)
 }
 
 fn horizon_of(timeline: Timeline) -> Size {
