@@ -1,8 +1,16 @@
 // The tests' clock starts on March 1, 2027, when Nora is 17,999 days old and in her 2,572nd week.
 import test_tabs { BrowserTab, css, open_tab, wait }
-import ./reading { add_span, attribute, begin, choose, open_life, tiles }
+import ./reading {
+  add_span, attribute, begin, chapter_lengths, chapter_titles, choose, headline, heap_sizes,
+  open_life, tiles,
+}
+import ./rules/chapters
+import ./rules/heaps
 import ./rules/life { Life, Theme }
-import ./rules/samples { day, span }
+import ./rules/race { Race }
+import ./rules/samples { born_in_1967, day, span }
+import ./rules/timeline { Timeline }
+import ./rules/titles
 
 with test_tabs
 
@@ -44,6 +52,31 @@ test "with no spans, each arrangement says what to do, and still has every week"
   choose(tab, "Schools")
   expect tab.is_visible("No schools yet.")
   expect tab.texts(css(".heap")) == ["Nothing recorded 53 weeks · 100%"]
+}
+
+test "README's example gives its chapter, its heap and its date" {
+  set_time_limit(120s)
+  tab = begin("1967-06-14")
+  add_span(tab, "home", "Hull", "1967", "1985")
+  add_span(tab, "home", "Leeds", "1985", "2009")
+  add_span(tab, "job", "Bank", "1985", "2009")
+  choose(tab, "Chapters")
+  expect (chapter_titles(tab)[1], chapter_lengths(tab)[1]) == ("Leeds and Bank", "1,305")
+  choose(tab, "Homes")
+  expect heap_sizes(tab)[0] == "Hull 915"
+  expect headline(tab) == "Leeds overtook Hull on Jul 10, 2002, at age 35."
+}
+
+test "README's example gives the same in any year to come" {
+  var life = born_in_1967(:home, [("Hull", "1967", "1985"), ("Leeds", "1985", "2009")])
+  life.put(span(:job, "Bank", "1985-01-01", end: "2009-12-31"))
+  for year in 2027..2100 {
+    timeline = Timeline(life, day("{year}-01-01"))
+    (chapter, race) = (chapters.propose(timeline, :natural)[1], Race(timeline, :names(:home)))
+    expect titles.of(chapter, timeline) == "Leeds and Bank" and chapter.stop - chapter.start == 1305
+    expect heaps.sort_weeks(timeline, [:home], timeline.lived)[0].weeks.size == 915
+    expect race.headline().map(it => timeline.first_day(it.week)) == day("2002-07-10")
+  }
 }
 
 type Mishap = stray_click | narrower_window | change_in_another_tab

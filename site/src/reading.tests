@@ -72,7 +72,7 @@ pub fn open_life(saved: Life) -> BrowserTab {
   tab
 }
 
-// Opens the example or a saved life, and goes to one of its arrangements.
+// Opens the page, with this life if one is given, and goes to one of its arrangements.
 pub fn open_on(
   arrangement: Str,
   life: Life? = none,
