@@ -29,14 +29,14 @@ pub data Paint { theme: Theme, color: Literal }
 // A paint for each of the timeline's threads. They take their family's colors in turn, but pass
 // over any that would hide a stripe.
 pub fn choose(timeline: Timeline) -> List<Paint> {
-  batches = heaps.sort_weeks(timeline, Theme.all, timeline.lived)
+  batches = heaps.sort_weeks(timeline, Theme.all, timeline.lived).map(it => it.threads())
   var paints = List<Paint>()
   for position, thread in timeline.threads {
     family = family_of(thread.theme)
     turn = paints.count(it => it.theme == thread.theme)
     in_turn = List.filled_by(family.size, i => family[(turn + i) % family.size])
-    tiles = batches.filter(it => it.threads().has(position)).map(batch => {
-      earlier = batch.threads().filter(it => it < position and paints[it].theme == thread.theme)
+    tiles = batches.filter(it => it.has(position)).map(batch => {
+      earlier = batch.filter(it => it < position and paints[it].theme == thread.theme)
       earlier.map(it => paints[it].color)
     })
 

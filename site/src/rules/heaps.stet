@@ -141,8 +141,12 @@ pub fn Heap.label(self, timeline: Timeline, all: [Heap]) -> Text {
   names = @threads().map(thread => timeline.threads[thread].label()).join(" + ")
   match @contents {
     :exactly([]) => "Nothing recorded"
-    :exactly([thread]) if all.count(heap => heap.threads().has(thread)) > 1 => "{names} only"
+    :exactly([thread]) if count_with(all, thread) > 1 => "{names} only"
     :exactly(_) | :all_of(_) => names
     :all_but(_) => "Other weeks"
   }
+}
+
+fn count_with(all: [Heap], thread: Size) -> Size {
+  all.count(heap => heap.contents is :exactly(threads) and threads.has(thread))
 }
