@@ -115,7 +115,8 @@ pub fn halves(timeline: Timeline, thread: Size, count: Size) -> List<Heap> {
   }
 
   claim every heap in result {
-    heap.contents == :all_of(thread) or heap.contents == :all_but(thread)
+    (heap.contents == :all_of(thread) and heap.threads() == [thread])
+      or (heap.contents == :all_but(thread) and heap.threads() == [])
   }
 
   claim result.size < 2
